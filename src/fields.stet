@@ -1,0 +1,5 @@
+// Inputs that several routes take.
+
+pub type Name = Text
+  where 1 <= it.char_count() <= 300 and not it.is_blank(),
+    "must have 1 to 300 characters, and not be blank"
