@@ -55,4 +55,6 @@ pub Accounts is row_ids.Table {
   fn column() -> row_ids.Column { Accounts.whole().ids_in("id") }
 }
 
+pub fn accounts() -> sql.Rows<Accounts> { Accounts.rows().read_only() }
+
 pub fn accounts_to_manage(_: Admin) -> sql.Writable<Accounts, sql.Everyone> { Accounts.rows() }

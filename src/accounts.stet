@@ -1,17 +1,30 @@
 // The administrator adds the staff's accounts, and hands out their tokens.
 import json { Json }
 import sql { Row }
-import server/db { Tx }
-import server/http { Created }
+import server/auth
+import server/db { Page, Tx }
+import server/http { Created, SignedIn }
 import server/row
 import server/row_ids { Id }
 import server/verbs { Verbs }
 import ./access { Accounts, Admin, Role }
-import ./fields { Name }
+import ./fields { Name, Paging }
 
-pub fn add_routes(edit router: http.Router<Text>) { router.change("POST /accounts", add_account) }
+pub fn add_routes(edit router: http.Router<Text>) {
+  router.read("GET /accounts", list_accounts)
+  router.change("POST /accounts", add_account)
+
+  // A token is never stored, so a retry can't be sent the same one. It gets a new one.
+  router.change("POST /accounts/:id/token", replace_token, key: :ignored)
+  router.change("DELETE /accounts/:id/token", revoke_token)
+}
 
 data Account is Json, Row { id: Id<Accounts>, name: Text, role: Role }
+
+fn list_accounts(_: SignedIn<Text>, paging: Paging) -> Page<Account> {
+  db.page<Account>(access.accounts(), "id", paging.page())
+}
+
 data NewAccount is Json { name: Name, role: Role }
 
 fn add_account(admin: Admin, edit tx: Tx, new: NewAccount) -> Created<Account> {
@@ -19,4 +32,18 @@ fn add_account(admin: Admin, edit tx: Tx, new: NewAccount) -> Created<Account> {
     insert into {access.accounts_to_manage(admin)} (name, role) values ({new.name}, {new.role})
     returning id, name, role
     """)))
+}
+
+// The account's last token stops working.
+fn replace_token(admin: Admin, edit tx: Tx, id: Int) -> http.Response {
+  token = auth.new_token()
+  tx.must_change(
+    "update {access.accounts_to_manage(admin)} set token_hash = {token.hash} where id = {id}"
+  )
+  http.json_with_token(201, "token", token)
+}
+
+// The account stays, since its name is on what it requested, decided or signed.
+fn revoke_token(admin: Admin, edit tx: Tx, id: Int) {
+  tx.must_change("update {access.accounts_to_manage(admin)} set token_hash = null where id = {id}")
 }

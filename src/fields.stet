@@ -1,5 +1,9 @@
 // Inputs that several routes take.
+import server/owned
 
 pub type Name = Text
   where 1 <= it.char_count() <= 300 and not it.is_blank(),
     "must have 1 to 300 characters, and not be blank"
+
+// A list's `after` and `limit`, from the query string.
+pub type Paging = owned.Wanted<100>

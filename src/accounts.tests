@@ -1,0 +1,40 @@
+import server/scenarios { anonymous }
+import ./scenes { Person, admin, hire, with_server, with_token }
+
+with scenarios
+
+test "the administrator adds an account, and a stranger can't" {
+  with_server(() => {
+    body = `{"name":"Ann","role":"curator"}`
+    expect admin().post("/accounts", body).body == `{"id":1,"name":"Ann","role":"curator"}`
+    expect admin().post("/accounts", `{"name":" ","role":"curator"}`).status() == 400
+    expect admin().post("/accounts", `{"name":"Ann","role":"admin"}`).status() == 400
+    expect anonymous().post("/accounts", body).status() == 401
+    expect with_token("eve", "a token that nobody issued").post("/accounts", body).status() == 401
+  })
+}
+
+test "only the administrator adds accounts and hands out tokens" {
+  with_server(() => {
+    for role in Role.all {
+      Person { id, client } = hire(role.name, role)
+      expect client.post("/accounts", `{"name":"Eve","role":"registrar"}`).status() == 403
+      expect client.post("/accounts/{id}/token", "").status() == 403
+      expect client.delete("/accounts/{id}/token").status() == 403
+      expect client.get("/accounts").int_at("items.size") == id
+    }
+  })
+}
+
+test "a token stops working once it's replaced or revoked" {
+  with_server(() => {
+    ann = hire("ann", :curator)
+    renewed = with_token("ann", admin().post("/accounts/{ann.id}/token", "").text_at("token"))
+    expect ann.client.get("/accounts").status() == 401
+    expect renewed.get("/accounts").json_at("items") == `[{"id":1,"name":"ann","role":"curator"}]`
+
+    expect admin().delete("/accounts/{ann.id}/token").status() == 204
+    expect renewed.get("/accounts").status() == 401
+    expect admin().post("/accounts/99/token", "").status() == 404
+  })
+}

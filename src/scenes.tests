@@ -1,0 +1,29 @@
+// Helpers for the tests that run the real server beside an empty database, on a simulated network
+// and clock. Each scene begins on 2027-03-01, just after 09:00 UTC.
+import json
+import server/db { Schema }
+import server/scenarios { TestClient, as_user }
+import server/test_db
+import ./access { Role }
+import ./database
+import ./main
+
+const admin_token: Str = "a-token-for-the-administrator"
+
+pub fn with_server(scene: fn()) {
+  test_db.run(main.main, database.Migrations.steps, settings: ["ADMIN_TOKEN={admin_token}"], scene)
+}
+
+pub fn with_token(name: Str, token: Str) -> TestClient {
+  as_user(name).with_header("authorization", "Bearer {token}")
+}
+
+pub fn admin() -> TestClient { with_token("admin", admin_token) }
+
+pub data Person { id: Int, client: TestClient }
+
+pub fn hire(name: Str, role: Role) -> Person {
+  body = json.object().put("name", name).put("role", role).finish()
+  id = admin().post("/accounts", body).int_at("id")
+  Person { id, client: with_token(name, admin().post("/accounts/{id}/token", "").text_at("token")) }
+}
