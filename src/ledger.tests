@@ -1,0 +1,37 @@
+import ./light { DailyHours, Lux }
+
+fn march(day: Int) -> Date { Date.of(2027, 3, day) else panic("March has 31 days") }
+
+fn lit(showing_id: Int, from: Int, to: Int, lux: Lux = 50, hours: DailyHours = 8) -> Period {
+  Period { showing_id, starts_on: march(from), ends_on: march(to), lux, hours_per_day: hours }
+}
+
+test "both the first day and the last are lit, and part of an hour counts exactly" {
+  expect lit(1, 10, 10).lux_hours() == 400
+  expect lit(1, 10, 12, lux: 33, hours: 7.25).lux_hours() == 717.75
+}
+
+test "past exposure, other showings and the request may use up the budget, and no more" {
+  showings = [lit(1, 1, 2), lit(2, 20, 21)]
+  var exact = Ledger(2100, 100, copy showings, march(10))
+  exact.book(lit(3, 10, 10))
+  expect exact.total() == 2100
+
+  var short = Ledger(2099.99, 100, copy showings, march(10))
+  expect short.book(lit(3, 10, 10)) fails :over_budget(0.01)
+}
+
+test "a showing can follow another at once, but can't share its day or start in the past" {
+  var ledger = Ledger(100_000, 0, [lit(1, 15, 20)], march(10))
+  expect ledger.book(lit(2, 20, 25)) fails :clash(1)
+  expect ledger.book(lit(2, 10, 15)) fails :clash(1)
+  expect ledger.book(lit(2, 9, 14)) fails :day_has_passed
+  ledger.book(lit(2, 21, 25))
+  ledger.book(lit(3, 10, 14))
+}
+
+test "the longest and brightest showing is refused without overflowing" {
+  ends_on = Date.of(9999, 12, 31) else panic("that's a date")
+  var ledger = Ledger(1_000_000_000_000, 1_000_000_000_000, [], march(1))
+  expect ledger.book(Period { ..lit(1, 1, 1, 200_000, 24), ends_on }) fails :over_budget(_)
+}

@@ -1,0 +1,43 @@
+// The arithmetic of light. Amounts are exact, to a hundredth of a lux-hour.
+import json { Json }
+import sql { Row }
+import time { Date }
+
+pub type LuxHours = Decimal(2)
+
+// A budget, or an exposure that a registrar enters. The limit only keeps sums from overflowing.
+pub type Amount = LuxHours where 0 <= it <= 1_000_000_000_000
+
+pub type Lux = Int where 1 <= it <= 200_000  // Direct sunlight is about 100,000.
+
+pub type Hours = Decimal(2)
+pub type DailyHours = Hours where 0 < it <= 24
+
+// A run of days on which a showing lights its object in the same way. Both ends are included.
+pub data Period {
+  showing_id: Int,
+  starts_on: Date,
+  ends_on: Date,
+  lux: Lux,
+  hours_per_day: DailyHours,
+} where starts_on <= ends_on
+
+pub Period is Json
+pub Period is Row
+
+pub spec fn Period.has(self, day: Date) -> Bool { @starts_on <= day <= @ends_on }
+
+pub fn Period.lux_hours(self) -> LuxHours {
+  claim result.units
+    == @lux * @hours_per_day.units * (@ends_on.day_number() - @starts_on.day_number() + 1)
+  claim result > 0
+
+  days = time.days_between(@starts_on, @ends_on) + 1
+  LuxHours.units(@lux * @hours_per_day.units * days)
+}
+
+pub fn Period.overlaps(self, other: Period) -> Bool {
+  claim result == any day: Date { @has(day) and other.has(day) }
+
+  @starts_on <= other.ends_on and other.starts_on <= @ends_on
+}
