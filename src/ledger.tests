@@ -35,3 +35,14 @@ test "the longest and brightest showing is refused without overflowing" {
   var ledger = Ledger(1_000_000_000_000, 1_000_000_000_000, [], march(1))
   expect ledger.book(Period { ..lit(1, 1, 1, 200_000, 24), ends_on }) fails :over_budget(_)
 }
+
+test "closing early frees the days after the last, and keeps those that were lit" {
+  var ledger = Ledger(100_000, 0, [lit(1, 5, 20), lit(2, 25, 26)], march(10))
+  expect ledger.close(1, march(9)) fails :day_has_passed
+  ledger.close(1, march(10))
+  expect ledger.periods == [lit(1, 5, 10), lit(2, 25, 26)]
+  expect ledger.lit_so_far() == 2400 and ledger.total() == 3200
+
+  ledger.close(2, march(10))
+  expect ledger.periods == [lit(1, 5, 10)]
+}

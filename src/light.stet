@@ -27,6 +27,11 @@ pub Period is Row
 
 pub spec fn Period.has(self, day: Date) -> Bool { @starts_on <= day <= @ends_on }
 
+// The light that the period gives on one day, in hundredths of a lux-hour.
+pub spec fn Period.light_on(self, day: Date) -> Int {
+  if @has(day) { @lux * @hours_per_day.units } else { 0 }
+}
+
 pub fn Period.lux_hours(self) -> LuxHours {
   claim result.units
     == @lux * @hours_per_day.units * (@ends_on.day_number() - @starts_on.day_number() + 1)
@@ -40,4 +45,23 @@ pub fn Period.overlaps(self, other: Period) -> Bool {
   claim result == any day: Date { @has(day) and other.has(day) }
 
   @starts_on <= other.ends_on and other.starts_on <= @ends_on
+}
+
+// The part of the period that's on or before `last_day`, if any is.
+pub fn Period.through(self, last_day: Date) -> Period? {
+  if last_day < @starts_on { return none }
+  if @ends_on <= last_day { return self }
+  Period { ..self, ends_on: last_day }
+}
+
+// The part of the period that's after `day`, if any is.
+pub fn Period.after(self, day: Date) -> Period? {
+  if @ends_on <= day { return none }
+  if day < @starts_on { return self }
+  proof time.date_round_trip_from_day(day.day_number() + 1)
+  Period { ..self, starts_on: Date.from_day_number(day.day_number() + 1) }
+}
+
+pub fn Period.lux_hours_through(self, last_day: Date) -> LuxHours {
+  if @through(last_day) is some(part) { part.lux_hours() } else { 0 }
 }
