@@ -3,7 +3,14 @@
 import time { Date }
 import ./light { Amount, LuxHours, Period }
 
-pub type Refusal = over_budget(excess: LuxHours) | clash(showing_id: Int) | day_has_passed
+pub type Refusal =
+  | over_budget(excess: LuxHours)
+  | clash(showing_id: Int)
+  | day_has_passed
+  | showing_is_over
+
+// What a curator asks for. A change replaces the days that its showing has after today.
+pub type Proposal = showing(Period) | change(Period)
 
 // `today` counts as already lit, and only the days after it can be changed.
 pub type Ledger {
@@ -20,29 +27,13 @@ pub type Ledger {
   }
   // Light that a showing has given is never taken back.
   claim every method {
-    @today == old @today and @lit_so_far() >= (old self).lit_so_far()
+    @today == old @today and light_through(@periods, @today) >= light_through(old @periods, @today)
   }
   claim every method {
     every day: Date {
-      if day < @today { @light_on(day) == (old self).light_on(day) }
+      if day < @today { light_on(@periods, day) == light_on(old @periods, day) }
     }
   }
-
-spec fn Ledger.light_on(self, day: Date) -> Int { @periods.sum(period => period.light_on(day)) }
-
-// An object may already have had too much light, but then it has no more to come.
-spec fn Ledger.keeps_to_budget(self) -> Bool {
-  @prior + @periods.sum(period => period.lux_hours()) <= @budget
-    or every period in @periods { period.ends_on <= @today }
-}
-
-spec fn are_apart(periods: [Period]) -> Bool {
-  every i in 0..periods.size {
-    every j in 0..i {
-      periods[i].ends_on < periods[j].starts_on or periods[j].ends_on < periods[i].starts_on
-    }
-  }
-}
 
 pub fn Ledger.new(
   budget: Amount,
@@ -55,23 +46,93 @@ pub fn Ledger.new(
 
 // What its showings have given the object, up to the end of today.
 pub fn Ledger.lit_so_far(self) -> LuxHours {
+  claim result.units == light_through(@periods, @today)
+
   @periods.sum(period => period.lux_hours_through(@today))
 }
 
 // What the object will have had once its last showing is over.
-pub fn Ledger.total(self) -> LuxHours { @prior + @periods.sum(period => period.lux_hours()) }
+pub fn Ledger.total(self) -> LuxHours {
+  claim result.units == @lifetime_light()
+
+  @prior + @periods.sum(period => period.lux_hours())
+}
+
+// The last period of a showing that's on now or still to come. Only such a showing can be changed.
+pub fn Ledger.current_terms(self, showing_id: Int) -> Period? {
+  claim (result is not none)
+    == @periods.any(period => period.showing_id == showing_id and period.ends_on >= @today)
+
+  @periods
+    .filter(period => period.showing_id == showing_id and period.ends_on >= @today)
+    .max_by(period => period.ends_on)
+}
+
+// How much approving this would add to the total. For a change, that may be less than nothing.
+pub fn Ledger.increase(self, proposal: Proposal) -> LuxHours {
+  claim result.units == @added_light(proposal)
+
+  match proposal {
+    :showing(wanted) => wanted.lux_hours()
+    :change(wanted) => wanted.lux_hours_after(@today) - @booked_for(wanted.showing_id)
+  }
+}
+
+// The light that one showing has still to give, after today.
+fn Ledger.booked_for(self, showing_id: Int) -> LuxHours {
+  claim result.units == light_after(@periods, showing_id, @today)
+
+  var booked: LuxHours = 0
+  for at, period in @periods {
+    invariant booked.units == light_after(@periods[..at], showing_id, @today)
+
+    if period.showing_id == showing_id { booked += period.lux_hours_after(@today) }
+  }
+
+  booked
+}
+
+// This is the only way to give an object more light, so a change faces the same check as a request.
+pub fn Ledger.approve(edit self, proposal: Proposal) {
+  spec asked = (old self).lifetime_light() + (old self).added_light(proposal)
+  claim if succeeds { @lifetime_light() == asked and asked <= @budget.units }
+  claim if fails Refusal.over_budget(excess) {
+    excess > 0 and excess.units == asked - @budget.units
+  }
+
+  claim if proposal is :showing(wanted) {
+    succeeds
+      == (wanted.starts_on >= @today
+        and asked <= @budget.units
+        and every period in old @periods { not period.overlaps(wanted) })
+  }
+
+  claim self == Ledger { ..old self, periods: @periods }
+  claim if fails { self == old self }
+
+  match proposal {
+    :showing(wanted) => @book(wanted)
+    :change(wanted) => {
+      if @current_terms(wanted.showing_id) is none { fail Refusal.showing_is_over }
+      to_come = wanted.after(@today) else fail Refusal.day_has_passed
+      var changed = copy self
+      changed.close(wanted.showing_id, @today)
+      changed.book(to_come)
+      self = changed
+    }
+  }
+}
 
 // Adds a period to the object's showings.
-pub fn Ledger.book(edit self, wanted: Period) {
+fn Ledger.book(edit self, wanted: Period) {
   claim succeeds
     == (wanted.starts_on >= @today
-      and (old self).total() + wanted.lux_hours() <= @budget
+      and (old self).lifetime_light() + wanted.light() <= @budget.units
       and every period in old @periods { not period.overlaps(wanted) })
   claim if succeeds {
     self == Ledger { ..old self, periods: old @periods + [wanted] }
   }
 
-  claim if succeeds { @total() <= @budget }
   claim if fails { self == old self }
 
   if wanted.starts_on < @today { fail Refusal.day_has_passed }
@@ -90,10 +151,14 @@ pub fn Ledger.close(edit self, showing_id: Int, last_day: Date) {
   claim succeeds == (last_day >= @today)
   claim if fails { self == old self }
   claim self == Ledger { ..old self, periods: @periods }
-  claim @total() <= (old self).total()
+  claim all_light(@periods) <= all_light(old @periods)
+  claim if succeeds {
+    all_light(@periods) == all_light(old @periods) - light_after(old @periods, showing_id, last_day)
+  }
+
   claim if succeeds {
     every day: Date {
-      @light_on(day) == (old @periods).sum(period => {
+      light_on(@periods, day) == (old @periods).sum(period => {
         if period.showing_id == showing_id and day > last_day { 0 } else { period.light_on(day) }
       })
     }
@@ -123,25 +188,61 @@ fn cut_short(periods: [Period], showing_id: Int, last_day: Date) -> List<Period>
   kept
 }
 
+// ## Terms for claims
+// These count light in hundredths of a lux-hour.
+
+spec fn all_light(periods: [Period]) -> Int { periods.sum(period => period.light()) }
+
+spec fn light_on(periods: [Period], day: Date) -> Int {
+  periods.sum(period => period.light_on(day))
+}
+
+spec fn light_through(periods: [Period], day: Date) -> Int {
+  periods.sum(period => period.light_through(day))
+}
+
+// The light that one showing has booked for the days after `day`.
+spec fn light_after(periods: [Period], showing_id: Int, day: Date) -> Int {
+  periods.sum(period => {
+    if period.showing_id == showing_id { period.light() - period.light_through(day) } else { 0 }
+  })
+}
+
+spec fn Ledger.lifetime_light(self) -> Int { @prior.units + all_light(@periods) }
+
+spec fn Ledger.added_light(self, proposal: Proposal) -> Int {
+  match proposal {
+    :showing(wanted) => wanted.light()
+    :change(wanted) => wanted.light()
+      - wanted.light_through(@today)
+      - light_after(@periods, wanted.showing_id, @today)
+  }
+}
+
+// An object may already have had too much light, but then it has no more to come.
+spec fn Ledger.keeps_to_budget(self) -> Bool {
+  @lifetime_light() <= @budget.units or every period in @periods { period.ends_on <= @today }
+}
+
+spec fn are_apart(periods: [Period]) -> Bool {
+  every i in 0..periods.size {
+    every j in 0..i {
+      periods[i].ends_on < periods[j].starts_on or periods[j].ends_on < periods[i].starts_on
+    }
+  }
+}
+
 // What's kept has all of the light but that of the days that were cut, and has no new days.
 spec fn is_cut_from(kept: [Period], periods: [Period], showing_id: Int, last_day: Date) -> Bool {
-  kept.sum(period => period.lux_hours()) == periods.sum(period => {
-    if period.showing_id == showing_id {
-      period.lux_hours_through(last_day)
-    } else {
-      period.lux_hours()
-    }
-  })
+  all_light(kept) == all_light(periods) - light_after(periods, showing_id, last_day)
+    and all_light(kept) <= all_light(periods)
     and every day: Date {
-      kept.sum(period => period.light_on(day)) == periods.sum(period => {
+      light_on(kept, day) == periods.sum(period => {
         if period.showing_id == showing_id and day > last_day { 0 } else { period.light_on(day) }
       })
     }
     and every day: Date {
-      if day <= last_day {
-        kept.sum(period => period.lux_hours_through(day))
-          == periods.sum(period => period.lux_hours_through(day))
-      }
+      if day <= last_day { light_through(kept, day) == light_through(periods, day) }
     }
     and every part in kept {
       any period in periods {

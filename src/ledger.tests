@@ -14,26 +14,29 @@ test "both the first day and the last are lit, and part of an hour counts exactl
 test "past exposure, other showings and the request may use up the budget, and no more" {
   showings = [lit(1, 1, 2), lit(2, 20, 21)]
   var exact = Ledger(2100, 100, copy showings, march(10))
-  exact.book(lit(3, 10, 10))
+  exact.approve(:showing(lit(3, 10, 10)))
   expect exact.total() == 2100
 
   var short = Ledger(2099.99, 100, copy showings, march(10))
-  expect short.book(lit(3, 10, 10)) fails :over_budget(0.01)
+  expect short.approve(:showing(lit(3, 10, 10))) fails :over_budget(0.01)
 }
 
 test "a showing can follow another at once, but can't share its day or start in the past" {
   var ledger = Ledger(100_000, 0, [lit(1, 15, 20)], march(10))
-  expect ledger.book(lit(2, 20, 25)) fails :clash(1)
-  expect ledger.book(lit(2, 10, 15)) fails :clash(1)
-  expect ledger.book(lit(2, 9, 14)) fails :day_has_passed
-  ledger.book(lit(2, 21, 25))
-  ledger.book(lit(3, 10, 14))
+  expect ledger.approve(:showing(lit(2, 20, 25))) fails :clash(1)
+  expect ledger.approve(:showing(lit(2, 10, 15))) fails :clash(1)
+  expect ledger.approve(:showing(lit(2, 9, 14))) fails :day_has_passed
+  ledger.approve(:showing(lit(2, 21, 25)))
+  ledger.approve(:showing(lit(3, 10, 14)))
 }
 
 test "the longest and brightest showing is refused without overflowing" {
   ends_on = Date.of(9999, 12, 31) else panic("that's a date")
   var ledger = Ledger(1_000_000_000_000, 1_000_000_000_000, [], march(1))
-  expect ledger.book(Period { ..lit(1, 1, 1, 200_000, 24), ends_on }) fails :over_budget(_)
+  expect ledger.approve(:showing(Period {
+    ..lit(1, 1, 1, 200_000, 24),
+    ends_on,
+  })) fails :over_budget(_)
 }
 
 test "closing early frees the days after the last, and keeps those that were lit" {
@@ -45,4 +48,35 @@ test "closing early frees the days after the last, and keeps those that were lit
 
   ledger.close(2, march(10))
   expect ledger.periods == [lit(1, 5, 10)]
+}
+
+test "extending or brightening faces the budget, and a refusal changes nothing" {
+  var ledger = Ledger(4400, 0, [lit(1, 6, 15)], march(10))
+  expect ledger.approve(:change(lit(1, 6, 17))) fails :over_budget(400)
+  expect ledger.approve(:change(lit(1, 6, 15, lux: 61))) fails :over_budget(40)
+  expect ledger.approve(:change(lit(1, 6, 15, hours: 10))) fails :over_budget(100)
+  expect ledger.periods == [lit(1, 6, 15)]
+
+  ledger.approve(:change(lit(1, 6, 15, lux: 60)))
+  expect ledger.periods == [lit(1, 6, 10), lit(1, 11, 15, lux: 60)]
+  expect ledger.total() == 4400
+}
+
+test "dimming doesn't make the days that were lit any dimmer" {
+  var ledger = Ledger(4000, 0, [lit(1, 6, 15)], march(10))
+  expect ledger.increase(:change(lit(1, 6, 15, lux: 25))) == -1000
+  expect ledger.approve(:change(lit(1, 6, 21, lux: 25))) fails :over_budget(200)
+  ledger.approve(:change(lit(1, 6, 20, lux: 25)))
+  expect ledger.lit_so_far() == 2000 and ledger.total() == 4000
+}
+
+test "a showing can be changed until the end of its last day, but not into another's days" {
+  var ledger = Ledger(100_000, 0, [lit(1, 1, 4), lit(2, 5, 10), lit(3, 20, 25)], march(10))
+  expect ledger.approve(:change(lit(1, 1, 12))) fails :showing_is_over
+  expect ledger.approve(:change(lit(2, 5, 10, lux: 1))) fails :day_has_passed
+  expect ledger.approve(:change(lit(2, 5, 20))) fails :clash(3)
+
+  ledger.approve(:change(lit(2, 5, 19)))
+  ledger.approve(:change(lit(3, 20, 22, lux: 10)))
+  expect ledger.periods == [lit(1, 1, 4), lit(2, 5, 10), lit(2, 11, 19), lit(3, 20, 22, lux: 10)]
 }

@@ -25,20 +25,23 @@ pub data Period {
 pub Period is Json
 pub Period is Row
 
-pub spec fn Period.has(self, day: Date) -> Bool { @starts_on <= day <= @ends_on }
-
-// The light that the period gives on one day, in hundredths of a lux-hour.
-pub spec fn Period.light_on(self, day: Date) -> Int {
-  if @has(day) { @lux * @hours_per_day.units } else { 0 }
-}
-
 pub fn Period.lux_hours(self) -> LuxHours {
-  claim result.units
-    == @lux * @hours_per_day.units * (@ends_on.day_number() - @starts_on.day_number() + 1)
-  claim result > 0
+  claim result.units == @light() and result > 0
 
   days = time.days_between(@starts_on, @ends_on) + 1
   LuxHours.units(@lux * @hours_per_day.units * days)
+}
+
+pub fn Period.lux_hours_after(self, day: Date) -> LuxHours {
+  claim result.units == @light() - @light_through(day) and result >= 0
+
+  if @after(day) is some(part) { part.lux_hours() } else { 0 }
+}
+
+pub fn Period.lux_hours_through(self, day: Date) -> LuxHours {
+  claim result.units == @light_through(day) and result >= 0
+
+  if @through(day) is some(part) { part.lux_hours() } else { 0 }
 }
 
 pub fn Period.overlaps(self, other: Period) -> Bool {
@@ -62,6 +65,20 @@ pub fn Period.after(self, day: Date) -> Period? {
   Period { ..self, starts_on: Date.from_day_number(day.day_number() + 1) }
 }
 
-pub fn Period.lux_hours_through(self, last_day: Date) -> LuxHours {
-  if @through(last_day) is some(part) { part.lux_hours() } else { 0 }
+// ## Terms for claims
+// These count light in hundredths of a lux-hour.
+
+pub spec fn Period.has(self, day: Date) -> Bool { @starts_on <= day <= @ends_on }
+
+pub spec fn Period.light_on(self, day: Date) -> Int {
+  if @has(day) { @lux * @hours_per_day.units } else { 0 }
+}
+
+pub spec fn Period.light_through(self, day: Date) -> Int {
+  days = min(day.day_number(), @ends_on.day_number()) - @starts_on.day_number() + 1
+  if days > 0 { @lux * @hours_per_day.units * days } else { 0 }
+}
+
+pub spec fn Period.light(self) -> Int {
+  @lux * @hours_per_day.units * (@ends_on.day_number() - @starts_on.day_number() + 1)
 }
