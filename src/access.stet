@@ -1,13 +1,15 @@
 // Who is calling, and which rows they may reach. A statement takes each table from one of these
 // functions, so a handler can only write what its kind of caller may.
 
+import error
 import json { Json }
 import keys
 import sql { Row }
 import server/auth
-import server/http
+import server/http { SignedIn }
 import server/row_ids { Id }
 import server/tables
+import server/verbs { NoDatabase }
 
 // ## Callers
 
@@ -40,6 +42,23 @@ pub fn sign_in(request: http.SignInRequest, admin_token: keys.Key) -> auth.SignI
   })
 }
 
+// Returns the caller's account id, or fails with 403 if they have another role.
+fn account_as(role: Role, caller: SignedIn<Text>) -> Int {
+  claim succeeds == (caller.role == Int(role))
+
+  if caller.role != Int(role) { fail error.forbidden("only a {role} may do that") }
+  caller.id.to_int() else panic("sign_in gives each account its row's id")
+}
+
+pub check Registrar { pub readonly id: Int }
+
+pub Registrar is verbs.Caller<Text> {
+  checks = ["registrar"]
+  fn admit(take by: SignedIn<Text>, _given: (), edit _tx: NoDatabase) -> Registrar {
+    Registrar { id: account_as(:registrar, by) }
+  }
+}
+
 // ## Tables
 // The museum's staff all work on one collection, so no row has an owner.
 
@@ -58,3 +77,25 @@ pub Accounts is row_ids.Table {
 pub fn accounts() -> sql.Rows<Accounts> { Accounts.rows().read_only() }
 
 pub fn accounts_to_manage(_: Admin) -> sql.Writable<Accounts, sql.Everyone> { Accounts.rows() }
+
+pub type Locations {}
+Locations is tables.Shared { name = "location" }
+
+pub Locations is row_ids.Table {
+  Key = Int
+  fn column() -> row_ids.Column { Locations.whole().ids_in("id") }
+}
+
+pub fn locations() -> sql.Rows<Locations> { Locations.rows().read_only() }
+
+pub fn locations_to_manage(_: Registrar) -> sql.Writable<Locations, sql.Everyone> {
+  Locations.rows()
+}
+
+// Which custodians look after which locations.
+pub type Custody {}
+Custody is tables.Shared { name = "custody" }
+
+pub fn custody() -> sql.Rows<Custody> { Custody.rows().read_only() }
+
+pub fn custody_to_manage(_: Registrar) -> sql.Writable<Custody, sql.Everyone> { Custody.rows() }

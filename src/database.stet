@@ -21,5 +21,15 @@ pub Migrations is db.Schema {
           token_hash bytea unique)
         """,
     ),
+    db.step(
+      "create_location",
+      """
+        create table location (id bigserial primary key, name text not null unique);
+        create table custody (
+          location_id bigint not null references location,
+          custodian_id bigint not null references account,
+          primary key (location_id, custodian_id))
+        """,
+    ),
   ]
 }

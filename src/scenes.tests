@@ -2,7 +2,7 @@
 // and clock. Each scene begins on 2027-03-01, just after 09:00 UTC.
 import json
 import server/db { Schema }
-import server/scenarios { TestClient, as_user }
+import server/scenarios { Reply, TestClient, as_user }
 import server/test_db
 import ./access { Role }
 import ./database
@@ -26,4 +26,12 @@ pub fn hire(name: Str, role: Role) -> Person {
   body = json.object().put("name", name).put("role", role).finish()
   id = admin().post("/accounts", body).int_at("id")
   Person { id, client: with_token(name, admin().post("/accounts/{id}/token", "").text_at("token")) }
+}
+
+pub fn expect_refusal(reply: Reply, code: Str) {
+  expect reply.status() == 409 and reply.text_at("code") == code
+}
+
+pub fn add_place(registrar: TestClient, name: Str) -> Int {
+  registrar.post("/locations", json.object().put("name", name).finish()).int_at("id")
 }
