@@ -99,3 +99,15 @@ Custody is tables.Shared { name = "custody" }
 pub fn custody() -> sql.Rows<Custody> { Custody.rows().read_only() }
 
 pub fn custody_to_manage(_: Registrar) -> sql.Writable<Custody, sql.Everyone> { Custody.rows() }
+
+pub type Objects {}
+Objects is tables.Shared { name = "object" }
+
+pub Objects is row_ids.Table {
+  Key = Int
+  fn column() -> row_ids.Column { Objects.whole().ids_in("id") }
+}
+
+pub fn objects() -> sql.Rows<Objects> { Objects.rows().read_only() }
+
+pub fn objects_to_manage(_: Registrar) -> sql.Writable<Objects, sql.Everyone> { Objects.rows() }

@@ -31,5 +31,18 @@ pub Migrations is db.Schema {
           primary key (location_id, custodian_id))
         """,
     ),
+    db.step(
+      "create_object",
+      """
+        create table object (
+          id bigserial primary key,
+          accession_number text not null unique,
+          title text not null,
+          location_id bigint not null references location,
+          budget_lux_hours numeric(15, 2) not null check (budget_lux_hours >= 0),
+          prior_lux_hours numeric(15, 2) not null check (prior_lux_hours >= 0));
+        create index object_by_location on object (location_id, id)
+        """,
+    ),
   ]
 }

@@ -1,4 +1,5 @@
 // Inputs that several routes take.
+import error
 import server/owned
 
 pub type Name = Text
@@ -7,3 +8,11 @@ pub type Name = Text
 
 // A list's `after` and `limit`, from the query string.
 pub type Paging = owned.Wanted<100>
+
+// The refusal of a body whose field has the id of something that doesn't exist.
+pub fn unknown(field: Literal) -> error.Error {
+  error.with_field(
+    error.bad_request("there's nothing with that {field}", code: "unknown_id"),
+    field,
+  )
+}

@@ -12,10 +12,12 @@ import ./access
 import ./accounts
 import ./database
 import ./locations
+import ./objects
 
 fn add_routes(edit router: http.Router<Text>) {
   accounts.add_routes(edit router)
   locations.add_routes(edit router)
+  objects.add_routes(edit router)
   router.health("/healthz", () => true)
 }
 

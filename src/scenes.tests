@@ -35,3 +35,21 @@ pub fn expect_refusal(reply: Reply, code: Str) {
 pub fn add_place(registrar: TestClient, name: Str) -> Int {
   registrar.post("/locations", json.object().put("name", name).finish()).int_at("id")
 }
+
+// What most scenes start with.
+pub data Museum { registrar: TestClient, curator: TestClient, store: Int }
+
+pub fn open_museum() -> Museum {
+  registrar = hire("rita", :registrar).client
+  Museum { store: add_place(registrar, "Store"), curator: hire("cora", :curator).client, registrar }
+}
+
+pub fn Museum.add_object(self, number: Str, budget: Int, prior: Int = 0) -> Int {
+  body = json.object()
+    .put("accession_number", number)
+    .put("title", "Object {number}")
+    .put("location_id", @store)
+    .put("budget_lux_hours", budget)
+    .put("prior_lux_hours", prior)
+  @registrar.post("/objects", body.finish()).int_at("id")
+}

@@ -1,0 +1,61 @@
+// The objects in the collection.
+import error
+import json { Json }
+import sql { Row }
+import server/db { Page, Tx }
+import server/http { Created, SignedIn }
+import server/row_ids { Id }
+import server/verbs { Verbs }
+import ./access { Objects, Registrar }
+import ./fields { Name, Paging }
+import ./light { Amount }
+import ./locations
+
+pub fn add_routes(edit router: http.Router<Text>) {
+  router.read("GET /objects", list_objects)
+  router.query("GET /objects/:id", show_object)
+  router.change("POST /objects", add_object)
+}
+
+data Object is Json, Row {
+  id: Id<Objects>,
+  accession_number: Text,
+  title: Text,
+  location_id: Int,
+  budget_lux_hours: Amount,
+  prior_lux_hours: Amount,
+}
+
+data Filter is http.Query { location_id: Int? = none, accession_number: Text? = none }
+
+fn list_objects(_: SignedIn<Text>, filter: Filter, paging: Paging) -> Page<Object> {
+  var rows = access.objects()
+  if filter.location_id is some(id) { rows = rows.where("location_id = {id}") }
+  if filter.accession_number is some(number) { rows = rows.where("accession_number = {number}") }
+  db.page<Object>(rows, "id", paging.page())
+}
+
+fn show_object(_: SignedIn<Text>, edit tx: Tx, id: Int) -> Object {
+  error.found(tx.find<Object>(access.objects(), id))
+}
+
+data NewObject is Json {
+  accession_number: Name,
+  title: Name,
+  location_id: Int,
+  budget_lux_hours: Amount,
+  prior_lux_hours: Amount = 0,
+}
+
+fn add_object(registrar: Registrar, edit tx: Tx, new: NewObject) -> Created<Object> {
+  if not locations.exists(edit tx, new.location_id) { fail fields.unknown("location_id") }
+  added = tx.execute_one<Object>("""
+    insert into {access.objects_to_manage(registrar)}
+      (accession_number, title, location_id, budget_lux_hours, prior_lux_hours)
+    values ({new.accession_number}, {new.title}, {new.location_id}, {new.budget_lux_hours},
+      {new.prior_lux_hours})
+    on conflict (accession_number) do nothing returning *
+    """)
+
+  Created(added else fail error.conflict("another object has that number", code: "number_taken"))
+}
