@@ -59,6 +59,15 @@ pub Registrar is verbs.Caller<Text> {
   }
 }
 
+pub check Curator { pub readonly id: Int }
+
+pub Curator is verbs.Caller<Text> {
+  checks = ["curator"]
+  fn admit(take by: SignedIn<Text>, _given: (), edit _tx: NoDatabase) -> Curator {
+    Curator { id: account_as(:curator, by) }
+  }
+}
+
 // ## Tables
 // The museum's staff all work on one collection, so no row has an owner.
 
@@ -111,3 +120,17 @@ pub Objects is row_ids.Table {
 pub fn objects() -> sql.Rows<Objects> { Objects.rows().read_only() }
 
 pub fn objects_to_manage(_: Registrar) -> sql.Writable<Objects, sql.Everyone> { Objects.rows() }
+
+pub type Exhibitions {}
+Exhibitions is tables.Shared { name = "exhibition" }
+
+pub Exhibitions is row_ids.Table {
+  Key = Int
+  fn column() -> row_ids.Column { Exhibitions.whole().ids_in("id") }
+}
+
+pub fn exhibitions() -> sql.Rows<Exhibitions> { Exhibitions.rows().read_only() }
+
+pub fn exhibitions_to_add(_: Curator) -> sql.Writable<Exhibitions, sql.Everyone> {
+  Exhibitions.rows()
+}

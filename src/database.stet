@@ -44,5 +44,14 @@ pub Migrations is db.Schema {
         create index object_by_location on object (location_id, id)
         """,
     ),
+    db.step(
+      "create_exhibition",
+      """
+        create table exhibition (
+          id bigserial primary key,
+          title text not null,
+          curator_id bigint not null references account)
+        """,
+    ),
   ]
 }

@@ -11,6 +11,7 @@ import server/http
 import ./access
 import ./accounts
 import ./database
+import ./exhibitions
 import ./locations
 import ./objects
 
@@ -18,6 +19,7 @@ fn add_routes(edit router: http.Router<Text>) {
   accounts.add_routes(edit router)
   locations.add_routes(edit router)
   objects.add_routes(edit router)
+  exhibitions.add_routes(edit router)
   router.health("/healthz", () => true)
 }
 

@@ -53,3 +53,7 @@ pub fn Museum.add_object(self, number: Str, budget: Int, prior: Int = 0) -> Int 
     .put("prior_lux_hours", prior)
   @registrar.post("/objects", body.finish()).int_at("id")
 }
+
+pub fn Museum.add_exhibition(self, title: Str) -> Int {
+  @curator.post("/exhibitions", json.object().put("title", title).finish()).int_at("id")
+}

@@ -1,0 +1,36 @@
+// The exhibitions that objects are requested for. Each request has its own dates.
+import error
+import json { Json }
+import sql { Row }
+import server/db { Page, Tx }
+import server/http { Created, SignedIn }
+import server/row
+import server/row_ids { Id }
+import server/verbs { Verbs }
+import ./access { Curator, Exhibitions }
+import ./fields { Name, Paging }
+
+pub fn add_routes(edit router: http.Router<Text>) {
+  router.read("GET /exhibitions", list_exhibitions)
+  router.query("GET /exhibitions/:id", show_exhibition)
+  router.change("POST /exhibitions", add_exhibition)
+}
+
+data Exhibition is Json, Row { id: Id<Exhibitions>, title: Text, curator_id: Int }
+
+fn list_exhibitions(_: SignedIn<Text>, paging: Paging) -> Page<Exhibition> {
+  db.page<Exhibition>(access.exhibitions(), "id", paging.page())
+}
+
+fn show_exhibition(_: SignedIn<Text>, edit tx: Tx, id: Int) -> Exhibition {
+  error.found(tx.find<Exhibition>(access.exhibitions(), id))
+}
+
+data NewExhibition is Json { title: Name }
+
+fn add_exhibition(curator: Curator, edit tx: Tx, new: NewExhibition) -> Created<Exhibition> {
+  Created(row.required(tx.execute_one<Exhibition>("""
+    insert into {access.exhibitions_to_add(curator)} (title, curator_id)
+    values ({new.title}, {curator.id}) returning *
+    """)))
+}
