@@ -134,3 +134,21 @@ pub fn exhibitions() -> sql.Rows<Exhibitions> { Exhibitions.rows().read_only() }
 pub fn exhibitions_to_add(_: Curator) -> sql.Writable<Exhibitions, sql.Everyone> {
   Exhibitions.rows()
 }
+
+pub type Requests {}
+
+Requests is tables.Shared {
+  name = "request"
+  fixed = ["object_id", "exhibition_id", "starts_on", "ends_on", "lux", "hours_per_day"]
+}
+
+pub Requests is row_ids.Table {
+  Key = Int
+  fn column() -> row_ids.Column { Requests.whole().ids_in("id") }
+}
+
+pub fn requests() -> sql.Rows<Requests> { Requests.rows().read_only() }
+
+pub fn requests_of(curator: Curator) -> sql.Writable<Requests, sql.Everyone> {
+  Requests.rows().restrict_to("curator_id = {curator.id}")
+}

@@ -53,5 +53,27 @@ pub Migrations is db.Schema {
           curator_id bigint not null references account)
         """,
     ),
+    db.step(
+      "create_request",
+      """
+        create table request (
+          id bigserial primary key,
+          object_id bigint not null references object,
+          exhibition_id bigint not null references exhibition,
+          curator_id bigint not null references account,
+          starts_on date not null,
+          ends_on date not null check (starts_on <= ends_on),
+          lux integer not null check (lux > 0),
+          hours_per_day numeric(4, 2) not null check (hours_per_day > 0 and hours_per_day <= 24),
+          status text not null default 'waiting'
+            check (status in ('waiting', 'approved', 'declined', 'withdrawn')),
+          settled_by bigint references account,
+          settled_at timestamptz,
+          check ((status = 'waiting') = (settled_by is null)));
+        create index request_by_object on request (object_id, id);
+        create index request_by_exhibition on request (exhibition_id, id);
+        create index request_by_status on request (status, id)
+        """,
+    ),
   ]
 }

@@ -34,3 +34,7 @@ fn add_exhibition(curator: Curator, edit tx: Tx, new: NewExhibition) -> Created<
     values ({new.title}, {curator.id}) returning *
     """)))
 }
+
+pub fn exists(edit tx: Tx, id: Int) -> Bool {
+  tx.one<Int>("select id from {access.exhibitions()} where id = {id}") is not none
+}

@@ -9,10 +9,9 @@ pub type Name = Text
 // A list's `after` and `limit`, from the query string.
 pub type Paging = owned.Wanted<100>
 
-// The refusal of a body whose field has the id of something that doesn't exist.
-pub fn unknown(field: Literal) -> error.Error {
-  error.with_field(
-    error.bad_request("there's nothing with that {field}", code: "unknown_id"),
-    field,
-  )
+// The refusal of a body whose field has the right type, but a value that can't be used.
+pub fn invalid(field: Literal, problem: Literal) -> error.Error {
+  error.with_field(error.bad_request("{field} {problem}"), field)
 }
+
+pub fn unknown(field: Literal) -> error.Error { invalid(field, "names nothing that exists") }

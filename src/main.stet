@@ -5,6 +5,7 @@ import cores
 import keys
 import settings
 import system
+import zone
 import server/config
 import server/db { Db }
 import server/http
@@ -14,16 +15,19 @@ import ./database
 import ./exhibitions
 import ./locations
 import ./objects
+import ./requests
 
 fn add_routes(edit router: http.Router<Text>) {
   accounts.add_routes(edit router)
   locations.add_routes(edit router)
   objects.add_routes(edit router)
   exhibitions.add_routes(edit router)
+  requests.add_routes(edit router)
   router.health("/healthz", () => true)
 }
 
-// HOSTS lists the names that the server answers to, and DATABASE_URL names the database.
+// HOSTS lists the names that the server answers to, DATABASE_URL names the database, and TZ is
+// the museum's time zone.
 fn main() {
   system.private_file_modes()  // so that this machine's other users can't read what it saves
   host = settings.host("HOST") else "127.0.0.1"
@@ -33,6 +37,7 @@ fn main() {
     fail config.invalid("ADMIN_TOKEN", "it's under 16 bytes, so it could be guessed")
   }
 
+  museum_zone = zone.local(system.time_zone())
   http_config = http.Config { max_body: 65_536, staff_role: access.admin_rank }
 
   // Check the settings first, since a migration can't be undone.
@@ -46,7 +51,7 @@ fn main() {
   // Up to four cores serve requests. They share what's created above, and the database's
   // connections.
   cores.each(config.core_count(port), _ => {
-    with Db = opened {
+    with Db = opened, settings.Given = settings.give(copy museum_zone) {
       http.serve(
         host,
         port,

@@ -59,3 +59,7 @@ fn add_object(registrar: Registrar, edit tx: Tx, new: NewObject) -> Created<Obje
 
   Created(added else fail error.conflict("another object has that number", code: "number_taken"))
 }
+
+pub fn exists(edit tx: Tx, id: Int) -> Bool {
+  tx.one<Int>("select id from {access.objects()} where id = {id}") is not none
+}

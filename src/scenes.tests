@@ -1,6 +1,7 @@
 // Helpers for the tests that run the real server beside an empty database, on a simulated network
 // and clock. Each scene begins on 2027-03-01, just after 09:00 UTC.
 import json
+import time { Date }
 import server/db { Schema }
 import server/scenarios { Reply, TestClient, as_user }
 import server/test_db
@@ -56,4 +57,24 @@ pub fn Museum.add_object(self, number: Str, budget: Int, prior: Int = 0) -> Int 
 
 pub fn Museum.add_exhibition(self, title: Str) -> Int {
   @curator.post("/exhibitions", json.object().put("title", title).finish()).int_at("id")
+}
+
+// Day 1 is the first of March, and the count goes on past either end of the month.
+pub fn march(day: Int) -> Text {
+  date = Date.of(2027, 3, 1)?.plus_days(day - 1) else panic("that's too far from March")
+  "{date}"
+}
+
+// With the defaults, each day is 400 lux-hours.
+pub data Terms { from: Int, to: Int, lux: Int = 50, hours: Str = "8" }
+
+pub fn Museum.request(self, object: Int, exhibition: Int, terms: Terms) -> Reply {
+  @curator.post(
+    "/requests",
+    """
+      \{"object_id": {object}, "exhibition_id": {exhibition},
+        "starts_on": "{march(terms.from)}", "ends_on": "{march(terms.to)}",
+        "lux": {terms.lux}, "hours_per_day": {terms.hours}}
+      """,
+  )
 }

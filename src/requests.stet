@@ -1,0 +1,93 @@
+// Curators' requests to show an object.
+import error
+import json { Json }
+import sql { Row }
+import time { Date }
+import server/db { Page, Tx }
+import server/http { Created, SignedIn }
+import server/row
+import server/row_ids { Id }
+import server/verbs { Verbs }
+import ./access { Curator, Requests }
+import ./calendar
+import ./exhibitions
+import ./fields { Paging }
+import ./light { DailyHours, Lux }
+import ./objects
+
+pub fn add_routes(edit router: http.Router<Text>) {
+  router.read("GET /requests", list_requests)
+  router.query("GET /requests/:id", show_request)
+  router.change("POST /requests", request_showing)
+}
+
+// This also keeps the sum of what's asked of one object from overflowing.
+const max_waiting_per_object = 1000
+
+pub type Status = waiting | approved | declined | withdrawn
+pub Status is Json
+pub Status is Row
+
+pub data Request is Json, Row {
+  id: Id<Requests>,
+  object_id: Int,
+  exhibition_id: Int,
+  curator_id: Int,
+  starts_on: Date,
+  ends_on: Date,
+  lux: Lux,
+  hours_per_day: DailyHours,
+  status: Status,
+  settled_by: Int?,
+  settled_at: Moment?,
+}
+
+data Filter is http.Query {
+  object_id: Int? = none,
+  exhibition_id: Int? = none,
+  status: Status? = none,
+}
+
+fn list_requests(_: SignedIn<Text>, filter: Filter, paging: Paging) -> Page<Request> {
+  var rows = access.requests()
+  if filter.object_id is some(id) { rows = rows.where("object_id = {id}") }
+  if filter.exhibition_id is some(id) { rows = rows.where("exhibition_id = {id}") }
+  if filter.status is some(status) { rows = rows.where("status = {status}") }
+  db.page<Request>(rows, "id", paging.page())
+}
+
+fn show_request(_: SignedIn<Text>, edit tx: Tx, id: Int) -> Request {
+  error.found(tx.find<Request>(access.requests(), id))
+}
+
+data NewRequest is Json {
+  object_id: Int,
+  exhibition_id: Int,
+  starts_on: Date,
+  ends_on: Date,
+  lux: Lux,
+  hours_per_day: DailyHours,
+}
+
+// The budget isn't looked at until the approval, since it may have changed by then.
+fn request_showing(curator: Curator, edit tx: Tx, new: NewRequest) -> Created<Request> {
+  if new.starts_on < calendar.today() { fail fields.invalid("starts_on", "has passed") }
+  if new.ends_on < new.starts_on { fail fields.invalid("ends_on", "is before starts_on") }
+  if not objects.exists(edit tx, new.object_id) { fail fields.unknown("object_id") }
+  if not exhibitions.exists(edit tx, new.exhibition_id) { fail fields.unknown("exhibition_id") }
+
+  waiting = row.required(tx.one<Int>("""
+    select count(*) from {access.requests()} where object_id = {new.object_id} and status = 'waiting'
+    """))
+  if waiting >= max_waiting_per_object {
+    fail error.conflict("too many requests for that object are waiting", code: "too_many_requests")
+  }
+
+  Created(row.required(tx.execute_one<Request>("""
+    insert into {access.requests_of(curator)}
+      (object_id, exhibition_id, curator_id, starts_on, ends_on, lux, hours_per_day)
+    values ({new.object_id}, {new.exhibition_id}, {curator.id}, {new.starts_on}, {new.ends_on},
+      {new.lux}, {new.hours_per_day})
+    returning *
+    """)))
+}
