@@ -9,3 +9,7 @@ limits src/main.stet
   // One file says which rows a statement can reach. Plain SQL can reach any.
   only src/access may use server/tables
   nobody may use db.unchecked
+
+  // What's saved about light is always a stored ledger, as one of its own methods left it.
+  only src/ledger_store may use src/access.periods_to_save, src/ledger.Ledger.new
+  only src/decisions may use src/access.requests_to_settle

@@ -152,3 +152,14 @@ pub fn requests() -> sql.Rows<Requests> { Requests.rows().read_only() }
 pub fn requests_of(curator: Curator) -> sql.Writable<Requests, sql.Everyone> {
   Requests.rows().restrict_to("curator_id = {curator.id}")
 }
+
+// package.stet lets only decisions.stet call this.
+pub fn requests_to_settle() -> sql.Writable<Requests, sql.Everyone> { Requests.rows() }
+
+pub type Periods {}
+Periods is tables.Shared { name = "period" }
+
+pub fn periods() -> sql.Rows<Periods> { Periods.rows().read_only() }
+
+// package.stet lets only ledger_store.stet call this.
+pub fn periods_to_save() -> sql.Writable<Periods, sql.Everyone> { Periods.rows() }

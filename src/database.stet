@@ -75,5 +75,18 @@ pub Migrations is db.Schema {
         create index request_by_status on request (status, id)
         """,
     ),
+    db.step(
+      "create_period",
+      """
+        create table period (
+          object_id bigint not null references object,
+          showing_id bigint not null references request,
+          starts_on date not null,
+          ends_on date not null check (starts_on <= ends_on),
+          lux integer not null check (lux > 0),
+          hours_per_day numeric(4, 2) not null check (hours_per_day > 0 and hours_per_day <= 24),
+          primary key (object_id, starts_on))
+        """,
+    ),
   ]
 }

@@ -11,7 +11,9 @@ import server/db { Db }
 import server/http
 import ./access
 import ./accounts
+import ./budgets
 import ./database
+import ./decisions
 import ./exhibitions
 import ./locations
 import ./objects
@@ -23,6 +25,8 @@ fn add_routes(edit router: http.Router<Text>) {
   objects.add_routes(edit router)
   exhibitions.add_routes(edit router)
   requests.add_routes(edit router)
+  budgets.add_routes(edit router)
+  decisions.add_routes(edit router)
   router.health("/healthz", () => true)
 }
 

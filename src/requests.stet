@@ -12,7 +12,8 @@ import ./access { Curator, Requests }
 import ./calendar
 import ./exhibitions
 import ./fields { Paging }
-import ./light { DailyHours, Lux }
+import ./ledger { Proposal }
+import ./light { DailyHours, Lux, Period }
 import ./objects
 
 pub fn add_routes(edit router: http.Router<Text>) {
@@ -40,6 +41,17 @@ pub data Request is Json, Row {
   status: Status,
   settled_by: Int?,
   settled_at: Moment?,
+}
+
+// Once it's approved, a request's id is its showing's.
+pub fn Request.proposal(self) -> Proposal {
+  :showing(Period {
+    showing_id: @id.value,
+    starts_on: @starts_on,
+    ends_on: @ends_on,
+    lux: @lux,
+    hours_per_day: @hours_per_day,
+  })
 }
 
 data Filter is http.Query {

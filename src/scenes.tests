@@ -78,3 +78,18 @@ pub fn Museum.request(self, object: Int, exhibition: Int, terms: Terms) -> Reply
       """,
   )
 }
+
+pub fn Museum.approve(self, request: Int) -> Reply {
+  @registrar.post("/requests/{request}/approve", "")
+}
+
+// Requests a showing and approves it, and returns its id.
+pub fn Museum.book(self, object: Int, exhibition: Int, terms: Terms) -> Int {
+  @approve(@request(object, exhibition, terms).int_at("id")).int_at("id")
+}
+
+pub fn Museum.light(self, object: Int) -> Text {
+  reply = @curator.get("/objects/{object}/light")
+  (past, booked) = (reply.json_at("past_lux_hours"), reply.json_at("booked_lux_hours"))
+  "{past} past, {booked} booked, {reply.json_at("remaining_lux_hours")} left"
+}

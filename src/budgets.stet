@@ -1,0 +1,35 @@
+// How much light each object has had, and how much it has left.
+import json { Json }
+import server/db { Tx }
+import server/http { SignedIn }
+import server/verbs { Verbs }
+import ./ledger { Ledger }
+import ./ledger_store
+import ./light { Amount, LuxHours, Period }
+
+pub fn add_routes(edit router: http.Router<Text>) {
+  router.query("GET /objects/:id/light", show_light)
+}
+
+data Light is Json {
+  budget_lux_hours: Amount,
+  past_lux_hours: LuxHours,  // This includes today, and the object's prior exposure.
+  booked_lux_hours: LuxHours,
+  remaining_lux_hours: LuxHours,
+  periods: List<Period>,
+}
+
+fn light_of(ledger: Ledger) -> Light {
+  (past, total) = (ledger.prior + ledger.lit_so_far(), ledger.total())
+  Light {
+    budget_lux_hours: ledger.budget,
+    past_lux_hours: past,
+    booked_lux_hours: total - past,
+    remaining_lux_hours: ledger.budget - total,
+    periods: ledger.periods,
+  }
+}
+
+fn show_light(_: SignedIn<Text>, edit tx: Tx, id: Int) -> Light {
+  light_of(ledger_store.load(edit tx, id))
+}

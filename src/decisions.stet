@@ -1,0 +1,32 @@
+// What becomes of a request that's waiting.
+import error
+import server/db { Tx }
+import server/http
+import server/row
+import server/verbs { Verbs }
+import ./access { Registrar }
+import ./ledger_store
+import ./requests { Request, Status }
+
+pub fn add_routes(edit router: http.Router<Text>) {
+  router.change("POST /requests/:id/approve", approve)
+}
+
+fn approve(registrar: Registrar, edit tx: Tx, id: Int) -> Request {
+  request = settle(edit tx, id, :approved, registrar.id)
+  ledger_store.update(edit tx, request.object_id, ledger => ledger.approve(request.proposal()))
+  request
+}
+
+// A request is settled only once.
+fn settle(edit tx: Tx, id: Int, status: Status, by: Int) -> Request {
+  request = error.found(tx.find<Request>(access.requests(), id))
+  if request.status != :waiting {
+    fail error.conflict("the request has already been {request.status}", code: "already_settled")
+  }
+
+  row.required(tx.execute_one<Request>("""
+    update {access.requests_to_settle()} set status = {status}, settled_by = {by}, settled_at = now()
+    where id = {id} returning *
+    """))
+}

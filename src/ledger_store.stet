@@ -1,0 +1,52 @@
+// Loads and saves objects' ledgers. No other module writes a period.
+import error
+import sql { Row }
+import server/db { Tx }
+import ./access
+import ./calendar
+import ./ledger { Ledger, Refusal }
+import ./light { Amount, Period }
+
+data Allowance is Row { id: Int, budget_lux_hours: Amount, prior_lux_hours: Amount }
+data StoredPeriod is Row { object_id: Int, period: Period }
+
+// Fails with 404 if there's no such object.
+pub fn load(edit tx: Tx, object_id: Int) -> Ledger {
+  allowance = error.found(tx.find<Allowance>(access.objects(), object_id))
+  periods = tx.all<Period>(
+    "select * from {access.periods()} where object_id = {object_id} order by starts_on"
+  )
+  Ledger(allowance.budget_lux_hours, allowance.prior_lux_hours, periods, calendar.today())
+}
+
+// Changes an object's ledger and saves the difference, or fails with 409 if the ledger refuses.
+// Transactions are serializable, so if two change one ledger at once, one of them is run again and
+// sees what the other saved.
+pub fn update(edit tx: Tx, object_id: Int, change: fn(edit Ledger) fails Refusal) {
+  before = load(edit tx, object_id)
+  var after = copy before
+  change(edit after) catch refusal { fail explain(refusal) }
+
+  (had, has) = (Set.of(before.periods), Set.of(after.periods))
+  for period in had.difference(has) {
+    tx.must_change("""
+      delete from {access.periods_to_save()}
+      where object_id = {object_id} and starts_on = {period.starts_on}
+      """)
+  }
+
+  for period in has.difference(had) {
+    tx.insert(access.periods_to_save(), StoredPeriod { object_id, period })
+  }
+}
+
+fn explain(refusal: Refusal) -> error.Error {
+  match refusal {
+    :over_budget(excess) =>
+      error.conflict("the object would be {excess} lux-hours over its budget", code: "over_budget")
+    :clash(showing_id) =>
+      error.conflict("showing {showing_id} has the object on some of those days", code: "clash")
+    :day_has_passed => error.conflict("it's too late for those dates", code: "day_has_passed")
+    :showing_is_over => error.conflict("the showing has no days left", code: "showing_is_over")
+  }
+}
