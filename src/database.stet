@@ -1,5 +1,6 @@
 // The tables, and the rules that the database keeps by itself.
 import server/db
+import server/db_rules
 import server/idempotency_sql
 
 pub type Migrations {}
@@ -88,5 +89,25 @@ pub Migrations is db.Schema {
           primary key (object_id, starts_on))
         """,
     ),
+
+    // The ledger has already decided these, so they only stop a bug or another program's write.
+    db_rules.on_insert(
+      "period_is_within_budget",
+      "period",
+      """
+        (select budget_lux_hours - prior_lux_hours from object where object.id = new.object_id)
+          >= (select coalesce(sum(lux * hours_per_day * (ends_on - starts_on + 1)), 0)
+              from period where period.object_id = new.object_id)
+        """,
+    ),
+    db_rules.on_insert(
+      "period_has_its_days_alone",
+      "period",
+      """
+        (select count(*) from period where period.object_id = new.object_id
+          and period.starts_on <= new.ends_on and new.starts_on <= period.ends_on) <= 1
+        """,
+    ),
+    db_rules.on_update("period_is_replaced_not_edited", "period", "false"),
   ]
 }

@@ -1,3 +1,4 @@
+import tasks
 import server/scenarios { day, move_clock }
 import ./scenes { Terms, admin, expect_refusal, hire, open_museum, with_server }
 
@@ -50,5 +51,42 @@ test "a request isn't approved if its days are taken, or its first has passed" {
     move_clock(day)
     expect_refusal(museum.approve(overlapping), "clash")
     expect_refusal(museum.approve(late), "day_has_passed")
+  })
+}
+
+// Each request fits alone. Every run tries another order of the two transactions.
+test "when two registrars approve at once, only what fits is approved" {
+  with_server(() => {
+    museum = open_museum()
+    registrars = [museum.registrar, hire("rob", :registrar).client]
+    (object, exhibition) = (museum.add_object("A", 1000), museum.add_exhibition("Silk"))
+    ids = [2, 10].map(
+      from => museum.request(object, exhibition, Terms { from, to: from + 1 }).int_at("id")
+    )
+
+    replies = simulate(only: [], () => {
+      tasks.map_index(2, i => registrars[i].post("/requests/{ids[i]}/approve", ""))
+    })
+
+    expect replies.count(reply => reply.status() == 200) == 1
+    for reply in replies {
+      if reply.status() != 200 { expect_refusal(reply, "over_budget") }
+    }
+
+    expect museum.light(object) == "0.00 past, 800.00 booked, 200.00 left"
+  })
+}
+
+test "whatever fails, an approval that's retried is counted once" {
+  set_time_limit(5m)
+  with_server(() => {
+    museum = open_museum()
+    (object, exhibition) = (museum.add_object("A", 1000), museum.add_exhibition("Silk"))
+    id = museum.request(object, exhibition, Terms { from: 20, to: 20 }).int_at("id")
+    registrar = museum.registrar.with_header("idempotency-key", "once")
+
+    _ = simulate(() => registrar.post("/requests/{id}/approve", ""))
+    expect registrar.post("/requests/{id}/approve", "").text_at("status") == "approved"
+    expect museum.light(object) == "0.00 past, 400.00 booked, 600.00 left"
   })
 }
