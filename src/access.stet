@@ -68,6 +68,25 @@ pub Curator is verbs.Caller<Text> {
   }
 }
 
+// Someone who may take back a request, or end a showing.
+pub check CuratorOrRegistrar { pub readonly id: Int, is_registrar: Bool }
+
+pub CuratorOrRegistrar is verbs.Caller<Text> {
+  checks = ["curator or registrar"]
+  fn admit(take by: SignedIn<Text>, _given: (), edit _tx: NoDatabase) -> CuratorOrRegistrar {
+    is_registrar = by.role == Int(Role.registrar)
+    role: Role = if is_registrar { :registrar } else { :curator }
+    CuratorOrRegistrar { id: account_as(role, by), is_registrar }
+  }
+}
+
+// A curator may only end what they asked for themselves.
+pub fn CuratorOrRegistrar.check_may_end(self, requested_by: Int) {
+  if not @is_registrar and @id != requested_by {
+    fail error.forbidden("another curator asked for that")
+  }
+}
+
 // ## Tables
 // The museum's staff all work on one collection, so no row has an owner.
 

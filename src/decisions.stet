@@ -4,12 +4,14 @@ import server/db { Tx }
 import server/http
 import server/row
 import server/verbs { Verbs }
-import ./access { Registrar }
+import ./access { CuratorOrRegistrar, Registrar }
 import ./ledger_store
 import ./requests { Request, Status }
 
 pub fn add_routes(edit router: http.Router<Text>) {
   router.change("POST /requests/:id/approve", approve)
+  router.change("POST /requests/:id/decline", decline)
+  router.change("POST /requests/:id/withdraw", withdraw)
 }
 
 fn approve(registrar: Registrar, edit tx: Tx, id: Int) -> Request {
@@ -18,9 +20,18 @@ fn approve(registrar: Registrar, edit tx: Tx, id: Int) -> Request {
   request
 }
 
+fn decline(registrar: Registrar, edit tx: Tx, id: Int) -> Request {
+  settle(edit tx, id, :declined, registrar.id)
+}
+
+fn withdraw(caller: CuratorOrRegistrar, edit tx: Tx, id: Int) -> Request {
+  caller.check_may_end(requests.find(edit tx, id).curator_id)
+  settle(edit tx, id, :withdrawn, caller.id)
+}
+
 // A request is settled only once.
 fn settle(edit tx: Tx, id: Int, status: Status, by: Int) -> Request {
-  request = error.found(tx.find<Request>(access.requests(), id))
+  request = requests.find(edit tx, id)
   if request.status != :waiting {
     fail error.conflict("the request has already been {request.status}", code: "already_settled")
   }

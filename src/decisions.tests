@@ -54,6 +54,46 @@ test "a request isn't approved if its days are taken, or its first has passed" {
   })
 }
 
+test "a request that's declined or withdrawn uses no light, and can't then be approved" {
+  with_server(() => {
+    museum = open_museum()
+    (object, exhibition) = (museum.add_object("A", 5000), museum.add_exhibition("Silk"))
+    ids = [2, 3, 4].map(
+      on => museum.request(object, exhibition, Terms { from: on, to: on }).int_at("id")
+    )
+    expect museum.curator.post("/requests/{ids[0]}/decline", "").status() == 403
+    for other in [hire("carl", :curator), hire("cal", :custodian)] {
+      expect other.client.post("/requests/{ids[0]}/withdraw", "").status() == 403
+    }
+
+    expect museum.registrar.post("/requests/{ids[0]}/decline", "").text_at("status") == "declined"
+    expect museum.curator.post("/requests/{ids[1]}/withdraw", "").text_at("status") == "withdrawn"
+    expect museum.registrar.post("/requests/{ids[2]}/withdraw", "").text_at("status") == "withdrawn"
+    for id in ids { expect_refusal(museum.approve(id), "already_settled") }
+    expect museum.light(object) == "0.00 past, 0.00 booked, 5000.00 left"
+  })
+}
+
+test "when a request is approved and withdrawn at once, its light follows whichever won" {
+  with_server(() => {
+    museum = open_museum()
+    (object, exhibition) = (museum.add_object("A", 400), museum.add_exhibition("Silk"))
+    id = museum.request(object, exhibition, Terms { from: 2, to: 2 }).int_at("id")
+
+    (approval, withdrawal) = simulate(only: [], () => {
+      tasks.all(() => museum.approve(id), () => museum.curator.post("/requests/{id}/withdraw", ""))
+    })
+
+    if approval.status() == 200 {
+      expect_refusal(withdrawal, "already_settled")
+      expect museum.light(object) == "0.00 past, 400.00 booked, 0.00 left"
+    } else {
+      expect withdrawal.status() == 200
+      expect museum.light(object) == "0.00 past, 0.00 booked, 400.00 left"
+    }
+  })
+}
+
 // Each request fits alone. Every run tries another order of the two transactions.
 test "when two registrars approve at once, only what fits is approved" {
   with_server(() => {

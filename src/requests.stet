@@ -68,7 +68,9 @@ fn list_requests(_: SignedIn<Text>, filter: Filter, paging: Paging) -> Page<Requ
   db.page<Request>(rows, "id", paging.page())
 }
 
-fn show_request(_: SignedIn<Text>, edit tx: Tx, id: Int) -> Request {
+fn show_request(_: SignedIn<Text>, edit tx: Tx, id: Int) -> Request { find(edit tx, id) }
+
+pub fn find(edit tx: Tx, id: Int) -> Request {
   error.found(tx.find<Request>(access.requests(), id))
 }
 
