@@ -40,7 +40,7 @@ pub fn update(edit tx: Tx, object_id: Int, change: fn(edit Ledger) fails Refusal
   }
 }
 
-fn explain(refusal: Refusal) -> error.Error {
+pub fn explain(refusal: Refusal) -> error.Error {
   match refusal {
     :over_budget(excess) =>
       error.conflict("the object would be {excess} lux-hours over its budget", code: "over_budget")

@@ -18,6 +18,7 @@ import ./exhibitions
 import ./locations
 import ./objects
 import ./requests
+import ./showings
 
 fn add_routes(edit router: http.Router<Text>) {
   accounts.add_routes(edit router)
@@ -27,6 +28,7 @@ fn add_routes(edit router: http.Router<Text>) {
   requests.add_routes(edit router)
   budgets.add_routes(edit router)
   decisions.add_routes(edit router)
+  showings.add_routes(edit router)
   router.health("/healthz", () => true)
 }
 
