@@ -109,5 +109,13 @@ pub Migrations is db.Schema {
         """,
     ),
     db_rules.on_update("period_is_replaced_not_edited", "period", "false"),
+
+    db.step(
+      "add_request_amends",
+      """
+        alter table request add column amends bigint references request;
+        create unique index one_waiting_change on request (amends) where status = 'waiting'
+        """,
+    ),
   ]
 }

@@ -29,6 +29,13 @@ fn withdraw(caller: CuratorOrRegistrar, edit tx: Tx, id: Int) -> Request {
   settle(edit tx, id, :withdrawn, caller.id)
 }
 
+// A change was asked of the showing as it was, so it mustn't undo a later closing.
+pub fn withdraw_change(edit tx: Tx, caller: CuratorOrRegistrar, showing_id: Int) {
+  if requests.waiting_change(edit tx, showing_id) is some(id) {
+    _ = settle(edit tx, id, :withdrawn, caller.id)
+  }
+}
+
 // A request is settled only once.
 fn settle(edit tx: Tx, id: Int, status: Status, by: Int) -> Request {
   request = requests.find(edit tx, id)

@@ -1,4 +1,4 @@
-// Curators' requests to show an object.
+// Curators' requests to show an object, or to change a showing.
 import error
 import json { Json }
 import sql { Row }
@@ -34,6 +34,7 @@ pub data Request is Json, Row {
   object_id: Int,
   exhibition_id: Int,
   curator_id: Int,
+  amends: Int?,  // The showing that this would change, if it isn't for a new one.
   starts_on: Date,
   ends_on: Date,
   lux: Lux,
@@ -43,15 +44,17 @@ pub data Request is Json, Row {
   settled_at: Moment?,
 }
 
-// Once it's approved, a request's id is its showing's.
+// A new showing takes the id of its request.
 pub fn Request.proposal(self) -> Proposal {
-  :showing(Period {
-    showing_id: @id.value,
+  wanted = Period {
+    showing_id: @amends else @id.value,
     starts_on: @starts_on,
     ends_on: @ends_on,
     lux: @lux,
     hours_per_day: @hours_per_day,
-  })
+  }
+
+  if @amends is none { :showing(wanted) } else { :change(wanted) }
 }
 
 data Filter is http.Query {
@@ -74,7 +77,7 @@ pub fn find(edit tx: Tx, id: Int) -> Request {
   error.found(tx.find<Request>(access.requests(), id))
 }
 
-data NewRequest is Json {
+pub data NewRequest is Json {
   object_id: Int,
   exhibition_id: Int,
   starts_on: Date,
@@ -89,7 +92,10 @@ fn request_showing(curator: Curator, edit tx: Tx, new: NewRequest) -> Created<Re
   if new.ends_on < new.starts_on { fail fields.invalid("ends_on", "is before starts_on") }
   if not objects.exists(edit tx, new.object_id) { fail fields.unknown("object_id") }
   if not exhibitions.exists(edit tx, new.exhibition_id) { fail fields.unknown("exhibition_id") }
+  Created(add(edit tx, curator, new, amends: none))
+}
 
+pub fn add(edit tx: Tx, curator: Curator, new: NewRequest, amends: Int?) -> Request {
   waiting = row.required(tx.one<Int>("""
     select count(*) from {access.requests()} where object_id = {new.object_id} and status = 'waiting'
     """))
@@ -97,11 +103,18 @@ fn request_showing(curator: Curator, edit tx: Tx, new: NewRequest) -> Created<Re
     fail error.conflict("too many requests for that object are waiting", code: "too_many_requests")
   }
 
-  Created(row.required(tx.execute_one<Request>("""
+  row.required(tx.execute_one<Request>("""
     insert into {access.requests_of(curator)}
-      (object_id, exhibition_id, curator_id, starts_on, ends_on, lux, hours_per_day)
-    values ({new.object_id}, {new.exhibition_id}, {curator.id}, {new.starts_on}, {new.ends_on},
-      {new.lux}, {new.hours_per_day})
+      (object_id, exhibition_id, curator_id, amends, starts_on, ends_on, lux, hours_per_day)
+    values ({new.object_id}, {new.exhibition_id}, {curator.id}, {amends}, {new.starts_on},
+      {new.ends_on}, {new.lux}, {new.hours_per_day})
     returning *
-    """)))
+    """))
+}
+
+// The id of the request to change a showing that's waiting, if there is one.
+pub fn waiting_change(edit tx: Tx, showing_id: Int) -> Int? {
+  tx.one<Int>(
+    "select id from {access.requests()} where amends = {showing_id} and status = 'waiting'"
+  )
 }

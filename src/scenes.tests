@@ -93,3 +93,7 @@ pub fn Museum.light(self, object: Int) -> Text {
   (past, booked) = (reply.json_at("past_lux_hours"), reply.json_at("booked_lux_hours"))
   "{past} past, {booked} booked, {reply.json_at("remaining_lux_hours")} left"
 }
+
+pub fn Museum.request_change(self, showing: Int, body: Str) -> Reply {
+  @curator.post("/showings/{showing}/changes", body)
+}

@@ -1,19 +1,22 @@
-// A showing is an approved request, and has its id. It can be cancelled or closed early.
+// A showing is an approved request, and has its id. It can be changed, cancelled or closed early.
 import error
 import json { Json }
 import time { Date }
 import server/db { Tx }
-import server/http { SignedIn }
+import server/http { Created, SignedIn }
 import server/row_ids { Id }
 import server/verbs { Verbs }
-import ./access { CuratorOrRegistrar, Requests }
+import ./access { Curator, CuratorOrRegistrar, Requests }
+import ./calendar
+import ./decisions
 import ./fields
 import ./ledger_store
-import ./light { LuxHours, Period }
-import ./requests { Request }
+import ./light { DailyHours, Lux, LuxHours, Period }
+import ./requests { NewRequest, Request }
 
 pub fn add_routes(edit router: http.Router<Text>) {
   router.query("GET /showings/:id", show_showing)
+  router.change("POST /showings/:id/changes", request_change)
   router.change("POST /showings/:id/close", close_early)
   router.change("POST /showings/:id/cancel", cancel)
 }
@@ -21,7 +24,7 @@ pub fn add_routes(edit router: http.Router<Text>) {
 // Returns the request that began the showing.
 fn find(edit tx: Tx, id: Int) -> Request {
   request = requests.find(edit tx, id)
-  if request.status != :approved { fail error.not_found() }
+  if request.status != :approved or request.amends is not none { fail error.not_found() }
   request
 }
 
@@ -66,6 +69,35 @@ fn show_showing(_: SignedIn<Text>, edit tx: Tx, id: Int) -> Showing {
   view(edit tx, showing)
 }
 
+// What's left out stays as it is.
+data Change is Json { ends_on: Date? = none, lux: Lux? = none, hours_per_day: DailyHours? = none }
+
+// This makes a request, which a registrar approves or declines like any other.
+fn request_change(curator: Curator, edit tx: Tx, id: Int, change: Change) -> Created<Request> {
+  if change == (Change {}) { fail error.bad_request("give ends_on, lux or hours_per_day") }
+  showing = find(edit tx, id)
+  terms = current_terms(edit tx, showing)
+  if requests.waiting_change(edit tx, id) is some(other) {
+    fail error.conflict("request {other} is waiting to change that showing", code: "change_waiting")
+  }
+
+  ends_on = change.ends_on else terms.ends_on
+  if ends_on < terms.starts_on { fail fields.invalid("ends_on", "is too early") }
+  to_come = Period { ..terms, ends_on }.after(calendar.today())
+    else fail fields.invalid("ends_on", "must be after today")
+
+  new = NewRequest {
+    object_id: showing.object_id,
+    exhibition_id: showing.exhibition_id,
+    starts_on: to_come.starts_on,
+    ends_on,
+    lux: change.lux else terms.lux,
+    hours_per_day: change.hours_per_day else terms.hours_per_day,
+  }
+
+  Created(requests.add(edit tx, curator, new, amends: id))
+}
+
 data Closing is Json { last_day: Date }
 
 fn close_early(caller: CuratorOrRegistrar, edit tx: Tx, id: Int, closing: Closing) -> Showing {
@@ -90,5 +122,6 @@ fn end(caller: CuratorOrRegistrar, edit tx: Tx, id: Int, last_day: Date?) -> Sho
     ledger.close(id, last_day else ledger.today)
   })
 
+  decisions.withdraw_change(edit tx, caller, id)
   view(edit tx, showing)
 }

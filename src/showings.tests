@@ -1,3 +1,4 @@
+import tasks
 import server/scenarios { day, move_clock }
 import ./scenes { Terms, expect_refusal, hire, open_museum, with_server }
 
@@ -35,5 +36,78 @@ test "a showing that has opened keeps the days that were lit, however it ends" {
     move_clock(day)
     expect museum.curator.get("/showings/{id}").text_at("stage") == "over"
     expect museum.light(object) == "1200.00 past, 0.00 booked, 2800.00 left"
+  })
+}
+
+test "extending or brightening needs an approval, which faces the budget" {
+  with_server(() => {
+    museum = open_museum()
+    (object, exhibition) = (museum.add_object("A", 4400), museum.add_exhibition("Silk"))
+    id = museum.book(object, exhibition, Terms { from: 2, to: 11 })
+    for body in [`{"ends_on":"2027-03-13"}`, `{"lux":56}`, `{"hours_per_day":8.81}`] {
+      change = museum.request_change(id, body).int_at("id")
+      expect_refusal(museum.request_change(id, body), "change_waiting")
+      expect_refusal(museum.approve(change), "over_budget")
+      expect museum.registrar.post("/requests/{change}/decline", "").status() == 200
+    }
+
+    change = museum.request_change(id, `{"ends_on":"2027-03-12"}`).int_at("id")
+    expect museum.light(object) == "0.00 past, 4000.00 booked, 400.00 left"
+    expect museum.approve(change).int_at("amends") == id
+    expect museum.light(object) == "0.00 past, 4400.00 booked, 0.00 left"
+    expect museum.curator.get("/showings/{change}").status() == 404
+  })
+}
+
+test "a change takes effect on the day after it's approved, however long it waited" {
+  with_server(() => {
+    museum = open_museum()
+    (object, exhibition) = (museum.add_object("A", 4000), museum.add_exhibition("Silk"))
+    id = museum.book(object, exhibition, Terms { from: 1, to: 10 })
+    for body in [`{}`, `{"ends_on":"2027-03-01"}`, `{"ends_on":"2027-02-01"}`] {
+      expect museum.request_change(id, body).status() == 400
+    }
+
+    change = museum.request_change(id, `{"lux":25}`).int_at("id")
+    move_clock(day * 4)
+    expect museum.approve(change).status() == 200
+    expect museum.light(object) == "2000.00 past, 1000.00 booked, 1000.00 left"
+    expect museum.curator.get("/showings/{id}").text_at("periods.1.starts_on") == "2027-03-06"
+  })
+}
+
+test "a change doesn't bring back a showing that has been closed or is over" {
+  with_server(() => {
+    museum = open_museum()
+    (object, exhibition) = (museum.add_object("A", 50_000), museum.add_exhibition("Silk"))
+    id = museum.book(object, exhibition, Terms { from: 1, to: 10 })
+    brighter = museum.request_change(id, `{"lux":60}`).int_at("id")
+    expect museum.curator.post("/showings/{id}/close", `{"last_day":"2027-03-02"}`).status() == 200
+    expect_refusal(museum.approve(brighter), "already_settled")
+
+    longer = museum.request_change(id, `{"ends_on":"2027-03-20"}`).int_at("id")
+    move_clock(day * 2)
+    expect_refusal(museum.approve(longer), "showing_is_over")
+    expect museum.light(object) == "800.00 past, 0.00 booked, 49200.00 left"
+  })
+}
+
+test "when an extension and a new showing are approved at once, only one gets the last light" {
+  with_server(() => {
+    museum = open_museum()
+    registrars = [museum.registrar, hire("rob", :registrar).client]
+    (object, exhibition) = (museum.add_object("A", 800), museum.add_exhibition("Silk"))
+    showing = museum.book(object, exhibition, Terms { from: 1, to: 1 })
+    ids = [
+      museum.request_change(showing, `{"ends_on":"2027-03-02"}`).int_at("id"),
+      museum.request(object, exhibition, Terms { from: 9, to: 9 }).int_at("id"),
+    ]
+
+    statuses = simulate(only: [], () => {
+      tasks.map_index(2, i => registrars[i].post("/requests/{ids[i]}/approve", "").status())
+    })
+
+    expect statuses.sorted() == [200, 409]
+    expect museum.light(object) == "400.00 past, 400.00 booked, 0.00 left"
   })
 }
