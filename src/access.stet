@@ -138,7 +138,10 @@ pub Objects is row_ids.Table {
 
 pub fn objects() -> sql.Rows<Objects> { Objects.rows().read_only() }
 
-pub fn objects_to_manage(_: Registrar) -> sql.Writable<Objects, sql.Everyone> { Objects.rows() }
+pub fn objects_to_add(_: Registrar) -> sql.Writable<Objects, sql.Everyone> { Objects.rows() }
+
+// package.stet says which modules may call this.
+pub fn objects_to_save() -> sql.Writable<Objects, sql.Everyone> { Objects.rows() }
 
 pub type Exhibitions {}
 Exhibitions is tables.Shared { name = "exhibition" }

@@ -3,12 +3,14 @@ import json { Json }
 import server/db { Tx }
 import server/http { SignedIn }
 import server/verbs { Verbs }
+import ./access { Registrar }
 import ./ledger { Ledger }
 import ./ledger_store
 import ./light { Amount, LuxHours, Period }
 
 pub fn add_routes(edit router: http.Router<Text>) {
   router.query("GET /objects/:id/light", show_light)
+  router.change("PATCH /objects/:id/light", reassess)
 }
 
 data Light is Json {
@@ -31,5 +33,18 @@ fn light_of(ledger: Ledger) -> Light {
 }
 
 fn show_light(_: SignedIn<Text>, edit tx: Tx, id: Int) -> Light {
+  light_of(ledger_store.load(edit tx, id))
+}
+
+// What's left out stays as it is.
+data Assessment is Json { budget_lux_hours: Amount? = none, prior_lux_hours: Amount? = none }
+
+fn reassess(_: Registrar, edit tx: Tx, id: Int, new: Assessment) -> Light {
+  ledger_store.update(edit tx, id, ledger => {
+    (budget, prior) =
+      (new.budget_lux_hours else ledger.budget, new.prior_lux_hours else ledger.prior)
+    ledger.reassess(budget, prior)
+  })
+
   light_of(ledger_store.load(edit tx, id))
 }

@@ -8,6 +8,7 @@ pub type Refusal =
   | clash(showing_id: Int)
   | day_has_passed
   | showing_is_over
+  | light_is_booked(excess: LuxHours)
 
 // What a curator asks for. A change replaces the days that its showing has after today.
 pub type Proposal = showing(Period) | change(Period)
@@ -121,6 +122,23 @@ pub fn Ledger.approve(edit self, proposal: Proposal) {
       self = changed
     }
   }
+}
+
+// Sets the budget and the prior exposure. They may put the object over budget, since that can be
+// the truth, but only once it has no light booked after today.
+pub fn Ledger.reassess(edit self, budget: Amount, prior: Amount) {
+  claim succeeds
+    == (prior.units + all_light(@periods) <= budget.units
+      or every period in @periods { period.ends_on <= @today })
+  claim self == if succeeds { Ledger { ..old self, budget, prior } } else { old self }
+
+  excess = @total() - @prior + prior - budget
+  if excess > 0 and @periods.any(period => period.ends_on > @today) {
+    fail Refusal.light_is_booked(excess)
+  }
+
+  @budget = budget
+  @prior = prior
 }
 
 // Adds a period to the object's showings.

@@ -1,4 +1,4 @@
-// Loads and saves objects' ledgers. No other module writes a period.
+// Loads and saves objects' ledgers. No other module writes a period, or changes a budget.
 import error
 import sql { Row }
 import server/db { Tx }
@@ -27,6 +27,13 @@ pub fn update(edit tx: Tx, object_id: Int, change: fn(edit Ledger) fails Refusal
   var after = copy before
   change(edit after) catch refusal { fail explain(refusal) }
 
+  if (after.budget, after.prior) != (before.budget, before.prior) {
+    tx.must_change("""
+      update {access.objects_to_save()}
+      set budget_lux_hours = {after.budget}, prior_lux_hours = {after.prior} where id = {object_id}
+      """)
+  }
+
   (had, has) = (Set.of(before.periods), Set.of(after.periods))
   for period in had.difference(has) {
     tx.must_change("""
@@ -46,6 +53,10 @@ pub fn explain(refusal: Refusal) -> error.Error {
       error.conflict("the object would be {excess} lux-hours over its budget", code: "over_budget")
     :clash(showing_id) =>
       error.conflict("showing {showing_id} has the object on some of those days", code: "clash")
+    :light_is_booked(excess) => error.conflict(
+      "the object would be {excess} lux-hours over its budget, so first cancel or close its showings",
+      code: "light_is_booked",
+    )
     :day_has_passed => error.conflict("it's too late for those dates", code: "day_has_passed")
     :showing_is_over => error.conflict("the showing has no days left", code: "showing_is_over")
   }

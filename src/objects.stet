@@ -50,7 +50,7 @@ data NewObject is Json {
 fn add_object(registrar: Registrar, edit tx: Tx, new: NewObject) -> Created<Object> {
   if not locations.exists(edit tx, new.location_id) { fail fields.unknown("location_id") }
   added = tx.execute_one<Object>("""
-    insert into {access.objects_to_manage(registrar)}
+    insert into {access.objects_to_add(registrar)}
       (accession_number, title, location_id, budget_lux_hours, prior_lux_hours)
     values ({new.accession_number}, {new.title}, {new.location_id}, {new.budget_lux_hours},
       {new.prior_lux_hours})
