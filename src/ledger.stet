@@ -69,8 +69,26 @@ pub fn Ledger.current_terms(self, showing_id: Int) -> Period? {
     .max_by(period => period.ends_on)
 }
 
+// How far over its budget these would put the object, if they would. A change that saves light
+// frees none here, since it may be approved last or not at all.
+pub fn Ledger.excess_with(self, proposals: [Proposal]) -> LuxHours? {
+  spec asked = @lifetime_light() + proposals.sum(proposal => max(@added_light(proposal), 0))
+  claim (result is not none) == (asked > @budget.units)
+  claim if result is some(excess) { excess.units == asked - @budget.units }
+
+  var total = @total()
+  for at, proposal in proposals {
+    invariant total.units
+      == @lifetime_light() + proposals[..at].sum(each_one => max(@added_light(each_one), 0))
+
+    total += max(@increase(proposal), 0)
+  }
+
+  if total > @budget { total - @budget } else { none }
+}
+
 // How much approving this would add to the total. For a change, that may be less than nothing.
-pub fn Ledger.increase(self, proposal: Proposal) -> LuxHours {
+fn Ledger.increase(self, proposal: Proposal) -> LuxHours {
   claim result.units == @added_light(proposal)
 
   match proposal {

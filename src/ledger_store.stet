@@ -12,11 +12,24 @@ data StoredPeriod is Row { object_id: Int, period: Period }
 
 // Fails with 404 if there's no such object.
 pub fn load(edit tx: Tx, object_id: Int) -> Ledger {
-  allowance = error.found(tx.find<Allowance>(access.objects(), object_id))
-  periods = tx.all<Period>(
-    "select * from {access.periods()} where object_id = {object_id} order by starts_on"
-  )
-  Ledger(allowance.budget_lux_hours, allowance.prior_lux_hours, periods, calendar.today())
+  error.found(load_all(edit tx, [object_id]).swap_remove(object_id))
+}
+
+// Returns the ledgers of those objects that exist, by their ids.
+pub fn load_all(edit tx: Tx, object_ids: [Int]) -> Map<Int, Ledger> {
+  allowances = tx.all<Allowance>("""
+    select id, budget_lux_hours, prior_lux_hours from {access.objects()} where id = any({object_ids})
+    """)
+  stored = tx.all<StoredPeriod>("""
+    select * from {access.periods()} where object_id = any({object_ids}) order by starts_on
+    """)
+    .group_by(row => row.object_id)
+
+  today = calendar.today()
+  Map.of(allowances, object => {
+    periods = stored.get(object.id)?.map(row => row.period) else []
+    (object.id, Ledger(object.budget_lux_hours, object.prior_lux_hours, periods, today))
+  })
 }
 
 // Changes an object's ledger and saves the difference, or fails with 409 if the ledger refuses.

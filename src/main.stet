@@ -15,6 +15,7 @@ import ./budgets
 import ./database
 import ./decisions
 import ./exhibitions
+import ./forecast
 import ./locations
 import ./objects
 import ./requests
@@ -29,6 +30,7 @@ fn add_routes(edit router: http.Router<Text>) {
   budgets.add_routes(edit router)
   decisions.add_routes(edit router)
   showings.add_routes(edit router)
+  forecast.add_routes(edit router)
   router.health("/healthz", () => true)
 }
 

@@ -1,0 +1,76 @@
+// Which of the objects requested for an exhibition would go over budget.
+import error
+import json { Json }
+import sql { Row }
+import server/db { Tx }
+import server/http
+import server/verbs { Verbs }
+import ./access { Registrar }
+import ./exhibitions
+import ./ledger { Ledger }
+import ./ledger_store
+import ./light { Amount, LuxHours }
+import ./requests { Request }
+
+pub fn add_routes(edit router: http.Router<Text>) {
+  router.query("GET /exhibitions/:id/over-budget", list_over_budget)
+}
+
+data Options is http.Query { count_waiting_elsewhere: Bool = false }
+
+data Overrun is Json {
+  object_id: Int,
+  accession_number: Text,
+  title: Text,
+  request_ids: List<Int>,  // The waiting requests that were counted.
+  budget_lux_hours: Amount,
+  committed_lux_hours: LuxHours,  // Prior exposure and every approved showing.
+  requested_lux_hours: LuxHours,
+  excess_lux_hours: LuxHours,
+}
+
+data Overruns is Json { items: List<Overrun> }
+data Label is Row { id: Int, accession_number: Text, title: Text }
+
+fn list_over_budget(_: Registrar, edit tx: Tx, id: Int, options: Options) -> Overruns {
+  if not exhibitions.exists(edit tx, id) { fail error.not_found() }
+  objects = tx.all<Label>("""
+    select id, accession_number, title from {access.objects()}
+    where id in (
+      select object_id from {access.requests()} where exhibition_id = {id} and status = 'waiting')
+    order by id
+    """)
+
+  object_ids = objects.map(object => object.id)
+  ledgers = ledger_store.load_all(edit tx, object_ids)
+  waiting = tx.all<Request>("""
+    select * from {access.requests()}
+    where object_id = any({object_ids}) and status = 'waiting'
+      and (exhibition_id = {id} or {options.count_waiting_elsewhere})
+    order by id
+    """)
+    .group_by(request => request.object_id)
+
+  Overruns {
+    items: objects.filter_map(object => {
+      ledger = ledgers.get(object.id) else panic("the object was read in the same snapshot")
+      asked = waiting.get(object.id) else panic("the object was found by a waiting request")
+      overrun(object, ledger, asked)
+    }),
+  }
+}
+
+fn overrun(object: Label, ledger: Ledger, asked: [Request]) -> Overrun? {
+  excess = try ledger.excess_with(asked.map(request => request.proposal()))
+  committed = ledger.total()
+  Overrun {
+    object_id: object.id,
+    accession_number: object.accession_number,
+    title: object.title,
+    request_ids: asked.map(request => request.id.value),
+    budget_lux_hours: ledger.budget,
+    committed_lux_hours: committed,
+    requested_lux_hours: ledger.budget + excess - committed,
+    excess_lux_hours: excess,
+  }
+}
