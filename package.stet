@@ -15,3 +15,4 @@ limits src/main.stet
   only src/ledger_store may use src/access.objects_to_save
   only src/objects may use src/access.objects_to_add
   only src/decisions may use src/access.requests_to_settle
+  only src/handovers may use src/access.handovers_to_save

@@ -6,6 +6,7 @@ import json { Json }
 import keys
 import sql { Row }
 import server/auth
+import server/db { Tx }
 import server/http { SignedIn }
 import server/row_ids { Id }
 import server/tables
@@ -85,6 +86,28 @@ pub fn CuratorOrRegistrar.check_may_end(self, requested_by: Int) {
   if not @is_registrar and @id != requested_by {
     fail error.forbidden("another curator asked for that")
   }
+}
+
+// Someone who may open or cancel a handover.
+pub check CustodianOrRegistrar { pub readonly id: Int, is_registrar: Bool, location_ids: List<Int> }
+
+pub CustodianOrRegistrar is verbs.Caller<Text> {
+  checks = ["custodian or registrar"]
+  fn admit(take by: SignedIn<Text>, _given: (), edit tx: Tx) -> CustodianOrRegistrar {
+    is_registrar = by.role == Int(Role.registrar)
+    id = account_as(if is_registrar { :registrar } else { :custodian }, by)
+    CustodianOrRegistrar { id, is_registrar, location_ids: locations_kept_by(edit tx, id) }
+  }
+}
+
+pub fn CustodianOrRegistrar.check_may_arrange(self, from: Int, to: Int) {
+  if not (@is_registrar or @location_ids.has(from) or @location_ids.has(to)) {
+    fail error.forbidden("you look after neither of those locations")
+  }
+}
+
+fn locations_kept_by(edit tx: Tx, custodian_id: Int) -> List<Int> {
+  tx.all<Int>("select location_id from {custody()} where custodian_id = {custodian_id}")
 }
 
 // ## Tables
@@ -185,3 +208,20 @@ pub fn periods() -> sql.Rows<Periods> { Periods.rows().read_only() }
 
 // package.stet lets only ledger_store.stet call this.
 pub fn periods_to_save() -> sql.Writable<Periods, sql.Everyone> { Periods.rows() }
+
+pub type Handovers {}
+
+Handovers is tables.Shared {
+  name = "handover"
+  fixed = ["object_id", "from_location_id", "to_location_id"]
+}
+
+pub Handovers is row_ids.Table {
+  Key = Int
+  fn column() -> row_ids.Column { Handovers.whole().ids_in("id") }
+}
+
+pub fn handovers() -> sql.Rows<Handovers> { Handovers.rows().read_only() }
+
+// package.stet lets only handovers.stet call this.
+pub fn handovers_to_save() -> sql.Writable<Handovers, sql.Everyone> { Handovers.rows() }

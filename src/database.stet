@@ -117,5 +117,26 @@ pub Migrations is db.Schema {
         create unique index one_waiting_change on request (amends) where status = 'waiting'
         """,
     ),
+
+    db.step(
+      "create_handover",
+      """
+        create table handover (
+          id bigserial primary key,
+          object_id bigint not null references object,
+          from_location_id bigint not null references location,
+          to_location_id bigint not null references location,
+          opened_by bigint not null references account,
+          status text not null default 'open' check (status in ('open', 'completed', 'cancelled')),
+          released_by bigint references account,
+          received_by bigint references account,
+          closed_at timestamptz,
+          check (from_location_id <> to_location_id),
+          check (released_by <> received_by),
+          check ((status = 'completed') = (released_by is not null and received_by is not null)));
+        create index handover_by_object on handover (object_id, id);
+        create unique index one_open_handover on handover (object_id) where status = 'open'
+        """,
+    ),
   ]
 }

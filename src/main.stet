@@ -16,6 +16,7 @@ import ./database
 import ./decisions
 import ./exhibitions
 import ./forecast
+import ./handovers
 import ./locations
 import ./objects
 import ./requests
@@ -31,6 +32,7 @@ fn add_routes(edit router: http.Router<Text>) {
   decisions.add_routes(edit router)
   showings.add_routes(edit router)
   forecast.add_routes(edit router)
+  handovers.add_routes(edit router)
   router.health("/healthz", () => true)
 }
 

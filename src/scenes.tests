@@ -97,3 +97,20 @@ pub fn Museum.light(self, object: Int) -> Text {
 pub fn Museum.request_change(self, showing: Int, body: Str) -> Reply {
   @curator.post("/showings/{showing}/changes", body)
 }
+
+// Hires a custodian who looks after these locations.
+pub fn Museum.add_keeper(self, name: Str, locations: [Int]) -> Person {
+  keeper = hire(name, :custodian)
+  for id in locations {
+    expect @registrar.put("/locations/{id}/custodians/{keeper.id}", "").status() == 204
+  }
+
+  keeper
+}
+
+pub fn send_to(client: TestClient, object: Int, to: Int) -> Reply {
+  client.post(
+    "/handovers",
+    json.object().put("object_id", object).put("to_location_id", to).finish(),
+  )
+}
