@@ -69,6 +69,16 @@ pub Curator is verbs.Caller<Text> {
   }
 }
 
+pub check Custodian { pub readonly id: Int, pub readonly location_ids: List<Int> }
+
+pub Custodian is verbs.Caller<Text> {
+  checks = ["custodian"]
+  fn admit(take by: SignedIn<Text>, _given: (), edit tx: Tx) -> Custodian {
+    id = account_as(:custodian, by)
+    Custodian { id, location_ids: locations_kept_by(edit tx, id) }
+  }
+}
+
 // Someone who may take back a request, or end a showing.
 pub check CuratorOrRegistrar { pub readonly id: Int, is_registrar: Bool }
 

@@ -138,5 +138,21 @@ pub Migrations is db.Schema {
         create unique index one_open_handover on handover (object_id) where status = 'open'
         """,
     ),
+
+    db_rules.on_update(
+      "object_moves_by_handover",
+      "object",
+      """
+        new.location_id = old.location_id or exists (
+          select 1 from handover
+          where handover.object_id = new.id
+            and handover.from_location_id = old.location_id
+            and handover.to_location_id = new.location_id
+            and handover.id = (
+              select max(done.id) from handover done
+              where done.object_id = new.id and done.status = 'completed'))
+        """,
+    ),
+    db_rules.on_update("closed_handover_is_final", "handover", "old.status = 'open'"),
   ]
 }

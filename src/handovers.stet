@@ -8,15 +8,17 @@ import server/http { Created, SignedIn }
 import server/row
 import server/row_ids { Id }
 import server/verbs { Verbs }
-import ./access { CustodianOrRegistrar, Handovers }
+import ./access { Custodian, CustodianOrRegistrar, Handovers }
 import ./fields { Paging }
 import ./locations
-import ./signing { Sheet, Status }
+import ./signing { Refusal, Sheet, Side, Signer, Status }
 
 pub fn add_routes(edit router: http.Router<Text>) {
   router.read("GET /handovers", list_handovers)
   router.query("GET /handovers/:id", show_handover)
   router.change("POST /handovers", open_handover)
+  router.change("POST /handovers/:id/release", release)
+  router.change("POST /handovers/:id/receive", receive)
   router.change("POST /handovers/:id/cancel", cancel)
 }
 
@@ -66,12 +68,44 @@ fn open_handover(caller: CustodianOrRegistrar, edit tx: Tx, new: NewHandover) ->
     """)))
 }
 
+fn release(custodian: Custodian, edit tx: Tx, id: Int) -> Handover {
+  sign(custodian, edit tx, id, :release)
+}
+
+fn receive(custodian: Custodian, edit tx: Tx, id: Int) -> Handover {
+  sign(custodian, edit tx, id, :receive)
+}
+
+fn sign(custodian: Custodian, edit tx: Tx, id: Int, side: Side) -> Handover {
+  handover = find(edit tx, id)
+  signer = Signer { id: custodian.id, location_ids: custodian.location_ids }
+  sheet = handover.sheet.value.signed(side, signer) catch refusal { fail explain(refusal) }
+  if sheet.status == :completed { move_object(edit tx, handover.object_id, sheet) }
+  save(edit tx, id, sheet)
+}
+
+// No other statement changes an object's location.
+fn move_object(edit tx: Tx, object_id: Int, sheet: Sheet) {
+  proved require sheet.is_signed_by_two()
+
+  tx.must_change("""
+    update {access.objects_to_save()} set location_id = {sheet.to_location_id} where id = {object_id}
+    """)
+}
+
+fn explain(refusal: Refusal) -> error.Error {
+  match refusal {
+    :not_their_location => error.forbidden("you don't look after that location")
+    :not_open => error.conflict("the handover isn't open", code: "not_open")
+    :already_signed => error.conflict("that side has already signed", code: "already_signed")
+    :same_person => error.conflict("someone else has to sign for this side", code: "same_person")
+  }
+}
+
 fn cancel(caller: CustodianOrRegistrar, edit tx: Tx, id: Int) -> Handover {
   sheet = find(edit tx, id).sheet.value
   caller.check_may_arrange(sheet.from_location_id, sheet.to_location_id)
-  if sheet.status != :open {
-    fail error.conflict("the handover isn't open", code: "not_open")
-  }
+  if sheet.status != :open { fail explain(:not_open) }
 
   save(edit tx, id, Sheet { ..sheet, status: :cancelled })
 }

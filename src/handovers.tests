@@ -1,3 +1,4 @@
+import tasks
 import server/scenarios
 import ./scenes { add_place, expect_refusal, open_museum, send_to, with_server }
 
@@ -34,5 +35,81 @@ test "an object has one open handover, which goes from where it is to somewhere 
     id = send_to(museum.registrar, object, gallery).int_at("id")
     expect museum.curator.get("/handovers/{id}").int_at("from_location_id") == museum.store
     expect_refusal(send_to(museum.registrar, object, gallery), "handover_open")
+  })
+}
+
+test "an object moves only once both custodians have signed" {
+  with_server(() => {
+    museum = open_museum()
+    (object, gallery) = (museum.add_object("A", 1), add_place(museum.registrar, "Gallery"))
+    sam = museum.add_keeper("sam", [museum.store, gallery])
+    gus = museum.add_keeper("gus", [gallery])
+    id = send_to(museum.registrar, object, gallery).int_at("id")
+
+    expect gus.sign(id, "release").status() == 403
+    expect museum.registrar.post("/handovers/{id}/release", "").status() == 403
+    expect sam.sign(id, "release").text_at("status") == "open"
+    expect_refusal(sam.sign(id, "release"), "already_signed")
+    expect_refusal(sam.sign(id, "receive"), "same_person")
+    expect museum.location_of(object) == museum.store
+
+    expect gus.sign(id, "receive").text_at("status") == "completed"
+    expect museum.location_of(object) == gallery
+    expect_refusal(gus.client.post("/handovers/{id}/cancel", ""), "not_open")
+  })
+}
+
+test "a signature isn't carried to another handover, and a former custodian can't give one" {
+  with_server(() => {
+    museum = open_museum()
+    (object, gallery) = (museum.add_object("A", 1), add_place(museum.registrar, "Gallery"))
+    (sam, gus) = (museum.add_keeper("sam", [museum.store]), museum.add_keeper("gus", [gallery]))
+    first = send_to(sam.client, object, gallery).int_at("id")
+    expect sam.sign(first, "release").status() == 200
+    expect sam.client.post("/handovers/{first}/cancel", "").status() == 200
+    expect_refusal(gus.sign(first, "receive"), "not_open")
+
+    second = send_to(sam.client, object, gallery).int_at("id")
+    expect gus.sign(second, "receive").text_at("status") == "open"
+    expect museum.registrar.delete("/locations/{museum.store}/custodians/{sam.id}").status() == 204
+    expect sam.sign(second, "release").status() == 403
+    expect museum.location_of(object) == museum.store
+  })
+}
+
+test "two people who sign at once move the object, and one who signs both sides at once doesn't" {
+  receiver = each(0, 1)
+  with_server(() => {
+    museum = open_museum()
+    (object, gallery) = (museum.add_object("A", 1), add_place(museum.registrar, "Gallery"))
+    keepers = ["sam", "gus"].map(name => museum.add_keeper(name, [museum.store, gallery]))
+    id = send_to(museum.registrar, object, gallery).int_at("id")
+
+    (released, received) = simulate(
+      only: [],
+      () => tasks.all(
+        () => keepers[0].sign(id, "release").status(),
+        () => keepers[receiver].sign(id, "receive").status(),
+      ),
+    )
+    expect min(released, received) == 200
+    expect max(released, received) == if receiver == 0 { 409 } else { 200 }
+    expect museum.location_of(object) == if receiver == 0 { museum.store } else { gallery }
+  })
+}
+
+test "when two handovers of one object are opened at once, one is refused" {
+  with_server(() => {
+    museum = open_museum()
+    object = museum.add_object("A", 1)
+    places = ["East", "West"].map(name => add_place(museum.registrar, name))
+    replies = simulate(only: [], () => {
+      tasks.map_index(2, i => send_to(museum.registrar, object, places[i]))
+    })
+
+    expect replies.count(reply => reply.status() == 201) == 1
+    for reply in replies {
+      if reply.status() != 201 { expect_refusal(reply, "handover_open") }
+    }
   })
 }

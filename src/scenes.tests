@@ -114,3 +114,11 @@ pub fn send_to(client: TestClient, object: Int, to: Int) -> Reply {
     json.object().put("object_id", object).put("to_location_id", to).finish(),
   )
 }
+
+pub fn Person.sign(self, handover: Int, side: Str) -> Reply {
+  @client.post("/handovers/{handover}/{side}", "")
+}
+
+pub fn Museum.location_of(self, object: Int) -> Int {
+  @curator.get("/objects/{object}").int_at("location_id")
+}
