@@ -1,0 +1,85 @@
+import server/access_test { Customer }
+import server/request_search
+import server/scenarios { anonymous }
+import ./scenes { Museum, Terms, add_place, admin, hire, send_to, with_server }
+
+with scenarios
+
+// Each route, and who isn't turned away by their role alone. Nothing has the id 99.
+const routes: List<(Text, Text)> = [
+  ("GET /accounts", "admin curator registrar custodian"),
+  ("POST /accounts", "admin"),
+  ("POST /accounts/99/token", "admin"),
+  ("DELETE /accounts/99/token", "admin"),
+  ("GET /locations", "admin curator registrar custodian"),
+  ("POST /locations", "registrar"),
+  ("PUT /locations/99/custodians/99", "registrar"),
+  ("DELETE /locations/99/custodians/99", "registrar"),
+  ("GET /objects", "admin curator registrar custodian"),
+  ("GET /objects/99", "admin curator registrar custodian"),
+  ("POST /objects", "registrar"),
+  ("GET /objects/99/light", "admin curator registrar custodian"),
+  ("PATCH /objects/99/light", "registrar"),
+  ("GET /exhibitions", "admin curator registrar custodian"),
+  ("GET /exhibitions/99", "admin curator registrar custodian"),
+  ("POST /exhibitions", "curator"),
+  ("GET /exhibitions/99/over-budget", "registrar"),
+  ("GET /requests", "admin curator registrar custodian"),
+  ("GET /requests/99", "admin curator registrar custodian"),
+  ("POST /requests", "curator"),
+  ("POST /requests/99/approve", "registrar"),
+  ("POST /requests/99/decline", "registrar"),
+  ("POST /requests/99/withdraw", "curator registrar"),
+  ("GET /showings/99", "admin curator registrar custodian"),
+  ("POST /showings/99/changes", "curator"),
+  ("POST /showings/99/close", "curator registrar"),
+  ("POST /showings/99/cancel", "curator registrar"),
+  ("GET /handovers", "admin curator registrar custodian"),
+  ("GET /handovers/99", "admin curator registrar custodian"),
+  ("POST /handovers", "registrar custodian"),
+  ("POST /handovers/99/release", "custodian"),
+  ("POST /handovers/99/receive", "custodian"),
+  ("POST /handovers/99/cancel", "registrar custodian"),
+]
+
+test "each route is for just its own roles, and none is for a stranger" {
+  with_server(() => {
+    var callers = Role.all.map(role => (role.name, hire(role.name, role).client))
+    callers.push(("admin", admin()))
+    for (route, allowed) in routes {
+      [method, path] = route.words().list() else panic("a route is a method and a path")
+      expect anonymous().call(method, path, "").status() == 401
+      for (name, client) in callers {
+        status = client.call(method, path, "").status()
+        expect (status == 403) == not allowed.contains(name)
+      }
+    }
+  })
+}
+
+// Leaves a request, a showing and a handover in each of the states that they can wait in.
+fn set_up_museum(name: Str) -> Customer {
+  registrar = hire("{name}'s registrar", :registrar).client
+  curator = hire("{name}'s curator", :curator).client
+  museum = Museum { store: add_place(registrar, "{name}'s store"), registrar, curator }
+  gallery = add_place(museum.registrar, "{name}'s gallery")
+  (sam, gus) =
+    (museum.add_keeper("sam", [museum.store, gallery]), museum.add_keeper("gus", [gallery]))
+  (object, exhibition) = (museum.add_object(name, 3000), museum.add_exhibition(name))
+
+  showing = museum.book(object, exhibition, Terms { from: 1, to: 4 })
+  _ = museum.request(object, exhibition, Terms { from: 8, to: 9 })
+  _ = museum.curator.post("/showings/{showing}/close", `{"last_day":"2027-03-03"}`)
+  _ = museum.request_change(showing, `{"lux":60}`)
+  _ = sam.sign(send_to(sam.client, object, gallery).int_at("id"), "release")
+  _ = send_to(sam.client, museum.add_object("{name} 2", 0), gallery)
+  Customer { people: [museum.registrar, museum.curator, sam.client, gus.client, admin()] }
+}
+
+// Each search takes seconds, so only a few of the seeds are tried.
+type Seed = u8 where it < 12
+
+test "no sequence of requests gets a 500" (seed: Seed) {
+  set_time_limit(5m)
+  request_search.run(with_server, seed, set_up_museum, requests: 150)
+}
