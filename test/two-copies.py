@@ -1,0 +1,143 @@
+#!/usr/bin/env python3
+"""Runs two copies of the built server on one database: races between them, and the largest inputs."""
+import datetime
+import json
+import os
+import subprocess
+import time
+import urllib.error
+import urllib.request
+from collections import Counter
+from concurrent.futures import ThreadPoolExecutor
+from decimal import Decimal
+
+ADMIN = "a-token-for-the-administrator"
+PORTS = [int(os.environ["PORT"]) + copy for copy in (0, 1)]
+CLIENT = urllib.request.build_opener(urllib.request.ProxyHandler({}))
+
+
+def call(token, method, path, body=None, copy=0):
+    request = urllib.request.Request(
+        f"http://127.0.0.1:{PORTS[copy % 2]}{path}",
+        data=None if body is None else json.dumps(body).encode(),
+        headers={"Authorization": f"Bearer {token}", "Content-Type": "application/json"},
+        method=method,
+    )
+    try:
+        reply = CLIENT.open(request, timeout=60)
+    except urllib.error.HTTPError as refusal:
+        reply = refusal
+    with reply:
+        return reply.status, json.loads(reply.read() or "null", parse_float=Decimal)
+
+
+def must(*args, **options):
+    status, body = call(*args, **options)
+    assert status < 300, (args[1:], status, body)
+    return body
+
+
+def at_once(count, action, threads):
+    with ThreadPoolExecutor(threads) as pool:
+        return list(pool.map(action, range(count)))
+
+
+def wait_until_up(port):
+    for _ in range(600):
+        try:
+            return CLIENT.open(f"http://127.0.0.1:{port}/healthz", timeout=5).close()
+        except OSError:
+            time.sleep(0.1)
+    raise SystemExit("the server didn't start")
+
+
+def hire(role):
+    account = must(ADMIN, "POST", "/accounts", {"name": role, "role": role})
+    return must(ADMIN, "POST", f"/accounts/{account['id']}/token")["token"]
+
+
+def in_days(count):
+    return str(datetime.date.today() + datetime.timedelta(days=count))
+
+
+class Museum:
+    def __init__(self):
+        self.curator = hire("curator")
+        self.registrars = [hire("registrar") for _ in range(4)]
+        self.registrar = self.registrars[0]
+        self.store = must(self.registrar, "POST", "/locations", {"name": "Store"})["id"]
+
+    def add_object(self, number, budget):
+        body = {"accession_number": number, "title": "é" * 300, "location_id": self.store,
+                "budget_lux_hours": budget}
+        return must(self.registrar, "POST", "/objects", body)["id"]
+
+    def add_exhibition(self):
+        return must(self.curator, "POST", "/exhibitions", {"title": "Silk"})["id"]
+
+    def request(self, object_id, exhibition_id, starts_on, ends_on, lux=50, hours=8):
+        body = {"object_id": object_id, "exhibition_id": exhibition_id, "starts_on": starts_on,
+                "ends_on": ends_on, "lux": lux, "hours_per_day": hours}
+        return call(self.curator, "POST", "/requests", body)
+
+
+def race_for_one_budget(museum):
+    """Of 24 requests that are approved at once, exactly the 10 that fit get through."""
+    exhibition = museum.add_exhibition()
+    for turn in range(5):
+        object_id = museum.add_object(f"raced {turn}", 4000)
+        days = [in_days(5 + n) for n in range(24)]
+        ids = [museum.request(object_id, exhibition, day, day)[1]["id"] for day in days]
+
+        def approve(n):
+            return call(museum.registrars[n % 4], "POST", f"/requests/{ids[n]}/approve", copy=n)
+
+        outcomes = Counter((status, body.get("code")) for status, body in at_once(24, approve, 24))
+        assert outcomes == {(200, None): 10, (409, "over_budget"): 14}, outcomes
+        light = must(museum.curator, "GET", f"/objects/{object_id}/light")
+        assert (light["booked_lux_hours"], light["remaining_lux_hours"]) == (4000, 0), light
+
+
+def ask_the_most_of_one_object(museum):
+    """The longest and brightest request, as many times as may wait, still adds up exactly."""
+    object_id, exhibition = museum.add_object("coveted", 10**12), museum.add_exhibition()
+    start = in_days(5)
+    replies = [museum.request(object_id, exhibition, start, "9999-12-31", 200_000, 24)
+               for _ in range(1001)]
+    assert [status for status, _ in replies] == [201] * 1000 + [409]
+
+    days = (datetime.date.max - datetime.date.fromisoformat(start)).days + 1
+    [item] = must(museum.registrar, "GET", f"/exhibitions/{exhibition}/over-budget")["items"]
+    assert item["excess_lux_hours"] == 1000 * days * 200_000 * 24 - 10**12, item
+    status, body = call(museum.registrar, "POST", f"/requests/{replies[0][1]['id']}/approve")
+    assert (status, body["code"]) == (409, "over_budget"), body
+
+
+def forecast_a_large_exhibition(museum):
+    exhibition = museum.add_exhibition()
+
+    def add(n):
+        object_id = museum.add_object(f"large {n}", 400 - n % 2)
+        return museum.request(object_id, exhibition, in_days(5), in_days(5))[0]
+
+    assert Counter(at_once(2000, add, 4)) == {201: 2000}
+    items = must(museum.registrar, "GET", f"/exhibitions/{exhibition}/over-budget")["items"]
+    assert [item["excess_lux_hours"] for item in items] == [1] * 1000
+
+
+servers = []
+try:
+    for port in PORTS:
+        settings = {**os.environ, "PORT": str(port), "ADMIN_TOKEN": ADMIN, "TZ": "Europe/London"}
+        servers.append(subprocess.Popen([os.environ["PROGRAM"]], env=settings))
+    for port in PORTS:
+        wait_until_up(port)
+    museum = Museum()
+    race_for_one_budget(museum)
+    ask_the_most_of_one_object(museum)
+    forecast_a_large_exhibition(museum)
+finally:
+    for server in servers:
+        server.terminate()
+    for server in servers:
+        server.wait()
