@@ -16,6 +16,9 @@ pub fn add_routes(edit router: http.Router<Text>) {
   router.query("GET /exhibitions/:id/over-budget", list_over_budget)
 }
 
+// Ledgers are loaded this many at a time, so that a large exhibition doesn't hold up its core.
+const batch_size = 500
+
 data Options is http.Query { count_waiting_elsewhere: Bool = false }
 
 data Overrun is Json {
@@ -41,23 +44,27 @@ fn list_over_budget(_: Registrar, edit tx: Tx, id: Int, options: Options) -> Ove
     order by id
     """)
 
+  var items = List<Overrun>()
+  for batch in objects.chunks(batch_size) { items.append(overruns(edit tx, batch, id, options)) }
+  Overruns { items }
+}
+
+fn overruns(edit tx: Tx, objects: [Label], exhibition_id: Int, options: Options) -> List<Overrun> {
   object_ids = objects.map(object => object.id)
   ledgers = ledger_store.load_all(edit tx, object_ids)
   waiting = tx.all<Request>("""
     select * from {access.requests()}
     where object_id = any({object_ids}) and status = 'waiting'
-      and (exhibition_id = {id} or {options.count_waiting_elsewhere})
+      and (exhibition_id = {exhibition_id} or {options.count_waiting_elsewhere})
     order by id
     """)
     .group_by(request => request.object_id)
 
-  Overruns {
-    items: objects.filter_map(object => {
-      ledger = ledgers.get(object.id) else panic("the object was read in the same snapshot")
-      asked = waiting.get(object.id) else panic("the object was found by a waiting request")
-      overrun(object, ledger, asked)
-    }),
-  }
+  objects.filter_map(object => {
+    ledger = ledgers.get(object.id) else panic("the object was read in the same snapshot")
+    asked = waiting.get(object.id) else panic("the object was found by a waiting request")
+    overrun(object, ledger, asked)
+  })
 }
 
 fn overrun(object: Label, ledger: Ledger, asked: [Request]) -> Overrun? {
