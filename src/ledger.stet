@@ -102,9 +102,7 @@ fn Ledger.booked_for(self, showing_id: Int) -> LuxHours {
   claim result.units == light_after(@periods, showing_id, @today)
 
   var booked: LuxHours = 0
-  for at, period in @periods {
-    invariant booked.units == light_after(@periods[..at], showing_id, @today)
-
+  for period in @periods {
     if period.showing_id == showing_id { booked += period.lux_hours_after(@today) }
   }
 

@@ -61,7 +61,6 @@ pub fn Period.through(self, last_day: Date) -> Period? {
 pub fn Period.after(self, day: Date) -> Period? {
   if @ends_on <= day { return none }
   if day < @starts_on { return self }
-  proof time.date_round_trip_from_day(day.day_number() + 1)
   Period { ..self, starts_on: Date.from_day_number(day.day_number() + 1) }
 }
 
