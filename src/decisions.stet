@@ -44,7 +44,8 @@ fn settle(edit tx: Tx, id: Int, status: Status, by: Int) -> Request {
   }
 
   row.required(tx.execute_one<Request>("""
-    update {access.requests_to_settle()} set status = {status}, settled_by = {by}, settled_at = now()
+    update {access.requests_to_settle()}
+    set status = {status}, settled_by = {by}, settled_at = now()
     where id = {id} returning *
     """))
 }

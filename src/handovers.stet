@@ -63,7 +63,8 @@ fn open_handover(caller: CustodianOrRegistrar, edit tx: Tx, new: NewHandover) ->
   }
 
   Created(row.required(tx.execute_one<Handover>("""
-    insert into {access.handovers_to_save()} (object_id, from_location_id, to_location_id, opened_by)
+    insert into {access.handovers_to_save()}
+      (object_id, from_location_id, to_location_id, opened_by)
     values ({new.object_id}, {from}, {new.to_location_id}, {caller.id}) returning *
     """)))
 }
@@ -89,7 +90,8 @@ fn move_object(edit tx: Tx, object_id: Int, sheet: Sheet) {
   proved require sheet.is_signed_by_two()
 
   tx.must_change("""
-    update {access.objects_to_save()} set location_id = {sheet.to_location_id} where id = {object_id}
+    update {access.objects_to_save()}
+    set location_id = {sheet.to_location_id} where id = {object_id}
     """)
 }
 
@@ -113,7 +115,8 @@ fn cancel(caller: CustodianOrRegistrar, edit tx: Tx, id: Int) -> Handover {
 fn save(edit tx: Tx, id: Int, sheet: Sheet) -> Handover {
   row.required(tx.execute_one<Handover>("""
     update {access.handovers_to_save()}
-    set status = {sheet.status}, released_by = {sheet.released_by}, received_by = {sheet.received_by},
+    set status = {sheet.status},
+      released_by = {sheet.released_by}, received_by = {sheet.received_by},
       closed_at = case when {sheet.status != :open} then now() end
     where id = {id} returning *
     """))

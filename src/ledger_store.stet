@@ -18,7 +18,8 @@ pub fn load(edit tx: Tx, object_id: Int) -> Ledger {
 // Returns the ledgers of those objects that exist, by their ids.
 pub fn load_all(edit tx: Tx, object_ids: [Int]) -> Map<Int, Ledger> {
   allowances = tx.all<Allowance>("""
-    select id, budget_lux_hours, prior_lux_hours from {access.objects()} where id = any({object_ids})
+    select id, budget_lux_hours, prior_lux_hours from {access.objects()}
+    where id = any({object_ids})
     """)
   stored = tx.all<StoredPeriod>("""
     select * from {access.periods()} where object_id = any({object_ids}) order by starts_on
@@ -67,7 +68,7 @@ pub fn explain(refusal: Refusal) -> error.Error {
     :clash(showing_id) =>
       error.conflict("showing {showing_id} has the object on some of those days", code: "clash")
     :light_is_booked(excess) => error.conflict(
-      "the object would be {excess} lux-hours over its budget, so first cancel or close its showings",
+      "the object would be {excess} lux-hours over its budget, so first end its showings",
       code: "light_is_booked",
     )
     :day_has_passed => error.conflict("it's too late for those dates", code: "day_has_passed")

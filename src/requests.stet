@@ -97,7 +97,8 @@ fn request_showing(curator: Curator, edit tx: Tx, new: NewRequest) -> Created<Re
 
 pub fn add(edit tx: Tx, curator: Curator, new: NewRequest, amends: Int?) -> Request {
   waiting = row.required(tx.one<Int>("""
-    select count(*) from {access.requests()} where object_id = {new.object_id} and status = 'waiting'
+    select count(*) from {access.requests()}
+    where object_id = {new.object_id} and status = 'waiting'
     """))
   if waiting >= max_waiting_per_object {
     fail error.conflict("too many requests for that object are waiting", code: "too_many_requests")
