@@ -13,3 +13,17 @@
 4. No object is booked for two showings on one day.
 5. An object's location changes only after two different people have signed that handover: a custodian of the place it leaves, and one of the place it goes to.
 6. Only registrars set budgets, approve and decline, and nobody does anything without a valid token.
+
+## Other rules
+- A showing's light is lux × hours a day × days, counting both its first day and its last. It's counted as approved, whether or not the object was handed over.
+- Today, in the museum's time zone, counts as already lit. Cancelling frees the days after it, and closing early frees those after `last_day`, which can't have passed. Neither needs an approval.
+- A request may start today. One whose first day passes while it waits can't be approved, and has to be made again.
+- A request that's over budget is accepted, and keeps waiting after a refused approval until it's declined or withdrawn.
+- A change applies to the days after the one on which it's approved. It can't move the showing's start, and can't be approved once the showing is over.
+- Any curator may request an object for any exhibition, or ask to change any showing. A showing has one waiting change at most, which closing or cancelling withdraws.
+- The forecast covers objects with a waiting request for the exhibition, and adds up all of those requests. A waiting change that would save light frees none.
+- `prior_lux_hours` is light that the object had outside this service's showings. A registrar may correct it, on the same terms as a budget.
+- An object has one open handover at most. The two sides sign in either order, and a handover needs no showing.
+- A location may have several custodians, and a custodian several locations.
+- Each person has one account, with one role that doesn't change. The administrator is trusted to keep it so, and to give a token only to its owner. They can read what the staff can, but can't request, approve or sign.
+- Lux is a whole number from 1 to 200,000. Hours a day are above 0 and at most 24, and budgets and prior exposures are 0 to 10^12, all with up to two decimal places. A name has up to 300 characters, and an object up to 1,000 waiting requests.

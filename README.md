@@ -1,3 +1,77 @@
 # Exhibition object loan desk
 
 An HTTP service on Postgres where museum staff request, approve and hand over objects for display, without exceeding each object's lifetime budget of light.
+
+## Running it
+Build it with `stet build`, which writes tmp/main. It needs Postgres 14 or later, and creates its own tables. Any number of copies can share the database.
+
+    export ADMIN_TOKEN=$(openssl rand -hex 16)
+    TZ=Europe/London kit/bin/with-database tmp/main &
+
+That starts a development database too. To use your own, set `DATABASE_URL` and run tmp/main itself. `TZ` is the museum's time zone, and has to be the same for every copy. `HOST` and `PORT` default to 127.0.0.1 and 8080, and `HOSTS` lists any domain names that it's called by.
+
+Once it's ready, this asks for 10 days at 50 lux and 8 hours a day, which is 1,000 lux-hours too many:
+
+    api() { curl -s "127.0.0.1:8080$3" -X "$2" -H "Authorization: Bearer $1" ${4:+--json "$4"}; echo; }
+    hire() {
+      id=$(api $ADMIN_TOKEN POST /accounts "{\"name\": \"$1\", \"role\": \"$2\"}" | jq .id)
+      api $ADMIN_TOKEN POST /accounts/$id/token | jq -r .token
+    }
+    rita=$(hire Rita registrar); cora=$(hire Cora curator)
+
+    api $rita POST /locations '{"name": "Store"}'
+    api $rita POST /objects '{"accession_number": "1921.4", "title": "Silk robe", "location_id": 1, "budget_lux_hours": 3000}'
+    api $cora POST /exhibitions '{"title": "Silk"}'
+    api $cora POST /requests '{"object_id": 1, "exhibition_id": 1, "starts_on": "2040-05-01", "ends_on": "2040-05-10", "lux": 50, "hours_per_day": 8}'
+    api $rita GET /exhibitions/1/over-budget
+    api $rita POST /requests/1/approve          # refused, with the code over_budget
+    api $rita PATCH /objects/1/light '{"budget_lux_hours": 4000}'
+    api $rita POST /requests/1/approve
+
+## Routes
+Every route but `GET /healthz` needs `Authorization: Bearer TOKEN`. A field with `?` may be left out.
+
+| Route | Who | Body or query |
+|-|-|-|
+| `POST /accounts` | administrator | `name`, `role` (curator, registrar or custodian) |
+| `POST`, `DELETE /accounts/:id/token` | administrator | Replaces or revokes the token |
+| `POST /locations` | registrar | `name` |
+| `PUT`, `DELETE /locations/:id/custodians/:account_id` | registrar | |
+| `POST /objects` | registrar | `accession_number`, `title`, `location_id`, `budget_lux_hours`, `prior_lux_hours?` |
+| `PATCH /objects/:id/light` | registrar | `budget_lux_hours?`, `prior_lux_hours?` |
+| `POST /exhibitions` | curator | `title` |
+| `GET /exhibitions/:id/over-budget` | registrar | `count_waiting_elsewhere?` |
+| `POST /requests` | curator | `object_id`, `exhibition_id`, `starts_on`, `ends_on`, `lux`, `hours_per_day` |
+| `POST /requests/:id/approve`, `/decline` | registrar | An approved request is a showing with the same id |
+| `POST /requests/:id/withdraw` | its curator, or a registrar | |
+| `POST /showings/:id/changes` | curator | `ends_on?`, `lux?`, `hours_per_day?`. It makes a request, which `amends` the showing once it's approved |
+| `POST /showings/:id/close` | its curator, or a registrar | `last_day` |
+| `POST /showings/:id/cancel` | its curator, or a registrar | |
+| `POST /handovers` | registrar, or a custodian at either end | `object_id`, `to_location_id` |
+| `POST /handovers/:id/release`, `/receive` | a custodian at that end | The second signature moves the object |
+| `POST /handovers/:id/cancel` | registrar, or a custodian at either end | |
+| `GET /accounts`, `/locations`, `/exhibitions` | anyone | |
+| `GET /objects` | anyone | `location_id?`, `accession_number?` |
+| `GET /requests` | anyone | `object_id?`, `exhibition_id?`, `status?` |
+| `GET /handovers` | anyone | `object_id?`, `status?` |
+| `GET /objects/:id`, `/exhibitions/:id`, `/requests/:id`, `/showings/:id`, `/handovers/:id` | anyone | |
+| `GET /objects/:id/light` | anyone | Past, booked and remaining light, and each lit period |
+
+A list is `{"items": […], "next": …}`, with up to 100 items. Pass `next` as `after` for the rest. The over-budget list comes whole. A refusal is `{"error": …}`, with a `field` for a bad input (400) or a `code` for a conflict (409). A write that's repeated with the same `idempotency-key` header gets its first reply.
+
+## What's proved, and what's only tested
+**Proved,** of the code that decides about one object's light (src/ledger.stet) and one handover (src/signing.stet):
+- After any approval, of a new showing or of a change, prior exposure and all the showings together are within the budget. A refusal changes nothing.
+- A new showing is approved exactly when it fits the budget, doesn't start in the past, and shares no day with another.
+- No approval, closing or new budget puts an object over budget with light still to come, or books it twice for one day.
+- None of those alters the light that showings gave on an earlier day, or lowers what they've given up to the end of today.
+- The forecast finds an object over budget exactly when its total and what the given requests would add come to more than that, and says by how much.
+- A signature is accepted exactly when the handover is open, that side is unsigned, and the signer looks after that side's location and didn't sign for the other. The function that moves an object is only called with two different people's signatures.
+
+**Checked by the database at each commit,** whoever writes: new light fits the budget and shares no day, and an object's location changes only as its latest completed handover says, which needs two different signers.
+
+**Only tested:**
+- Loading and saving, the date today, and finding the requests for a forecast. Much of that is compared with a day-by-day calendar, on generated actions.
+- That a change to a showing is approved whenever it fits.
+- Sign-in, roles, and finding which locations a custodian looks after.
+- Approvals and signatures made at the same moment, which rest on Postgres's serializable transactions. They're raced in simulation, and approvals also between two copies of the built server.
