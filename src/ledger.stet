@@ -1,7 +1,7 @@
 // One object's light, past and booked, and the rules for changing it. Nothing here reads the
 // database or the clock.
 import time { Date }
-import ./light { Amount, LuxHours, Period }
+import ./light { Amount, LitDay, LuxHours, Period }
 
 pub type Refusal =
   | over_budget(excess: LuxHours)
@@ -63,6 +63,11 @@ pub fn Ledger.total(self) -> LuxHours {
 pub fn Ledger.current_terms(self, showing_id: Int) -> Period? {
   claim (result is not none)
     == @periods.any(period => period.showing_id == showing_id and period.ends_on >= @today)
+  claim if result is some(terms) {
+    @periods.has(terms) and terms.showing_id == showing_id and every period in @periods {
+      if period.showing_id == showing_id { period.ends_on <= terms.ends_on }
+    }
+  }
 
   @periods
     .filter(period => period.showing_id == showing_id and period.ends_on >= @today)
@@ -124,6 +129,34 @@ pub fn Ledger.approve(edit self, proposal: Proposal) {
         and every period in old @periods { not period.overlaps(wanted) })
   }
 
+  // A change is approved exactly when its showing isn't over, and it has a day after today, fits
+  // the budget, and takes none of those days from another showing.
+  claim if proposal is :change(wanted) {
+    succeeds
+      == (any period in old @periods {
+        period.showing_id == wanted.showing_id and period.ends_on >= @today
+      }
+        and wanted.ends_on > @today
+        and asked <= @budget.units
+        and every period in old @periods {
+          period.showing_id == wanted.showing_id or not share_a_day_after(period, wanted, @today)
+        })
+  }
+
+  // The object is then lit as was asked, and otherwise as it was before.
+  claim if succeeds and proposal is :showing(wanted) {
+    every lit: LitDay {
+      gives(@periods, lit) == (wanted.gives(lit) or gives(old @periods, lit))
+    }
+  }
+
+  claim if succeeds and proposal is :change(wanted) {
+    every lit: LitDay {
+      is_replaced = lit.showing_id == wanted.showing_id and lit.day > @today
+      gives(@periods, lit) == if is_replaced { wanted.gives(lit) } else { gives(old @periods, lit) }
+    }
+  }
+
   claim self == Ledger { ..old self, periods: @periods }
   claim if fails { self == old self }
 
@@ -134,6 +167,24 @@ pub fn Ledger.approve(edit self, proposal: Proposal) {
       to_come = wanted.after(@today) else fail Refusal.day_has_passed
       var changed = copy self
       changed.close(wanted.showing_id, @today)
+      spec cut = changed.periods
+      prove every lit: LitDay {
+        to_come.gives(lit) == (wanted.gives(lit) and lit.day > @today)
+      }
+
+      prove all_light(cut) + to_come.light() == all_light(@periods) + @added_light(proposal)
+      prove every period in @periods {
+        if period.showing_id != wanted.showing_id { cut.has(period) }
+      }
+
+      prove every part in cut {
+        if part.showing_id == wanted.showing_id {
+          part.ends_on <= @today
+        } else {
+          @periods.has(part)
+        }
+      }
+
       changed.book(to_come)
       self = changed
     }
@@ -198,6 +249,9 @@ pub fn Ledger.close(edit self, showing_id: Int, last_day: Date) {
     }
   }
 
+  claim if succeeds { has_all_but(@periods, old @periods, showing_id, last_day) }
+  claim if succeeds { cuts_only(@periods, old @periods, showing_id, last_day) }
+
   if last_day < @today { fail Refusal.day_has_passed }
   @periods = cut_short(@periods, showing_id, last_day)
 }
@@ -205,11 +259,15 @@ pub fn Ledger.close(edit self, showing_id: Int, last_day: Date) {
 // Returns the periods, without the days that one showing has after `last_day`.
 fn cut_short(periods: [Period], showing_id: Int, last_day: Date) -> List<Period> {
   claim is_cut_from(result, periods, showing_id, last_day)
+  claim has_all_but(result, periods, showing_id, last_day)
+  claim cuts_only(result, periods, showing_id, last_day)
   claim if are_apart(periods) { are_apart(result) }
 
   var kept = List<Period>()
   for at, period in periods {
     invariant is_cut_from(kept, periods[..at], showing_id, last_day)
+    invariant has_all_but(kept, periods[..at], showing_id, last_day)
+    invariant cuts_only(kept, periods[..at], showing_id, last_day)
     invariant if are_apart(periods) { are_apart(kept) }
 
     if period.showing_id != showing_id {
@@ -264,6 +322,33 @@ spec fn are_apart(periods: [Period]) -> Bool {
       periods[i].ends_on < periods[j].starts_on or periods[j].ends_on < periods[i].starts_on
     }
   }
+}
+
+spec fn gives(periods: [Period], lit: LitDay) -> Bool {
+  any period in periods { period.gives(lit) }
+}
+
+spec fn share_a_day_after(one: Period, other: Period, day: Date) -> Bool {
+  claim result == any later: Date { later > day and one.has(later) and other.has(later) }
+
+  last = if one.ends_on < other.ends_on { one.ends_on } else { other.ends_on }
+  last > day and one.has(last) and other.has(last)
+}
+
+// What's kept has the same days on the same terms, except for one showing's after `last_day`.
+spec fn has_all_but(kept: [Period], periods: [Period], showing_id: Int, last_day: Date) -> Bool {
+  every lit: LitDay {
+    is_cut = lit.showing_id == showing_id and lit.day > last_day
+    gives(kept, lit) == (gives(periods, lit) and not is_cut)
+  }
+}
+
+// One showing's periods end by `last_day`, and the others are just as they were.
+spec fn cuts_only(kept: [Period], periods: [Period], showing_id: Int, last_day: Date) -> Bool {
+  every period in periods { period.showing_id == showing_id or kept.has(period) }
+    and every part in kept {
+      if part.showing_id == showing_id { part.ends_on <= last_day } else { periods.has(part) }
+    }
 }
 
 // What's kept has all of the light but that of the days that were cut, and has no new days.

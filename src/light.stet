@@ -59,15 +59,39 @@ pub fn Period.through(self, last_day: Date) -> Period? {
 
 // The part of the period that's after `day`, if any is.
 pub fn Period.after(self, day: Date) -> Period? {
+  claim (result is none) == (@ends_on <= day)
+  claim if result is some(part) {
+    part == Period { ..self, starts_on: part.starts_on }
+      and part.starts_on > day
+      and part.light() == @light() - @light_through(day)
+      and every later: Date { part.has(later) == (@has(later) and later > day) }
+  }
+
   if @ends_on <= day { return none }
   if day < @starts_on { return self }
-  Period { ..self, starts_on: Date.from_day_number(day.day_number() + 1) }
+  next = Date.from_day_number(day.day_number() + 1)
+  prove every later: Date { (next <= later) == (day < later) } by {
+    prove (next <= later) == (next.day_number() <= later.day_number())
+    prove (day < later) == (day.day_number() < later.day_number())
+  }
+
+  Period { ..self, starts_on: next }
 }
 
 // ## Terms for claims
 // These count light in hundredths of a lux-hour.
 
 pub spec fn Period.has(self, day: Date) -> Bool { @starts_on <= day <= @ends_on }
+
+// One day of one showing, with its terms.
+pub spec data LitDay { day: Date, showing_id: Int, lux: Lux, hours_per_day: DailyHours }
+
+pub spec fn Period.gives(self, lit: LitDay) -> Bool {
+  @has(lit.day)
+    and @showing_id == lit.showing_id
+    and @lux == lit.lux
+    and @hours_per_day == lit.hours_per_day
+}
 
 pub spec fn Period.light_on(self, day: Date) -> Int {
   if @has(day) { @lux * @hours_per_day.units } else { 0 }
