@@ -11,7 +11,7 @@ limits src/main.stet
   nobody may use db.unchecked
 
   // What's saved about light is always a stored ledger, as one of its own methods left it.
-  only src/ledger_store may use src/access.periods_to_save, src/ledger.Ledger.new
+  only src/ledger_store may use src/access.periods_to_save, src/ledger.Ledger.of
   only src/ledger_store, src/handovers may use src/access.objects_to_save
   only src/objects may use src/access.objects_to_add
   only src/decisions may use src/access.requests_to_settle

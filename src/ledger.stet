@@ -20,28 +20,33 @@ pub type Ledger {
   pub readonly periods: List<Period>,
   pub readonly today: Date,
 }
+  // No two showings have the object on one day.
+  claim are_apart(@periods)
+  claim every method { @may_follow(old self) }
   claim every method {
     if (old self).keeps_to_budget() { @keeps_to_budget() }
   }
-  claim every method {
-    if are_apart(old @periods) { are_apart(@periods) }
-  }
-  // Light that a showing has given is never taken back.
-  claim every method {
-    @today == old @today and light_through(@periods, @today) >= light_through(old @periods, @today)
-  }
-  claim every method {
-    every day: Date {
-      if day < @today { light_on(@periods, day) == light_on(old @periods, day) }
-    }
-  }
 
-pub fn Ledger.new(
+// Returns none unless each period ends before the next one starts. A ledger may be over its budget,
+// so that its showings can still be ended.
+pub fn Ledger.of(
   budget: Amount,
   prior: Amount,
   take periods: List<Period>,
   today: Date,
-) -> Ledger {
+) -> Ledger? {
+  claim (result is not none) == are_in_order(old periods)
+  claim if result is some(ledger) {
+    (ledger.budget, ledger.prior, ledger.today) == (budget, prior, today)
+      and ledger.periods == old periods
+  }
+
+  for at, period in periods {
+    invariant are_in_order(periods[..at])
+
+    if at > 0 and period.starts_on <= periods[at - 1].ends_on { return none }
+  }
+
   Ledger { budget, prior, periods, today }
 }
 
@@ -311,9 +316,43 @@ spec fn Ledger.added_light(self, proposal: Proposal) -> Int {
   }
 }
 
+// What every change keeps to, whatever the ledger held before it.
+pub spec fn Ledger.may_follow(self, earlier: Ledger) -> Bool {
+  @today == earlier.today and @keeps_the_past_of(earlier) and @adds_no_excess_to(earlier)
+}
+
+// Light that a showing has given is never taken back, and none is added to a day that has passed.
+spec fn Ledger.keeps_the_past_of(self, earlier: Ledger) -> Bool {
+  light_through(@periods, @today) >= light_through(earlier.periods, @today)
+    and every day: Date {
+      if day < @today { light_on(@periods, day) == light_on(earlier.periods, day) }
+    }
+    and every lit: LitDay {
+      if lit.day <= @today and gives(earlier.periods, lit) { gives(@periods, lit) }
+    }
+}
+
+// If the object is left over its budget, it was given no new light. And if its budget or its prior
+// exposure was changed too, it has no light still to come.
+spec fn Ledger.adds_no_excess_to(self, earlier: Ledger) -> Bool {
+  has_no_new_light = all_light(@periods) <= all_light(earlier.periods) and every lit: LitDay {
+    if gives(@periods, lit) { gives(earlier.periods, lit) }
+  }
+
+  is_reassessed = (@budget, @prior) != (earlier.budget, earlier.prior)
+  @lifetime_light() <= @budget.units
+    or (has_no_new_light and (not is_reassessed or @keeps_to_budget()))
+}
+
 // An object may already have had too much light, but then it has no more to come.
 spec fn Ledger.keeps_to_budget(self) -> Bool {
   @lifetime_light() <= @budget.units or every period in @periods { period.ends_on <= @today }
+}
+
+spec fn are_in_order(periods: [Period]) -> Bool {
+  every i in 0..periods.size {
+    every j in 0..i { periods[j].ends_on < periods[i].starts_on }
+  }
 }
 
 spec fn are_apart(periods: [Period]) -> Bool {

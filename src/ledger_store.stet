@@ -29,7 +29,9 @@ pub fn load_all(edit tx: Tx, object_ids: [Int]) -> Map<Int, Ledger> {
   today = calendar.today()
   Map.of(allowances, object => {
     periods = stored.get(object.id)?.map(row => row.period) else []
-    (object.id, Ledger(object.budget_lux_hours, object.prior_lux_hours, periods, today))
+    ledger = Ledger.of(object.budget_lux_hours, object.prior_lux_hours, periods, today)
+      else panic("the database lets no two of an object's periods share a day")
+    (object.id, ledger)
   })
 }
 
