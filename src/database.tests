@@ -1,18 +1,8 @@
 // These write straight to the database, as a route with a bug or another program would.
-import sql
 import server/scenarios
-import server/test_db
-import ./scenes { Terms, add_place, open_museum, send_to, with_server }
+import ./scenes { Terms, add_place, is_accepted, open_museum, send_to, with_server }
 
 with scenarios
-
-fn is_accepted(statement: sql.Statement) -> Bool {
-  with db.Pool = db.new_pool(), db.Db = test_db.of_scene() {
-    db.transaction(tx => tx.execute(statement)) catch _ { return false }
-  }
-
-  true
-}
 
 test "the database refuses light over the budget, or on a day that's taken" {
   with_server(() => {

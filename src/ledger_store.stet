@@ -42,7 +42,11 @@ pub fn update(edit tx: Tx, object_id: Int, change: fn(edit Ledger) fails Refusal
   before = load(edit tx, object_id)
   var after = copy before
   change(edit after) catch refusal { fail explain(refusal) }
+  save(edit tx, object_id, before, after)
+}
 
+// main.stet claims that `before` was just loaded, and that `after` may follow it.
+fn save(edit tx: Tx, object_id: Int, before: Ledger, after: Ledger) {
   if (after.budget, after.prior) != (before.budget, before.prior) {
     tx.must_change("""
       update {access.objects_to_save()}
@@ -50,17 +54,37 @@ pub fn update(edit tx: Tx, object_id: Int, change: fn(edit Ledger) fails Refusal
       """)
   }
 
-  (had, has) = (Set.of(before.periods), Set.of(after.periods))
-  for period in had.difference(has) {
+  Difference { removed, added } = difference(before, after)
+  for period in removed {
     tx.must_change("""
       delete from {access.periods_to_save()}
       where object_id = {object_id} and starts_on = {period.starts_on}
       """)
   }
 
-  for period in has.difference(had) {
+  for period in added {
     tx.insert(access.periods_to_save(), StoredPeriod { object_id, period })
   }
+
+  // This doesn't go through `load`, so that it also notices a period which that left out.
+  stored = tx.all<Period>("select * from {access.periods()} where object_id = {object_id}")
+  if Set.of(stored) != Set.of(after.periods) {
+    fail error.other("object {object_id}'s stored periods aren't those of its ledger")
+  }
+}
+
+data Difference { removed: Set<Period>, added: Set<Period> }
+
+fn difference(before: Ledger, after: Ledger) -> Difference {
+  // Deleting rows by their first day, and then adding the new ones, leaves just `after`'s periods.
+  claim every period: Period {
+    is_deleted = any gone in result.removed { gone.starts_on == period.starts_on }
+    after.periods.has(period)
+      == (result.added.has(period) or (before.periods.has(period) and not is_deleted))
+  }
+
+  (had, has) = (Set.of(before.periods), Set.of(after.periods))
+  Difference { removed: had.difference(has), added: has.difference(had) }
 }
 
 pub fn explain(refusal: Refusal) -> error.Error {

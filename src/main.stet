@@ -17,10 +17,21 @@ import ./decisions
 import ./exhibitions
 import ./forecast
 import ./handovers
+import ./ledger_store
 import ./locations
 import ./objects
 import ./requests
 import ./showings
+
+// ## Claims about every route, including those that are added later
+
+// A ledger is only saved over the one that the same transaction last loaded for that object, and
+// only if the change keeps the ledger's rules.
+claim before ledger_store.save(_, object_id, before, after) inside db.change {
+  last ledger_store.load(_, object_id) returned loaded
+    and loaded == before
+    and after.may_follow(before)
+}
 
 fn add_routes(edit router: http.Router<Text>) {
   accounts.add_routes(edit router)

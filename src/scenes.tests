@@ -1,6 +1,7 @@
 // Helpers for the tests that run the real server beside an empty database, on a simulated network
 // and clock. Each scene begins on 2027-03-01, just after 09:00 UTC.
 import json
+import sql
 import time { Date }
 import server/db { Schema }
 import server/scenarios { Reply, TestClient, as_user }
@@ -13,6 +14,15 @@ const admin_token: Str = "a-token-for-the-administrator"
 
 pub fn with_server(scene: fn()) {
   test_db.run(main.main, database.Migrations.steps, settings: ["ADMIN_TOKEN={admin_token}"], scene)
+}
+
+// Writes straight to the database, as a route with a bug or another program would.
+pub fn is_accepted(statement: sql.Statement) -> Bool {
+  with db.Pool = db.new_pool(), db.Db = test_db.of_scene() {
+    db.transaction(tx => tx.execute(statement)) catch _ { return false }
+  }
+
+  true
 }
 
 pub fn with_token(name: Str, token: Str) -> TestClient {
