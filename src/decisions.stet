@@ -5,6 +5,7 @@ import server/http
 import server/row
 import server/verbs { Verbs }
 import ./access { CuratorOrRegistrar, Registrar }
+import ./ledger { Ledger }
 import ./ledger_store
 import ./requests { Request, Status }
 
@@ -15,6 +16,9 @@ pub fn add_routes(edit router: http.Router<Text>) {
 }
 
 fn approve(registrar: Registrar, edit tx: Tx, id: Int) -> Request {
+  // The request is never left approved without its light.
+  claim if succeeds { Ledger.approve returned _ and ledger_store.save returned _ }
+
   request = settle(edit tx, id, :approved, registrar.id)
   ledger_store.update(edit tx, request.object_id, ledger => ledger.approve(request.proposal()))
   request

@@ -17,11 +17,13 @@ import ./decisions
 import ./exhibitions
 import ./forecast
 import ./handovers
+import ./ledger { Ledger }
 import ./ledger_store
 import ./locations
 import ./objects
 import ./requests
 import ./showings
+import ./signing { Sheet }
 
 // ## Claims about every route, including those that are added later
 
@@ -33,7 +35,73 @@ claim before ledger_store.save(_, object_id, before, after) inside db.change {
     and after.may_follow(before)
 }
 
+// Light is only booked as a request says, once the same transaction has marked that as approved.
+claim before Ledger.approve(_, proposal) inside db.change {
+  last decisions.settle(_, _, :approved, _) returned request and proposal == request.proposal()
+}
+
+// It goes on the ledger of that request's own object.
+claim before ledger_store.save(_, object_id, _, _) inside db.change {
+  if Ledger.approve called {
+    last decisions.settle(_, _, :approved, _) returned request and object_id == request.object_id
+  }
+}
+
+// Only a registrar approves or declines, and in their own name.
+claim before decisions.settle(_, _, status, by) inside db.change {
+  status == :withdrawn
+    or any access.account_as(role, _) returned id { role == :registrar and id == by }
+}
+
+// Only a registrar changes a budget or a prior exposure.
+claim before ledger_store.save(_, _, before, after) inside db.change {
+  (after.budget, after.prior) == (before.budget, before.prior)
+    or access.account_as(:registrar, _) returned _
+}
+
+// A handover is only signed by the custodian who is calling, for the locations just found for them.
+claim before Sheet.signed(_, _, signer) inside db.change {
+  any access.account_as(role, _) returned id { role == :custodian and id == signer.id }
+    and last access.locations_kept_by(_, signer.id) returned kept
+    and kept == signer.location_ids
+}
+
+// An object only moves by its own stored handover, as one more signature has just left that.
+claim before handovers.move_object(_, object_id, sheet) inside db.change {
+  last handovers.find returned handover
+    and handover.object_id == object_id
+    and was_just_signed(handover.sheet.value, sheet)
+}
+
+// A handover is saved as it was stored, but for that signature or a cancellation while it's open.
+claim before handovers.save(_, id, sheet) inside db.change {
+  last handovers.find(_, id) returned handover
+    and (was_just_signed(handover.sheet.value, sheet)
+      or is_cancellation(handover.sheet.value, sheet))
+}
+
+spec fn was_just_signed(before: Sheet, after: Sheet) -> Bool {
+  last Sheet.signed(unsigned, _, _) returned signed and unsigned == before and signed == after
+}
+
+spec fn is_cancellation(before: Sheet, after: Sheet) -> Bool {
+  before.status == :open and after == Sheet { ..before, status: :cancelled }
+}
+
+// No route can go round those functions.
+claim never uses access.periods_to_save except [ledger_store.save]
+claim never uses access.objects_to_save except [ledger_store.save, handovers.move_object]
+claim never uses access.objects_to_add except [objects.add_object]
+claim never uses access.requests_to_settle except [decisions.settle]
+claim never uses access.requests_of except [requests.add]
+claim never uses access.handovers_to_save except [handovers.open_handover, handovers.save]
+
 fn add_routes(edit router: http.Router<Text>) {
+  // Nobody does anything without a token, except ask whether the server is up.
+  claim before http.Router.adds(_, route, _) {
+    route.entry is :credential | :staff or route.text == "GET /healthz"
+  }
+
   accounts.add_routes(edit router)
   locations.add_routes(edit router)
   objects.add_routes(edit router)

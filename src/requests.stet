@@ -46,6 +46,11 @@ pub data Request is Json, Row {
 
 // A new showing takes the id of its request.
 pub fn Request.proposal(self) -> Proposal {
+  claim match result {
+    :showing(wanted) => @amends is none and wanted.showing_id == @id.value and @asks_for(wanted)
+    :change(wanted) => @amends == wanted.showing_id and @asks_for(wanted)
+  }
+
   wanted = Period {
     showing_id: @amends else @id.value,
     starts_on: @starts_on,
@@ -55,6 +60,11 @@ pub fn Request.proposal(self) -> Proposal {
   }
 
   if @amends is none { :showing(wanted) } else { :change(wanted) }
+}
+
+spec fn Request.asks_for(self, period: Period) -> Bool {
+  (period.starts_on, period.ends_on) == (@starts_on, @ends_on)
+    and (period.lux, period.hours_per_day) == (@lux, @hours_per_day)
 }
 
 data Filter is http.Query {
