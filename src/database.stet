@@ -154,5 +154,33 @@ pub Migrations is db.Schema {
         """,
     ),
     db_rules.on_update("closed_handover_is_final", "handover", "old.status = 'open'"),
+
+    // The database doesn't know the museum's time zone. So a transaction whose rules depend on the
+    // date stamps the object with it, and with its own `now()`. For one that doesn't, a rule takes
+    // the strictest date that it is anywhere, from 12 hours behind UTC to 14 ahead.
+    db.step(
+      "add_object_date_stamp",
+      """
+        alter table object add column stamped_on date, add column stamped_at timestamptz,
+          add constraint stamp_is_a_date_somewhere check (stamped_on
+            between (stamped_at at time zone 'UTC' - interval '12 hours')::date
+            and (stamped_at at time zone 'UTC' + interval '14 hours')::date)
+        """,
+    ),
+    db_rules.on_update(
+      "budget_covers_booked_light",
+      "object",
+      """
+        (new.budget_lux_hours = old.budget_lux_hours and new.prior_lux_hours = old.prior_lux_hours)
+          or new.budget_lux_hours - new.prior_lux_hours
+            >= (select coalesce(sum(lux * hours_per_day * (ends_on - starts_on + 1)), 0)
+                from period where period.object_id = new.id)
+          or not exists (
+            select 1 from period where period.object_id = new.id
+              and period.ends_on > coalesce(
+                case when new.stamped_at = now() then new.stamped_on end,
+                (now() at time zone 'UTC' - interval '12 hours')::date))
+        """,
+    ),
   ]
 }

@@ -1,5 +1,5 @@
 // These write straight to the database, as a route with a bug or another program would.
-import server/scenarios
+import server/scenarios { day, kill, move_clock, start }
 import ./scenes { Terms, add_place, is_accepted, open_museum, send_to, with_server }
 
 with scenarios
@@ -35,5 +35,65 @@ test "the database refuses a move that two different people haven't signed for" 
     expect not is_accepted("update object set location_id = {gallery}")
     expect not is_accepted("update handover set status = 'open', received_by = null")
     expect is_accepted("update object set title = 'Renamed'")
+  })
+}
+
+test "the database refuses a budget that doesn't cover the light that's booked" {
+  with_server(() => {
+    museum = open_museum()
+    (object, exhibition) = (museum.add_object("A", 9000), museum.add_exhibition("Silk"))
+    _ = museum.book(object, exhibition, Terms { from: 2, to: 11 })
+    _ = museum.book(museum.add_object("B", 9000), exhibition, Terms { from: 2, to: 20 })
+
+    expect not is_accepted("update object set budget_lux_hours = 1 where id = {object}")
+    expect not is_accepted("update object set budget_lux_hours = 3999.99 where id = {object}")
+    expect not is_accepted("update object set prior_lux_hours = 5000.01 where id = {object}")
+    expect is_accepted("update object set prior_lux_hours = 5000 where id = {object}")
+
+    // On the showing's last day it's still the day before in Samoa, and then it isn't anywhere.
+    move_clock(day * 10)
+    expect not is_accepted("update object set budget_lux_hours = 1 where id = {object}")
+    move_clock(3h)
+    expect is_accepted("update object set budget_lux_hours = 1 where id = {object}")
+  })
+}
+
+test "a date stamp has to be today's somewhere, and only counts in its own transaction" {
+  with_server(() => {
+    museum = open_museum()
+    _ = museum.book(museum.add_object("A", 400), museum.add_exhibition("Silk"), Terms {
+      from: 1,
+      to: 1,
+    })
+
+    expect not is_accepted("update object set stamped_on = '2027-03-02', stamped_at = now()")
+    expect is_accepted("update object set stamped_on = '2027-03-01', stamped_at = now()")
+    move_clock(1m)
+    expect not is_accepted("update object set budget_lux_hours = 1")
+    expect is_accepted("update object set budget_lux_hours = 1, stamped_at = now()")
+  })
+}
+
+// The scene begins at 09:00 UTC, which is 23:00 on the same day 14 hours ahead, and 21:00 on the
+// day before 12 hours behind.
+test "the database's rules agree with the server about the date, in any time zone" {
+  (zone, hours_ahead) = each(("UTC0", 0), ("EAST-14", 14), ("WEST12", -12))
+  hours_later = each(0, 2, 4, 16)
+  with_server(() => {
+    museum = open_museum()
+    (object, exhibition) = (museum.add_object("A", 9000), museum.add_exhibition("Silk"))
+    kill()
+    start(["TZ={zone}"])
+    move_clock(1h * hours_later)
+    today = 1 + (9 + hours_later + hours_ahead).floor_div(24)
+
+    for from in [today + 1, today] {
+      id = museum.book(object, exhibition, Terms { from, to: today + 3 })
+      expect museum.curator.post("/showings/{id}/cancel", "").status() == 200
+    }
+
+    expect museum.registrar.patch("/objects/{object}/light", `{"budget_lux_hours":1}`).status()
+      == 200
+    expect museum.light(object) == "400.00 past, 0.00 booked, -399.00 left"
   })
 }

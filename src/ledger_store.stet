@@ -50,7 +50,9 @@ fn save(edit tx: Tx, object_id: Int, before: Ledger, after: Ledger) {
   if (after.budget, after.prior) != (before.budget, before.prior) {
     tx.must_change("""
       update {access.objects_to_save()}
-      set budget_lux_hours = {after.budget}, prior_lux_hours = {after.prior} where id = {object_id}
+      set budget_lux_hours = {after.budget}, prior_lux_hours = {after.prior},
+        stamped_on = {after.today}, stamped_at = now()
+      where id = {object_id}
       """)
   }
 
