@@ -182,5 +182,24 @@ pub Migrations is db.Schema {
                 (now() at time zone 'UTC' - interval '12 hours')::date))
         """,
     ),
+
+    // A period that has begun may only be replaced by one that has the same days up to today.
+    db_rules.on_delete(
+      "lit_days_are_kept",
+      "period",
+      """
+        coalesce(
+          (select ends_on from period
+            where period.object_id = old.object_id and period.starts_on = old.starts_on
+              and period.showing_id = old.showing_id
+              and period.lux = old.lux and period.hours_per_day = old.hours_per_day),
+          old.starts_on - 1)
+        >= least(
+          old.ends_on,
+          coalesce(
+            (select stamped_on from object where object.id = old.object_id and stamped_at = now()),
+            (now() at time zone 'UTC' + interval '14 hours')::date))
+        """,
+    ),
   ]
 }

@@ -74,6 +74,42 @@ test "a date stamp has to be today's somewhere, and only counts in its own trans
   })
 }
 
+// Deletes the only period that there is, and adds this one in its place.
+fn can_replace(from: Str, to: Str, lux: Int = 50, hours: Int = 8, showing: Int = 1) -> Bool {
+  is_accepted("""
+    with gone as (delete from period returning *)
+    insert into period
+    select object_id, {showing}, {from}::text::date, {to}::text::date, {lux}, {hours} from gone
+    """)
+}
+
+test "the database refuses to give back light that an object has had" {
+  with_server(() => {
+    museum = open_museum()
+    (object, exhibition) = (museum.add_object("A", 9000), museum.add_exhibition("Silk"))
+    _ = museum.book(object, exhibition, Terms { from: 1, to: 10 })
+    later = museum.book(object, exhibition, Terms { from: 11, to: 12 })
+    expect not is_accepted("delete from period")
+    expect not is_accepted("truncate period")
+    expect is_accepted("delete from period where showing_id = {later}")
+
+    move_clock(day * 2)
+    expect not can_replace("2027-03-01", "2027-03-02")
+    expect not can_replace("2027-03-02", "2027-03-10")
+    expect not can_replace("2027-03-01", "2027-03-10", lux: 49)
+    expect not can_replace("2027-03-01", "2027-03-10", hours: 7)
+    expect not can_replace("2027-03-01", "2027-03-10", showing: later)
+    expect can_replace("2027-03-01", "2027-03-04")
+
+    // From 10:00 UTC it's already the next day in Kiribati.
+    move_clock(1h)
+    expect not can_replace("2027-03-01", "2027-03-03")
+    move_clock(day * 400)
+    expect not is_accepted("delete from period")
+    expect museum.light(object) == "1600.00 past, 0.00 booked, 7400.00 left"
+  })
+}
+
 // The scene begins at 09:00 UTC, which is 23:00 on the same day 14 hours ahead, and 21:00 on the
 // day before 12 hours behind.
 test "the database's rules agree with the server about the date, in any time zone" {

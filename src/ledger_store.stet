@@ -47,7 +47,10 @@ pub fn update(edit tx: Tx, object_id: Int, change: fn(edit Ledger) fails Refusal
 
 // main.stet claims that `before` was just loaded, and that `after` may follow it.
 fn save(edit tx: Tx, object_id: Int, before: Ledger, after: Ledger) {
-  if (after.budget, after.prior) != (before.budget, before.prior) {
+  Difference { removed, added } = difference(before, after)
+
+  // The database's rules for a new budget and for a removed period go by the stamped date.
+  if (after.budget, after.prior) != (before.budget, before.prior) or not removed.is_empty() {
     tx.must_change("""
       update {access.objects_to_save()}
       set budget_lux_hours = {after.budget}, prior_lux_hours = {after.prior},
@@ -56,7 +59,6 @@ fn save(edit tx: Tx, object_id: Int, before: Ledger, after: Ledger) {
       """)
   }
 
-  Difference { removed, added } = difference(before, after)
   for period in removed {
     tx.must_change("""
       delete from {access.periods_to_save()}
