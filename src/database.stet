@@ -201,5 +201,53 @@ pub Migrations is db.Schema {
             (now() at time zone 'UTC' + interval '14 hours')::date))
         """,
     ),
+
+    db_rules.on_update("role_is_final", "account", "new.role = old.role"),
+    db_rules.always(
+      "custody_is_a_custodians",
+      "custody",
+      "(select role from account where account.id = custody.custodian_id) = 'custodian'",
+    ),
+
+    // Custody is looked at when a side signs, since a signature stands if that ends later.
+    db_rules.on_insert(
+      "handover_starts_unsigned",
+      "handover",
+      "new.released_by is null and new.received_by is null",
+    ),
+    db_rules.on_update(
+      "releaser_has_custody",
+      "handover",
+      """
+        new.released_by is not distinct from old.released_by
+          or old.released_by is null and exists (
+            select 1 from custody
+            where custody.location_id = new.from_location_id
+              and custody.custodian_id = new.released_by)
+        """,
+    ),
+    db_rules.on_update(
+      "receiver_has_custody",
+      "handover",
+      """
+        new.received_by is not distinct from old.received_by
+          or old.received_by is null and exists (
+            select 1 from custody
+            where custody.location_id = new.to_location_id
+              and custody.custodian_id = new.received_by)
+        """,
+    ),
+
+    // Otherwise a signature could be turned to another move, or an earlier handover used again.
+    db_rules.on_update(
+      "handover_keeps_its_subject",
+      "handover",
+      """
+        new.id = old.id and new.object_id = old.object_id
+          and new.from_location_id = old.from_location_id
+          and new.to_location_id = old.to_location_id
+        """,
+    ),
+    db_rules.on_delete("completed_handover_is_kept", "handover", "old.status <> 'completed'"),
   ]
 }

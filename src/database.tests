@@ -1,6 +1,6 @@
 // These write straight to the database, as a route with a bug or another program would.
 import server/scenarios { day, kill, move_clock, start }
-import ./scenes { Terms, add_place, is_accepted, open_museum, send_to, with_server }
+import ./scenes { Terms, add_place, hire, is_accepted, open_museum, send_to, with_server }
 
 with scenarios
 
@@ -34,7 +34,60 @@ test "the database refuses a move that two different people haven't signed for" 
     expect gus.sign(back, "release").status() == 200 and sam.sign(back, "receive").status() == 200
     expect not is_accepted("update object set location_id = {gallery}")
     expect not is_accepted("update handover set status = 'open', received_by = null")
+    expect not is_accepted("delete from handover where id = {back}")
     expect is_accepted("update object set title = 'Renamed'")
+  })
+}
+
+fn can_complete(released_by: Int, received_by: Int) -> Bool {
+  is_accepted("""
+    update handover
+    set status = 'completed', released_by = {released_by}, received_by = {received_by}
+    """)
+}
+
+test "the database refuses a signature that isn't a custodian's at that end" {
+  with_server(() => {
+    museum = open_museum()
+    (object, gallery) = (museum.add_object("A", 1), add_place(museum.registrar, "Gallery"))
+    (sam, gus) = (museum.add_keeper("sam", [museum.store]), museum.add_keeper("gus", [gallery]))
+    (carl, cleo) = (hire("carl", :curator).id, hire("cleo", :curator).id)
+    expect not is_accepted("""
+      insert into handover
+        (object_id, from_location_id, to_location_id, opened_by, status, released_by, received_by)
+      values ({object}, {museum.store}, {gallery}, {carl}, 'completed', {carl}, {cleo})
+      """)
+
+    expect send_to(museum.registrar, object, gallery).status() == 201
+    expect not can_complete(carl, cleo) and not can_complete(gus.id, sam.id)
+    expect not can_complete(carl, gus.id) and not can_complete(sam.id, cleo)
+    expect not is_accepted("insert into custody values ({gallery}, {cleo})")
+    expect not is_accepted("update account set role = 'custodian' where id = {cleo}")
+    expect can_complete(sam.id, gus.id) and is_accepted("update object set location_id = {gallery}")
+  })
+}
+
+test "the database keeps a signature with its signer and its move, even once their custody ends" {
+  (first, second) = each(("release", "receive"), ("receive", "release"))
+  with_server(() => {
+    museum = open_museum()
+    (object, other) = (museum.add_object("A", 1), museum.add_object("B", 1))
+    (gallery, attic) =
+      (add_place(museum.registrar, "Gallery"), add_place(museum.registrar, "Attic"))
+    everywhere = [museum.store, gallery, attic]
+    sam = museum.add_keeper("sam", everywhere)
+    (sue, gus) = (museum.add_keeper("sue", everywhere), museum.add_keeper("gus", everywhere))
+    id = send_to(museum.registrar, object, gallery).int_at("id")
+    expect sam.sign(id, first).status() == 200
+
+    expect not is_accepted("update handover set object_id = {other}")
+    expect not is_accepted("update handover set from_location_id = {attic}")
+    expect not is_accepted("update handover set to_location_id = {attic}")
+    expect not is_accepted("update handover set released_by = null, received_by = null")
+    expect not can_complete(sue.id, gus.id)
+
+    expect is_accepted("delete from custody where custodian_id = {sam.id}")
+    expect gus.sign(id, second).status() == 200 and museum.location_of(object) == gallery
   })
 }
 
