@@ -249,5 +249,20 @@ pub Migrations is db.Schema {
         """,
     ),
     db_rules.on_delete("completed_handover_is_kept", "handover", "old.status <> 'completed'"),
+
+    // The budget only counts periods, so an approval that added none would go uncounted.
+    db_rules.on_update(
+      "approval_books_its_light",
+      "request",
+      """
+        old.status = 'waiting' and (new.status <> 'approved' or exists (
+          select 1 from period
+          where period.object_id = new.object_id
+            and period.showing_id = coalesce(new.amends, new.id)
+            and (period.starts_on = new.starts_on or new.amends is not null)
+            and period.ends_on = new.ends_on
+            and period.lux = new.lux and period.hours_per_day = new.hours_per_day))
+        """,
+    ),
   ]
 }

@@ -17,6 +17,27 @@ test "the database refuses light over the budget, or on a day that's taken" {
   })
 }
 
+test "the database refuses an approval that books no light, and keeps a decision as it was made" {
+  with_server(() => {
+    museum = open_museum()
+    (object, exhibition) = (museum.add_object("A", 1000), museum.add_exhibition("Silk"))
+    showing = museum.book(object, exhibition, Terms { from: 2, to: 3 })
+    waiting = [
+      museum.request(object, exhibition, Terms { from: 2, to: 3 }),
+      museum.request_change(showing, `{"lux":500}`),
+    ]
+    for id in waiting.map(reply => reply.int_at("id")) {
+      expect not is_accepted(
+        "update request set status = 'approved', settled_by = 1 where id = {id}"
+      )
+      expect is_accepted("update request set status = 'declined', settled_by = 1 where id = {id}")
+    }
+
+    expect not is_accepted("update request set lux = 500 where id = {showing}")
+    expect not is_accepted("update request set status = 'waiting', settled_by = null")
+  })
+}
+
 test "the database refuses a move that two different people haven't signed for" {
   with_server(() => {
     museum = open_museum()
