@@ -1,91 +1,172 @@
-// Compares the server with a wall calendar for one object, on which each lit day is written out.
-// The calendar knows nothing of periods, and calls none of the server's code.
-import server/scenarios { day, move_clock }
-import ./scenes { Museum, Terms, march, open_museum, with_server }
+// Compares the server with a wall calendar for two objects, on which each lit day is written out.
+// The calendar knows nothing of periods, and calls none of the server's code. It counts light in
+// hundredths of a lux-hour.
+import json
+import time { Date }
+import server/scenarios { Reply, day, move_clock }
+import ./scenes { Museum, Terms, expect_refusal, march, open_museum, with_server }
 
 with scenarios
 
+type Id = Int where 1 <= it <= 2  // Of an object or an exhibition.
 type Offset = Int where 0 <= it <= 3
 type Brightness = Int where 1 <= it <= 4
 type Budget = Int where 0 <= it <= 30
+type Prior = Int where 0 <= it <= 5
+
+table Hours | hundredths: Int {
+  one       | 100
+  brief     | 33
+  and_a_bit | 125
+  two       | 200
+}
+
+data NewAsk {
+  object: Id,
+  exhibition: Id,
+  start: Offset,
+  extra_days: Offset,
+  lux: Brightness,
+  hours: Hours,
+}
 
 // A `pick` chooses among the requests or showings that there are. Days count from today.
 type Action =
-  | request(start: Offset, extra_days: Offset, lux: Brightness, is_approved: Bool)
-  | change(pick: Offset, end: Offset, lux: Brightness, is_approved: Bool)
+  | request(NewAsk, is_approved: Bool)
+  | change(pick: Offset, end: Offset?, lux: Brightness?, hours: Hours?, is_approved: Bool)
   | approve(pick: Offset)
-  | close(pick: Offset, last: Offset)
-  | set_budget(Budget)
+  | drop(pick: Offset, is_declined: Bool)
+  | close(pick: Offset, last: Offset?)
+  | reassess(object: Id, budget: Budget?, prior: Prior?)
   | next_day
 
 type Actions = List<Action> where it.size <= 24
 
-data LitDay { day: Int, showing: Int, lux: Int }  // Each is lit for one hour.
-data Ask { id: Int, showing: Int, from: Int, to: Int, lux: Int }
+data LitDay { day: Int, showing: Int, lux: Int, hours: Int }
 
-data Wall {
-  today: Int = 1,
-  budget: Int,
-  lit: List<LitDay> = [],
-  waiting: List<Ask> = [],
-  showings: List<Int> = [],
+data Ask {
+  id: Int,
+  object: Id,
+  exhibition: Id,
+  showing: Int,
+  from: Int,
+  to: Int,
+  lux: Int,
+  hours: Int,
 }
 
-const prior = 2
+// One object's row of the calendar.
+data Strip { budget: Int, prior: Int, lit: List<LitDay> = [] }
 
-fn total(lit: [LitDay]) -> Int { prior + lit.sum(each_day => each_day.lux) }
+data Wall { today: Int = 1, strips: List<Strip>, waiting: List<Ask> = [], showings: List<Ask> = [] }
 
-fn Wall.days_left(self, showing: Int) -> List<Int> {
-  @lit.filter(lit => lit.showing == showing and lit.day >= @today).map(lit => lit.day)
+fn decimal_text(hundredths: Int) -> Text {
+  sign = if hundredths < 0 { "-" } else { "" }
+  "{sign}{hundredths.abs() / 100}.{(hundredths.abs() % 100).zero_pad(2)}"
 }
 
-// The lit days as they'd be after an approval, whether or not it's allowed.
-fn Wall.after(self, ask: Ask) -> List<LitDay> {
-  var lit = @lit.filter(lit => lit.showing != ask.showing or lit.day <= @today)
+fn light(lit: [LitDay]) -> Int { lit.sum(one => one.lux * one.hours) }
+
+fn Strip.total(self) -> Int { @prior + light(@lit) }
+
+fn Wall.strip(self, object: Id) -> read Strip { @strips[object - 1] }
+
+fn Wall.days_left(self, ask: Ask) -> List<LitDay> {
+  @strip(ask.object).lit.filter(lit => lit.showing == ask.showing and lit.day >= @today)
+}
+
+// The object's strip as it would be after an approval, whether or not that's allowed.
+fn Wall.after(self, ask: Ask) -> Strip {
+  var strip = copy @strip(ask.object)
+  strip.lit.retain(lit => lit.showing != ask.showing or lit.day <= @today)
   for on in ask.from..=ask.to {
     if ask.id == ask.showing or on > @today {
-      lit.push(LitDay { day: on, showing: ask.showing, lux: ask.lux })
+      strip.lit.push(LitDay { day: on, showing: ask.showing, lux: ask.lux, hours: ask.hours })
     }
   }
 
-  lit
+  strip
+}
+
+fn Wall.refusal(self, ask: Ask) -> Str? {
+  if ask.id == ask.showing {
+    if ask.from < @today { return "day_has_passed" }
+  } else {
+    if @days_left(ask).is_empty() { return "showing_is_over" }
+    if ask.to <= @today { return "day_has_passed" }
+  }
+
+  strip = @after(ask)
+  if strip.total() > strip.budget { return "over_budget" }
+  if Set.of(strip.lit.map(one => one.day)).size < strip.lit.size { "clash" } else { none }
 }
 
 fn Wall.approve(edit self, museum: Museum, ask: Ask) {
-  lit = @after(ask)
-  is_in_time = if ask.id == ask.showing {
-    ask.from >= @today
-  } else {
-    ask.to > @today and not @days_left(ask.showing).is_empty()
-  }
+  reply = museum.approve(ask.id)
+  if @refusal(ask) is some(code) { return expect_refusal(reply, code) }
+  expect reply.status() == 200
 
-  is_allowed =
-    is_in_time and total(lit) <= @budget and Set.of(lit.map(one => one.day)).size == lit.size
-  expect museum.approve(ask.id).status() == if is_allowed { 200 } else { 409 }
-  if not is_allowed { return }
-
-  @lit = lit
+  @strips[ask.object - 1] = @after(ask)
   @waiting.retain(other => other.id != ask.id)
-  @showings.push_unique(ask.showing)
+  if ask.id == ask.showing { @showings.push(ask) }
 }
 
-fn Wall.change(edit self, museum: Museum, showing: Int, to: Int, lux: Int) -> Ask? {
-  reply = museum.request_change(showing, `{"ends_on":"` + march(to) + `","lux":` + "{lux}}")
-  first = @days_left(showing).min()
-  if first is none or @waiting.any(ask => ask.showing == showing) {
-    expect reply.status() == 409
+fn Wall.request(self, museum: Museum, new: NewAsk) -> Ask {
+  NewAsk { object, exhibition, start, extra_days, lux, hours: _ } = new
+  (from, to, hours) = (@today + start, @today + start + extra_days, new.hours.hundredths)
+  hours_text = decimal_text(hours)
+  id = museum.request(object, exhibition, Terms { from, to, lux, hours: hours_text }).int_at("id")
+  Ask { id, object, exhibition, showing: id, from, to, lux, hours }
+}
+
+// Returns a JSON object with those of the fields that have a value.
+fn body_of(fields: [(Str, Text?)]) -> Text {
+  "\{" + fields.filter_map(((name, value)) => "\"{name}\":{try value}").join(",") + "}"
+}
+
+// What's left out stays as it is on the showing's last day.
+fn Wall.change(self, museum: Museum, showing: Ask, end: Int?, lux: Int?, hours: Int?) -> Ask? {
+  body = body_of([
+    ("ends_on", end.map(on => json.quote(march(on)))),
+    ("lux", lux.map(n => "{n}")),
+    ("hours_per_day", hours.map(n => decimal_text(n))),
+  ])
+  reply = museum.request_change(showing.id, body)
+  if body == "\{}" {
+    expect reply.status() == 400
     return none
   }
 
-  from = max(try first, @today + 1)
+  left = @days_left(showing).sorted_by(lit => lit.day)
+  if left.is_empty() or @waiting.any(ask => ask.showing == showing.id) {
+    expect_refusal(reply, if left.is_empty() { "showing_is_over" } else { "change_waiting" })
+    return none
+  }
+
+  last = left[left.size - 1]
+  (from, to) = (max(left[0].day, @today + 1), end else last.day)
   expect reply.status() == if from <= to { 201 } else { 400 }
   if from > to { return none }
-  Ask { id: reply.int_at("id"), showing, from, to, lux }
+  Ask {
+    ..showing,
+    id: reply.int_at("id"),
+    from,
+    to,
+    lux: lux else last.lux,
+    hours: hours else last.hours,
+  }
 }
 
-fn Wall.close(edit self, museum: Museum, showing: Int, last: Int) {
-  reply = museum.curator.post("/showings/{showing}/close", `{"last_day":"` + march(last) + `"}`)
-  expected = match @days_left(showing).max() {
+// With no last day, it's cancelled.
+fn Wall.close(edit self, museum: Museum, showing: Ask, last_day: Int?) {
+  reply = match last_day {
+    some(on) =>
+      museum.curator.post("/showings/{showing.id}/close", `{"last_day":"` + march(on) + `"}`)
+    none => museum.curator.post("/showings/{showing.id}/cancel", "")
+  }
+
+  last = last_day else @today
+  expected = match @days_left(showing).map(lit => lit.day).max() {
     none => 409
     some(end) => if last > end { 400 } else { 200 }
   }
@@ -93,37 +174,56 @@ fn Wall.close(edit self, museum: Museum, showing: Int, last: Int) {
   expect reply.status() == expected
   if expected != 200 { return }
 
-  @lit.retain(lit => lit.showing != showing or lit.day <= last)
-  @waiting.retain(ask => ask.showing != showing)
+  @strips[showing.object - 1].lit.retain(lit => lit.showing != showing.id or lit.day <= last)
+  @waiting.retain(ask => ask.showing != showing.id)
 }
 
-fn pick_from<T: Copy + Owned>(items: [T], pick: Int) -> T? {
-  if items.is_empty() { none } else { items[pick % items.size] }
+fn Wall.reassess(edit self, museum: Museum, object: Id, budget: Int?, prior: Int?) {
+  body = body_of([
+    ("budget_lux_hours", budget.map(n => decimal_text(n))),
+    ("prior_lux_hours", prior.map(n => decimal_text(n))),
+  ])
+  reply = museum.registrar.patch("/objects/{object}/light", body)
+
+  had = @strip(object)
+  strip = Strip { budget: budget else had.budget, prior: prior else had.prior, lit: had.lit }
+  if strip.total() > strip.budget and strip.lit.any(lit => lit.day > @today) {
+    return expect_refusal(reply, "light_is_booked")
+  }
+
+  expect reply.status() == 200
+  @strips[object - 1] = strip
+}
+
+fn pick_from(asks: [Ask], pick: Int) -> Ask? {
+  if asks.is_empty() { none } else { asks[pick % asks.size] }
 }
 
 fn Wall.take_step(edit self, museum: Museum, action: Action) {
   match action {
-    :request(start, extra_days, lux, is_approved) => {
-      (from, to) = (@today + start, @today + start + extra_days)
-      id = museum.request(1, 1, Terms { from, to, lux, hours: "1" }).int_at("id")
-      ask = Ask { id, showing: id, from, to, lux }
+    :request(new, is_approved) => {
+      ask = @request(museum, new)
       @waiting.push(ask)
       if is_approved { @approve(museum, ask) }
     }
-    :change(pick, end, lux, is_approved) => {
+    :change(pick, end, lux, hours, is_approved) => {
       showing = pick_from(@showings, pick) else return
-      ask = @change(museum, showing, @today + end * 2, lux) else return
+      last_day = end.map(days => @today + days * 2)
+      ask = @change(museum, showing, last_day, lux.map(n => Int(n)), hours?.hundredths) else return
       @waiting.push(ask)
       if is_approved { @approve(museum, ask) }
     }
     :approve(pick) => @approve(museum, pick_from(@waiting, pick) else return)
-    :close(pick, last) => @close(museum, pick_from(@showings, pick) else return, @today + last)
-    :set_budget(budget) => {
-      is_allowed = total(@lit) <= budget or @lit.all(lit => lit.day <= @today)
-      reply = museum.registrar.patch("/objects/1/light", "\{\"budget_lux_hours\":{budget}}")
-      expect reply.status() == if is_allowed { 200 } else { 409 }
-      if is_allowed { @budget = budget }
+    :drop(pick, is_declined) => {
+      ask = pick_from(@waiting, pick) else return
+      verb = if is_declined { "decline" } else { "withdraw" }
+      expect museum.registrar.post("/requests/{ask.id}/{verb}", "").status() == 200
+      @waiting.retain(other => other.id != ask.id)
     }
+    :close(pick, last) =>
+      @close(museum, pick_from(@showings, pick) else return, last.map(days => @today + days))
+    :reassess(object, budget, prior) =>
+      @reassess(museum, object, budget.map(n => n * 100), prior.map(n => n * 100))
     :next_day => {
       move_clock(day)
       @today += 1
@@ -131,28 +231,78 @@ fn Wall.take_step(edit self, museum: Museum, action: Action) {
   }
 }
 
-fn Wall.compare(self, museum: Museum) {
-  (past, all) = (total(@lit.filter(lit => lit.day <= @today)), total(@lit))
-  expect museum.light(1) == "{past}.00 past, {all - past}.00 booked, {@budget - all}.00 left"
+// Writes out the periods of a reply day by day.
+fn lit_days(reply: Reply) -> List<Text> {
+  var days = List<Text>()
+  shown = json.parse(reply.body)
+  for period in shown.at("periods").items() {
+    (from, to) = (period.at("starts_on").decode<Date>(), period.at("ends_on").decode<Date>())
+    terms = ["showing_id", "lux", "hours_per_day"].map(name => period.at(name).json()).join(" ")
+    for date in from.through(to) { days.push("{date} {terms}") }
+  }
 
-  excess = all + @waiting.sum(ask => max(total(@after(ask)) - all, 0)) - @budget
-  listed = museum.registrar.get("/exhibitions/1/over-budget")
-  if excess > 0 and not @waiting.is_empty() {
-    expect listed.json_at("items.0.excess_lux_hours") == "{excess}.00"
-  } else {
-    expect listed.int_at("items.size") == 0
+  days
+}
+
+fn Wall.compare_light(self, museum: Museum, object: Id) {
+  strip = @strip(object)
+  past = strip.prior + light(strip.lit.filter(lit => lit.day <= @today))
+  reply = museum.curator.get("/objects/{object}/light")
+  expect reply.json_at("past_lux_hours") == decimal_text(past)
+  expect reply.json_at("booked_lux_hours") == decimal_text(strip.total() - past)
+  expect reply.json_at("remaining_lux_hours") == decimal_text(strip.budget - strip.total())
+  expect lit_days(reply) == strip.lit.sorted_by(lit => lit.day).map(lit => {
+    "{march(lit.day)} {lit.showing} {lit.lux} {decimal_text(lit.hours)}"
+  })
+}
+
+fn Wall.compare_forecast(self, museum: Museum, exhibition: Id, counts_elsewhere: Bool) {
+  var expected = List<Text>()
+  for object in [1, 2] {
+    strip = @strip(object)
+    asked = @waiting.filter(ask => {
+      ask.object == object and (counts_elsewhere or ask.exhibition == exhibition)
+    })
+
+    wanted = asked.sum(ask => max(@after(ask).total() - strip.total(), 0))
+    excess = strip.total() + wanted - strip.budget
+    if excess > 0 and asked.any(ask => ask.exhibition == exhibition) {
+      ids = json.encode(asked.map(ask => ask.id))
+      expected.push("{object} {ids} {decimal_text(wanted)} {decimal_text(excess)}")
+    }
+  }
+
+  path = "/exhibitions/{exhibition}/over-budget?count_waiting_elsewhere={counts_elsewhere}"
+  listed = json.parse(museum.registrar.get(path).body)
+  names = ["object_id", "request_ids", "requested_lux_hours", "excess_lux_hours"]
+  expect listed.at("items").items().map(item => names.map(name => item.at(name).json()).join(" "))
+    == expected
+}
+
+fn Wall.compare(self, museum: Museum) {
+  for object in [1, 2] { @compare_light(museum, object) }
+  for exhibition in [1, 2] {
+    for counts_elsewhere in [false, true] {
+      @compare_forecast(museum, exhibition, counts_elsewhere)
+    }
   }
 }
 
-test "the server agrees with a calendar of lit days" (budget: Budget, actions: Actions) {
+test "the server agrees with a calendar of lit days" (budgets: [Budget; 2], actions: Actions) {
   set_time_limit(5m)
   with_server(() => {
     museum = open_museum()
-    var wall = Wall { budget: budget + 10 }
-    expect museum.add_object("A", wall.budget, prior) == 1 and museum.add_exhibition("Silk") == 1
+    var wall = Wall { strips: [] }
+    for id in [1, 2] {
+      (budget, prior) = (budgets[id - 1] + 10, 3 - id)
+      expect museum.add_object("{id}", budget, prior) == id and museum.add_exhibition("{id}") == id
+      wall.strips.push(Strip { budget: budget * 100, prior: prior * 100 })
 
-    // Most actions need a showing to work on.
-    wall.take_step(museum, :request(1, 3, 2, true))
+      // Most actions need a showing to work on. The two objects' start on the same day.
+      first = NewAsk { object: id, exhibition: id, start: 1, extra_days: 3, lux: 2, hours: :one }
+      wall.take_step(museum, :request(first, true))
+    }
+
     for action in actions {
       wall.take_step(museum, action)
       wall.compare(museum)
