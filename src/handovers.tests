@@ -1,6 +1,6 @@
 import tasks
 import server/scenarios
-import ./scenes { add_place, expect_refusal, open_museum, send_to, with_server }
+import ./scenes { Museum, Person, add_place, expect_refusal, open_museum, send_to, with_server }
 
 with scenarios
 
@@ -111,5 +111,64 @@ test "when two handovers of one object are opened at once, one is refused" {
     for reply in replies {
       if reply.status() != 201 { expect_refusal(reply, "handover_open") }
     }
+  })
+}
+
+// An object in the store, whose handover to the gallery waits only for its receiver.
+data Released { museum: Museum, object: Int, gallery: Int, id: Int, receiver: Person }
+
+fn release_an_object() -> Released {
+  museum = open_museum()
+  (object, gallery) = (museum.add_object("A", 1), add_place(museum.registrar, "Gallery"))
+  id = send_to(museum.registrar, object, gallery).int_at("id")
+  expect museum.add_keeper("sam", [museum.store]).sign(id, "release").status() == 200
+  Released { receiver: museum.add_keeper("gus", [gallery]), museum, object, gallery, id }
+}
+
+test "when the last signature meets a cancellation, the object moves only if the signature won" {
+  with_server(() => {
+    Released { museum, object, gallery, id, receiver } = release_an_object()
+    (signature, cancellation) = simulate(only: [], () => {
+      tasks.all(
+        () => receiver.sign(id, "receive"),
+        () => museum.registrar.post("/handovers/{id}/cancel", ""),
+      )
+    })
+
+    is_signed = signature.status() == 200
+    expect_refusal(if is_signed { cancellation } else { signature }, "not_open")
+    expect museum.curator.get("/handovers/{id}").text_at("status")
+      == if is_signed { "completed" } else { "cancelled" }
+    expect museum.location_of(object) == if is_signed { gallery } else { museum.store }
+  })
+}
+
+test "a custodian who signs as they're taken off the location is either in time or refused" {
+  with_server(() => {
+    Released { museum, object, gallery, id, receiver } = release_an_object()
+    (signature, removal) = simulate(only: [], () => {
+      tasks.all(
+        () => receiver.sign(id, "receive").status(),
+        () => museum.registrar.delete("/locations/{gallery}/custodians/{receiver.id}").status(),
+      )
+    })
+
+    expect removal == 204
+    expect (signature, museum.location_of(object))
+      == if signature == 200 { (200, gallery) } else { (403, museum.store) }
+  })
+}
+
+test "whatever fails, the last signature and the move are saved together or not at all" {
+  set_time_limit(5m)
+  with_server(() => {
+    Released { museum, object, gallery, id, receiver } = release_an_object()
+    reply = simulate(() => receiver.sign(id, "receive"))
+
+    is_completed = museum.curator.get("/handovers/{id}").text_at("status") == "completed"
+    expect museum.location_of(object) == if is_completed { gallery } else { museum.store }
+    expect is_completed or reply.end is not :status(200)
+    expect receiver.sign(id, "receive").status() == if is_completed { 409 } else { 200 }
+    expect museum.location_of(object) == gallery
   })
 }

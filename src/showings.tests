@@ -111,3 +111,43 @@ test "when an extension and a new showing are approved at once, only one gets th
     expect museum.light(object) == "400.00 past, 400.00 booked, 0.00 left"
   })
 }
+
+test "when a showing is cancelled as its extension is approved, it stays cancelled" {
+  with_server(() => {
+    museum = open_museum()
+    (object, exhibition) = (museum.add_object("A", 4000), museum.add_exhibition("Silk"))
+    id = museum.book(object, exhibition, Terms { from: 1, to: 3 })
+    longer = museum.request_change(id, `{"ends_on":"2027-03-09"}`).int_at("id")
+
+    (approval, cancellation) = simulate(only: [], () => {
+      tasks.all(
+        () => museum.approve(longer),
+        () => museum.curator.post("/showings/{id}/cancel", ""),
+      )
+    })
+
+    expect cancellation.status() == 200
+    if approval.status() != 200 { expect_refusal(approval, "already_settled") }
+    expect museum.light(object) == "400.00 past, 0.00 booked, 3600.00 left"
+  })
+}
+
+// Saving this deletes the showing's period, and then adds the part of it that was lit.
+test "whatever fails, cancelling a showing that has opened keeps the days that were lit" {
+  set_time_limit(5m)
+  with_server(() => {
+    museum = open_museum()
+    (object, exhibition) = (museum.add_object("A", 1200), museum.add_exhibition("Silk"))
+    cancel = "/showings/{museum.book(object, exhibition, Terms { from: 1, to: 3 })}/cancel"
+    move_clock(2h)  // It's now tomorrow in places, so the database has to be told the date.
+
+    reply = simulate(() => museum.curator.post(cancel, ""))
+    cancelled = "400.00 past, 0.00 booked, 800.00 left"
+    if museum.light(object) != cancelled {
+      expect reply.end is not :status(200)
+      expect museum.light(object) == "400.00 past, 800.00 booked, 0.00 left"
+    }
+
+    expect museum.curator.post(cancel, "").status() == 200 and museum.light(object) == cancelled
+  })
+}
