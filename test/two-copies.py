@@ -4,6 +4,7 @@ import datetime
 import json
 import os
 import subprocess
+import threading
 import time
 import urllib.error
 import urllib.request
@@ -98,6 +99,83 @@ def race_for_one_budget(museum):
         assert (light["booked_lux_hours"], light["remaining_lux_hours"]) == (4000, 0), light
 
 
+def add_keeper(museum, *places):
+    account = must(ADMIN, "POST", "/accounts", {"name": "keeper", "role": "custodian"})["id"]
+    for place in places:
+        must(museum.registrar, "PUT", f"/locations/{place}/custodians/{account}")
+    return {"id": account, "token": must(ADMIN, "POST", f"/accounts/{account}/token")["token"]}
+
+
+def race(turn, *calls):
+    """Posts each (token, path) at one moment, to the two copies in turn, and returns the outcomes."""
+    start = threading.Barrier(len(calls))
+
+    def post(n):
+        start.wait()
+        status, body = call(calls[n][0], "POST", calls[n][1], copy=n + turn)
+        return "ok" if status == 200 else body.get("code", status)
+
+    return at_once(len(calls), post, len(calls))
+
+
+def race_signatures(museum):
+    """Whichever call wins, the handover and the object's location agree with the replies."""
+    gallery = must(museum.registrar, "POST", "/locations", {"name": "Gallery"})["id"]
+    sam, gus, ida = (add_keeper(museum, museum.store, gallery) for _ in range(3))
+
+    def open_handover(number):
+        body = {"object_id": museum.add_object(number, 1), "to_location_id": gallery}
+        return f"/handovers/{must(museum.registrar, 'POST', '/handovers', body)['id']}"
+
+    def expect(path, status, releaser, receiver):
+        handover = must(museum.curator, "GET", path)
+        found = [handover.get(name) for name in ("status", "released_by", "received_by")]
+        assert found == [status, releaser and releaser["id"], receiver and receiver["id"]], handover
+        place = must(museum.curator, "GET", f"/objects/{handover['object_id']}")["location_id"]
+        assert place == (gallery if status == "completed" else museum.store), (place, handover)
+
+    for turn in range(30):
+        path = open_handover(f"two people {turn}")
+        outcomes = race(turn, (sam["token"], f"{path}/release"), (gus["token"], f"{path}/receive"))
+        assert outcomes == ["ok", "ok"], outcomes
+        expect(path, "completed", sam, gus)
+
+        path = open_handover(f"one person {turn}")
+        outcomes = race(turn, (sam["token"], f"{path}/release"), (sam["token"], f"{path}/receive"))
+        assert outcomes in (["ok", "same_person"], ["same_person", "ok"]), outcomes
+        expect(path, "open", *(sam if outcome == "ok" else None for outcome in outcomes))
+
+        path = open_handover(f"one side {turn}")
+        outcomes = race(turn, (sam["token"], f"{path}/release"), (ida["token"], f"{path}/release"))
+        assert outcomes in (["ok", "already_signed"], ["already_signed", "ok"]), outcomes
+        releaser = sam if outcomes[0] == "ok" else ida
+        expect(path, "open", releaser, None)
+
+        outcomes = race(turn, (gus["token"], f"{path}/receive"), (museum.registrar, f"{path}/cancel"))
+        assert outcomes in (["ok", "not_open"], ["not_open", "ok"]), outcomes
+        if outcomes[0] == "ok":
+            expect(path, "completed", releaser, gus)
+        else:
+            expect(path, "cancelled", releaser, None)
+
+
+def overtake_a_plain_budget_cut(museum):
+    """Another program cuts a budget at read committed, and commits once light has been booked."""
+    object_id = museum.add_object("cut", 400)
+    request = museum.request(object_id, museum.add_exhibition(), in_days(5), in_days(5))[1]["id"]
+    command = ["psql", "--no-psqlrc", "--quiet", os.environ["DATABASE_URL"]]
+    pipes = {name: subprocess.PIPE for name in ("stdin", "stdout", "stderr")}
+    with subprocess.Popen(command, text=True, **pipes) as psql:
+        psql.stdin.write(f"begin; update object set budget_lux_hours = 1 where id = {object_id};\n"
+                         "\\echo cut\n")
+        psql.stdin.flush()
+        assert psql.stdout.readline() == "cut\n"
+        must(museum.registrar, "POST", f"/requests/{request}/approve")
+        _, errors = psql.communicate("commit;\n", timeout=60)
+    assert "budget_covers_booked_light" in errors, errors
+    assert must(museum.curator, "GET", f"/objects/{object_id}/light")["remaining_lux_hours"] == 0
+
+
 def ask_the_most_of_one_object(museum):
     """The longest and brightest request, as many times as may wait, still adds up exactly."""
     object_id, exhibition = museum.add_object("coveted", 10**12), museum.add_exhibition()
@@ -134,6 +212,8 @@ try:
         wait_until_up(port)
     museum = Museum()
     race_for_one_budget(museum)
+    race_signatures(museum)
+    overtake_a_plain_budget_cut(museum)
     ask_the_most_of_one_object(museum)
     forecast_a_large_exhibition(museum)
 finally:
