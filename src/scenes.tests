@@ -19,7 +19,12 @@ pub fn with_server(scene: fn()) {
 // Writes straight to the database, as a route with a bug or another program would.
 pub fn is_accepted(statement: sql.Statement) -> Bool {
   with db.Pool = db.new_pool(), db.Db = test_db.of_scene() {
-    db.transaction(tx => tx.execute(statement)) catch _ { return false }
+    db.transaction(tx => tx.execute(statement)) catch e {
+      // A constraint or a rule has to be what refused it, and not a mistake in the statement. The
+      // rules answer a `truncate` with a code of its own.
+      expect e.code.starts_with("23") or e.code == "55000"
+      return false
+    }
   }
 
   true
