@@ -1,6 +1,11 @@
 // These write straight to the database, as a route with a bug or another program would.
+import sql
 import server/scenarios { day, kill, move_clock, start }
-import ./scenes { Terms, add_place, hire, is_accepted, open_museum, send_to, with_server }
+import server/test_db
+import ./main
+import ./scenes {
+  Terms, add_place, admin_token, hire, is_accepted, open_museum, send_to, with_server,
+}
 
 with scenarios
 
@@ -205,5 +210,26 @@ test "the database's rules agree with the server about the date, in any time zon
     expect museum.registrar.patch("/objects/{object}/light", `{"budget_lux_hours":1}`).status()
       == 200
     expect museum.light(object) == "400.00 past, 0.00 booked, -399.00 left"
+  })
+}
+
+test "a showing and a signature from before the date stamp and the later rules still work" {
+  earlier = Migrations.steps[..15]
+  inserts: List<Sql> = [
+    "insert into account (name, role) values ('cleo', 'curator'), ('sam', 'custodian')",
+    "insert into location (name) values ('Attic'), ('Gallery')",
+    "insert into custody values (2, 2)",  // Sam released it, and has since left the attic.
+    "insert into object values (default, 'A', 'Robe', 1, 4000, 0)",
+    "insert into exhibition values (default, 'Silk', 1)",
+    "insert into request values (default, 1, 1, 1, '2027-02-27', '2027-03-08', 50, 8, 'approved', 1)",
+    "insert into period values (1, 1, '2027-02-27', '2027-03-08', 50, 8)",
+    "insert into handover values (default, 1, 1, 2, 2, 'open', 2)",
+  ]
+  test_db.run(main.main, earlier, settings: ["ADMIN_TOKEN={admin_token}"], inserts: inserts, () => {
+    museum = open_museum()
+    expect museum.registrar.post("/showings/1/cancel", "").status() == 200
+    expect museum.light(1) == "1200.00 past, 0.00 booked, 2800.00 left"
+    expect museum.add_keeper("gus", [2]).sign(1, "receive").status() == 200
+    expect museum.location_of(1) == 2
   })
 }

@@ -10,7 +10,7 @@ import ./access { Role }
 import ./database
 import ./main
 
-const admin_token: Str = "a-token-for-the-administrator"
+pub const admin_token: Str = "a-token-for-the-administrator"
 
 pub fn with_server(scene: fn()) {
   test_db.run(main.main, database.Migrations.steps, settings: ["ADMIN_TOKEN={admin_token}"], scene)
