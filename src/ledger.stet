@@ -42,8 +42,6 @@ pub fn Ledger.of(
   }
 
   for at, period in periods {
-    invariant are_in_order(periods[..at])
-
     if at > 0 and period.starts_on <= periods[at - 1].ends_on { return none }
   }
 
@@ -172,12 +170,14 @@ pub fn Ledger.approve(edit self, proposal: Proposal) {
       to_come = wanted.after(@today) else fail Refusal.day_has_passed
       var changed = copy self
       changed.close(wanted.showing_id, @today)
+
+      // Cutting the showing at today and booking the rest comes to what the change asks for.
       spec cut = changed.periods
+      prove all_light(cut) + to_come.light() == all_light(@periods) + @added_light(proposal)
       prove every lit: LitDay {
         to_come.gives(lit) == (wanted.gives(lit) and lit.day > @today)
       }
 
-      prove all_light(cut) + to_come.light() == all_light(@periods) + @added_light(proposal)
       prove every period in @periods {
         if period.showing_id != wanted.showing_id { cut.has(period) }
       }

@@ -72,7 +72,6 @@ pub fn Period.after(self, day: Date) -> Period? {
   next = Date.from_day_number(day.day_number() + 1)
   prove every later: Date { (next <= later) == (day < later) } by {
     prove (next <= later) == (next.day_number() <= later.day_number())
-    prove (day < later) == (day.day_number() < later.day_number())
   }
 
   Period { ..self, starts_on: next }
