@@ -63,15 +63,33 @@ A list is `{"items": […], "next": …}`, with up to 100 items. Pass `next` as 
 **Proved,** of the code that decides about one object's light (src/ledger.stet) and one handover (src/signing.stet):
 - After any approval, of a new showing or of a change, prior exposure and all the showings together are within the budget. A refusal changes nothing.
 - A new showing is approved exactly when it fits the budget, doesn't start in the past, and shares no day with another.
-- No approval, closing or new budget puts an object over budget with light still to come, or books it twice for one day.
-- None of those alters the light that showings gave on an earlier day, or lowers what they've given up to the end of today.
+- A change is approved exactly when its showing isn't over, and it has a day after today, fits the budget, and takes none of those days from another showing.
+- An approved showing has just the days, lux and hours that were asked for, and so does a changed one after today. Every other day stays as it was.
+- No approval, closing or new budget puts an object over budget with light still to come. One that's already over gets no new light. It's never booked twice for one day.
+- None of those changes an earlier day's light, or takes away or dims what was booked for today.
 - The forecast finds an object over budget exactly when its total and what the given requests would add come to more than that, and says by how much.
-- A signature is accepted exactly when the handover is open, that side is unsigned, and the signer looks after that side's location and didn't sign for the other. The function that moves an object is only called with two different people's signatures.
+- A signature is accepted exactly when the handover is open, that side is unsigned, and the signer looks after that side's location and didn't sign for the other.
 
-**Checked by the database at each commit,** whoever writes: new light fits the budget and shares no day, and an object's location changes only as its latest completed handover says, which needs two different signers.
+**Proved of every route,** including any that's added later (src/main.stet):
+- What's saved of an object's light is what the same transaction loaded for that object, changed within the rules above on the budget, shared days and the past. The periods to delete and to add make exactly that change.
+- Light is only booked on the terms of a request that the same transaction has approved, and on that request's object.
+- Only a caller who's signed in as a registrar approves, declines, or changes a budget or a prior exposure. Only one who's signed in as a custodian signs, and in their own name. Every route but `GET /healthz` asks for a token.
+- An object is only moved by its own stored handover, when that has just got its second signature from a different person. A stored handover is only changed by a signature, or by being cancelled while it's open.
+
+These proofs stop at the SQL. They know which functions are called and with what, but not which rows a statement reads or writes.
+
+**Checked on every call:** a loaded object's periods share no day. After a change to its light, a separate statement reads all of its periods back, and the change is undone unless they're exactly the ones that were decided.
+
+**Checked by the database at each commit,** whoever writes (src/database.stet):
+- New light fits the budget and shares no day. A new budget or prior exposure leaves room for all the showings, unless no light is booked after today.
+- A day that has been lit keeps its showing, lux and hours.
+- A request that's approved has its light booked, and a request that's settled doesn't change.
+- An object's location changes only as its latest completed handover says. That needs two different signers, each a custodian of their end when they signed. A handover's object, ends and signatures can't be altered, a completed one can't be deleted, and an account's role doesn't change.
+
+The server tells the database the museum's date. Another program's write has to be right for every date that it then is somewhere on Earth, so it may be refused up to 26 hours early or late. That goes for a build from before the migration `add_object_date_stamp` too, so stop those when you upgrade. The database doesn't know who is writing, so it doesn't check that a registrar was behind a budget, an approval or new light.
 
 **Only tested:**
-- Loading and saving, the date today, and finding the requests for a forecast. Much of that is compared with a day-by-day calendar, on generated actions.
-- That a change to a showing is approved whenever it fits.
-- Sign-in, roles, and finding which locations a custodian looks after.
-- Approvals and signatures made at the same moment, which rest on Postgres's serializable transactions. They're raced in simulation, and approvals also between two copies of the built server.
+- The statements themselves, the date today, what a change leaves out being kept, finding the requests for a forecast, and the replies. On generated actions, they're compared with a day-by-day calendar of two objects and two exhibitions, and with a floor plan of their handovers.
+- Finding whose a token is, the roles for the other routes, and finding which locations a custodian looks after.
+- Calls made at the same moment, which rest on Postgres's serializable transactions. Approvals, budgets, signatures and cancellations are raced in simulation. test/two-copies.py, which needs `psql`, races approvals, signatures and a signature against a cancellation between two copies of the built server.
+- That a crash or a lost connection leaves an approval, a cancellation or a last signature either whole or not made.
