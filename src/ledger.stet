@@ -335,13 +335,15 @@ spec fn Ledger.keeps_the_past_of(self, earlier: Ledger) -> Bool {
 // If the object is left over its budget, it was given no new light. And if its budget or its prior
 // exposure was changed too, it has no light still to come.
 spec fn Ledger.adds_no_excess_to(self, earlier: Ledger) -> Bool {
-  has_no_new_light = all_light(@periods) <= all_light(earlier.periods) and every lit: LitDay {
-    if gives(@periods, lit) { gives(earlier.periods, lit) }
-  }
-
   is_reassessed = (@budget, @prior) != (earlier.budget, earlier.prior)
   @lifetime_light() <= @budget.units
-    or (has_no_new_light and (not is_reassessed or @keeps_to_budget()))
+    or (@adds_no_light_to(earlier) and (not is_reassessed or @keeps_to_budget()))
+}
+
+pub spec fn Ledger.adds_no_light_to(self, earlier: Ledger) -> Bool {
+  all_light(@periods) <= all_light(earlier.periods) and every lit: LitDay {
+    if gives(@periods, lit) { gives(earlier.periods, lit) }
+  }
 }
 
 // An object may already have had too much light, but then it has no more to come.

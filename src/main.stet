@@ -40,10 +40,12 @@ claim before Ledger.approve(_, proposal) inside db.change {
   last decisions.settle(_, _, :approved, _) returned request and proposal == request.proposal()
 }
 
-// It goes on the ledger of that request's own object.
-claim before ledger_store.save(_, object_id, _, _) inside db.change {
+// It goes on the ledger of that request's own object, and nothing but an approval adds light.
+claim before ledger_store.save(_, object_id, before, after) inside db.change {
   if Ledger.approve called {
     last decisions.settle(_, _, :approved, _) returned request and object_id == request.object_id
+  } else {
+    after.adds_no_light_to(before)
   }
 }
 
