@@ -1,5 +1,6 @@
-import server/scenarios { anonymous }
-import ./scenes { Person, admin, hire, with_server, with_token }
+import tasks
+import server/scenarios { anonymous, wait }
+import ./scenes { Person, admin, hire, open_museum, with_server, with_token }
 
 with scenarios
 
@@ -36,5 +37,24 @@ test "a token stops working once it's replaced or revoked" {
     expect admin().delete("/accounts/{ann.id}/token").status() == 204
     expect renewed.get("/accounts").status() == 401
     expect admin().post("/accounts/99/token", "").status() == 404
+  })
+}
+
+test "a token that's revoked while its request is still arriving can't raise a budget" {
+  with_server(() => {
+    museum = open_museum()
+    (object, rob) = (museum.add_object("A", 400), hire("rob", :registrar))
+    slow = rob.client.with_slow_body(2s)
+
+    (reply, revoked) = tasks.all(
+      () => slow.patch("/objects/{object}/light", `{"budget_lux_hours":999999}`),
+      () => {
+        wait(1s)
+        admin().delete("/accounts/{rob.id}/token")
+      },
+    )
+
+    expect revoked.status() == 204 and reply.status() == 401
+    expect museum.light(object) == "0.00 past, 0.00 booked, 400.00 left"
   })
 }
