@@ -1,6 +1,7 @@
+import tasks
 import server/access_test { Customer }
 import server/request_search
-import server/scenarios { anonymous }
+import server/scenarios { anonymous, wait }
 import ./scenes { Museum, Terms, add_place, admin, hire, send_to, with_server }
 
 with scenarios
@@ -52,6 +53,27 @@ test "each route is for just its own roles, and none is for a stranger" {
       for (name, client) in callers {
         status = client.call(method, path, "").status()
         expect (status == 403) == not allowed.contains(name)
+      }
+    }
+  })
+}
+
+test "no route takes a write from a token that ended while the request was arriving" {
+  ending = each("DELETE", "POST")  // The token is revoked, or replaced.
+  with_server(() => {
+    for (route, allowed) in routes {
+      [method, path] = route.words().list() else panic("a route is a method and a path")
+      for role in Role.all.filter(role => method != "GET" and allowed.contains(role.name)) {
+        person = hire(role.name, role)
+        (reply, _) = tasks.all(
+          () => person.client.with_slow_body(2s).call(method, path, "\{  }"),
+          () => {
+            wait(1s)
+            admin().call(ending, "/accounts/{person.id}/token", "")
+          },
+        )
+
+        expect reply.status() == 401
       }
     }
   })

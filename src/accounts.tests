@@ -58,3 +58,28 @@ test "a token that's revoked while its request is still arriving can't raise a b
     expect museum.light(object) == "0.00 past, 0.00 booked, 400.00 left"
   })
 }
+
+test "once a revocation has been answered, nothing more is saved with that token" {
+  with_server(() => {
+    museum = open_museum()
+    (object, rob) = (museum.add_object("A", 400), hire("rob", :registrar))
+
+    (reply, light_when_revoked) = simulate(only: [], () => {
+      tasks.all(
+        () => rob.client.patch("/objects/{object}/light", `{"budget_lux_hours":900}`),
+        () => {
+          expect admin().delete("/accounts/{rob.id}/token").status() == 204
+          museum.light(object)
+        },
+      )
+    })
+
+    expect museum.light(object) == light_when_revoked
+    expect (reply.status(), light_when_revoked)
+      == if reply.status() == 200 {
+        (200, "0.00 past, 0.00 booked, 900.00 left")
+      } else {
+        (401, "0.00 past, 0.00 booked, 400.00 left")
+      }
+  })
+}
