@@ -25,5 +25,6 @@
 - `prior_lux_hours` is light that the object had outside this service's showings. A registrar may correct it, on the same terms as a budget.
 - An object has one open handover at most. The two sides sign in either order, and a handover needs no showing.
 - A location may have several custodians, and a custodian several locations.
+- Once a token has been revoked or replaced, nothing more is saved with it, even by a request that had already begun. Such a request may still finish a read.
 - Each person has one account, with one role that doesn't change. The administrator is trusted to keep it so, and to give a token only to its owner. They can read what the staff can, but can't request, approve or sign.
 - Lux is a whole number from 1 to 200,000. Hours a day are above 0 and at most 24, and budgets and prior exposures are 0 to 10^12, all with up to two decimal places. A name has up to 300 characters, and an object up to 1,000 waiting requests.

@@ -19,8 +19,19 @@ pub type Role = curator | registrar | custodian
 pub Role is Json
 pub Role is Row
 
+// Who sent a request. An account's token is kept, so that a write can check it again.
+pub type Identity = admin | account(id: Int, token_hash: [u8; 32])
+
+// The library keeps idempotency keys under this, so they outlast a token.
+fn name_of(identity: Identity) -> Text {
+  match identity {
+    :admin => "admin"
+    :account(id, _) => "{id}"
+  }
+}
+
 // The administrator manages the accounts and has no account, so can't request, approve or sign.
-pub type Admin = http.Staff<Text>
+pub type Admin = http.Staff<Identity>
 
 // The library knows a role by a number, which for an account is its Role's position.
 pub const admin_rank = Role.all.size
@@ -28,53 +39,99 @@ pub const admin_rank = Role.all.size
 data TokenOwner is Row { id: Int, role: Role }
 
 // The administrator's token is a setting. Every other is stored, as its hash.
-pub fn sign_in(request: http.SignInRequest, admin_token: keys.Key) -> auth.SignIn<Text> {
+pub fn sign_in(request: http.SignInRequest, admin_token: keys.Key) -> auth.SignIn<Identity> {
   proof = auth.verify_key("ADMIN_TOKEN", request.bearer(), admin_token) catch e {
     return auth.key_unavailable(e)
   }
 
   if proof is not none {
-    return auth.by_proof_lookup(proof, _ => :found("admin", admin_rank))
+    return auth.by_proof_lookup_with_id(proof, _ => :found(Identity.admin, admin_rank), name_of)
   }
 
-  auth.by_hash(request.bearer(), hash => {
-    owner = Accounts.whole().find_by_token<TokenOwner>("token_hash", hash) else return :unknown
-    :found("{owner.id}", Int(owner.role))
-  })
+  auth.by_hash_with_id(request.bearer(), hash => find_owner(hash), name_of)
 }
 
-// Returns the caller's account id, or fails with 403 if they have another role.
-fn account_as(role: Role, caller: SignedIn<Text>) -> Int {
+fn find_owner(token_hash: [u8; 32]) -> auth.LookupResult<Identity> {
+  owner = Accounts.whole().find_by_token<TokenOwner>("token_hash", token_hash) else return :unknown
+  :found(:account(owner.id, token_hash), Int(owner.role))
+}
+
+// Returns the caller's account id. Fails with 403 if they have another role, and with 401 if their
+// token has ended since they were signed in.
+fn account_as(role: Role, caller: SignedIn<Identity>, edit tx: Tx) -> Int {
+  claim succeeds == (caller.role == Int(role) and hold_token returned _)
+
+  check_role(role, caller)
+  :account(id, token_hash) = caller.id else panic("sign_in gives a role only to an account")
+  hold_token(edit tx, id, token_hash)
+  id
+}
+
+fn check_role(role: Role, caller: SignedIn<Identity>) {
   claim succeeds == (caller.role == Int(role))
 
   if caller.role != Int(role) { fail error.forbidden("only a {role} may do that") }
-  caller.id.to_int() else panic("sign_in gives each account its row's id")
+}
+
+// A change of token waits for this transaction, so nothing is saved after that has been answered.
+// If one came first, `for share` has the transaction run again, and so see it.
+fn hold_token(edit tx: Tx, id: Int, token_hash: [u8; 32]) {
+  _ = tx.one<Text>("select pg_advisory_xact_lock_shared({token_lock(id)})::text")
+  _ = tx.one<Int>(
+    "select id from {Accounts.rows()} where id = {id} and token_hash = {token_hash} for share"
+  ) else fail error.new(401, code: "token_ended")
+}
+
+// The account's last token stops working. Fails with 404 if there's no such account.
+pub fn set_token(_: Admin, edit tx: Tx, id: Int, token_hash: [u8; 32]?) {
+  _ = tx.one<Text>("select pg_advisory_xact_lock({token_lock(id)})::text")
+  tx.must_change("update {Accounts.rows()} set token_hash = {token_hash} where id = {id}")
+}
+
+type LockKey {}
+
+// Advisory locks are granted in turn. With the row's lock alone, a stream of writes could keep
+// going ahead of their token's revocation.
+fn token_lock(account_id: Int) -> sql.Fragment<LockKey> {
+  "hashtextextended(current_schema() || ' token', {account_id})"
 }
 
 pub check Registrar { pub readonly id: Int }
 
-pub Registrar is verbs.Caller<Text> {
+pub Registrar is verbs.Caller<Identity> {
   checks = ["registrar"]
-  fn admit(take by: SignedIn<Text>, _given: (), edit _tx: NoDatabase) -> Registrar {
-    Registrar { id: account_as(:registrar, by) }
+  fn admit(take by: SignedIn<Identity>, _given: (), edit tx: Tx) -> Registrar {
+    Registrar { id: account_as(:registrar, by, edit tx) }
+  }
+}
+
+// A transaction that only reads can't lock the token's row, so its route takes this.
+pub check ReadingRegistrar {}
+
+pub ReadingRegistrar is verbs.Caller<Identity> {
+  checks = ["registrar"]
+  may_write = false
+  fn admit(take by: SignedIn<Identity>, _given: (), edit _tx: NoDatabase) -> ReadingRegistrar {
+    check_role(:registrar, by)
+    ReadingRegistrar {}
   }
 }
 
 pub check Curator { pub readonly id: Int }
 
-pub Curator is verbs.Caller<Text> {
+pub Curator is verbs.Caller<Identity> {
   checks = ["curator"]
-  fn admit(take by: SignedIn<Text>, _given: (), edit _tx: NoDatabase) -> Curator {
-    Curator { id: account_as(:curator, by) }
+  fn admit(take by: SignedIn<Identity>, _given: (), edit tx: Tx) -> Curator {
+    Curator { id: account_as(:curator, by, edit tx) }
   }
 }
 
 pub check Custodian { pub readonly id: Int, pub readonly location_ids: List<Int> }
 
-pub Custodian is verbs.Caller<Text> {
+pub Custodian is verbs.Caller<Identity> {
   checks = ["custodian"]
-  fn admit(take by: SignedIn<Text>, _given: (), edit tx: Tx) -> Custodian {
-    id = account_as(:custodian, by)
+  fn admit(take by: SignedIn<Identity>, _given: (), edit tx: Tx) -> Custodian {
+    id = account_as(:custodian, by, edit tx)
     Custodian { id, location_ids: locations_kept_by(edit tx, id) }
   }
 }
@@ -82,12 +139,12 @@ pub Custodian is verbs.Caller<Text> {
 // Someone who may take back a request, or end a showing.
 pub check CuratorOrRegistrar { pub readonly id: Int, is_registrar: Bool }
 
-pub CuratorOrRegistrar is verbs.Caller<Text> {
+pub CuratorOrRegistrar is verbs.Caller<Identity> {
   checks = ["curator or registrar"]
-  fn admit(take by: SignedIn<Text>, _given: (), edit _tx: NoDatabase) -> CuratorOrRegistrar {
+  fn admit(take by: SignedIn<Identity>, _given: (), edit tx: Tx) -> CuratorOrRegistrar {
     is_registrar = by.role == Int(Role.registrar)
     role: Role = if is_registrar { :registrar } else { :curator }
-    CuratorOrRegistrar { id: account_as(role, by), is_registrar }
+    CuratorOrRegistrar { id: account_as(role, by, edit tx), is_registrar }
   }
 }
 
@@ -101,11 +158,11 @@ pub fn CuratorOrRegistrar.check_may_end(self, requested_by: Int) {
 // Someone who may open or cancel a handover.
 pub check CustodianOrRegistrar { pub readonly id: Int, is_registrar: Bool, location_ids: List<Int> }
 
-pub CustodianOrRegistrar is verbs.Caller<Text> {
+pub CustodianOrRegistrar is verbs.Caller<Identity> {
   checks = ["custodian or registrar"]
-  fn admit(take by: SignedIn<Text>, _given: (), edit tx: Tx) -> CustodianOrRegistrar {
+  fn admit(take by: SignedIn<Identity>, _given: (), edit tx: Tx) -> CustodianOrRegistrar {
     is_registrar = by.role == Int(Role.registrar)
-    id = account_as(if is_registrar { :registrar } else { :custodian }, by)
+    id = account_as(if is_registrar { :registrar } else { :custodian }, by, edit tx)
     CustodianOrRegistrar { id, is_registrar, location_ids: locations_kept_by(edit tx, id) }
   }
 }
@@ -137,7 +194,7 @@ pub Accounts is row_ids.Table {
 
 pub fn accounts() -> sql.Rows<Accounts> { Accounts.rows().read_only() }
 
-pub fn accounts_to_manage(_: Admin) -> sql.Writable<Accounts, sql.Everyone> { Accounts.rows() }
+pub fn accounts_to_add(_: Admin) -> sql.Writable<Accounts, sql.Everyone> { Accounts.rows() }
 
 pub type Locations {}
 Locations is tables.Shared { name = "location" }

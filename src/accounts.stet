@@ -7,10 +7,10 @@ import server/http { Created, SignedIn }
 import server/row
 import server/row_ids { Id }
 import server/verbs { Verbs }
-import ./access { Accounts, Admin, Role }
+import ./access { Accounts, Admin, Identity, Role }
 import ./fields { Name, Paging }
 
-pub fn add_routes(edit router: http.Router<Text>) {
+pub fn add_routes(edit router: http.Router<Identity>) {
   router.read("GET /accounts", list_accounts)
   router.change("POST /accounts", add_account)
 
@@ -21,7 +21,7 @@ pub fn add_routes(edit router: http.Router<Text>) {
 
 data Account is Json, Row { id: Id<Accounts>, name: Text, role: Role }
 
-fn list_accounts(_: SignedIn<Text>, paging: Paging) -> Page<Account> {
+fn list_accounts(_: SignedIn<Identity>, paging: Paging) -> Page<Account> {
   db.page<Account>(access.accounts(), "id", paging.page())
 }
 
@@ -29,21 +29,16 @@ data NewAccount is Json { name: Name, role: Role }
 
 fn add_account(admin: Admin, edit tx: Tx, new: NewAccount) -> Created<Account> {
   Created(row.required(tx.execute_one<Account>("""
-    insert into {access.accounts_to_manage(admin)} (name, role) values ({new.name}, {new.role})
+    insert into {access.accounts_to_add(admin)} (name, role) values ({new.name}, {new.role})
     returning id, name, role
     """)))
 }
 
-// The account's last token stops working.
 fn replace_token(admin: Admin, edit tx: Tx, id: Int) -> http.Response {
   token = auth.new_token()
-  tx.must_change(
-    "update {access.accounts_to_manage(admin)} set token_hash = {token.hash} where id = {id}"
-  )
+  access.set_token(admin, edit tx, id, token.hash)
   http.json_with_token(201, "token", token)
 }
 
 // The account stays, since its name is on what it requested, decided or signed.
-fn revoke_token(admin: Admin, edit tx: Tx, id: Int) {
-  tx.must_change("update {access.accounts_to_manage(admin)} set token_hash = null where id = {id}")
-}
+fn revoke_token(admin: Admin, edit tx: Tx, id: Int) { access.set_token(admin, edit tx, id, none) }

@@ -3,12 +3,12 @@ import json { Json }
 import server/db { Tx }
 import server/http { SignedIn }
 import server/verbs { Verbs }
-import ./access { Registrar }
+import ./access { Identity, Registrar }
 import ./ledger { Ledger }
 import ./ledger_store
 import ./light { Amount, LuxHours, Period }
 
-pub fn add_routes(edit router: http.Router<Text>) {
+pub fn add_routes(edit router: http.Router<Identity>) {
   router.query("GET /objects/:id/light", show_light)
   router.change("PATCH /objects/:id/light", reassess)
 }
@@ -32,7 +32,7 @@ fn light_of(ledger: Ledger) -> Light {
   }
 }
 
-fn show_light(_: SignedIn<Text>, edit tx: Tx, id: Int) -> Light {
+fn show_light(_: SignedIn<Identity>, edit tx: Tx, id: Int) -> Light {
   light_of(ledger_store.load(edit tx, id))
 }
 

@@ -4,12 +4,12 @@ import server/db { Tx }
 import server/http
 import server/row
 import server/verbs { Verbs }
-import ./access { CuratorOrRegistrar, Registrar }
+import ./access { CuratorOrRegistrar, Identity, Registrar }
 import ./ledger { Ledger }
 import ./ledger_store
 import ./requests { Request, Status }
 
-pub fn add_routes(edit router: http.Router<Text>) {
+pub fn add_routes(edit router: http.Router<Identity>) {
   router.change("POST /requests/:id/approve", approve)
   router.change("POST /requests/:id/decline", decline)
   router.change("POST /requests/:id/withdraw", withdraw)

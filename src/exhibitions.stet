@@ -7,10 +7,10 @@ import server/http { Created, SignedIn }
 import server/row
 import server/row_ids { Id }
 import server/verbs { Verbs }
-import ./access { Curator, Exhibitions }
+import ./access { Curator, Exhibitions, Identity }
 import ./fields { Name, Paging }
 
-pub fn add_routes(edit router: http.Router<Text>) {
+pub fn add_routes(edit router: http.Router<Identity>) {
   router.read("GET /exhibitions", list_exhibitions)
   router.query("GET /exhibitions/:id", show_exhibition)
   router.change("POST /exhibitions", add_exhibition)
@@ -18,11 +18,11 @@ pub fn add_routes(edit router: http.Router<Text>) {
 
 data Exhibition is Json, Row { id: Id<Exhibitions>, title: Text, curator_id: Int }
 
-fn list_exhibitions(_: SignedIn<Text>, paging: Paging) -> Page<Exhibition> {
+fn list_exhibitions(_: SignedIn<Identity>, paging: Paging) -> Page<Exhibition> {
   db.page<Exhibition>(access.exhibitions(), "id", paging.page())
 }
 
-fn show_exhibition(_: SignedIn<Text>, edit tx: Tx, id: Int) -> Exhibition {
+fn show_exhibition(_: SignedIn<Identity>, edit tx: Tx, id: Int) -> Exhibition {
   error.found(tx.find<Exhibition>(access.exhibitions(), id))
 }
 

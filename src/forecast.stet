@@ -5,14 +5,14 @@ import sql { Row }
 import server/db { Tx }
 import server/http
 import server/verbs { Verbs }
-import ./access { Registrar }
+import ./access { Identity, ReadingRegistrar }
 import ./exhibitions
 import ./ledger { Ledger }
 import ./ledger_store
 import ./light { Amount, LuxHours }
 import ./requests { Request }
 
-pub fn add_routes(edit router: http.Router<Text>) {
+pub fn add_routes(edit router: http.Router<Identity>) {
   router.query("GET /exhibitions/:id/over-budget", list_over_budget)
 }
 
@@ -35,7 +35,7 @@ data Overrun is Json {
 data Overruns is Json { items: List<Overrun> }
 data Label is Row { id: Int, accession_number: Text, title: Text }
 
-fn list_over_budget(_: Registrar, edit tx: Tx, id: Int, options: Options) -> Overruns {
+fn list_over_budget(_: ReadingRegistrar, edit tx: Tx, id: Int, options: Options) -> Overruns {
   if not exhibitions.exists(edit tx, id) { fail error.not_found() }
   objects = tx.all<Label>("""
     select id, accession_number, title from {access.objects()}

@@ -8,12 +8,12 @@ import server/http { Created, SignedIn }
 import server/row
 import server/row_ids { Id }
 import server/verbs { Verbs }
-import ./access { Custodian, CustodianOrRegistrar, Handovers }
+import ./access { Custodian, CustodianOrRegistrar, Handovers, Identity }
 import ./fields { Paging }
 import ./locations
 import ./signing { Refusal, Sheet, Side, Signer, Status }
 
-pub fn add_routes(edit router: http.Router<Text>) {
+pub fn add_routes(edit router: http.Router<Identity>) {
   router.read("GET /handovers", list_handovers)
   router.query("GET /handovers/:id", show_handover)
   router.change("POST /handovers", open_handover)
@@ -32,14 +32,14 @@ data Handover is Json, Row {
 
 data Filter is http.Query { object_id: Int? = none, status: Status? = none }
 
-fn list_handovers(_: SignedIn<Text>, filter: Filter, paging: Paging) -> Page<Handover> {
+fn list_handovers(_: SignedIn<Identity>, filter: Filter, paging: Paging) -> Page<Handover> {
   var rows = access.handovers()
   if filter.object_id is some(id) { rows = rows.where("object_id = {id}") }
   if filter.status is some(status) { rows = rows.where("status = {status}") }
   db.page<Handover>(rows, "id", paging.page())
 }
 
-fn show_handover(_: SignedIn<Text>, edit tx: Tx, id: Int) -> Handover { find(edit tx, id) }
+fn show_handover(_: SignedIn<Identity>, edit tx: Tx, id: Int) -> Handover { find(edit tx, id) }
 
 fn find(edit tx: Tx, id: Int) -> Handover { error.found(tx.find<Handover>(access.handovers(), id)) }
 

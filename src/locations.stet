@@ -6,10 +6,10 @@ import server/db { Page, Tx }
 import server/http { Created, SignedIn }
 import server/row_ids { Id }
 import server/verbs { Verbs }
-import ./access { Locations, Registrar, Role }
+import ./access { Identity, Locations, Registrar, Role }
 import ./fields { Name, Paging }
 
-pub fn add_routes(edit router: http.Router<Text>) {
+pub fn add_routes(edit router: http.Router<Identity>) {
   router.read("GET /locations", list_locations)
   router.change("POST /locations", add_location)
   router.change("PUT /locations/:id/custodians/:account_id", assign_custodian)
@@ -18,7 +18,7 @@ pub fn add_routes(edit router: http.Router<Text>) {
 
 data Location is Json, Row { id: Id<Locations>, name: Text, custodian_ids: List<Int> }
 
-fn list_locations(_: SignedIn<Text>, paging: Paging) -> Page<Location> {
+fn list_locations(_: SignedIn<Identity>, paging: Paging) -> Page<Location> {
   rows: sql.Rows<Location> = """
     select id, name, array(
       select custodian_id from {access.custody()} where location_id = location.id order by 1

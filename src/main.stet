@@ -9,7 +9,7 @@ import zone
 import server/config
 import server/db { Db }
 import server/http
-import ./access
+import ./access { Identity }
 import ./accounts
 import ./budgets
 import ./database
@@ -49,21 +49,26 @@ claim before ledger_store.save(_, object_id, before, after) inside db.change {
   }
 }
 
+// Light, decisions and handovers are only saved by a transaction that holds its caller's token.
+claim before ledger_store.save(_, _, _, _) inside db.change { access.account_as returned _ }
+claim before decisions.settle(_, _, _, _) inside db.change { access.account_as returned _ }
+claim before handovers.save(_, _, _) inside db.change { access.account_as returned _ }
+
 // Only a registrar approves or declines, and in their own name.
 claim before decisions.settle(_, _, status, by) inside db.change {
   status == :withdrawn
-    or any access.account_as(role, _) returned id { role == :registrar and id == by }
+    or any access.account_as(role, _, _) returned id { role == :registrar and id == by }
 }
 
 // Only a registrar changes a budget or a prior exposure.
 claim before ledger_store.save(_, _, before, after) inside db.change {
   (after.budget, after.prior) == (before.budget, before.prior)
-    or access.account_as(:registrar, _) returned _
+    or access.account_as(:registrar, _, _) returned _
 }
 
 // A handover is only signed by the custodian who is calling, for the locations just found for them.
 claim before Sheet.signed(_, _, signer) inside db.change {
-  any access.account_as(role, _) returned id { role == :custodian and id == signer.id }
+  any access.account_as(role, _, _) returned id { role == :custodian and id == signer.id }
     and last access.locations_kept_by(_, signer.id) returned kept
     and kept == signer.location_ids
 }
@@ -98,7 +103,7 @@ claim never uses access.requests_to_settle except [decisions.settle]
 claim never uses access.requests_of except [requests.add]
 claim never uses access.handovers_to_save except [handovers.open_handover, handovers.save]
 
-fn add_routes(edit router: http.Router<Text>) {
+fn add_routes(edit router: http.Router<Identity>) {
   // Nobody does anything without a token, except ask whether the server is up.
   claim before http.Router.adds(_, route, _) {
     route.entry is :credential | :staff or route.text == "GET /healthz"

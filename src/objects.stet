@@ -6,12 +6,12 @@ import server/db { Page, Tx }
 import server/http { Created, SignedIn }
 import server/row_ids { Id }
 import server/verbs { Verbs }
-import ./access { Objects, Registrar }
+import ./access { Identity, Objects, Registrar }
 import ./fields { Name, Paging }
 import ./light { Amount }
 import ./locations
 
-pub fn add_routes(edit router: http.Router<Text>) {
+pub fn add_routes(edit router: http.Router<Identity>) {
   router.read("GET /objects", list_objects)
   router.query("GET /objects/:id", show_object)
   router.change("POST /objects", add_object)
@@ -28,14 +28,14 @@ data Object is Json, Row {
 
 data Filter is http.Query { location_id: Int? = none, accession_number: Text? = none }
 
-fn list_objects(_: SignedIn<Text>, filter: Filter, paging: Paging) -> Page<Object> {
+fn list_objects(_: SignedIn<Identity>, filter: Filter, paging: Paging) -> Page<Object> {
   var rows = access.objects()
   if filter.location_id is some(id) { rows = rows.where("location_id = {id}") }
   if filter.accession_number is some(number) { rows = rows.where("accession_number = {number}") }
   db.page<Object>(rows, "id", paging.page())
 }
 
-fn show_object(_: SignedIn<Text>, edit tx: Tx, id: Int) -> Object {
+fn show_object(_: SignedIn<Identity>, edit tx: Tx, id: Int) -> Object {
   error.found(tx.find<Object>(access.objects(), id))
 }
 

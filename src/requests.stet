@@ -8,7 +8,7 @@ import server/http { Created, SignedIn }
 import server/row
 import server/row_ids { Id }
 import server/verbs { Verbs }
-import ./access { Curator, Requests }
+import ./access { Curator, Identity, Requests }
 import ./calendar
 import ./exhibitions
 import ./fields { Paging }
@@ -16,7 +16,7 @@ import ./ledger { Proposal }
 import ./light { DailyHours, Lux, Period }
 import ./objects
 
-pub fn add_routes(edit router: http.Router<Text>) {
+pub fn add_routes(edit router: http.Router<Identity>) {
   router.read("GET /requests", list_requests)
   router.query("GET /requests/:id", show_request)
   router.change("POST /requests", request_showing)
@@ -73,7 +73,7 @@ data Filter is http.Query {
   status: Status? = none,
 }
 
-fn list_requests(_: SignedIn<Text>, filter: Filter, paging: Paging) -> Page<Request> {
+fn list_requests(_: SignedIn<Identity>, filter: Filter, paging: Paging) -> Page<Request> {
   var rows = access.requests()
   if filter.object_id is some(id) { rows = rows.where("object_id = {id}") }
   if filter.exhibition_id is some(id) { rows = rows.where("exhibition_id = {id}") }
@@ -81,7 +81,7 @@ fn list_requests(_: SignedIn<Text>, filter: Filter, paging: Paging) -> Page<Requ
   db.page<Request>(rows, "id", paging.page())
 }
 
-fn show_request(_: SignedIn<Text>, edit tx: Tx, id: Int) -> Request { find(edit tx, id) }
+fn show_request(_: SignedIn<Identity>, edit tx: Tx, id: Int) -> Request { find(edit tx, id) }
 
 pub fn find(edit tx: Tx, id: Int) -> Request {
   error.found(tx.find<Request>(access.requests(), id))

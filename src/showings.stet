@@ -6,7 +6,7 @@ import server/db { Tx }
 import server/http { Created, SignedIn }
 import server/row_ids { Id }
 import server/verbs { Verbs }
-import ./access { Curator, CuratorOrRegistrar, Requests }
+import ./access { Curator, CuratorOrRegistrar, Identity, Requests }
 import ./calendar
 import ./decisions
 import ./fields
@@ -14,7 +14,7 @@ import ./ledger_store
 import ./light { DailyHours, Lux, LuxHours, Period }
 import ./requests { NewRequest, Request }
 
-pub fn add_routes(edit router: http.Router<Text>) {
+pub fn add_routes(edit router: http.Router<Identity>) {
   router.query("GET /showings/:id", show_showing)
   router.change("POST /showings/:id/changes", request_change)
   router.change("POST /showings/:id/close", close_early)
@@ -64,7 +64,7 @@ fn view(edit tx: Tx, showing: Request) -> Showing {
   }
 }
 
-fn show_showing(_: SignedIn<Text>, edit tx: Tx, id: Int) -> Showing {
+fn show_showing(_: SignedIn<Identity>, edit tx: Tx, id: Int) -> Showing {
   showing = find(edit tx, id)
   view(edit tx, showing)
 }

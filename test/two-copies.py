@@ -14,6 +14,7 @@ from decimal import Decimal
 
 ADMIN = "a-token-for-the-administrator"
 PORTS = [int(os.environ["PORT"]) + copy for copy in (0, 1)]
+PSQL = ["psql", "--no-psqlrc", "--quiet", "--tuples-only", os.environ["DATABASE_URL"]]
 CLIENT = urllib.request.build_opener(urllib.request.ProxyHandler({}))
 
 
@@ -159,21 +160,53 @@ def race_signatures(museum):
             expect(path, "cancelled", releaser, None)
 
 
+def run_sql(statement):
+    return subprocess.check_output([*PSQL, "--command", statement], text=True).strip()
+
+
+def begin_plain_write(statement):
+    """Returns a psql that has made this write, and has yet to commit it."""
+    pipes = {name: subprocess.PIPE for name in ("stdin", "stdout", "stderr")}
+    psql = subprocess.Popen(PSQL, text=True, **pipes)
+    psql.stdin.write(f"begin; {statement};\n\\echo written\n")
+    psql.stdin.flush()
+    assert psql.stdout.readline() == "written\n"
+    return psql
+
+
 def overtake_a_plain_budget_cut(museum):
     """Another program cuts a budget at read committed, and commits once light has been booked."""
     object_id = museum.add_object("cut", 400)
     request = museum.request(object_id, museum.add_exhibition(), in_days(5), in_days(5))[1]["id"]
-    command = ["psql", "--no-psqlrc", "--quiet", os.environ["DATABASE_URL"]]
-    pipes = {name: subprocess.PIPE for name in ("stdin", "stdout", "stderr")}
-    with subprocess.Popen(command, text=True, **pipes) as psql:
-        psql.stdin.write(f"begin; update object set budget_lux_hours = 1 where id = {object_id};\n"
-                         "\\echo cut\n")
-        psql.stdin.flush()
-        assert psql.stdout.readline() == "cut\n"
+    with begin_plain_write(f"update object set budget_lux_hours = 1 where id = {object_id}") as psql:
         must(museum.registrar, "POST", f"/requests/{request}/approve")
         _, errors = psql.communicate("commit;\n", timeout=60)
     assert "budget_covers_booked_light" in errors, errors
     assert must(museum.curator, "GET", f"/objects/{object_id}/light")["remaining_lux_hours"] == 0
+
+
+def revoke_a_busy_token(museum):
+    """A revocation waits for the write that's under way, and a later one can't go ahead of it."""
+    account = must(ADMIN, "POST", "/accounts", {"name": "busy", "role": "registrar"})["id"]
+    token = must(ADMIN, "POST", f"/accounts/{account}/token")["token"]
+    held, free = museum.add_object("held", 1), museum.add_object("free", 1)
+    calls = [
+        (token, "PATCH", f"/objects/{held}/light", {"budget_lux_hours": 2}),
+        (ADMIN, "DELETE", f"/accounts/{account}/token"),
+        (token, "PATCH", f"/objects/{free}/light", {"budget_lux_hours": 2}),
+    ]
+    count_waiting = """select count(*) from pg_stat_activity
+        where datname = current_database() and wait_event_type = 'Lock'"""
+
+    replies = []
+    with ThreadPoolExecutor(len(calls)) as pool:
+        with begin_plain_write(f"update object set title = 'Held' where id = {held}") as psql:
+            for n, args in enumerate(calls):
+                replies.append(pool.submit(call, *args, copy=n))
+                while int(run_sql(count_waiting)) <= n:
+                    assert not replies[n].done(), (args[1:], replies[n].result())
+            psql.communicate("rollback;\n", timeout=60)
+    assert [reply.result()[0] for reply in replies] == [200, 204, 401]
 
 
 def ask_the_most_of_one_object(museum):
@@ -214,6 +247,7 @@ try:
     race_for_one_budget(museum)
     race_signatures(museum)
     overtake_a_plain_budget_cut(museum)
+    revoke_a_busy_token(museum)
     ask_the_most_of_one_object(museum)
     forecast_a_large_exhibition(museum)
 finally:
