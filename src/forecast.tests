@@ -1,5 +1,5 @@
 import server/scenarios { day, move_clock }
-import ./scenes { Terms, open_museum, with_server }
+import ./scenes { Terms, expect_refusal, open_museum, with_server }
 
 with scenarios
 
@@ -56,5 +56,34 @@ test "a waiting change counts for what it adds, and frees nothing until it's app
     expect museum.registrar.get(path).json_at("items.0.excess_lux_hours") == "300.00"
     expect museum.approve(dimming).status() == 200
     expect museum.registrar.get(path).int_at("items.size") == 0
+  })
+}
+
+test "a request that's too late to approve isn't counted on top of the one that replaces it" {
+  with_server(() => {
+    museum = open_museum()
+    (object, silk) = (museum.add_object("A", 4000), museum.add_exhibition("Silk"))
+    late = museum.request(object, silk, Terms { from: 1, to: 10 }).int_at("id")
+    move_clock(day)
+    expect_refusal(museum.approve(late), "day_has_passed")
+    again = museum.request(object, silk, Terms { from: 2, to: 10 }).int_at("id")
+
+    expect museum.registrar.get("/exhibitions/{silk}/over-budget").json_at("items") == "[]"
+    expect museum.approve(again).status() == 200
+  })
+}
+
+test "an extension of a showing that's over isn't counted" {
+  with_server(() => {
+    museum = open_museum()
+    (object, silk) = (museum.add_object("A", 800), museum.add_exhibition("Silk"))
+    showing = museum.book(object, silk, Terms { from: 1, to: 1 })
+    longer = museum.request_change(showing, `{"ends_on":"2027-03-10"}`).int_at("id")
+    path = "/exhibitions/{silk}/over-budget"
+    expect museum.registrar.get(path).int_at("items.size") == 1
+
+    move_clock(day)
+    expect_refusal(museum.approve(longer), "showing_is_over")
+    expect museum.registrar.get(path).json_at("items") == "[]"
   })
 }
