@@ -77,9 +77,19 @@ pub fn Ledger.current_terms(self, showing_id: Int) -> Period? {
     .max_by(period => period.ends_on)
 }
 
+// Whether it's too late to approve this, whatever becomes of the budget and the other showings.
+pub fn Ledger.has_lapsed(self, proposal: Proposal) -> Bool {
+  match proposal {
+    :showing(wanted) => wanted.starts_on < @today
+    :change(wanted) => wanted.ends_on <= @today
+      or not @periods.any(period => period.showing_id == wanted.showing_id and period.ends_on >= @today)
+  }
+}
+
 // How far over its budget these would put the object, if they would. A change that saves light
 // frees none here, since it may be approved last or not at all.
 pub fn Ledger.excess_with(self, proposals: [Proposal]) -> LuxHours? {
+  proved require every proposal in proposals { not @has_lapsed(proposal) }
   spec asked = @lifetime_light() + proposals.sum(proposal => max(@added_light(proposal), 0))
   claim (result is not none) == (asked > @budget.units)
   claim if result is some(excess) { excess.units == asked - @budget.units }
@@ -125,6 +135,7 @@ pub fn Ledger.approve(edit self, proposal: Proposal) {
     excess > 0 and excess.units == asked - @budget.units
   }
 
+  claim (fails Refusal.day_has_passed or fails Refusal.showing_is_over) == (old self).has_lapsed(proposal)
   claim if proposal is :showing(wanted) {
     succeeds
       == (wanted.starts_on >= @today
@@ -224,6 +235,8 @@ fn Ledger.book(edit self, wanted: Period) {
   }
 
   claim if fails { self == old self }
+  claim (fails Refusal.day_has_passed) == (wanted.starts_on < @today)
+  claim not fails Refusal.showing_is_over
 
   if wanted.starts_on < @today { fail Refusal.day_has_passed }
   excess = @total() + wanted.lux_hours() - @budget

@@ -261,7 +261,9 @@ fn Wall.compare_forecast(self, museum: Museum, exhibition: Id, counts_elsewhere:
   for object in [1, 2] {
     strip = @strip(object)
     asked = @waiting.filter(ask => {
-      ask.object == object and (counts_elsewhere or ask.exhibition == exhibition)
+      ask.object == object
+        and (counts_elsewhere or ask.exhibition == exhibition)
+        and @refusal(ask) is not some("day_has_passed" | "showing_is_over")
     })
 
     wanted = asked.sum(ask => max(@after(ask).total() - strip.total(), 0))
