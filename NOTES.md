@@ -21,7 +21,7 @@
 - A request that's over budget is accepted, and keeps waiting after a refused approval until it's declined or withdrawn.
 - A change applies to the days after the one on which it's approved. It can't move the showing's start, and can't be approved once the showing is over.
 - Any curator may request an object for any exhibition, or ask to change any showing. A showing has one waiting change at most, which closing or cancelling withdraws.
-- The forecast covers objects with a waiting request for the exhibition, and adds up all of those requests. A waiting change that would save light frees none.
+- The forecast covers objects with a waiting request for the exhibition, and adds up all of those requests. It leaves out any that it's too late to approve, though they wait until they're declined or withdrawn. A waiting change that would save light frees none.
 - `prior_lux_hours` is light that the object had outside this service's showings. A registrar may correct it, on the same terms as a budget.
 - An object has one open handover at most. The two sides sign in either order, and a handover needs no showing.
 - A location may have several custodians, and a custodian several locations.

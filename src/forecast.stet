@@ -7,7 +7,7 @@ import server/http
 import server/verbs { Verbs }
 import ./access { Identity, ReadingRegistrar }
 import ./exhibitions
-import ./ledger { Ledger }
+import ./ledger { Ledger, Proposal }
 import ./ledger_store
 import ./light { Amount, LuxHours }
 import ./requests { Request }
@@ -62,13 +62,22 @@ fn overruns(edit tx: Tx, objects: [Label], exhibition_id: Int, options: Options)
 
   objects.filter_map(object => {
     ledger = ledgers.get(object.id) else panic("the object was read in the same snapshot")
-    asked = waiting.get(object.id) else panic("the object was found by a waiting request")
-    overrun(object, ledger, asked)
+    requests = waiting.get(object.id) else panic("the object was found by a waiting request")
+    overrun(object, ledger, requests, exhibition_id)
   })
 }
 
-fn overrun(object: Label, ledger: Ledger, asked: [Request]) -> Overrun? {
-  excess = try ledger.excess_with(asked.map(request => request.proposal()))
+fn overrun(object: Label, ledger: Ledger, waiting: [Request], exhibition_id: Int) -> Overrun? {
+  var asked = List<Request>(), proposals = List<Proposal>()
+  for request in waiting {
+    proposal = request.proposal()
+    if ledger.has_lapsed(proposal) { continue }
+    asked.push(request)
+    proposals.push(proposal)
+  }
+
+  if not asked.any(request => request.exhibition_id == exhibition_id) { return none }
+  excess = try ledger.excess_with(proposals)
   committed = ledger.total()
   Overrun {
     object_id: object.id,

@@ -82,7 +82,9 @@ pub fn Ledger.has_lapsed(self, proposal: Proposal) -> Bool {
   match proposal {
     :showing(wanted) => wanted.starts_on < @today
     :change(wanted) => wanted.ends_on <= @today
-      or not @periods.any(period => period.showing_id == wanted.showing_id and period.ends_on >= @today)
+      or not @periods.any(
+        period => period.showing_id == wanted.showing_id and period.ends_on >= @today
+      )
   }
 }
 
@@ -135,7 +137,8 @@ pub fn Ledger.approve(edit self, proposal: Proposal) {
     excess > 0 and excess.units == asked - @budget.units
   }
 
-  claim (fails Refusal.day_has_passed or fails Refusal.showing_is_over) == (old self).has_lapsed(proposal)
+  claim (fails Refusal.day_has_passed or fails Refusal.showing_is_over)
+    == (old self).has_lapsed(proposal)
   claim if proposal is :showing(wanted) {
     succeeds
       == (wanted.starts_on >= @today
@@ -236,7 +239,7 @@ fn Ledger.book(edit self, wanted: Period) {
 
   claim if fails { self == old self }
   claim (fails Refusal.day_has_passed) == (wanted.starts_on < @today)
-  claim not fails Refusal.showing_is_over
+  claim never fails Refusal.showing_is_over
 
   if wanted.starts_on < @today { fail Refusal.day_has_passed }
   excess = @total() + wanted.lux_hours() - @budget
