@@ -236,6 +236,23 @@ def forecast_a_large_exhibition(museum):
     assert [item["excess_lux_hours"] for item in items] == [1] * 1000
 
 
+def read_a_crowded_exhibition(museum):
+    """Each of 500 objects has as many requests waiting as it may. Plain SQL adds them sooner."""
+    exhibition = museum.add_exhibition()
+    run_sql(f"""
+        with added as (
+          insert into object (accession_number, title, location_id, budget_lux_hours, prior_lux_hours)
+          select 'crowded ' || n, 'Robe', {museum.store}, 999, 0 from generate_series(1, 500) n
+          returning id)
+        insert into request
+          (object_id, exhibition_id, curator_id, starts_on, ends_on, lux, hours_per_day)
+        select added.id, exhibition.id, curator_id, '{in_days(5)}', '{in_days(5)}', 1, 1
+        from added, exhibition, generate_series(1, 1000) where exhibition.id = {exhibition}""")
+
+    items = must(museum.registrar, "GET", f"/exhibitions/{exhibition}/over-budget")["items"]
+    assert [item["excess_lux_hours"] for item in items] == [1] * 500
+
+
 servers = []
 try:
     for port in PORTS:
@@ -250,6 +267,7 @@ try:
     revoke_a_busy_token(museum)
     ask_the_most_of_one_object(museum)
     forecast_a_large_exhibition(museum)
+    read_a_crowded_exhibition(museum)
 finally:
     for server in servers:
         server.terminate()
