@@ -236,7 +236,7 @@ def forecast_a_large_exhibition(museum):
     assert [item["excess_lux_hours"] for item in items] == [1] * 1000
 
 
-def read_a_crowded_exhibition(museum):
+def use_a_crowded_exhibition(museum):
     """Each of 500 objects has as many requests waiting as it may. Plain SQL adds them sooner."""
     exhibition = museum.add_exhibition()
     run_sql(f"""
@@ -249,8 +249,20 @@ def read_a_crowded_exhibition(museum):
         select added.id, exhibition.id, curator_id, '{in_days(5)}', '{in_days(5)}', 1, 1
         from added, exhibition, generate_series(1, 1000) where exhibition.id = {exhibition}""")
 
-    items = must(museum.registrar, "GET", f"/exhibitions/{exhibition}/over-budget")["items"]
-    assert [item["excess_lux_hours"] for item in items] == [1] * 500
+    for path in ("/objects?", "/requests?", "/requests?status=waiting&",
+                 f"/requests?exhibition_id={exhibition}&"):
+        page = must(museum.registrar, "GET", path)
+        assert len(must(museum.registrar, "GET", f"{path}after={page['next']}")["items"]) == 100
+
+    for counts_elsewhere in ("false", "true"):
+        path = f"/exhibitions/{exhibition}/over-budget?count_waiting_elsewhere={counts_elsewhere}"
+        items = must(museum.registrar, "GET", path)["items"]
+        assert [item["excess_lux_hours"] for item in items] == [1] * 500
+
+    crowded = items[0]
+    must(museum.registrar, "POST", f"/requests/{crowded['request_ids'][0]}/approve")
+    light = must(museum.curator, "GET", f"/objects/{crowded['object_id']}/light")
+    assert light["remaining_lux_hours"] == 998, light
 
 
 servers = []
@@ -267,7 +279,7 @@ try:
     revoke_a_busy_token(museum)
     ask_the_most_of_one_object(museum)
     forecast_a_large_exhibition(museum)
-    read_a_crowded_exhibition(museum)
+    use_a_crowded_exhibition(museum)
 finally:
     for server in servers:
         server.terminate()
