@@ -16,8 +16,10 @@ pub fn add_routes(edit router: http.Router<Identity>) {
   router.query("GET /exhibitions/:id/over-budget", list_over_budget)
 }
 
-// Ledgers are loaded this many at a time, so that a large exhibition doesn't hold up its core.
-const batch_size = 500
+// Objects are taken a batch at a time, so that a large exhibition doesn't hold up its core. Each
+// may have all the waiting requests that it's allowed.
+const max_requests_per_batch = 25_000
+const batch_size = max_requests_per_batch / requests.max_waiting_per_object
 
 data Options is http.Query { count_waiting_elsewhere: Bool = false }
 
@@ -62,8 +64,8 @@ fn overruns(edit tx: Tx, objects: [Label], exhibition_id: Int, options: Options)
 
   objects.filter_map(object => {
     ledger = ledgers.get(object.id) else panic("the object was read in the same snapshot")
-    requests = waiting.get(object.id) else panic("the object was found by a waiting request")
-    overrun(object, ledger, requests, exhibition_id)
+    asked = waiting.get(object.id) else panic("the object was found by a waiting request")
+    overrun(object, ledger, asked, exhibition_id)
   })
 }
 

@@ -23,7 +23,7 @@ pub fn add_routes(edit router: http.Router<Identity>) {
 }
 
 // This also keeps the sum of what's asked of one object from overflowing.
-const max_waiting_per_object = 1000
+pub const max_waiting_per_object = 1000
 
 pub type Status = waiting | approved | declined | withdrawn
 pub Status is Json
