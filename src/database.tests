@@ -137,6 +137,18 @@ test "the database refuses a budget that doesn't cover the light that's booked" 
   })
 }
 
+test "an object can't be moved by deleting its row and adding it again" {
+  with_server(() => {
+    museum = open_museum()
+    (object, gallery) = (museum.add_object("A", 400), add_place(museum.registrar, "Gallery"))
+    _ = museum.book(object, museum.add_exhibition("Silk"), Terms { from: 2, to: 2 })
+    expect not is_accepted("""
+      with gone as (delete from object returning *)
+      insert into object select id, accession_number, title, {gallery}, 1, 0 from gone
+      """)
+  })
+}
+
 test "a date stamp has to be today's somewhere, and only counts in its own transaction" {
   with_server(() => {
     museum = open_museum()
