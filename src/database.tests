@@ -149,6 +149,51 @@ test "an object can't be moved by deleting its row and adding it again" {
   })
 }
 
+// Each takes a row away, by deleting or renumbering it, and adds another under its id that no
+// update could have made of it.
+fn can_swap(table_name: Str, is_deleted: Bool) -> Bool {
+  match (table_name, is_deleted) {
+    ("object", true) => is_accepted("""
+      with gone as (delete from object returning *)
+      insert into object select 1, 'A', title, 2, 1, 0 from gone
+      """)
+    ("object", false) => is_accepted("""
+      with gone as (update object set id = 99, accession_number = 'B' returning *)
+      insert into object select 1, 'A', title, 2, 1, 0 from gone
+      """)
+    ("account", true) => is_accepted("""
+      with gone as (delete from account where id = 2 returning *)
+      insert into account select 2, name, 'registrar' from gone
+      """)
+    ("account", false) => is_accepted("""
+      with gone as (update account set id = 99 where id = 2 returning *)
+      insert into account select 2, name, 'registrar' from gone
+      """)
+    (_, true) => is_accepted("""
+      with gone as (delete from request returning *)
+      insert into request select 1, 1, 1, 2, starts_on, ends_on, 500, 8 from gone
+      """)
+    (_, false) => is_accepted("""
+      with gone as (update request set id = 99 returning *)
+      insert into request select 1, 1, 1, 2, starts_on, ends_on, 500, 8 from gone
+      """)
+  }
+}
+
+test "what no update may change, putting another row in its place can't either" {
+  (table_name, is_deleted) = (each("object", "account", "request"), each(true, false))
+  with_server(() => {
+    museum = open_museum()
+    expect add_place(museum.registrar, "Gallery") == 2
+    _ = museum.book(museum.add_object("A", 400), museum.add_exhibition("Silk"), Terms {
+      from: 2,
+      to: 2,
+    })
+
+    expect not can_swap(table_name, is_deleted)
+  })
+}
+
 test "a date stamp has to be today's somewhere, and only counts in its own transaction" {
   with_server(() => {
     museum = open_museum()
