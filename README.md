@@ -85,6 +85,7 @@ These proofs stop at the SQL. They know which functions are called and with what
 - A day that has been lit keeps its showing, lux and hours.
 - Approving a waiting request books its light, and a request that's settled doesn't change.
 - An object's location changes only as its latest completed handover says. That needs two different signers, each a custodian of their end when they signed. A handover's object, ends and signatures can't be altered, a completed one can't be deleted, and an account's role doesn't change.
+- An object, an account or a settled request can't be deleted or renumbered.
 
 The server tells the database the museum's date. Another program's write has to be right for every date that it then is somewhere on Earth, which is stricter by up to 26 hours. That goes for a build from before the migration `add_object_date_stamp` too, so stop those when you upgrade. The database doesn't know who is writing, so it doesn't check that a registrar was behind a budget, an approval or new light.
 

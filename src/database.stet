@@ -264,5 +264,12 @@ pub Migrations is db.Schema {
             and period.lux = new.lux and period.hours_per_day = new.hours_per_day))
         """,
     ),
+
+    // A rule about a row's updates doesn't see another row being put in its place.
+    db_rules.on_delete("object_is_kept", "object", "false"),
+    db_rules.on_update("object_keeps_its_id", "object", "new.id = old.id"),
+    db_rules.on_delete("account_is_kept", "account", "false"),
+    db_rules.on_update("account_keeps_its_id", "account", "new.id = old.id"),
+    db_rules.on_delete("settled_request_is_kept", "request", "old.status = 'waiting'"),
   ]
 }
