@@ -43,6 +43,18 @@ test "the database refuses an approval that books no light, and keeps a decision
   })
 }
 
+test "the database refuses a curator's approval of their own request" {
+  with_server(() => {
+    museum = open_museum()
+    (object, exhibition) = (museum.add_object("A", 1000), museum.add_exhibition("Silk"))
+    _ = museum.request(object, exhibition, Terms { from: 2, to: 3 })
+    expect not is_accepted("""
+      with settled as (update request set status = 'approved', settled_by = curator_id returning *)
+      insert into period select object_id, id, starts_on, ends_on, lux, hours_per_day from settled
+      """)
+  })
+}
+
 test "the database refuses a move that two different people haven't signed for" {
   with_server(() => {
     museum = open_museum()
