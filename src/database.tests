@@ -2,6 +2,7 @@
 import sql
 import server/scenarios { day, kill, move_clock, start }
 import server/test_db
+import ./access { Role }
 import ./main
 import ./scenes {
   Terms, add_place, admin_token, hire, is_accepted, open_museum, send_to, with_server,
@@ -53,6 +54,42 @@ test "the database refuses a curator's approval of their own request" {
       insert into period select object_id, id, starts_on, ends_on, lux, hours_per_day from settled
       """)
   })
+}
+
+test "the database takes a decision only in a registrar's name, and light only with an approval" {
+  with_server(() => {
+    museum = open_museum()
+    exhibition = museum.add_exhibition("Silk")
+    for role in Role.all {
+      by = hire(role.name, role).id
+      for status in ["approved", "declined", "withdrawn"] {
+        object = museum.add_object("{role} {status}", 1000)
+        id = museum.request(object, exhibition, Terms { from: 2, to: 2 }).int_at("id")
+        expect not can_book(object, id)
+
+        // A request can't skip its decision by starting with one.
+        expect not is_accepted("""
+          insert into request (object_id, exhibition_id, curator_id, starts_on, ends_on, lux,
+            hours_per_day, status, settled_by)
+          values ({object}, {exhibition}, 2, '2027-03-02', '2027-03-02', 50, 8, {status}, {by})
+          """)
+
+        is_settled = is_accepted("""
+          with settled as (
+            update request set status = {status}, settled_by = {by} where id = {id} returning *)
+          insert into period select object_id, id, starts_on, ends_on, lux, hours_per_day
+          from settled where status = 'approved'
+          """)
+        expect is_settled == (role == :registrar or status == "withdrawn")
+        expect can_book(object, id) == (is_settled and status == "approved")
+        expect not can_book(museum.add_object("{role} {status} other", 1000), id)
+      }
+    }
+  })
+}
+
+fn can_book(object: Int, showing: Int) -> Bool {
+  is_accepted("insert into period values ({object}, {showing}, '2027-03-09', '2027-03-09', 1, 1)")
 }
 
 test "the database refuses a move that two different people haven't signed for" {
