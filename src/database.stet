@@ -271,5 +271,26 @@ pub Migrations is db.Schema {
     db_rules.on_delete("account_is_kept", "account", "false"),
     db_rules.on_update("account_keeps_its_id", "account", "new.id = old.id"),
     db_rules.on_delete("settled_request_is_kept", "request", "old.status = 'waiting'"),
+
+    // Light is booked for a showing, which is a request that was approved in a registrar's name.
+    db_rules.on_insert("request_starts_waiting", "request", "new.status = 'waiting'"),
+    db_rules.on_update(
+      "decision_is_a_registrars",
+      "request",
+      """
+        new.status in ('waiting', 'withdrawn')
+          or exists (select 1 from account where account.id = new.settled_by and role = 'registrar')
+        """,
+    ),
+    db_rules.on_insert(
+      "period_is_a_showings",
+      "period",
+      """
+        exists (
+          select 1 from request
+          where request.id = new.showing_id and request.object_id = new.object_id
+            and request.status = 'approved' and request.amends is null)
+        """,
+    ),
   ]
 }
