@@ -74,7 +74,7 @@ A list is `{"items": […], "next": …}`, with up to 100 items. Pass `next` as 
 - What's saved of an object's light is what the same transaction loaded for that object, changed within the rules above on the budget, shared days and the past. The periods to delete and to add make exactly that change.
 - Light is only booked on the terms of a request that the same transaction has approved, and on that request's object.
 - Only a caller who's signed in as a registrar approves, declines, or changes a budget or a prior exposure. Only one who's signed in as a custodian signs, and in their own name. Every route but `GET /healthz` asks for a token.
-- An object is only moved by its own stored handover, when that has just got its second signature from a different person. A stored handover is only changed by a signature, or by being cancelled while it's open.
+- An object is only moved by its own stored handover, when that has just got its second signature from a different person, and a handover isn't saved as completed without that move. A stored handover is only changed by a signature, or by being cancelled while it's open.
 
 These proofs stop at the SQL. They know which functions are called and with what, but not which rows a statement reads or writes.
 

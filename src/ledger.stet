@@ -174,6 +174,7 @@ pub fn Ledger.approve(edit self, proposal: Proposal) {
     }
   }
 
+  claim @adds_only(proposal, old self)
   claim self == Ledger { ..old self, periods: @periods }
   claim if fails { self == old self }
 
@@ -359,6 +360,17 @@ spec fn Ledger.adds_no_excess_to(self, earlier: Ledger) -> Bool {
 pub spec fn Ledger.adds_no_light_to(self, earlier: Ledger) -> Bool {
   all_light(@periods) <= all_light(earlier.periods) and every lit: LitDay {
     if gives(@periods, lit) { gives(earlier.periods, lit) }
+  }
+}
+
+// Each day's light was there before, or is what the proposal asks for.
+pub spec fn Ledger.adds_only(self, proposal: Proposal, earlier: Ledger) -> Bool {
+  wanted = match proposal {
+    :showing(period) | :change(period) => period
+  }
+
+  every lit: LitDay {
+    if gives(@periods, lit) { gives(earlier.periods, lit) or wanted.gives(lit) }
   }
 }
 

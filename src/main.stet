@@ -40,10 +40,12 @@ claim before Ledger.approve(_, proposal) inside db.change {
   last decisions.settle(_, _, :approved, _) returned request and proposal == request.proposal()
 }
 
-// It goes on the ledger of that request's own object, and nothing but an approval adds light.
+// It goes on the ledger of that request's own object, and no other light is added.
 claim before ledger_store.save(_, object_id, before, after) inside db.change {
   if Ledger.approve called {
-    last decisions.settle(_, _, :approved, _) returned request and object_id == request.object_id
+    last decisions.settle(_, _, :approved, _) returned request
+      and object_id == request.object_id
+      and after.adds_only(request.proposal(), before)
   } else {
     after.adds_no_light_to(before)
   }
@@ -85,6 +87,14 @@ claim before handovers.save(_, id, sheet) inside db.change {
   last handovers.find(_, id) returned handover
     and (was_just_signed(handover.sheet.value, sheet)
       or is_cancellation(handover.sheet.value, sheet))
+}
+
+// A handover is only saved as completed once its object has been moved.
+claim before handovers.save(_, id, sheet) inside db.change {
+  if sheet.status == :completed {
+    last handovers.find(_, id) returned handover
+      and handovers.move_object(_, handover.object_id, sheet) returned _
+  }
 }
 
 spec fn was_just_signed(before: Sheet, after: Sheet) -> Bool {
