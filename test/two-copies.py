@@ -237,9 +237,12 @@ def forecast_a_large_exhibition(museum):
 
 
 def use_a_crowded_exhibition(museum):
-    """Each of 500 objects has as many requests waiting as it may. Plain SQL adds them sooner."""
+    """Each of 500 objects has as many requests waiting as it may."""
     exhibition = museum.add_exhibition()
+
+    # Adding these through the routes, or checking the rules for each, would take too long.
     run_sql(f"""
+        alter table request disable trigger user;
         with added as (
           insert into object (accession_number, title, location_id, budget_lux_hours, prior_lux_hours)
           select 'crowded ' || n, 'Robe', {museum.store}, 999, 0 from generate_series(1, 500) n
@@ -247,7 +250,8 @@ def use_a_crowded_exhibition(museum):
         insert into request
           (object_id, exhibition_id, curator_id, starts_on, ends_on, lux, hours_per_day)
         select added.id, exhibition.id, curator_id, '{in_days(5)}', '{in_days(5)}', 1, 1
-        from added, exhibition, generate_series(1, 1000) where exhibition.id = {exhibition}""")
+        from added, exhibition, generate_series(1, 1000) where exhibition.id = {exhibition};
+        alter table request enable trigger user""")
 
     for path in ("/objects?", "/requests?", "/requests?status=waiting&",
                  f"/requests?exhibition_id={exhibition}&"):
