@@ -5,6 +5,10 @@
 - **May an object be shown twice on one day?** The spec doesn't say. An object is in one place at a time, so an approval that overlaps another of its showings is refused.
 - **May a budget be set below what is already counted?** Only if no light is booked after today. Otherwise the registrar has to cancel or close those showings first, so that an approval is never left standing over budget.
 - **Does a signature stand if its custodian is then taken off the location?** It does, since it records what they did. If it shouldn't, cancel the handover.
+- **Should the museum's time zone be kept in the database?** Each copy takes it from `TZ`, or else from its machine. A copy that's behind the museum's date gives back a day that has been lit, if it cancels a showing. Keeping the zone would stop such a copy from starting, but changing it would then take a step of its own.
+- **Is the administrator trusted with "two different people"?** We trust them. They can issue themselves the tokens of two custodians and sign both sides. Ruling that out needs credentials that the administrator never sees.
+- **Are accession numbers that differ only in case or spaces the same object?** We compare them exactly, so `1921.4a` and `1921.4A` are two objects, each with a budget of its own.
+- **Should each curator have their own limit on waiting requests?** The limit is the object's, so one curator can use it up. Nobody can then request that object or ask to change its showings, until some are declined or withdrawn.
 
 ## Rules that must always hold
 1. No object is booked for more light than its budget has left, counting past exposure and every approved showing, even if two registrars approve at once.

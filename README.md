@@ -67,13 +67,14 @@ A list is `{"items": […], "next": …}`, with up to 100 items. Pass `next` as 
 - An approved showing has just the days, lux and hours that were asked for, and so does a changed one after today. Every other day stays as it was.
 - No approval, closing or new budget puts an object over budget with light still to come. One that's already over gets no new light. It's never booked twice for one day.
 - None of those changes an earlier day's light, or takes away or dims what was booked for today.
-- The forecast finds an object over budget exactly when its total and what the given requests would add come to more than that, and says by how much.
+- The forecast finds an object over budget exactly when its total and what the given requests would add come to more than that, and says by how much. It's never given a request that an approval would refuse as too late.
 - A signature is accepted exactly when the handover is open, that side is unsigned, and the signer looks after that side's location and didn't sign for the other.
 
 **Proved of every route,** including any that's added later (src/main.stet):
 - What's saved of an object's light is what the same transaction loaded for that object, changed within the rules above on the budget, shared days and the past. The periods to delete and to add make exactly that change.
 - Light is only booked on the terms of a request that the same transaction has approved, and on that request's object.
 - Only a caller who's signed in as a registrar approves, declines, or changes a budget or a prior exposure. Only one who's signed in as a custodian signs, and in their own name. Every route but `GET /healthz` asks for a token.
+- A change to an object's light, a decision, a signature or a handover's cancellation is only saved by a transaction that has checked its caller's token again.
 - An object is only moved by its own stored handover, when that has just got its second signature from a different person, and a handover isn't saved as completed without that move. A stored handover is only changed by a signature, or by being cancelled while it's open.
 
 These proofs stop at the SQL. They know which functions are called and with what, but not which rows a statement reads or writes.
@@ -91,6 +92,6 @@ The server tells the database the museum's date. Another program's write has to 
 
 **Only tested:**
 - The statements themselves, the date today, what a change leaves out being kept, finding the requests for a forecast, and the replies. On generated actions, they're compared with a day-by-day calendar of two objects and two exhibitions, and with a floor plan of their handovers.
-- Finding whose a token is, the roles for the other routes, and finding which locations a custodian looks after.
-- Calls made at the same moment, which rest on Postgres's serializable transactions. Approvals, budgets, signatures and cancellations are raced in simulation. test/two-copies.py, which needs `psql`, races approvals, signatures and a signature against a cancellation between two copies of the built server.
+- Finding whose a token is, that no route saves anything once it has been revoked, the roles for the other routes, and finding which locations a custodian looks after.
+- Calls made at the same moment, which rest on Postgres's serializable transactions. Approvals, budgets, signatures, cancellations and revocations are raced in simulation. test/two-copies.py, which needs `psql`, races approvals, signatures and a signature against a cancellation between two copies of the built server.
 - That a crash or a lost connection leaves an approval, a cancellation or a last signature either whole or not made.
