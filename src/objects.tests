@@ -31,3 +31,16 @@ test "objects are found by their location or their number" {
     expect museum.curator.get("/objects?accession_number=B").int_at("items.0.id") == id
   })
 }
+
+test "a number is taken however it's cased or spaced" {
+  with_server(() => {
+    museum = open_museum()
+    for number in ["1921.4a", "1921.4b", "192.14a", "1921.04a", "Ä 12"] {
+      expect museum.register(number).status() == 201
+    }
+
+    for number in ["1921.4A", "1921.4 a", "1921.4a ", "1921.4a\t", "1921.4a\u{a0}", "ä12"] {
+      expect_refusal(museum.register(number), "number_taken")
+    }
+  })
+}

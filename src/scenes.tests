@@ -60,14 +60,18 @@ pub fn open_museum() -> Museum {
   Museum { store: add_place(registrar, "Store"), curator: hire("cora", :curator).client, registrar }
 }
 
-pub fn Museum.add_object(self, number: Str, budget: Int, prior: Int = 0) -> Int {
+pub fn Museum.register(self, number: Str, budget: Int = 4000, prior: Int = 0) -> Reply {
   body = json.object()
     .put("accession_number", number)
     .put("title", "Object {number}")
     .put("location_id", @store)
     .put("budget_lux_hours", budget)
     .put("prior_lux_hours", prior)
-  @registrar.post("/objects", body.finish()).int_at("id")
+  @registrar.post("/objects", body.finish())
+}
+
+pub fn Museum.add_object(self, number: Str, budget: Int, prior: Int = 0) -> Int {
+  @register(number, budget, prior).int_at("id")
 }
 
 pub fn Museum.add_exhibition(self, title: Str) -> Int {
