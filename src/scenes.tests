@@ -16,6 +16,13 @@ pub fn with_server(scene: fn()) {
   test_db.run(main.main, database.Migrations.steps, settings: ["ADMIN_TOKEN={admin_token}"], scene)
 }
 
+// Runs a scene on a database whose numbers were compared exactly. The scene adds any rows that it
+// needs, and then starts the server, which migrates them.
+pub fn with_older_database(scene: fn()) {
+  settings: List<Str> = ["ADMIN_TOKEN={admin_token}"]
+  test_db.run(main.main, database.Migrations.steps[..34], autostart: false, settings, scene)
+}
+
 // Writes straight to the database, as a route with a bug or another program would.
 pub fn is_accepted(statement: sql.Statement) -> Bool {
   with db.Pool = db.new_pool(), db.Db = test_db.of_scene() {

@@ -69,10 +69,15 @@ class Museum:
         self.registrar = self.registrars[0]
         self.store = must(self.registrar, "POST", "/locations", {"name": "Store"})["id"]
 
-    def add_object(self, number, budget):
+    def register(self, number, budget, copy=0):
         body = {"accession_number": number, "title": "é" * 300, "location_id": self.store,
                 "budget_lux_hours": budget}
-        return must(self.registrar, "POST", "/objects", body)["id"]
+        return call(self.registrars[copy], "POST", "/objects", body, copy)
+
+    def add_object(self, number, budget):
+        status, body = self.register(number, budget)
+        assert status == 201, (number, status, body)
+        return body["id"]
 
     def add_exhibition(self):
         return must(self.curator, "POST", "/exhibitions", {"title": "Silk"})["id"]
@@ -98,6 +103,18 @@ def race_for_one_budget(museum):
         assert outcomes == {(200, None): 10, (409, "over_budget"): 14}, outcomes
         light = must(museum.curator, "GET", f"/objects/{object_id}/light")
         assert (light["booked_lux_hours"], light["remaining_lux_hours"]) == (4000, 0), light
+
+
+def race_for_one_number(museum):
+    """Of two spellings that are registered at once through two copies, one gets through."""
+    start = threading.Barrier(2)
+    for turn in range(30):
+        def register(n):
+            start.wait()
+            return museum.register(f"{'Xx'[n]}.{turn}", 4000, copy=n)
+
+        outcomes = Counter((status, body.get("code")) for status, body in at_once(2, register, 2))
+        assert outcomes == {(201, None): 1, (409, "number_taken"): 1}, outcomes
 
 
 def add_keeper(museum, *places):
@@ -278,6 +295,7 @@ try:
         wait_until_up(port)
     museum = Museum()
     race_for_one_budget(museum)
+    race_for_one_number(museum)
     race_signatures(museum)
     overtake_a_plain_budget_cut(museum)
     revoke_a_busy_token(museum)
