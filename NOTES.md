@@ -7,8 +7,9 @@
 - **Does a signature stand if its custodian is then taken off the location?** It does, since it records what they did. If it shouldn't, cancel the handover.
 - **Should the museum's time zone be kept in the database?** Each copy takes it from `TZ`, or else from its machine. A copy that's behind the museum's date gives back a day that has been lit, if it cancels a showing. Keeping the zone would stop such a copy from starting, but changing it would then take a step of its own.
 - **Is the administrator trusted with "two different people"?** We trust them. They can issue themselves the tokens of two custodians and sign both sides. Ruling that out needs credentials that the administrator never sees.
-- **Are accession numbers that differ only in case or spaces the same object?** We compare them exactly, so `1921.4a` and `1921.4A` are two objects, each with a budget of its own.
 - **Should each curator have their own limit on waiting requests?** The limit is the object's, so one curator can use it up. Nobody can then request that object or ask to change its showings, until some are declined or withdrawn.
+- **Are `ß` and `SS` the same but for case?** We pair one letter with one letter, by Unicode's default rules, so they differ, as do Turkish `ı` and `I`.
+- **Should numbers that only look alike be the same?** Any difference but case and white space counts. So `Ä` differs from `A` with a combining accent, and a zero-width space, which Unicode doesn't call white space, makes another number.
 
 ## Rules that must always hold
 1. No object is booked for more light than its budget has left, counting past exposure and every approved showing, even if two registrars approve at once.
@@ -17,6 +18,7 @@
 4. No object is booked for two showings on one day.
 5. An object's location changes only after two different people have signed that handover: a custodian of the place it leaves, and one of the place it goes to.
 6. Only registrars set budgets, approve and decline, and nobody does anything without a valid token.
+7. No object is registered under a number that another already has, however it's cased or spaced.
 
 ## Other rules
 - A showing's light is lux × hours a day × days, counting both its first day and its last. It's counted as approved, whether or not the object was handed over.
@@ -27,6 +29,8 @@
 - Any curator may request an object for any exhibition, or ask to change any showing. A showing has one waiting change at most, which closing or cancelling withdraws.
 - The forecast covers objects with a waiting request for the exhibition, and adds up all of those requests. It leaves out any that it's too late to approve, though they wait until they're declined or withdrawn. A waiting change that would save light frees none.
 - `prior_lux_hours` is light that the object had outside this service's showings. A registrar may correct it, on the same terms as a budget.
+- Accession numbers are the same if they differ only in letter case or in white space, anywhere in them. The `accession_number` filter compares them so too, and a number is shown as it was typed.
+- An older database may have twins, which are objects with the same number. They stay separate and usable, and the filter finds them all.
 - An object has one open handover at most. The two sides sign in either order, and a handover needs no showing.
 - A location may have several custodians, and a custodian several locations.
 - Once a token has been revoked or replaced, nothing more is saved with it, even by a request that had already begun. Such a request may still finish a read.

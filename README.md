@@ -86,12 +86,14 @@ These proofs stop at the SQL. They know which functions are called and with what
 - A day that has been lit keeps its showing, lux and hours.
 - A request starts out waiting, and is only approved or declined in a registrar's name. Approving it books its light, and once it's settled it doesn't change. New light has to be for an approved showing of that object.
 - An object's location changes only as its latest completed handover says. That needs two different signers, each a custodian of their end when they signed. A handover's object, ends and signatures can't be altered, a completed one can't be deleted, and an account's role doesn't change.
-- An object, an account or a settled request can't be deleted or renumbered.
+- An object, an account or a settled request can't be deleted or given another id.
+- No object is given an accession number that another has, however it's cased or spaced.
 
 The server tells the database the museum's date. Another program's write has to be right for every date that it then is somewhere on Earth, which is stricter by up to 26 hours. That goes for a build from before the migration `add_object_date_stamp` too, so stop those when you upgrade. The database doesn't know who is writing, so it doesn't check that a registrar was behind a budget, or that a decision or a signature is from the person it names. Nor does it check that a showing has no more days than were approved.
 
 **Only tested:**
 - The statements themselves, the date today, what a change leaves out being kept, finding the requests for a forecast, and the replies. On generated actions, they're compared with a day-by-day calendar of two objects and two exhibitions, and with a floor plan of their handovers.
+- Which accession numbers are the same, on generated numbers and for every letter that has a case.
 - Finding whose a token is, that no route saves anything once it has been revoked, the roles for the other routes, and finding which locations a custodian looks after.
-- Calls made at the same moment, which rest on Postgres's serializable transactions. Approvals, budgets, signatures, cancellations and revocations are raced in simulation. test/two-copies.py, which needs `psql`, races approvals, signatures and a signature against a cancellation between two copies of the built server.
+- Calls made at the same moment, which rest on Postgres's serializable transactions. Approvals, budgets, registrations, signatures, cancellations and revocations are raced in simulation. test/two-copies.py, which needs `psql`, races approvals, registrations, signatures and a signature against a cancellation between two copies of the built server.
 - That a crash or a lost connection leaves an approval, a cancellation or a last signature either whole or not made.

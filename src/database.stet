@@ -1,9 +1,12 @@
 // The tables, and the rules that the database keeps by itself.
+import sql
 import server/db
 import server/db_rules
 import server/idempotency_sql
 
 pub type Migrations {}
+
+const create_accession_key: Sql = embed "accession_key.sql"
 
 // At startup the server runs any of these that it hasn't run before. To change a table, add a step
 // at the end, and never edit one that has run.
@@ -290,6 +293,50 @@ pub Migrations is db.Schema {
           select 1 from request
           where request.id = new.showing_id and request.object_id = new.object_id
             and request.status = 'approved' and request.amends is null)
+        """,
+    ),
+
+    // No two objects have the same accession number, apart from the twins that were stored before
+    // this step. Those are ranked from 0, so that the index takes them.
+    db.step("create_accession_key", create_accession_key),
+    db.step(
+      "one_object_for_a_number",
+      """
+        alter table object add column twin_rank bigint not null default 0;
+        update object set twin_rank = ranked.rank
+        from (
+          select id, rank() over (partition by accession_key(accession_number) order by id) - 1 as rank
+          from object) ranked
+        where ranked.id = object.id and ranked.rank > 0;
+        set constraints all immediate;
+        create unique index object_by_number on object (accession_key(accession_number), twin_rank);
+        create index twin_by_number on object (accession_key(accession_number)) where twin_rank > 0
+        """,
+    ),
+
+    // No writer chooses a rank. A new number gets that of any twin which still has the number, or
+    // else 0, so the index refuses it if it's taken.
+    db.step(
+      "no_more_twins",
+      """
+        create function set_twin_rank() returns trigger
+        language plpgsql set search_path from current as $$
+        begin
+          if new.accession_number = old.accession_number then
+            new.twin_rank := old.twin_rank;
+          else
+            new.twin_rank := coalesce(
+              (select twin_rank from object
+                where twin_rank > 0 and id <> new.id
+                  and accession_key(accession_number) = accession_key(new.accession_number)
+                limit 1 for share),
+              0);
+          end if;
+          return new;
+        end
+        $$;
+        create trigger set_twin_rank before insert or update of accession_number, twin_rank on object
+        for each row execute function set_twin_rank()
         """,
     ),
   ]

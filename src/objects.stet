@@ -31,7 +31,10 @@ data Filter is http.Query { location_id: Int? = none, accession_number: Text? = 
 fn list_objects(_: SignedIn<Identity>, filter: Filter, paging: Paging) -> Page<Object> {
   var rows = access.objects()
   if filter.location_id is some(id) { rows = rows.where("location_id = {id}") }
-  if filter.accession_number is some(number) { rows = rows.where("accession_number = {number}") }
+  if filter.accession_number is some(number) {
+    rows = rows.where("accession_key(accession_number) = accession_key({number})")
+  }
+
   db.page<Object>(rows, "id", paging.page())
 }
 
@@ -54,7 +57,7 @@ fn add_object(registrar: Registrar, edit tx: Tx, new: NewObject) -> Created<Obje
       (accession_number, title, location_id, budget_lux_hours, prior_lux_hours)
     values ({new.accession_number}, {new.title}, {new.location_id}, {new.budget_lux_hours},
       {new.prior_lux_hours})
-    on conflict (accession_number) do nothing returning *
+    on conflict do nothing returning *
     """)
 
   Created(added else fail error.conflict("another object has that number", code: "number_taken"))
