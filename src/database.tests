@@ -5,7 +5,7 @@ import server/test_db
 import ./access { Role }
 import ./main
 import ./scenes {
-  Terms, add_place, admin_token, hire, is_accepted, open_museum, send_to, with_server,
+  Terms, add_place, admin_setting, hire, is_accepted, open_museum, send_to, with_server,
 }
 
 with scenarios
@@ -331,7 +331,7 @@ test "a showing and a signature from before the date stamp and the later rules s
     "insert into period values (1, 1, '2027-02-27', '2027-03-08', 50, 8)",
     "insert into handover values (default, 1, 1, 2, 2, 'open', 2)",
   ]
-  test_db.run(main.main, earlier, settings: ["ADMIN_TOKEN={admin_token}"], inserts: inserts, () => {
+  test_db.run(main.main, earlier, settings: [admin_setting, "TZ=UTC"], inserts: inserts, () => {
     museum = open_museum()
     expect museum.registrar.post("/showings/1/cancel", "").status() == 200
     expect museum.light(1) == "1200.00 past, 0.00 booked, 2800.00 left"

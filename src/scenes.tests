@@ -11,15 +11,18 @@ import ./database
 import ./main
 
 pub const admin_token: Str = "a-token-for-the-administrator"
+pub const admin_setting: Text = "ADMIN_TOKEN={admin_token}"
 
-pub fn with_server(scene: fn()) {
-  test_db.run(main.main, database.Migrations.steps, settings: ["ADMIN_TOKEN={admin_token}"], scene)
+pub fn with_server(scene: fn()) { with_server_in("UTC", scene) }
+
+pub fn with_server_in(zone: Str, scene: fn()) {
+  test_db.run(main.main, database.Migrations.steps, settings: [admin_setting, "TZ={zone}"], scene)
 }
 
 // Runs a scene on a database whose numbers were compared exactly. The scene adds any rows that it
 // needs, and then starts the server, which migrates them.
 pub fn with_older_database(scene: fn()) {
-  settings: List<Str> = ["ADMIN_TOKEN={admin_token}"]
+  settings: List<Str> = [admin_setting, "TZ=UTC"]
   test_db.run(main.main, database.Migrations.steps[..34], autostart: false, settings, scene)
 }
 
