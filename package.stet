@@ -16,3 +16,7 @@ limits src/main.stet
   only src/objects may use src/access.objects_to_add
   only src/decisions may use src/access.requests_to_settle
   only src/handovers may use src/access.handovers_to_save
+
+  // The date is the museum's, and never that of the machine which a copy runs on.
+  nobody may use system.time_zone
+  only deps/server may use Clock.now
