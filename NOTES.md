@@ -5,7 +5,6 @@
 - **May an object be shown twice on one day?** The spec doesn't say. An object is in one place at a time, so an approval that overlaps another of its showings is refused.
 - **May a budget be set below what is already counted?** Only if no light is booked after today. Otherwise the registrar has to cancel or close those showings first, so that an approval is never left standing over budget.
 - **Does a signature stand if its custodian is then taken off the location?** It does, since it records what they did. If it shouldn't, cancel the handover.
-- **Should the museum's time zone be kept in the database?** Each copy takes it from `TZ`, or else from its machine. A copy that's behind the museum's date gives back a day that has been lit, if it cancels a showing. Keeping the zone would stop such a copy from starting, but changing it would then take a step of its own.
 - **Is the administrator trusted with "two different people"?** We trust them. They can issue themselves the tokens of two custodians and sign both sides. Ruling that out needs credentials that the administrator never sees.
 - **Should each curator have their own limit on waiting requests?** The limit is the object's, so one curator can use it up. Nobody can then request that object or ask to change its showings, until some are declined or withdrawn.
 - **Are `ß` and `SS` the same but for case?** We pair one letter with one letter, by Unicode's default rules, so they differ, as do Turkish `ı` and `I`.
@@ -19,6 +18,7 @@
 5. An object's location changes only after two different people have signed that handover: a custodian of the place it leaves, and one of the place it goes to.
 6. Only registrars set budgets, approve and decline, and nobody does anything without a valid token.
 7. No object is registered under a number that another already has, however it's cased or spaced.
+8. Every running copy agrees on the museum's date, so a day that has been lit is never given back.
 
 ## Other rules
 - A showing's light is lux × hours a day × days, counting both its first day and its last. It's counted as approved, whether or not the object was handed over.

@@ -8,7 +8,7 @@ Build it with `stet build`, which writes tmp/main. It needs Postgres 14 or later
     export ADMIN_TOKEN=$(openssl rand -hex 16)
     TZ=Europe/London kit/bin/with-database tmp/main &
 
-That starts a development database too. To use your own, set `DATABASE_URL` and run tmp/main itself. `TZ` is the museum's time zone, and has to be the same for every copy. `HOST` and `PORT` default to 127.0.0.1 and 8080, and `HOSTS` lists any domain names that it's called by.
+That starts a development database too. To use your own, set `DATABASE_URL` and run tmp/main itself. `TZ` is the museum's time zone (below). `HOST` and `PORT` default to 127.0.0.1 and 8080, and `HOSTS` lists any domain names that it's called by.
 
 Once it's ready, this asks for 10 days at 50 lux and 8 hours a day, which is 1,000 lux-hours too many:
 
@@ -27,6 +27,17 @@ Once it's ready, this asks for 10 days at 50 lux and 8 hours a day, which is 1,0
     api $rita POST /requests/1/approve          # refused, with the code over_budget
     api $rita PATCH /objects/1/light '{"budget_lux_hours": 4000}'
     api $rita POST /requests/1/approve
+
+### The museum's time zone
+The first start with `TZ` set fixes the zone, which is kept in the database. Until then, a copy without `TZ` refuses to start, even on a database from an older build. Afterwards, a copy without `TZ` uses the museum's zone, and one with another `TZ`, compared as written, refuses to start. An empty `TZ` counts as none.
+
+A zone is a name such as `Europe/London`, or a rule such as `JST-9`. The time is the database's, and the zones' rules are built into the program, so a copy's own machine has no say in the date. If the museum's country changes its rules, build with a newer Stet and replace every copy.
+
+To correct the zone, stop every copy, and run this with `DATABASE_URL` set, or through kit/bin/with-database:
+
+    tmp/main correct-zone Europe/Paris
+
+That's refused, with exit code 2, while the date in the new zone is earlier than in the old one. Try again when their dates agree.
 
 ## Routes
 Every route but `GET /healthz` needs `Authorization: Bearer TOKEN`. A field with `?` may be left out.
@@ -72,6 +83,7 @@ A list is `{"items": […], "next": …}`, with up to 100 items. Pass `next` as 
 
 **Proved of every route,** including any that's added later (src/main.stet):
 - What's saved of an object's light is what the same transaction loaded for that object, changed within the rules above on the budget, shared days and the past. The periods to delete and to add make exactly that change.
+- A change to an object's light goes by the date that the same transaction found, and no copy serves until its `TZ` has been checked. The compiler also keeps our code from reading its machine's clock or zone (package.stet).
 - Light is only booked on the terms of a request that the same transaction has approved, and on that request's object.
 - Only a caller who's signed in as a registrar approves, declines, or changes a budget or a prior exposure. Only one who's signed in as a custodian signs, and in their own name. Every route but `GET /healthz` asks for a token.
 - A change to an object's light, a decision, a signature or a handover's cancellation is only saved by a transaction that has checked its caller's token again.
@@ -88,12 +100,14 @@ These proofs stop at the SQL. They know which functions are called and with what
 - An object's location changes only as its latest completed handover says. That needs two different signers, each a custodian of their end when they signed. A handover's object, ends and signatures can't be altered, a completed one can't be deleted, and an account's role doesn't change.
 - An object, an account or a settled request can't be deleted or given another id.
 - No object is given an accession number that another has, however it's cased or spaced.
+- The museum's zone can't be deleted. Only `correct-zone` checks a change to it, so don't make one in SQL.
 
-The server tells the database the museum's date. Another program's write has to be right for every date that it then is somewhere on Earth, which is stricter by up to 26 hours. That goes for a build from before the migration `add_object_date_stamp` too, so stop those when you upgrade. The database doesn't know who is writing, so it doesn't check that a registrar was behind a budget, or that a decision or a signature is from the person it names. Nor does it check that a showing has no more days than were approved.
+The server tells the database the museum's date. Another program's write has to be right for every date that it then is somewhere on Earth, which is stricter by up to 26 hours. That goes for a build from before the migration `add_object_date_stamp` too, and any from before `create_museum` still goes by its own `TZ`, so stop older builds when you upgrade. The database doesn't know who is writing, so it doesn't check that a registrar was behind a budget, or that a decision or a signature is from the person it names. Nor does it check that a showing has no more days than were approved.
 
 **Only tested:**
 - The statements themselves, the date today, what a change leaves out being kept, finding the requests for a forecast, and the replies. On generated actions, they're compared with a day-by-day calendar of two objects and two exhibitions, and with a floor plan of their handovers.
 - Which accession numbers are the same, on generated numbers and for every letter that has a case.
+- Which starts and corrections of the zone are refused, and that every running copy has the museum's date, on generated steps.
 - Finding whose a token is, that no route saves anything once it has been revoked, the roles for the other routes, and finding which locations a custodian looks after.
 - Calls made at the same moment, which rest on Postgres's serializable transactions. Approvals, budgets, registrations, signatures, cancellations and revocations are raced in simulation. test/two-copies.py, which needs `psql`, races approvals, registrations, signatures and a signature against a cancellation between two copies of the built server.
 - That a crash or a lost connection leaves an approval, a cancellation or a last signature either whole or not made.

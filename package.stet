@@ -4,7 +4,6 @@ stet 55 sha384:26ddffcae810c9e652173bd82c143449b901fbec22662ef3d37be99e9c436ea6b
 limits src/main.stet
   may listen on ($HOST or 127.0.0.1):($PORT or 8080)
   may connect to $DATABASE_URL
-  may read /etc/localtime, /usr/share/zoneinfo
 
   // One file says which rows a statement can reach. Plain SQL can reach any.
   only src/access may use server/tables
@@ -16,6 +15,8 @@ limits src/main.stet
   only src/objects may use src/access.objects_to_add
   only src/decisions may use src/access.requests_to_settle
   only src/handovers may use src/access.handovers_to_save
+  only src/calendar may use src/access.museum_to_save
+  only src/main may use src/calendar.agree_on_zone, src/calendar.correct_zone
 
   // The date is the museum's, and never that of the machine which a copy runs on.
   nobody may use system.time_zone

@@ -180,6 +180,15 @@ fn locations_kept_by(edit tx: Tx, custodian_id: Int) -> List<Int> {
 // ## Tables
 // The museum's staff all work on one collection, so no row has an owner.
 
+// Its one row has the time zone.
+pub type Museum {}
+Museum is tables.Shared { name = "museum" }
+
+pub fn museum() -> sql.Rows<Museum> { Museum.rows().read_only() }
+
+// package.stet lets only calendar.stet call this.
+pub fn museum_to_save() -> sql.Writable<Museum, sql.Everyone> { Museum.rows() }
+
 pub type Accounts {}
 
 Accounts is tables.Shared {

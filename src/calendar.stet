@@ -1,6 +1,68 @@
-// Days begin and end by the museum's clock, whose zone main reads from TZ.
-import settings
+// The museum's date. Its time zone and its clock are the database's, so every copy has the same.
+import error
+import sql { Row }
 import time { Date }
+import tzdata
 import zone { Zone }
+import server/config
+import server/db { Tx }
+import server/row
+import ./access
 
-pub fn today() -> Date { settings.Given<Zone>.get().to_local(Clock.now()).date }
+// A known zone as it was written, which is a name such as Europe/London or a rule such as JST-9.
+pub type ZoneName = Text where find_zone(it) is not none
+
+// Names are looked up in the build's own list, since each machine's files may say something else.
+fn find_zone(written: Str) -> Zone? {
+  name = written.trim_prefix(":")  // TZ may begin with one.
+  tzdata.load(name) else zone.parse_posix(name)
+}
+
+pub fn known_zone(written: Str) -> ZoneName {
+  ZoneName.of(written) else fail refusal("{written} isn't a known time zone")
+}
+
+fn date_in(name: ZoneName, now: Moment) -> Date {
+  found = find_zone(name) else panic("a ZoneName is a known zone")
+  found.to_local(now).date
+}
+
+data MuseumClock is Row { time_zone: ZoneName, now: Moment }
+
+// Returns none until the zone has been fixed.
+fn read_clock(edit tx: Tx) -> MuseumClock? {
+  tx.one<MuseumClock>("select time_zone, now() as now from {access.museum()}")
+}
+
+// This is the same throughout a transaction.
+pub fn today(edit tx: Tx) -> Date {
+  clock = row.required(read_clock(edit tx))
+  date_in(clock.time_zone, clock.now)
+}
+
+// Fails unless a copy with this TZ may start. The first that has one fixes the museum's zone.
+pub fn agree_on_zone(edit tx: Tx, wanted: ZoneName?) {
+  clock = read_clock(edit tx) else {
+    first = wanted else fail refusal("the museum has no time zone yet, and TZ is empty, so set it")
+    tx.execute("insert into {access.museum_to_save()} (time_zone) values ({first})")
+    return
+  }
+
+  if wanted is some(other) and other != clock.time_zone {
+    fail refusal("TZ is {other}, but the museum's time zone is {clock.time_zone}")
+  }
+}
+
+// An earlier date would let a cancellation give back a day that has been lit.
+pub fn correct_zone(edit tx: Tx, new: ZoneName) {
+  MuseumClock { time_zone: kept, now } = read_clock(edit tx)
+    else fail refusal("the museum has no time zone to correct, so start it with TZ set")
+  if date_in(new, now) < date_in(kept, now) {
+    fail refusal("the date in {new} is earlier than in {kept}, so the zone stays as it is")
+  }
+
+  tx.must_change("update {access.museum_to_save()} set time_zone = {new} where time_zone = {kept}")
+}
+
+// The program exits as it does for any bad setting.
+fn refusal(take why: LogLine) -> error.Error { config.exit_error(2, why) }

@@ -158,7 +158,7 @@ pub Migrations is db.Schema {
     ),
     db_rules.on_update("closed_handover_is_final", "handover", "old.status = 'open'"),
 
-    // The database doesn't know the museum's time zone. So a transaction whose rules depend on the
+    // The database doesn't work out the museum's date. So a transaction whose rules depend on the
     // date stamps the object with it, and with its own `now()`. For one that doesn't, a rule takes
     // the strictest date that it is anywhere, from 12 hours behind UTC to 14 ahead.
     db.step(
@@ -339,5 +339,15 @@ pub Migrations is db.Schema {
         for each row execute function set_twin_rank()
         """,
     ),
+
+    db.step(
+      "create_museum",
+      """
+        create table museum (
+          id integer primary key default 1 check (id = 1),
+          time_zone text not null)
+        """,
+    ),
+    db_rules.on_delete("time_zone_is_kept", "museum", "false"),
   ]
 }

@@ -1,11 +1,12 @@
 // These write straight to the database, as a route with a bug or another program would.
 import sql
-import server/scenarios { day, kill, move_clock, start }
+import server/scenarios { day, move_clock }
 import server/test_db
 import ./access { Role }
 import ./main
 import ./scenes {
   Terms, add_place, admin_setting, hire, is_accepted, open_museum, send_to, with_server,
+  with_server_in,
 }
 
 with scenarios
@@ -300,11 +301,9 @@ test "the database refuses to give back light that an object has had" {
 test "the database's rules agree with the server about the date, in any time zone" {
   (zone, hours_ahead) = each(("UTC0", 0), ("EAST-14", 14), ("WEST12", -12))
   hours_later = each(0, 2, 4, 16)
-  with_server(() => {
+  with_server_in(zone, () => {
     museum = open_museum()
     (object, exhibition) = (museum.add_object("A", 9000), museum.add_exhibition("Silk"))
-    kill()
-    start(["TZ={zone}"])
     move_clock(1h * hours_later)
     today = 1 + (9 + hours_later + hours_ahead).floor_div(24)
 

@@ -2,10 +2,12 @@
 import error
 import json { Json }
 import sql { Row }
+import time { Date }
 import server/db { Tx }
 import server/http
 import server/verbs { Verbs }
 import ./access { Identity, ReadingRegistrar }
+import ./calendar
 import ./exhibitions
 import ./ledger { Ledger, Proposal }
 import ./ledger_store
@@ -46,14 +48,24 @@ fn list_over_budget(_: ReadingRegistrar, edit tx: Tx, id: Int, options: Options)
     order by id
     """)
 
+  today = calendar.today(edit tx)
   var items = List<Overrun>()
-  for batch in objects.chunks(batch_size) { items.append(overruns(edit tx, batch, id, options)) }
+  for batch in objects.chunks(batch_size) {
+    items.append(overruns(edit tx, batch, id, options, today))
+  }
+
   Overruns { items }
 }
 
-fn overruns(edit tx: Tx, objects: [Label], exhibition_id: Int, options: Options) -> List<Overrun> {
+fn overruns(
+  edit tx: Tx,
+  objects: [Label],
+  exhibition_id: Int,
+  options: Options,
+  today: Date,
+) -> List<Overrun> {
   object_ids = objects.map(object => object.id)
-  ledgers = ledger_store.load_all(edit tx, object_ids)
+  ledgers = ledger_store.load_all(edit tx, object_ids, today)
   waiting = tx.all<Request>("""
     select * from {access.requests()}
     where object_id = any({object_ids}) and status = 'waiting'

@@ -1,6 +1,7 @@
 // Loads and saves objects' ledgers. No other module writes a period, or changes a budget.
 import error
 import sql { Row }
+import time { Date }
 import server/db { Tx }
 import ./access
 import ./calendar
@@ -12,11 +13,12 @@ data StoredPeriod is Row { object_id: Int, period: Period }
 
 // Fails with 404 if there's no such object.
 pub fn load(edit tx: Tx, object_id: Int) -> Ledger {
-  error.found(load_all(edit tx, [object_id]).swap_remove(object_id))
+  today = calendar.today(edit tx)
+  error.found(load_all(edit tx, [object_id], today).swap_remove(object_id))
 }
 
 // Returns the ledgers of those objects that exist, by their ids.
-pub fn load_all(edit tx: Tx, object_ids: [Int]) -> Map<Int, Ledger> {
+pub fn load_all(edit tx: Tx, object_ids: [Int], today: Date) -> Map<Int, Ledger> {
   allowances = tx.all<Allowance>("""
     select id, budget_lux_hours, prior_lux_hours from {access.objects()}
     where id = any({object_ids})
@@ -26,7 +28,6 @@ pub fn load_all(edit tx: Tx, object_ids: [Int]) -> Map<Int, Ledger> {
     """)
     .group_by(row => row.object_id)
 
-  today = calendar.today()
   Map.of(allowances, object => {
     periods = stored.get(object.id)?.map(row => row.period) else []
     ledger = Ledger.of(object.budget_lux_hours, object.prior_lux_hours, periods, today)

@@ -5,13 +5,13 @@ import cores
 import keys
 import settings
 import system
-import zone
 import server/config
 import server/db { Db }
 import server/http
 import ./access { Identity }
 import ./accounts
 import ./budgets
+import ./calendar { ZoneName }
 import ./database
 import ./decisions
 import ./exhibitions
@@ -33,6 +33,11 @@ claim before ledger_store.save(_, object_id, before, after) inside db.change {
   last ledger_store.load(_, object_id) returned loaded
     and loaded == before
     and after.may_follow(before)
+}
+
+// A ledger's today is the museum's date, as the same transaction found it.
+claim before Ledger.of(_, _, _, today) inside db.change, db.snapshot {
+  last calendar.today returned date and date == today
 }
 
 // Light is only booked as a request says, once the same transaction has marked that as approved.
@@ -136,6 +141,30 @@ fn add_routes(edit router: http.Router<Identity>) {
 // the museum's time zone.
 fn main() {
   system.private_file_modes()  // so that this machine's other users can't read what it saves
+  match Env.args().map(word => "{word}") {
+    [] => serve()
+    ["correct-zone", name] => correct_zone(calendar.known_zone(name))
+    else => fail config.exit_error(2, "give no arguments to serve, or else correct-zone ZONE")
+  }
+}
+
+// Transactions behave as if they ran one at a time, across all copies of the server. So what a
+// handler has checked is still true when it commits.
+fn open_database() -> db.Database {
+  var opened = db.open_from_settings(db.all_serializable())
+  opened.migrate<database.Migrations>()
+  opened
+}
+
+fn correct_zone(new: ZoneName) {
+  with Db = open_database() { db.transaction(tx => calendar.correct_zone(edit tx, new)) }
+  Console.print("The museum's time zone is now {new}.")
+}
+
+fn serve() {
+  // No copy serves unless its TZ agrees with the museum's.
+  claim before http.serve { last calendar.agree_on_zone returned _ }
+
   host = settings.host("HOST") else "127.0.0.1"
   port = settings.port("PORT") else 8080
   admin_token = Keys.get("ADMIN_TOKEN") else fail config.invalid("ADMIN_TOKEN", "it isn't set")
@@ -143,21 +172,22 @@ fn main() {
     fail config.invalid("ADMIN_TOKEN", "it's under 16 bytes, so it could be guessed")
   }
 
-  museum_zone = zone.local(system.time_zone())
+  written_zone = settings.text("TZ") else ""
+  wanted_zone = if written_zone == "" { none } else { calendar.known_zone(written_zone) }
   http_config = http.Config { max_body: 65_536, staff_role: access.admin_rank }
 
   // Check the settings first, since a migration can't be undone.
   http_config.validate(host)
 
-  // Transactions behave as if they ran one at a time, across all copies of the server. So what a
-  // handler has checked is still true when it commits.
-  var opened = db.open_from_settings(db.all_serializable())
-  opened.migrate<database.Migrations>()
+  opened = open_database()
+  with Db = opened {
+    db.transaction(tx => calendar.agree_on_zone(edit tx, wanted_zone))
+  }
 
   // Up to four cores serve requests. They share what's created above, and the database's
   // connections.
   cores.each(config.core_count(port), _ => {
-    with Db = opened, settings.Given = settings.give(copy museum_zone) {
+    with Db = opened {
       http.serve(
         host,
         port,

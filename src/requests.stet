@@ -98,7 +98,7 @@ pub data NewRequest is Json {
 
 // The budget isn't looked at until the approval, since it may have changed by then.
 fn request_showing(curator: Curator, edit tx: Tx, new: NewRequest) -> Created<Request> {
-  if new.starts_on < calendar.today() { fail fields.invalid("starts_on", "has passed") }
+  if new.starts_on < calendar.today(edit tx) { fail fields.invalid("starts_on", "has passed") }
   if new.ends_on < new.starts_on { fail fields.invalid("ends_on", "is before starts_on") }
   if not objects.exists(edit tx, new.object_id) { fail fields.unknown("object_id") }
   if not exhibitions.exists(edit tx, new.exhibition_id) { fail fields.unknown("exhibition_id") }

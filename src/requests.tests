@@ -1,5 +1,5 @@
-import server/scenarios { kill, start }
-import ./scenes { Terms, open_museum, with_server }
+import server/scenarios
+import ./scenes { Terms, open_museum, with_server, with_server_in }
 
 with scenarios
 
@@ -45,11 +45,10 @@ test "a request that makes no sense is refused, and names the field at fault" {
 }
 
 test "today is the day in the museum's own time zone" {
-  with_server(() => {
+  // In Hawaii it's still the last day of February.
+  with_server_in("HST10", () => {
     museum = open_museum()
     (object, exhibition) = (museum.add_object("A", budget: 1), museum.add_exhibition("Silk"))
-    kill()
-    start(["TZ=HST10"])  // In Hawaii it's still the last day of February.
     expect museum.request(object, exhibition, Terms { from: 0, to: 3 }).status() == 201
     expect museum.request(object, exhibition, Terms { from: -1, to: 3 }).status() == 400
   })

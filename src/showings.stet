@@ -83,7 +83,7 @@ fn request_change(curator: Curator, edit tx: Tx, id: Int, change: Change) -> Cre
 
   ends_on = change.ends_on else terms.ends_on
   if ends_on < terms.starts_on { fail fields.invalid("ends_on", "is too early") }
-  to_come = Period { ..terms, ends_on }.after(calendar.today())
+  to_come = Period { ..terms, ends_on }.after(calendar.today(edit tx))
     else fail fields.invalid("ends_on", "must be after today")
 
   new = NewRequest {

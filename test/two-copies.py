@@ -16,6 +16,7 @@ ADMIN = "a-token-for-the-administrator"
 PORTS = [int(os.environ["PORT"]) + copy for copy in (0, 1)]
 PSQL = ["psql", "--no-psqlrc", "--quiet", "--tuples-only", os.environ["DATABASE_URL"]]
 CLIENT = urllib.request.build_opener(urllib.request.ProxyHandler({}))
+servers = []
 
 
 def call(token, method, path, body=None, copy=0):
@@ -42,6 +43,12 @@ def must(*args, **options):
 def at_once(count, action, threads):
     with ThreadPoolExecutor(threads) as pool:
         return list(pool.map(action, range(count)))
+
+
+def start_copy(port, zone, **options):
+    settings = {**os.environ, "PORT": str(port), "ADMIN_TOKEN": ADMIN, "TZ": zone}
+    servers.append(subprocess.Popen([os.environ["PROGRAM"]], env=settings, **options))
+    return servers[-1]
 
 
 def wait_until_up(port):
@@ -86,6 +93,18 @@ class Museum:
         body = {"object_id": object_id, "exhibition_id": exhibition_id, "starts_on": starts_on,
                 "ends_on": ends_on, "lux": lux, "hours_per_day": hours}
         return call(self.curator, "POST", "/requests", body)
+
+
+def start_a_third_copy():
+    """Another zone is refused, and an empty TZ counts as none. A scene can't set an empty one."""
+    port = PORTS[-1] + 1
+    refused = start_copy(port, "Pacific/Pago_Pago", stderr=subprocess.PIPE, text=True)
+    _, errors = refused.communicate(timeout=60)
+    assert refused.returncode == 2, errors
+    assert "Europe/London" in errors and "Pacific/Pago_Pago" in errors, errors
+
+    start_copy(port, "")
+    wait_until_up(port)
 
 
 def race_for_one_budget(museum):
@@ -286,13 +305,12 @@ def use_a_crowded_exhibition(museum):
     assert light["remaining_lux_hours"] == 998, light
 
 
-servers = []
 try:
     for port in PORTS:
-        settings = {**os.environ, "PORT": str(port), "ADMIN_TOKEN": ADMIN, "TZ": "Europe/London"}
-        servers.append(subprocess.Popen([os.environ["PROGRAM"]], env=settings))
+        start_copy(port, "Europe/London")
     for port in PORTS:
         wait_until_up(port)
+    start_a_third_copy()
     museum = Museum()
     race_for_one_budget(museum)
     race_for_one_number(museum)
