@@ -40,6 +40,13 @@ pub fn is_accepted(statement: sql.Statement) -> Bool {
   true
 }
 
+// Sets a budget whatever is booked, as plain SQL could before the database had a rule about that.
+pub fn force_budget(object: Int, budget: Int) {
+  expect is_accepted("alter table object disable trigger user")
+  expect is_accepted("update object set budget_lux_hours = {budget} where id = {object}")
+  expect is_accepted("alter table object enable trigger user")
+}
+
 pub fn with_token(name: Str, token: Str) -> TestClient {
   as_user(name).with_header("authorization", "Bearer {token}")
 }

@@ -1,6 +1,6 @@
 import tasks
 import server/scenarios { day, move_clock }
-import ./scenes { Terms, expect_refusal, hire, open_museum, with_server }
+import ./scenes { Terms, expect_refusal, force_budget, hire, is_accepted, open_museum, with_server }
 
 with scenarios
 
@@ -36,6 +36,25 @@ test "a showing that has opened keeps the days that were lit, however it ends" {
     move_clock(day)
     expect museum.curator.get("/showings/{id}").text_at("stage") == "over"
     expect museum.light(object) == "1200.00 past, 0.00 booked, 2800.00 left"
+  })
+}
+
+test "an object that's over budget can be taken off show, and gets no new light" {
+  with_server(() => {
+    museum = open_museum()
+    (object, exhibition) = (museum.add_object("A", 4000), museum.add_exhibition("Silk"))
+    id = museum.book(object, exhibition, Terms { from: 1, to: 10 })
+    force_budget(object, 100)
+
+    expect museum.curator.post("/showings/{id}/close", `{"last_day":"2027-03-05"}`).status() == 200
+    expect museum.light(object) == "400.00 past, 1600.00 booked, -1900.00 left"
+    expect museum.curator.post("/showings/{id}/cancel", "").status() == 200
+    expect museum.light(object) == "400.00 past, 0.00 booked, -300.00 left"
+
+    new = museum.request(object, exhibition, Terms { from: 20, to: 20 })
+    expect_refusal(museum.approve(new.int_at("id")), "over_budget")
+    expect not is_accepted("update period set ends_on = '2027-03-10'")
+    expect not is_accepted("insert into period values (1, 1, '2027-03-02', '2027-03-10', 50, 8)")
   })
 }
 
