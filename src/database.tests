@@ -5,8 +5,8 @@ import server/test_db
 import ./access { Role }
 import ./main
 import ./scenes {
-  Terms, add_place, admin_setting, hire, is_accepted, open_museum, send_to, with_server,
-  with_server_in,
+  Terms, add_place, admin_setting, force_budget, hire, is_accepted, march, open_museum, send_to,
+  with_server, with_server_in,
 }
 
 with scenarios
@@ -293,6 +293,43 @@ test "the database refuses to give back light that an object has had" {
     move_clock(day * 400)
     expect not is_accepted("delete from period")
     expect museum.light(object) == "1600.00 past, 0.00 booked, 7400.00 left"
+  })
+}
+
+fn can_edit(from: Str, to: Str, lux: Int = 50, hours: Int = 8, showing: Int = 1) -> Bool {
+  is_accepted("""
+    update period
+    set showing_id = {showing}, starts_on = {from}::text::date, ends_on = {to}::text::date,
+      lux = {lux}, hours_per_day = {hours}
+    """)
+}
+
+test "an over-budget object's period can lose days to come, and change in no other way" {
+  with_server(() => {
+    museum = open_museum()
+    (object, exhibition) = (museum.add_object("A", 9000), museum.add_exhibition("Silk"))
+    _ = museum.book(object, exhibition, Terms { from: 2, to: 8 })
+    other = museum.request(object, exhibition, Terms { from: 2, to: 8 }).int_at("id")
+    other_object = museum.add_object("B", 9000)
+    force_budget(object, 100)
+    move_clock(day * 2 + 1h)  // It's the third, and already the fourth in Kiribati.
+
+    var ends = 8
+    for to in [9, 7, 8, 2, 3, 5, 6, 4, 5] {
+      (first, last) = (march(2), march(to))
+      expect not can_edit(march(1), last) and not can_edit(march(3), last)
+      expect not can_edit(first, last, lux: 49) and not can_edit(first, last, lux: 51)
+      expect not can_edit(first, last, hours: 7) and not can_edit(first, last, hours: 9)
+      expect not can_edit(first, last, showing: other)
+      expect not is_accepted("update period set object_id = {other_object}, ends_on = ends_on - 1")
+      expect not can_replace(first, march(ends + 1)) and not can_book(object, 1)
+
+      is_shortened = can_edit(first, last)
+      expect is_shortened == (4 <= to < ends)
+      if is_shortened { ends = to }
+    }
+
+    expect museum.light(object) == "800.00 past, 400.00 booked, -1100.00 left"
   })
 }
 

@@ -4,7 +4,7 @@
 import json
 import time { Date }
 import server/scenarios { Reply, day, move_clock }
-import ./scenes { Museum, Terms, expect_refusal, march, open_museum, with_server }
+import ./scenes { Museum, Terms, expect_refusal, force_budget, march, open_museum, with_server }
 
 with scenarios
 
@@ -12,6 +12,7 @@ type Id = Int where 1 <= it <= 2  // Of an object or an exhibition.
 type Offset = Int where 0 <= it <= 3
 type Brightness = Int where 1 <= it <= 4
 type Budget = Int where 0 <= it <= 30
+type SmallBudget = Int where 0 <= it <= 8
 type Prior = Int where 0 <= it <= 5
 
 table Hours | hundredths: Int {
@@ -38,6 +39,7 @@ type Action =
   | drop(pick: Offset, is_declined: Bool)
   | close(pick: Offset, last: Offset?)
   | reassess(object: Id, budget: Budget?, prior: Prior?)
+  | overdraw(object: Id, budget: SmallBudget)  // As in an older database, it ignores what's booked.
   | next_day
 
 type Actions = List<Action> where it.size <= 24
@@ -224,6 +226,10 @@ fn Wall.take_step(edit self, museum: Museum, action: Action) {
       @close(museum, pick_from(@showings, pick) else return, last.map(days => @today + days))
     :reassess(object, budget, prior) =>
       @reassess(museum, object, budget.map(n => n * 100), prior.map(n => n * 100))
+    :overdraw(object, budget) => {
+      force_budget(object, budget)
+      @strips[object - 1].budget = budget * 100
+    }
     :next_day => {
       move_clock(day)
       @today += 1
