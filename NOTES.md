@@ -19,6 +19,7 @@
 6. Only registrars set budgets, approve and decline, and nobody does anything without a valid token.
 7. No object is registered under a number that another already has, however it's cased or spaced.
 8. Every running copy agrees on the museum's date, so a day that has been lit is never given back.
+9. Being over budget never stops a showing from being cancelled or closed early. Such an object still gets no new light, whoever writes to the database.
 
 ## Other rules
 - A showing's light is lux × hours a day × days, counting both its first day and its last. It's counted as approved, whether or not the object was handed over.

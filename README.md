@@ -78,11 +78,12 @@ A list is `{"items": […], "next": …}`, with up to 100 items. Pass `next` as 
 - An approved showing has just the days, lux and hours that were asked for, and so does a changed one after today. Every other day stays as it was.
 - No approval, closing or new budget puts an object over budget with light still to come. One that's already over gets no new light. It's never booked twice for one day.
 - None of those changes an earlier day's light, or takes away or dims what was booked for today.
+- Ending a showing on a day that hasn't passed is never refused, whatever the budget. That the database then takes it is only tested.
 - The forecast finds an object over budget exactly when its total and what the given requests would add come to more than that, and says by how much. It's never given a request that an approval would refuse as too late.
 - A signature is accepted exactly when the handover is open, that side is unsigned, and the signer looks after that side's location and didn't sign for the other.
 
 **Proved of every route,** including any that's added later (src/main.stet):
-- What's saved of an object's light is what the same transaction loaded for that object, changed within the rules above on the budget, shared days and the past. The periods to delete and to add make exactly that change.
+- What's saved of an object's light is what the same transaction loaded for that object, changed within the rules above on the budget, shared days and the past. The periods to delete, to shorten and to add make exactly that change.
 - A change to an object's light goes by the date that the same transaction found, and no copy serves until its `TZ` has been checked. The compiler also keeps our code from reading its machine's clock or zone (package.stet).
 - Light is only booked on the terms of a request that the same transaction has approved, and on that request's object.
 - Only a caller who's signed in as a registrar approves, declines, or changes a budget or a prior exposure. Only one who's signed in as a custodian signs, and in their own name. Every route but `GET /healthz` asks for a token.
@@ -95,7 +96,7 @@ These proofs stop at the SQL. They know which functions are called and with what
 
 **Checked by the database at each commit,** whoever writes (src/database.stet):
 - New light fits the budget and shares no day. A new budget or prior exposure leaves room for all the showings, unless no light is booked after today.
-- A day that has been lit keeps its showing, lux and hours.
+- A day that has been lit keeps its showing, lux and hours. A period can only be edited to lose days that are still to come, which is allowed even if its object is over budget.
 - A request starts out waiting, and is only approved or declined in a registrar's name. Approving it books its light, and once it's settled it doesn't change. New light has to be for an approved showing of that object.
 - An object's location changes only as its latest completed handover says. That needs two different signers, each a custodian of their end when they signed. A handover's object, ends and signatures can't be altered, a completed one can't be deleted, and an account's role doesn't change.
 - An object, an account or a settled request can't be deleted or given another id.

@@ -349,5 +349,21 @@ pub Migrations is db.Schema {
         """,
     ),
     db_rules.on_delete("time_zone_is_kept", "museum", "false"),
+
+    // A period may lose days that are still to come. That adds no light, so it needs no budget.
+    db_rules.on_update(
+      "period_only_loses_days_to_come",
+      "period",
+      """
+        new.object_id = old.object_id and new.showing_id = old.showing_id
+          and new.starts_on = old.starts_on
+          and new.lux = old.lux and new.hours_per_day = old.hours_per_day
+          and new.ends_on < old.ends_on
+          and new.ends_on >= coalesce(
+            (select stamped_on from object where object.id = old.object_id and stamped_at = now()),
+            (now() at time zone 'UTC' + interval '14 hours')::date)
+        """,
+    ),
+    db_rules.drop("period_is_replaced_not_edited"),
   ]
 }

@@ -48,10 +48,11 @@ pub fn update(edit tx: Tx, object_id: Int, change: fn(edit Ledger) fails Refusal
 
 // main.stet claims that `before` was just loaded, and that `after` may follow it.
 fn save(edit tx: Tx, object_id: Int, before: Ledger, after: Ledger) {
-  Difference { removed, added } = difference(before, after)
+  Difference { removed, shortened, added } = difference(before, after)
 
-  // The database's rules for a new budget and for a removed period go by the stamped date.
-  if (after.budget, after.prior) != (before.budget, before.prior) or not removed.is_empty() {
+  // The database's rules for a new budget and for days that are freed go by the stamped date.
+  frees_days = not removed.is_empty() or not shortened.is_empty()
+  if (after.budget, after.prior) != (before.budget, before.prior) or frees_days {
     tx.must_change("""
       update {access.objects_to_save()}
       set budget_lux_hours = {after.budget}, prior_lux_hours = {after.prior},
@@ -67,6 +68,13 @@ fn save(edit tx: Tx, object_id: Int, before: Ledger, after: Ledger) {
       """)
   }
 
+  for period in shortened {
+    tx.must_change("""
+      update {access.periods_to_save()} set ends_on = {period.ends_on}
+      where object_id = {object_id} and starts_on = {period.starts_on}
+      """)
+  }
+
   for period in added {
     tx.insert(access.periods_to_save(), StoredPeriod { object_id, period })
   }
@@ -78,18 +86,62 @@ fn save(edit tx: Tx, object_id: Int, before: Ledger, after: Ledger) {
   }
 }
 
-data Difference { removed: Set<Period>, added: Set<Period> }
+// The database takes an added row for new light, which has to fit the budget. So a period that only
+// ends earlier keeps its row.
+data Difference { removed: List<Period>, shortened: List<Period>, added: List<Period> }
 
 fn difference(before: Ledger, after: Ledger) -> Difference {
-  // Deleting rows by their first day, and then adding the new ones, leaves just `after`'s periods.
+  // Deleting and shortening rows by their first day, and then adding the new ones, leaves just
+  // `after`'s periods.
   claim every period: Period {
     is_deleted = any gone in result.removed { gone.starts_on == period.starts_on }
-    after.periods.has(period)
-      == (result.added.has(period) or (before.periods.has(period) and not is_deleted))
+    is_updated = any part in result.shortened { part.starts_on == period.starts_on }
+    is_kept = if is_updated { result.shortened.has(period) } else { before.periods.has(period) }
+    after.periods.has(period) == (result.added.has(period) or (is_kept and not is_deleted))
+  }
+
+  // A shortened period differs from its row only by ending earlier, and no added one does.
+  claim every part in result.shortened {
+    any whole in before.periods { part.is_start_of(whole) }
+  }
+
+  claim every new in result.added {
+    every whole in before.periods { not new.is_start_of(whole) }
   }
 
   (had, has) = (Set.of(before.periods), Set.of(after.periods))
-  Difference { removed: had.difference(has), added: has.difference(had) }
+  lost = before.periods.filter(period => not has.has(period))
+  gained = after.periods.filter(period => not had.has(period))
+  shortened = gained.filter(part => before.periods.any(whole => part.is_start_of(whole)))
+  removed = lost.filter(period => not shortened.any(part => part.starts_on == period.starts_on))
+  added = gained.filter(period => not shortened.has(period))
+
+  // A first day picks out one of a ledger's periods, so no statement touches a row that's to stay.
+  prove have_own_starts(before.periods) and have_own_starts(after.periods)
+  prove every period: Period {
+    gained.has(period) == (after.periods.has(period) and not before.periods.has(period))
+  }
+
+  prove every period: Period {
+    lost.has(period) == (before.periods.has(period) and not after.periods.has(period))
+  }
+
+  prove every period: Period {
+    gained.has(period) == (added.has(period) or shortened.has(period))
+  }
+
+  prove every period: Period {
+    removed.has(period)
+      == (lost.has(period) and not any part in shortened { part.starts_on == period.starts_on })
+  }
+
+  Difference { removed, shortened, added }
+}
+
+spec fn have_own_starts(periods: [Period]) -> Bool {
+  every one in periods {
+    every other in periods { one.starts_on != other.starts_on or one == other }
+  }
 }
 
 pub fn explain(refusal: Refusal) -> error.Error {

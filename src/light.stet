@@ -50,6 +50,11 @@ pub fn Period.overlaps(self, other: Period) -> Bool {
   @starts_on <= other.ends_on and other.starts_on <= @ends_on
 }
 
+// Whether this is `whole` with an earlier end.
+pub fn Period.is_start_of(self, whole: Period) -> Bool {
+  @ends_on < whole.ends_on and whole.through(@ends_on) == self
+}
+
 // The part of the period that's on or before `last_day`, if any is.
 pub fn Period.through(self, last_day: Date) -> Period? {
   if last_day < @starts_on { return none }

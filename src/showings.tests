@@ -151,7 +151,6 @@ test "when a showing is cancelled as its extension is approved, it stays cancell
   })
 }
 
-// Saving this deletes the showing's period, and then adds the part of it that was lit.
 test "whatever fails, cancelling a showing that has opened keeps the days that were lit" {
   set_time_limit(5m)
   with_server(() => {
