@@ -185,9 +185,9 @@ pub fn Ledger.approve(edit self, proposal: Proposal) {
       to_come = wanted.after(@today) else fail Refusal.day_has_passed
       var changed = copy self
       changed.close(wanted.showing_id, @today)
+      spec cut = changed.periods
 
       // Cutting the showing at today and booking the rest comes to what the change asks for.
-      spec cut = changed.periods
       prove all_light(cut) + to_come.light() == all_light(@periods) + @added_light(proposal)
       prove every lit: LitDay {
         to_come.gives(lit) == (wanted.gives(lit) and lit.day > @today)
