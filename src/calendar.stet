@@ -43,7 +43,7 @@ pub fn today(edit tx: Tx) -> Date {
 // Fails unless a copy with this TZ may start. The first that has one fixes the museum's zone.
 pub fn agree_on_zone(edit tx: Tx, wanted: ZoneName?) {
   clock = read_clock(edit tx) else {
-    first = wanted else fail refusal("the museum has no time zone yet, and TZ is empty, so set it")
+    first = wanted else fail refusal("the museum has no time zone yet, and TZ has none, so set it")
     tx.execute("insert into {access.museum_to_save()} (time_zone) values ({first})")
     return
   }

@@ -3,6 +3,7 @@
 
 import cores
 import keys
+import net
 import settings
 import system
 import server/config
@@ -141,30 +142,37 @@ fn add_routes(edit router: http.Router<Identity>) {
 // the museum's time zone.
 fn main() {
   system.private_file_modes()  // so that this machine's other users can't read what it saves
+  job = read_job()             // Check the settings first, since a migration can't be undone.
+
+  // Transactions behave as if they ran one at a time, across all copies of the server. So what a
+  // handler has checked is still true when it commits.
+  var opened = db.open_from_settings(db.all_serializable())
+  opened.migrate<database.Migrations>()
+
+  match job {
+    :serve(serving) => serve(opened, serving)
+    :correct_zone(new) => with Db = opened {
+      db.transaction(tx => calendar.correct_zone(edit tx, new))
+      Console.print("The museum's time zone is now {new}.")
+    }
+  }
+}
+
+type Job = serve(Serving) | correct_zone(ZoneName)
+
+data Serving { host: net.Host, port: net.Port, admin_token: keys.Key, wanted_zone: ZoneName? }
+
+const http_config = http.Config { max_body: 65_536, staff_role: access.admin_rank }
+
+fn read_job() -> Job {
   match Env.args().map(word => "{word}") {
-    [] => serve()
-    ["correct-zone", name] => correct_zone(calendar.known_zone(name))
+    [] => :serve(read_settings())
+    ["correct-zone", name] => :correct_zone(calendar.known_zone(name))
     else => fail config.exit_error(2, "give no arguments to serve, or else correct-zone ZONE")
   }
 }
 
-// Transactions behave as if they ran one at a time, across all copies of the server. So what a
-// handler has checked is still true when it commits.
-fn open_database() -> db.Database {
-  var opened = db.open_from_settings(db.all_serializable())
-  opened.migrate<database.Migrations>()
-  opened
-}
-
-fn correct_zone(new: ZoneName) {
-  with Db = open_database() { db.transaction(tx => calendar.correct_zone(edit tx, new)) }
-  Console.print("The museum's time zone is now {new}.")
-}
-
-fn serve() {
-  // No copy serves unless its TZ agrees with the museum's.
-  claim before http.serve { last calendar.agree_on_zone returned _ }
-
+fn read_settings() -> Serving {
   host = settings.host("HOST") else "127.0.0.1"
   port = settings.port("PORT") else 8080
   admin_token = Keys.get("ADMIN_TOKEN") else fail config.invalid("ADMIN_TOKEN", "it isn't set")
@@ -174,12 +182,17 @@ fn serve() {
 
   written_zone = settings.text("TZ") else ""
   wanted_zone = if written_zone == "" { none } else { calendar.known_zone(written_zone) }
-  http_config = http.Config { max_body: 65_536, staff_role: access.admin_rank }
-
-  // Check the settings first, since a migration can't be undone.
   http_config.validate(host)
+  Serving { host, port, admin_token, wanted_zone }
+}
 
-  opened = open_database()
+fn serve(opened: db.Database, serving: Serving) {
+  // No copy serves unless its TZ agrees with the museum's.
+  claim before http.serve {
+    last calendar.agree_on_zone(_, serving.wanted_zone) returned _
+  }
+
+  Serving { host, port, admin_token, wanted_zone } = serving
   with Db = opened {
     db.transaction(tx => calendar.agree_on_zone(edit tx, wanted_zone))
   }
