@@ -1,12 +1,6 @@
 # Notes
 
 ## Open questions about the spec
-- **Do "all their other showings" include requests that nobody has approved yet?** We take a showing to be an approved request, as an approval does. A registrar can ask for other exhibitions' waiting requests to be counted too.
-- **May an object be shown twice on one day?** The spec doesn't say. An object is in one place at a time, so an approval that overlaps another of its showings is refused.
-- **May a budget be set below what is already counted?** Only if no light is booked after today. Otherwise the registrar has to cancel or close those showings first, so that an approval is never left standing over budget.
-- **Does a signature stand if its custodian is then taken off the location?** It does, since it records what they did. If it shouldn't, cancel the handover.
-- **Is the administrator trusted with "two different people"?** We trust them. They can issue themselves the tokens of two custodians and sign both sides. Ruling that out needs credentials that the administrator never sees.
-- **Should each curator have their own limit on waiting requests?** The limit is the object's, so one curator can use it up. Nobody can then request that object or ask to change its showings, until some are declined or withdrawn.
 - **Are `ß` and `SS` the same but for case?** We pair one letter with one letter, by Unicode's default rules, so they differ, as do Turkish `ı` and `I`.
 - **Should numbers that only look alike be the same?** Any difference but case and white space counts. So `Ä` differs from `A` with a combining accent, and a zero-width space, which Unicode doesn't call white space, makes another number.
 
@@ -14,7 +8,7 @@
 1. No object is booked for more light than its budget has left, counting past exposure and every approved showing, even if two registrars approve at once.
 2. Extending or brightening a showing faces the same check as a new request.
 3. Light that an object has had is never given back, whether its showing is cancelled, closed early or dimmed.
-4. No object is booked for two showings on one day.
+4. An object has one showing a day at most.
 5. An object's location changes only after two different people have signed that handover: a custodian of the place it leaves, and one of the place it goes to.
 6. Only registrars set budgets, approve and decline, and nobody does anything without a valid token.
 7. No object is registered under a number that another already has, however it's cased or spaced.
@@ -29,11 +23,16 @@
 - A change applies to the days after the one on which it's approved. It can't move the showing's start, and can't be approved once the showing is over.
 - Any curator may request an object for any exhibition, or ask to change any showing. A showing has one waiting change at most, which closing or cancelling withdraws.
 - The forecast covers objects with a waiting request for the exhibition, and adds up all of those requests. It leaves out any that it's too late to approve, though they wait until they're declined or withdrawn. A waiting change that would save light frees none.
+- The forecast counts other exhibitions' waiting requests only when it's asked to.
+- A budget goes below what's counted only if no light is booked after today.
 - `prior_lux_hours` is light that the object had outside this service's showings. A registrar may correct it, on the same terms as a budget.
 - Accession numbers are the same if they differ only in letter case or in white space, anywhere in them. The `accession_number` filter compares them so too, and a number is shown as it was typed.
 - An older database may have twins, which are objects with the same number. They stay separate and usable, and the filter finds them all.
 - An object has one open handover at most. The two sides sign in either order, and a handover needs no showing.
+- A signature stands after its custodian is taken off the location.
 - A location may have several custodians, and a custodian several locations.
 - Once a token has been revoked or replaced, nothing more is saved with it, even by a request that had already begun. Such a request may still finish a read.
 - Each person has one account, with one role that doesn't change. The administrator is trusted to keep it so, and to give a token only to its owner. They can read what the staff can, but can't request, approve or sign.
+- The administrator is trusted with "two different people", since they could take two custodians' tokens and sign both sides.
+- The limit on waiting requests is the object's, so one curator can use it up. Nobody can then request that object or ask to change its showings, until some are settled.
 - Lux is a whole number from 1 to 200,000. Hours a day are above 0 and at most 24, and budgets and prior exposures are 0 to 10^12, all with up to two decimal places. A name has up to 300 characters, and an object up to 1,000 waiting requests.

@@ -78,13 +78,13 @@ A list is `{"items": […], "next": …}`, with up to 100 items. Pass `next` as 
 - An approved showing has just the days, lux and hours that were asked for, and so does a changed one after today. Every other day stays as it was.
 - No approval, closing or new budget puts an object over budget with light still to come. One that's already over gets no new light. It's never booked twice for one day.
 - None of those changes an earlier day's light, or takes away or dims what was booked for today.
-- Ending a showing on a day that hasn't passed is never refused, whatever the budget. That the database then takes it is only tested.
+- A showing can be ended today or on any later day, whatever the budget. That the routes and the database let it be is only tested.
 - The forecast finds an object over budget exactly when its total and what the given requests would add come to more than that, and says by how much. It's never given a request that an approval would refuse as too late.
 - A signature is accepted exactly when the handover is open, that side is unsigned, and the signer looks after that side's location and didn't sign for the other.
 
 **Proved of every route,** including any that's added later (src/main.stet):
 - What's saved of an object's light is what the same transaction loaded for that object, changed within the rules above on the budget, shared days and the past. The periods to delete, to shorten and to add make exactly that change.
-- A change to an object's light goes by the date that the same transaction found, and no copy serves until its `TZ` has been checked. The compiler also keeps our code from reading its machine's clock or zone (package.stet).
+- A change to an object's light goes by the date that the same transaction found, and no copy serves until the check of its zone has passed. What those find is only tested. The compiler also keeps our code from reading its machine's clock or zone (package.stet).
 - Light is only booked on the terms of a request that the same transaction has approved, and on that request's object.
 - Only a caller who's signed in as a registrar approves, declines, or changes a budget or a prior exposure. Only one who's signed in as a custodian signs, and in their own name. Every route but `GET /healthz` asks for a token.
 - A change to an object's light, a decision, a signature or a handover's cancellation is only saved by a transaction that has checked its caller's token again.
@@ -103,7 +103,7 @@ These proofs stop at the SQL. They know which functions are called and with what
 - No object is given an accession number that another has, however it's cased or spaced.
 - The museum's zone can't be deleted. Only `correct-zone` checks a change to it, so don't make one in SQL.
 
-The server tells the database the museum's date. Another program's write has to be right for every date that it then is somewhere on Earth, which is stricter by up to 26 hours. That goes for a build from before the migration `add_object_date_stamp` too, and any from before `create_museum` still goes by its own `TZ`, so stop older builds when you upgrade. The database doesn't know who is writing, so it doesn't check that a registrar was behind a budget, or that a decision or a signature is from the person it names. Nor does it check that a showing has no more days than were approved.
+The server tells the database the museum's date. Another program's write has to be right for every date that it then is somewhere on Earth, which is stricter by up to 26 hours. That goes for a build from before the migration `add_object_date_stamp` too, and any from before `create_museum` still goes by its own `TZ`, so stop older builds before you upgrade. The database doesn't know who is writing, so it doesn't check that a registrar was behind a budget, or that a decision or a signature is from the person it names. Nor does it check that a showing has no more days than were approved.
 
 **Only tested:**
 - The statements themselves, the date today, what a change leaves out being kept, finding the requests for a forecast, and the replies. On generated actions, they're compared with a day-by-day calendar of two objects and two exhibitions, and with a floor plan of their handovers.
