@@ -1,19 +1,22 @@
 # Notes
 
 ## Open questions about the spec
-- **Are `ß` and `SS` the same but for case?** We pair one letter with one letter, by Unicode's default rules, so they differ, as do Turkish `ı` and `I`.
-- **Should numbers that only look alike be the same?** Any difference but case and white space counts. So `Ä` differs from `A` with a combining accent, and a zero-width space, which Unicode doesn't call white space, makes another number.
+- **Should a reading that adds nothing be refused if its object is already over budget with light booked?** Only an older database has such an object. We refuse it, since it would "leave" the object so. A registrar can send `shorten`, or end the showings first.
 
 ## Rules that must always hold
-1. No object is booked for more light than its budget has left, counting past exposure and every approved showing, even if two registrars approve at once.
+1. No object is booked for more light than its budget has left, counting past exposure, readings and every approved showing, even if two registrars approve at once.
 2. Extending or brightening a showing faces the same check as a new request.
-3. Light that an object has had is never given back, whether its showing is cancelled, closed early or dimmed.
+3. Light that an object has had is never given back, whether its showing is cancelled, closed early or dimmed. Voiding a reading corrects the record, and isn't giving light back.
 4. An object has one showing a day at most.
 5. An object's location changes only after two different people have signed that handover: a custodian of the place it leaves, and one of the place it goes to.
-6. Only registrars set budgets, approve and decline, and nobody does anything without a valid token.
+6. Only registrars set budgets, approve, decline and void, and nobody does anything without a valid token.
 7. No object is registered under a number that another already has, however it's cased or spaced.
 8. Every running copy agrees on the museum's date, so a day that has been lit is never given back.
 9. Being over budget never stops a showing from being cancelled or closed early. Such an object still gets no new light, whoever writes to the database.
+10. A past day counts exactly once, at the greatest of its approved light and its readings that aren't void, in whatever order they came.
+11. No reading leaves an object over budget with light still to come, and no approval overlooks a reading, even at the same moment.
+12. A reading takes days from showings only when a registrar asks, and only as many as it must.
+13. A reading is never deleted, and never changes except by being voided once.
 
 ## Other rules
 - A showing's light is lux × hours a day × days, counting both its first day and its last. It's counted as approved, whether or not the object was handed over.
@@ -26,7 +29,12 @@
 - The forecast counts other exhibitions' waiting requests only when it's asked to.
 - A budget goes below what's counted only if no light is booked after today.
 - `prior_lux_hours` is light that the object had outside this service's showings. A registrar may correct it, on the same terms as a budget.
+- A reading covers 1 to 366 days, all before today, on show or not. What readings add is on top of prior exposure, and a showing's own `lux_hours` stays what was approved.
+- Shortening drops whole booked days, latest first, across all of an object's showings, until the rest fits or none is left after today. It never skips a dim late day to drop a bright earlier one. A refusal names the earliest booked day that would go.
+- A showing that loses days to a reading has its waiting change withdrawn, in that registrar's name. Voiding the reading restores neither.
+- A reading can be voided even if its object stays over budget.
 - Accession numbers are the same if they differ only in letter case or in white space, anywhere in them. The `accession_number` filter compares them so too, and a number is shown as it was typed.
+- Case pairs one letter with one letter, by Unicode's default rules, so `ß` and `SS` differ, as do Turkish `ı` and `I`. So do numbers that only look alike, such as `Ä` and `A` with a combining accent, or one with a zero-width space.
 - An older database may have twins, which are objects with the same number. They stay separate and usable, and the filter finds them all.
 - An object has one open handover at most. The two sides sign in either order, and a handover needs no showing.
 - A signature stands after its custodian is taken off the location.
@@ -35,4 +43,4 @@
 - Each person has one account, with one role that doesn't change. The administrator is trusted to keep it so, and to give a token only to its owner. They can read what the staff can, but can't request, approve or sign.
 - The administrator is trusted with "two different people", since they could take two custodians' tokens and sign both sides.
 - The limit on waiting requests is the object's, so one curator can use it up. Nobody can then request that object or ask to change its showings, until some are settled.
-- Lux is a whole number from 1 to 200,000. Hours a day are above 0 and at most 24, and budgets and prior exposures are 0 to 10^12, all with up to two decimal places. A name has up to 300 characters, and an object up to 1,000 waiting requests.
+- Lux is a whole number from 1 to 200,000. Hours a day are above 0 and at most 24, and budgets and prior exposures are 0 to 10^12, all with up to two decimal places. A name, a note or a reason has up to 300 characters, and an object up to 1,000 waiting requests.
