@@ -365,5 +365,95 @@ pub Migrations is db.Schema {
         """,
     ),
     db_rules.drop("period_is_replaced_not_edited"),
+
+    // `recorded_on` is the museum's date. As with an object's stamp, a writer that doesn't give it
+    // gets the strictest.
+    db.step(
+      "create_reading",
+      """
+        create table reading (
+          id bigserial primary key,
+          object_id bigint not null references object,
+          starts_on date not null check (starts_on >= '0001-01-01'),
+          ends_on date not null check (ends_on - starts_on between 0 and 365),
+          lux integer not null check (lux between 1 and 200000),
+          hours_per_day numeric(4, 2) not null check (hours_per_day > 0 and hours_per_day <= 24),
+          note text,
+          shortened jsonb not null default '[]',
+          recorded_by bigint not null references account,
+          recorded_at timestamptz not null default now(),
+          recorded_on date not null default (now() at time zone 'UTC' - interval '12 hours')::date,
+          voided_by bigint references account,
+          voided_at timestamptz,
+          reason text,
+          check (ends_on < recorded_on),
+          check (recorded_on <= (recorded_at at time zone 'UTC' + interval '14 hours')::date),
+          check (num_nulls(voided_by, voided_at, reason) in (0, 3)));
+        create index reading_by_object on reading (object_id, id)
+        """,
+    ),
+
+    // What an object's readings add is kept with it, so that a budget check needn't go through
+    // them.
+    db.step(
+      "add_object_extra_light",
+      "alter table object add column extra_lux_hours numeric(16, 2) not null default 0",
+    ),
+
+    // That's the light of each day at its brightest, less what was approved. A row for each day of
+    // each reading would be too slow, so the calendar is cut into blocks of 512 days, with a bit
+    // for each. From the brightest down, a period or a reading counts for the days that aren't yet
+    // taken.
+    db_rules.always(
+      "extra_light_is_what_readings_add",
+      "object",
+      """
+        extra_lux_hours = case
+          when not exists (select 1 from reading where reading.object_id = object.id) then 0
+          else (
+            select coalesce(sum(ranked.daily * (
+              bit_count(coalesce(ranked.days & ~ranked.taken, ranked.days))
+                - case when ranked.is_approved then bit_count(ranked.days) else 0 end)), 0)
+            from (
+              select lit.daily, lit.is_approved, bits.days, bit_or(bits.days) over (
+                partition by blocks.block order by lit.daily desc
+                rows between unbounded preceding and 1 preceding) as taken
+              from (
+                select starts_on - date '0001-01-01' as first_day,
+                  ends_on - date '0001-01-01' as last_day,
+                  lux * hours_per_day as daily, true as is_approved
+                from period where period.object_id = object.id
+                union all
+                select starts_on - date '0001-01-01', ends_on - date '0001-01-01',
+                  lux * hours_per_day, false
+                from reading where reading.object_id = object.id and voided_by is null) lit,
+              lateral (select generate_series(lit.first_day / 512, lit.last_day / 512) as block) blocks,
+              lateral (
+                select (~0::bit(512) >> greatest(lit.first_day - blocks.block * 512, 0))
+                  & (~0::bit(512) << greatest(blocks.block * 512 + 511 - lit.last_day, 0)) as days) bits) ranked)
+          end
+        """,
+    ),
+
+    db_rules.on_insert(
+      "reading_is_recorded_now",
+      "reading",
+      "new.recorded_at = now() and new.voided_by is null",
+    ),
+    db_rules.on_delete("reading_is_kept", "reading", "false"),
+    db_rules.on_update(
+      "reading_is_only_voided",
+      "reading",
+      """
+        old.voided_by is null
+          and exists (select 1 from account where account.id = new.voided_by and role = 'registrar')
+          and new.id = old.id and new.object_id = old.object_id
+          and new.starts_on = old.starts_on and new.ends_on = old.ends_on
+          and new.lux = old.lux and new.hours_per_day = old.hours_per_day
+          and new.note is not distinct from old.note and new.shortened = old.shortened
+          and new.recorded_by = old.recorded_by
+          and new.recorded_at = old.recorded_at and new.recorded_on = old.recorded_on
+        """,
+    ),
   ]
 }

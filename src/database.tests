@@ -375,3 +375,70 @@ test "a showing and a signature from before the date stamp and the later rules s
     expect museum.location_of(1) == 2
   })
 }
+
+// Adds a reading of the first object, at 8 hours a day, and says what its extra light then is.
+fn can_record(from: Int, to: Int, lux: Int, extra: Int) -> Bool {
+  is_accepted("""
+    with counted as (update object set extra_lux_hours = {extra} where id = 1 returning id)
+    insert into reading (object_id, starts_on, ends_on, lux, hours_per_day, recorded_by)
+    select id, {march(from)}::text::date, {march(to)}::text::date, {lux}, 8, 1 from counted
+    """)
+}
+
+// Voids the reading that has this lux.
+fn can_void(lux: Int, extra: Int, by: Int = 1) -> Bool {
+  is_accepted("""
+    with counted as (update object set extra_lux_hours = {extra} where id = 1)
+    update reading set voided_by = {by}, voided_at = now(), reason = 'Misread' where lux = {lux}
+    """)
+}
+
+test "the database keeps an object's extra light at just what its readings add" {
+  with_server(() => {
+    museum = open_museum()
+    (object, exhibition) = (museum.add_object("A", 9000), museum.add_exhibition("Silk"))
+    _ = museum.book(object, exhibition, Terms { from: 1, to: 10 })
+    move_clock(day * 6)
+    expect not is_accepted("update object set extra_lux_hours = 1")
+
+    expect not can_record(0, 2, 80, extra: 0) and not can_record(0, 2, 80, extra: 1920)
+    expect can_record(0, 2, 80, extra: 1120)
+    expect can_record(2, 3, 60, extra: 1200) and can_record(1, 5, 10, extra: 1200)
+    expect not is_accepted("update object set extra_lux_hours = 0")
+    expect not can_void(80, extra: 1200) and not can_void(80, extra: 80)
+    expect can_void(80, extra: 160)
+  })
+}
+
+test "the database takes a reading only of days that are over, and then only lets it be voided" {
+  with_server(() => {
+    museum = open_museum()
+    (_, other) = (museum.add_object("A", 9000), museum.add_object("B", 9000))
+
+    // It's still the day before in Samoa.
+    expect not can_record(0, 0, 1, extra: 8) and not can_record(-367, -1, 1, extra: 2936)
+    expect not is_accepted("""
+      with counted as (update object set extra_lux_hours = 1 where id = 1)
+      insert into reading
+        (object_id, starts_on, ends_on, lux, hours_per_day, recorded_by, recorded_at, recorded_on)
+      values (1, '2030-01-01', '2030-01-01', 1, 1, 1, '2030-01-02', '2030-01-02')
+      """)
+    expect can_record(-366, -1, 2, extra: 5856) and can_record(-3, -2, 1, extra: 5856)
+
+    // The second adds nothing, so none of these would change a total.
+    expect not is_accepted("delete from reading where lux = 1")
+    expect not is_accepted("update reading set lux = 2 where lux = 1")
+    expect not is_accepted("truncate reading")
+    expect not is_accepted("update reading set object_id = {other} where lux = 1")
+    expect not is_accepted("""
+      update reading set voided_by = 1, voided_at = now(), reason = 'Misread', note = 'Edited'
+      where lux = 1
+      """)
+
+    expect not can_void(1, extra: 5856, by: 2)
+    expect can_void(1, extra: 5856) and not can_void(1, extra: 5856)
+    expect not is_accepted(
+      "update reading set voided_by = null, voided_at = null, reason = null where lux = 1"
+    )
+  })
+}
