@@ -15,17 +15,19 @@ pub fn add_routes(edit router: http.Router<Identity>) {
 
 data Light is Json {
   budget_lux_hours: Amount,
-  past_lux_hours: LuxHours,  // This includes today, and the object's prior exposure.
+  past_lux_hours: LuxHours,  // This includes today, prior exposure and extra light.
+  extra_lux_hours: LuxHours,
   booked_lux_hours: LuxHours,
   remaining_lux_hours: LuxHours,
   periods: List<Period>,
 }
 
 fn light_of(ledger: Ledger) -> Light {
-  (past, total) = (ledger.prior + ledger.lit_so_far(), ledger.total())
+  (past, total) = (ledger.prior + ledger.extra + ledger.lit_so_far(), ledger.total())
   Light {
     budget_lux_hours: ledger.budget,
     past_lux_hours: past,
+    extra_lux_hours: ledger.extra,
     booked_lux_hours: total - past,
     remaining_lux_hours: ledger.budget - total,
     periods: ledger.periods,

@@ -455,5 +455,50 @@ pub Migrations is db.Schema {
           and new.recorded_at = old.recorded_at and new.recorded_on = old.recorded_on
         """,
     ),
+
+    // These are the two budget rules again, with extra light counted.
+    db_rules.on_insert(
+      "period_is_within_budget_with_extra",
+      "period",
+      """
+        (select budget_lux_hours - prior_lux_hours - extra_lux_hours
+          from object where object.id = new.object_id)
+          >= (select coalesce(sum(lux * hours_per_day * (ends_on - starts_on + 1)), 0)
+              from period where period.object_id = new.object_id)
+        """,
+    ),
+    db_rules.drop("period_is_within_budget"),
+    db_rules.on_update(
+      "budget_covers_booked_light_with_extra",
+      "object",
+      """
+        (new.budget_lux_hours = old.budget_lux_hours and new.prior_lux_hours = old.prior_lux_hours
+            and new.extra_lux_hours <= old.extra_lux_hours)
+          or new.budget_lux_hours - new.prior_lux_hours - new.extra_lux_hours
+            >= (select coalesce(sum(lux * hours_per_day * (ends_on - starts_on + 1)), 0)
+                from period where period.object_id = new.id)
+          or not exists (
+            select 1 from period where period.object_id = new.id
+              and period.ends_on > coalesce(
+                case when new.stamped_at = now() then new.stamped_on end,
+                (now() at time zone 'UTC' - interval '12 hours')::date))
+        """,
+    ),
+    db_rules.drop("budget_covers_booked_light"),
+
+    // Not even a reading that adds nothing may leave its object over budget with light to come.
+    db_rules.on_insert(
+      "reading_leaves_room_for_booked_light",
+      "reading",
+      """
+        (select budget_lux_hours - prior_lux_hours - extra_lux_hours
+          from object where object.id = new.object_id)
+          >= (select coalesce(sum(lux * hours_per_day * (ends_on - starts_on + 1)), 0)
+              from period where period.object_id = new.object_id)
+          or not exists (
+            select 1 from period
+            where period.object_id = new.object_id and period.ends_on > new.recorded_on)
+        """,
+    ),
   ]
 }

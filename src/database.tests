@@ -442,3 +442,23 @@ test "the database takes a reading only of days that are over, and then only let
     )
   })
 }
+
+test "the database counts extra light against a reading, a new budget and new light" {
+  with_server(() => {
+    museum = open_museum()
+    (object, exhibition) = (museum.add_object("A", 1300, prior: 100), museum.add_exhibition("Silk"))
+    showing = museum.book(object, exhibition, Terms { from: 2, to: 2 })
+    expect not can_record(-1, -1, 101, extra: 808) and can_record(-1, -1, 100, extra: 800)
+    expect museum.light(object) == "900.00 past, 400.00 booked, 0.00 left"
+
+    expect not can_book(object, showing)
+    expect not is_accepted("update object set budget_lux_hours = 1299.99")
+    expect not is_accepted("update object set prior_lux_hours = 100.01")
+
+    // Over budget, it takes a void, but no reading until nothing is booked.
+    force_budget(object, 1)
+    expect not can_record(-1, -1, 1, extra: 800) and can_void(100, extra: 0)
+    expect museum.curator.post("/showings/{showing}/cancel", "").status() == 200
+    expect can_record(-1, -1, 200, extra: 1600)
+  })
+}

@@ -31,7 +31,7 @@ data Overrun is Json {
   title: Text,
   request_ids: List<Int>,  // The waiting requests that were counted.
   budget_lux_hours: Amount,
-  committed_lux_hours: LuxHours,  // Prior exposure and every approved showing.
+  committed_lux_hours: LuxHours,  // Prior exposure, extra light and every approved showing.
   requested_lux_hours: LuxHours,
   excess_lux_hours: LuxHours,
 }

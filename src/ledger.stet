@@ -16,7 +16,8 @@ pub type Proposal = showing(Period) | change(Period)
 // `today` counts as already lit, and only the days after it can be changed.
 pub type Ledger {
   pub readonly budget: Amount,
-  pub readonly prior: Amount,  // Exposure that isn't from a showing in this service.
+  pub readonly prior: Amount,    // Exposure that isn't from a showing in this service.
+  pub readonly extra: LuxHours,  // What readings add to the light that was approved.
   pub readonly periods: List<Period>,
   pub readonly today: Date,
 }
@@ -32,12 +33,13 @@ pub type Ledger {
 pub fn Ledger.of(
   budget: Amount,
   prior: Amount,
+  extra: LuxHours,
   take periods: List<Period>,
   today: Date,
 ) -> Ledger? {
   claim (result is not none) == are_in_order(old periods)
   claim if result is some(ledger) {
-    (ledger.budget, ledger.prior, ledger.today) == (budget, prior, today)
+    (ledger.budget, ledger.prior, ledger.extra, ledger.today) == (budget, prior, extra, today)
       and ledger.periods == old periods
   }
 
@@ -45,7 +47,7 @@ pub fn Ledger.of(
     if at > 0 and period.starts_on <= periods[at - 1].ends_on { return none }
   }
 
-  Ledger { budget, prior, periods, today }
+  Ledger { budget, prior, extra, periods, today }
 }
 
 // What its showings have given the object, up to the end of today.
@@ -59,7 +61,7 @@ pub fn Ledger.lit_so_far(self) -> LuxHours {
 pub fn Ledger.total(self) -> LuxHours {
   claim result.units == @lifetime_light()
 
-  @prior + @periods.sum(period => period.lux_hours())
+  @prior + @extra + @periods.sum(period => period.lux_hours())
 }
 
 // The last period of a showing that's on now or still to come. Only such a showing can be changed.
@@ -215,7 +217,7 @@ pub fn Ledger.approve(edit self, proposal: Proposal) {
 // the truth, but only once it has no light booked after today.
 pub fn Ledger.reassess(edit self, budget: Amount, prior: Amount) {
   claim succeeds
-    == (prior.units + all_light(@periods) <= budget.units
+    == (prior.units + @extra.units + all_light(@periods) <= budget.units
       or every period in @periods { period.ends_on <= @today })
   claim self == if succeeds { Ledger { ..old self, budget, prior } } else { old self }
 
@@ -322,7 +324,7 @@ spec fn light_after(periods: [Period], showing_id: Int, day: Date) -> Int {
   })
 }
 
-spec fn Ledger.lifetime_light(self) -> Int { @prior.units + all_light(@periods) }
+spec fn Ledger.lifetime_light(self) -> Int { @prior.units + @extra.units + all_light(@periods) }
 
 spec fn Ledger.added_light(self, proposal: Proposal) -> Int {
   match proposal {
@@ -350,9 +352,9 @@ spec fn Ledger.keeps_the_past_of(self, earlier: Ledger) -> Bool {
 }
 
 // If the object is left over its budget, it was given no new light. And if its budget or its prior
-// exposure was changed too, it has no light still to come.
+// exposure was changed too, or its extra light went up, it has no light still to come.
 spec fn Ledger.adds_no_excess_to(self, earlier: Ledger) -> Bool {
-  is_reassessed = (@budget, @prior) != (earlier.budget, earlier.prior)
+  is_reassessed = (@budget, @prior) != (earlier.budget, earlier.prior) or @extra > earlier.extra
   @lifetime_light() <= @budget.units
     or (@adds_no_light_to(earlier) and (not is_reassessed or @keeps_to_budget()))
 }

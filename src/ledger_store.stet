@@ -6,9 +6,15 @@ import server/db { Tx }
 import ./access
 import ./calendar
 import ./ledger { Ledger, Refusal }
-import ./light { Amount, Period }
+import ./light { Amount, LuxHours, Period }
 
-data Allowance is Row { id: Int, budget_lux_hours: Amount, prior_lux_hours: Amount }
+data Allowance is Row {
+  id: Int,
+  budget_lux_hours: Amount,
+  prior_lux_hours: Amount,
+  extra_lux_hours: LuxHours,
+}
+
 data StoredPeriod is Row { object_id: Int, period: Period }
 
 // Fails with 404 if there's no such object.
@@ -20,7 +26,7 @@ pub fn load(edit tx: Tx, object_id: Int) -> Ledger {
 // Returns the ledgers of those objects that exist, by their ids.
 pub fn load_all(edit tx: Tx, object_ids: [Int], today: Date) -> Map<Int, Ledger> {
   allowances = tx.all<Allowance>("""
-    select id, budget_lux_hours, prior_lux_hours from {access.objects()}
+    select id, budget_lux_hours, prior_lux_hours, extra_lux_hours from {access.objects()}
     where id = any({object_ids})
     """)
   stored = tx.all<StoredPeriod>("""
@@ -30,8 +36,9 @@ pub fn load_all(edit tx: Tx, object_ids: [Int], today: Date) -> Map<Int, Ledger>
 
   Map.of(allowances, object => {
     periods = stored.get(object.id)?.map(row => row.period) else []
-    ledger = Ledger.of(object.budget_lux_hours, object.prior_lux_hours, periods, today)
-      else panic("the database lets no two of an object's periods share a day")
+    ledger = Ledger.of(
+      object.budget_lux_hours, object.prior_lux_hours, object.extra_lux_hours, periods, today,
+    ) else panic("the database lets no two of an object's periods share a day")
     (object.id, ledger)
   })
 }

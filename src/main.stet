@@ -37,7 +37,7 @@ claim before ledger_store.save(_, object_id, before, after) inside db.change {
 }
 
 // A ledger's today is the museum's date, as the same transaction found it.
-claim before Ledger.of(_, _, _, today) inside db.change, db.snapshot {
+claim before Ledger.of(_, _, _, _, today) inside db.change, db.snapshot {
   last calendar.today returned date and date == today
 }
 
