@@ -14,6 +14,7 @@ limits src/main.stet
   only src/ledger_store, src/handovers may use src/access.objects_to_save
   only src/objects may use src/access.objects_to_add
   only src/decisions may use src/access.requests_to_settle
+  only src/readings may use src/access.readings_to_save
   only src/handovers may use src/access.handovers_to_save
   only src/calendar may use src/access.museum_to_save
   only src/main may use src/calendar.agree_on_zone, src/calendar.correct_zone

@@ -155,7 +155,7 @@ pub fn CuratorOrRegistrar.check_may_end(self, requested_by: Int) {
   }
 }
 
-// Someone who may open or cancel a handover.
+// Someone who may open or cancel a handover, or record a reading.
 pub check CustodianOrRegistrar { pub readonly id: Int, is_registrar: Bool, location_ids: List<Int> }
 
 pub CustodianOrRegistrar is verbs.Caller<Identity> {
@@ -170,6 +170,12 @@ pub CustodianOrRegistrar is verbs.Caller<Identity> {
 pub fn CustodianOrRegistrar.check_may_arrange(self, from: Int, to: Int) {
   if not (@is_registrar or @location_ids.has(from) or @location_ids.has(to)) {
     fail error.forbidden("you look after neither of those locations")
+  }
+}
+
+pub fn CustodianOrRegistrar.check_may_record(self, location_id: Int) {
+  if not (@is_registrar or @location_ids.has(location_id)) {
+    fail error.forbidden("you don't look after that object's location")
   }
 }
 
@@ -284,6 +290,23 @@ pub fn periods() -> sql.Rows<Periods> { Periods.rows().read_only() }
 
 // package.stet lets only ledger_store.stet call this.
 pub fn periods_to_save() -> sql.Writable<Periods, sql.Everyone> { Periods.rows() }
+
+pub type Readings {}
+
+Readings is tables.Shared {
+  name = "reading"
+  fixed = ["object_id", "starts_on", "ends_on", "lux", "hours_per_day"]
+}
+
+pub Readings is row_ids.Table {
+  Key = Int
+  fn column() -> row_ids.Column { Readings.whole().ids_in("id") }
+}
+
+pub fn readings() -> sql.Rows<Readings> { Readings.rows().read_only() }
+
+// package.stet lets only readings.stet call this.
+pub fn readings_to_save() -> sql.Writable<Readings, sql.Everyone> { Readings.rows() }
 
 pub type Handovers {}
 

@@ -21,6 +21,8 @@ const routes: List<(Text, Text)> = [
   ("POST /objects", "registrar"),
   ("GET /objects/99/light", "admin curator registrar custodian"),
   ("PATCH /objects/99/light", "registrar"),
+  ("GET /objects/99/readings", "admin curator registrar custodian"),
+  ("POST /objects/99/readings", "registrar custodian"),
   ("GET /exhibitions", "admin curator registrar custodian"),
   ("GET /exhibitions/99", "admin curator registrar custodian"),
   ("POST /exhibitions", "curator"),

@@ -5,8 +5,8 @@ import server/test_db
 import ./access { Role }
 import ./main
 import ./scenes {
-  Terms, add_place, admin_setting, force_budget, hire, is_accepted, march, open_museum, send_to,
-  with_server, with_server_in,
+  Terms, add_place, admin_setting, force_budget, hire, is_accepted, march, open_museum,
+  send_reading, send_to, with_server, with_server_in,
 }
 
 with scenarios
@@ -352,6 +352,10 @@ test "the database's rules agree with the server about the date, in any time zon
     expect museum.registrar.patch("/objects/{object}/light", `{"budget_lux_hours":1}`).status()
       == 200
     expect museum.light(object) == "400.00 past, 0.00 booked, -399.00 left"
+
+    for (on, status) in [(today, 400), (today - 1, 201)] {
+      expect send_reading(museum.registrar, object, Terms { from: on, to: on }).status() == status
+    }
   })
 }
 

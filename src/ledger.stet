@@ -2,6 +2,7 @@
 // database or the clock.
 import time { Date }
 import ./light { Amount, LitDay, LuxHours, Period }
+import ./meter { Exposure }
 
 pub type Refusal =
   | over_budget(excess: LuxHours)
@@ -228,6 +229,18 @@ pub fn Ledger.reassess(edit self, budget: Amount, prior: Amount) {
 
   @budget = budget
   @prior = prior
+}
+
+// Counts a reading, given the others that cover any of its days. Like a new budget, it may put the
+// object over only if no light is booked after today.
+pub fn Ledger.record(edit self, reading: Exposure, others: [Exposure]) {
+  added = meter.added_by(reading, others, @periods)
+  excess = @total() + added - @budget
+  if excess > 0 and @periods.any(period => period.ends_on > @today) {
+    fail Refusal.light_is_booked(excess)
+  }
+
+  @extra += added
 }
 
 // Adds a period to the object's showings.

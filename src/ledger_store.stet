@@ -1,4 +1,4 @@
-// Loads and saves objects' ledgers. No other module writes a period, or changes a budget.
+// Loads and saves objects' ledgers. No other module writes a period, a budget or extra light.
 import error
 import sql { Row }
 import time { Date }
@@ -57,13 +57,15 @@ pub fn update(edit tx: Tx, object_id: Int, change: fn(edit Ledger) fails Refusal
 fn save(edit tx: Tx, object_id: Int, before: Ledger, after: Ledger) {
   Difference { removed, shortened, added } = difference(before, after)
 
-  // The database's rules for a new budget and for days that are freed go by the stamped date.
+  // The database's rules for new totals and for days that are freed go by the stamped date.
   frees_days = not removed.is_empty() or not shortened.is_empty()
-  if (after.budget, after.prior) != (before.budget, before.prior) or frees_days {
+  has_new_totals =
+    (after.budget, after.prior, after.extra) != (before.budget, before.prior, before.extra)
+  if has_new_totals or frees_days {
     tx.must_change("""
       update {access.objects_to_save()}
       set budget_lux_hours = {after.budget}, prior_lux_hours = {after.prior},
-        stamped_on = {after.today}, stamped_at = now()
+        extra_lux_hours = {after.extra}, stamped_on = {after.today}, stamped_at = now()
       where id = {object_id}
       """)
   }

@@ -32,6 +32,12 @@ pub fn Period.lux_hours(self) -> LuxHours {
   LuxHours.units(@lux * @hours_per_day.units * days)
 }
 
+pub fn Period.lux_hours_on(self, day: Date) -> LuxHours {
+  claim result.units == @light_on(day) and result >= 0
+
+  if @starts_on <= day <= @ends_on { LuxHours.units(@lux * @hours_per_day.units) } else { 0 }
+}
+
 pub fn Period.lux_hours_after(self, day: Date) -> LuxHours {
   claim result.units == @light() - @light_through(day) and result >= 0
 

@@ -22,6 +22,7 @@ import ./ledger { Ledger }
 import ./ledger_store
 import ./locations
 import ./objects
+import ./readings
 import ./requests
 import ./showings
 import ./signing { Sheet }
@@ -117,6 +118,7 @@ claim never uses access.objects_to_save except [ledger_store.save, handovers.mov
 claim never uses access.objects_to_add except [objects.add_object]
 claim never uses access.requests_to_settle except [decisions.settle]
 claim never uses access.requests_of except [requests.add]
+claim never uses access.readings_to_save except [readings.record]
 claim never uses access.handovers_to_save except [handovers.open_handover, handovers.save]
 
 fn add_routes(edit router: http.Router<Identity>) {
@@ -133,6 +135,7 @@ fn add_routes(edit router: http.Router<Identity>) {
   budgets.add_routes(edit router)
   decisions.add_routes(edit router)
   showings.add_routes(edit router)
+  readings.add_routes(edit router)
   forecast.add_routes(edit router)
   handovers.add_routes(edit router)
   router.health("/healthz", () => true)

@@ -130,6 +130,17 @@ pub fn Museum.light(self, object: Int) -> Text {
   "{past} past, {booked} booked, {reply.json_at("remaining_lux_hours")} left"
 }
 
+// `more` is any other fields, each after a comma.
+pub fn send_reading(client: TestClient, object: Int, terms: Terms, more: Str = "") -> Reply {
+  client.post(
+    "/objects/{object}/readings",
+    """
+      \{"starts_on": "{march(terms.from)}", "ends_on": "{march(terms.to)}",
+        "lux": {terms.lux}, "hours_per_day": {terms.hours}{more}}
+      """,
+  )
+}
+
 pub fn Museum.request_change(self, showing: Int, body: Str) -> Reply {
   @curator.post("/showings/{showing}/changes", body)
 }

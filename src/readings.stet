@@ -1,0 +1,90 @@
+// Meter readings, which say how an object was really lit on days that have passed.
+import error
+import format { Flat }
+import json { Json }
+import sql { Row }
+import time { Date }
+import server/db { Page, Tx }
+import server/http { Created, SignedIn }
+import server/row
+import server/row_ids { Id }
+import server/verbs { Verbs }
+import ./access { CustodianOrRegistrar, Identity, Readings }
+import ./calendar
+import ./fields { Name, Paging }
+import ./ledger_store
+import ./light { DailyHours, Lux }
+import ./meter { Exposure }
+import ./objects
+
+pub fn add_routes(edit router: http.Router<Identity>) {
+  router.query("GET /objects/:id/readings", list_readings)
+  router.change("POST /objects/:id/readings", record)
+}
+
+const max_days = 366
+
+data Reading is Json, Row {
+  id: Id<Readings>,
+  object_id: Int,
+  exposure: Flat<Exposure>,
+  note: Text?,
+  recorded_by: Int,
+  recorded_at: Moment,
+}
+
+fn list_readings(_: SignedIn<Identity>, edit tx: Tx, id: Int, paging: Paging) -> Page<Reading> {
+  if not objects.exists(edit tx, id) { fail error.not_found() }
+  tx.page<Reading>(access.readings().where("object_id = {id}"), "id", paging.page())
+}
+
+data NewReading is Json {
+  starts_on: Date,
+  ends_on: Date,
+  lux: Lux,
+  hours_per_day: DailyHours,
+  note: Name? = none,
+}
+
+// Fails with 400 unless a reading may cover these days.
+fn NewReading.exposure(self, today: Date) -> Exposure {
+  if @starts_on.year == 0 {
+    fail fields.invalid("starts_on", "is in the year 0, which never was")
+  }
+
+  if @ends_on >= today { fail fields.invalid("ends_on", "must be before today") }
+  if @ends_on < @starts_on { fail fields.invalid("ends_on", "is before starts_on") }
+  if time.days_between(@starts_on, @ends_on) >= max_days {
+    fail fields.invalid("ends_on", "makes more than 366 days from starts_on")
+  }
+
+  Exposure { starts_on: @starts_on, ends_on: @ends_on, lux: @lux, hours_per_day: @hours_per_day }
+}
+
+fn record(caller: CustodianOrRegistrar, edit tx: Tx, id: Int, new: NewReading) -> Created<Reading> {
+  location_id =
+    error.found(tx.one<Int>("select location_id from {access.objects()} where id = {id}"))
+  caller.check_may_record(location_id)
+  today = calendar.today(edit tx)
+  exposure = new.exposure(today)
+
+  others = overlapping(edit tx, id, exposure)
+  ledger_store.update(edit tx, id, ledger => ledger.record(exposure, others))
+
+  Created(row.required(tx.execute_one<Reading>("""
+    insert into {access.readings_to_save()}
+      (object_id, starts_on, ends_on, lux, hours_per_day, note, recorded_by, recorded_on)
+    values ({id}, {exposure.starts_on}, {exposure.ends_on}, {exposure.lux},
+      {exposure.hours_per_day}, {new.note}, {caller.id}, {today})
+    returning *
+    """)))
+}
+
+// The object's readings that share a day with this one, and aren't void.
+fn overlapping(edit tx: Tx, object_id: Int, exposure: Exposure) -> List<Exposure> {
+  tx.all<Exposure>("""
+    select starts_on, ends_on, lux, hours_per_day from {access.readings()}
+    where object_id = {object_id} and voided_by is null
+      and starts_on <= {exposure.ends_on} and {exposure.starts_on} <= ends_on
+    """)
+}

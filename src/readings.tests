@@ -1,0 +1,151 @@
+import server/scenarios { Reply, day, move_clock }
+import ./scenes {
+  Museum, Terms, add_place, admin, expect_refusal, force_budget, march, open_museum, send_reading,
+  send_to, with_server,
+}
+
+with scenarios
+
+// These are the ids in `on_day_six`.
+const object = 1
+const exhibition = 1
+const showing_a = 1
+const showing_b = 2
+
+// Past light is 2,400, booked light is 5,600, and 2,000 remains.
+fn on_day_six() -> Museum {
+  museum = open_museum()
+  expect museum.add_object("A", 10_000) == object and museum.add_exhibition("Silk") == exhibition
+  expect museum.book(object, exhibition, Terms { from: 1, to: 10 }) == showing_a
+  expect museum.book(object, exhibition, Terms { from: 21, to: 30 }) == showing_b
+  move_clock(day * 5)
+  museum
+}
+
+fn five_days_at(lux: Int) -> Terms { Terms { from: 1, to: 5, lux } }
+
+fn Museum.record(self, terms: Terms, more: Str = "") -> Reply {
+  send_reading(@registrar, object, terms, more)
+}
+
+fn Museum.extra(self) -> Text {
+  @curator.get("/objects/{object}/light").json_at("extra_lux_hours")
+}
+
+fn Museum.readings(self) -> Reply { @curator.get("/objects/{object}/readings") }
+
+test "a reading counts once, wherever past light does" {
+  with_server(() => {
+    museum = on_day_six()
+    for _ in 0..2 {
+      expect museum.record(five_days_at(80)).status() == 201
+      expect museum.extra() == "1200.00"
+      expect museum.light(object) == "3600.00 past, 5600.00 booked, 800.00 left"
+    }
+
+    expect museum.curator.get("/showings/{showing_a}").json_at("lux_hours") == "4000.00"
+    for body in [`{"budget_lux_hours":9199.99}`, `{"prior_lux_hours":800.01}`] {
+      expect_refusal(museum.registrar.patch("/objects/{object}/light", body), "light_is_booked")
+    }
+
+    too_long = museum.request(object, exhibition, Terms { from: 40, to: 42 }).int_at("id")
+    forecast = museum.registrar.get("/exhibitions/{exhibition}/over-budget")
+    expect forecast.json_at("items.0.committed_lux_hours") == "9200.00"
+    expect forecast.json_at("items.0.excess_lux_hours") == "400.00"
+    expect_refusal(museum.approve(too_long), "over_budget")
+    too_bright = museum.request_change(showing_b, `{"lux":61}`).int_at("id")
+    expect_refusal(museum.approve(too_bright), "over_budget")
+
+    _ = museum.book(object, exhibition, Terms { from: 40, to: 41 })
+    expect museum.light(object) == "3600.00 past, 6400.00 booked, 0.00 left"
+  })
+}
+
+test "a custodian records how an object that's with them was lit, on show or not" {
+  with_server(() => {
+    museum = on_day_six()
+    gallery = add_place(museum.registrar, "Gallery")
+    (sam, gus) = (museum.add_keeper("sam", [museum.store]), museum.add_keeper("gus", [gallery]))
+    handover = send_to(sam.client, object, gallery).int_at("id")
+    expect sam.sign(handover, "release").status() == 200
+
+    terms = Terms { from: -1, to: 2, lux: 60, hours: "7.5" }
+    for client in [museum.curator, admin(), gus.client] {
+      expect send_reading(client, object, terms).status() == 403
+    }
+
+    expect send_reading(sam.client, object, terms).int_at("recorded_by") == sam.id
+    expect museum.extra() == "1000.00"
+    expect museum.light(object) == "3400.00 past, 5600.00 booked, 1000.00 left"
+
+    expect gus.sign(handover, "receive").status() == 200
+    expect send_reading(sam.client, object, terms).status() == 403
+    expect send_reading(gus.client, object, terms).status() == 201
+  })
+}
+
+test "an object's readings are listed as they were recorded, a page at a time" {
+  with_server(() => {
+    museum = on_day_six()
+    first = museum.record(five_days_at(80), `, "note": "Case 4"`)
+    expect first.body
+      == """
+        \{"id":1,"object_id":1,"starts_on":"2027-03-01","ends_on":"2027-03-05","lux":80,
+        "hours_per_day":8.00,"note":"Case 4","recorded_by":1,
+        "recorded_at":{first.json_at("recorded_at")}}
+        """.replace("\n", "")
+    expect first.text_at("recorded_at").starts_with("2027-03-06T09:")
+
+    other = museum.add_object("B", 0)
+    expect send_reading(museum.registrar, other, five_days_at(80)).status() == 201
+    expect museum.light(other) == "3200.00 past, 0.00 booked, -3200.00 left"
+    second = museum.record(Terms { from: -9, to: -9, lux: 1 })
+
+    page = museum.curator.get("/objects/{object}/readings?limit=1")
+    expect page.json_at("items") == "[{first.body}]"
+    rest = admin().get("/objects/{object}/readings?after={page.text_at("next")}")
+    expect rest.json_at("items") == "[{second.body}]"
+    expect museum.curator.get("/objects/99/readings").status() == 404
+    expect send_reading(museum.registrar, 99, five_days_at(80)).status() == 404
+  })
+}
+
+fn expect_invalid(reply: Reply, field: Str) {
+  expect reply.status() == 400 and reply.text_at("field") == field
+}
+
+test "a reading covers 1 to 366 days before today, within a request's limits" {
+  with_server(() => {
+    museum = on_day_six()
+    expect_invalid(museum.record(Terms { from: 1, to: 6 }), "ends_on")
+    expect_invalid(museum.record(Terms { from: 2, to: 1 }), "ends_on")
+    expect_invalid(museum.record(Terms { from: -361, to: 5 }), "ends_on")
+    for lux in [0, 200_001] { expect_invalid(museum.record(five_days_at(lux)), "lux") }
+    for hours in ["0", "24.01", "1.001"] {
+      expect_invalid(museum.record(Terms { from: 1, to: 1, hours }), "hours_per_day")
+    }
+
+    for note in ["", " ", "x".repeat(301)] {
+      expect_invalid(museum.record(five_days_at(1), ", \"note\": \"{note}\""), "note")
+    }
+
+    earliest = -740_039
+    expect march(earliest) == "0001-01-01"
+    expect_invalid(museum.record(Terms { from: earliest - 1, to: earliest }), "starts_on")
+    expect museum.readings().int_at("items.size") == 0
+
+    expect museum.record(Terms { from: earliest, to: earliest }).status() == 201
+    expect museum.record(Terms { from: -360, to: 5, lux: 1, hours: "0.01" }).status() == 201
+    expect museum.extra() == "403.61"
+  })
+}
+
+test "no reading leaves an object over budget with light to come, even one that adds nothing" {
+  with_server(() => {
+    museum = on_day_six()
+    expect_refusal(museum.record(five_days_at(101)), "light_is_booked")
+    force_budget(object, 7999)
+    expect_refusal(museum.record(five_days_at(1)), "light_is_booked")
+    expect museum.extra() == "0.00" and museum.readings().int_at("items.size") == 0
+  })
+}
