@@ -2,7 +2,7 @@ import tasks
 import server/access_test { Customer }
 import server/request_search
 import server/scenarios { anonymous, wait }
-import ./scenes { Museum, Terms, add_place, admin, hire, send_to, with_server }
+import ./scenes { Museum, Terms, add_place, admin, hire, send_reading, send_to, with_server }
 
 with scenarios
 
@@ -23,6 +23,7 @@ const routes: List<(Text, Text)> = [
   ("PATCH /objects/99/light", "registrar"),
   ("GET /objects/99/readings", "admin curator registrar custodian"),
   ("POST /objects/99/readings", "registrar custodian"),
+  ("POST /readings/99/void", "registrar"),
   ("GET /exhibitions", "admin curator registrar custodian"),
   ("GET /exhibitions/99", "admin curator registrar custodian"),
   ("POST /exhibitions", "curator"),
@@ -81,7 +82,8 @@ test "no route takes a write from a token that ended while the request was arriv
   })
 }
 
-// Leaves a request, a showing and a handover in each of the states that they can wait in.
+// Leaves a request, a showing and a handover in each of the states that they can wait in, and two
+// readings.
 fn set_up_museum(name: Str) -> Customer {
   registrar = hire("{name}'s registrar", :registrar).client
   curator = hire("{name}'s curator", :curator).client
@@ -95,6 +97,10 @@ fn set_up_museum(name: Str) -> Customer {
   _ = museum.request(object, exhibition, Terms { from: 8, to: 9 })
   _ = museum.curator.post("/showings/{showing}/close", `{"last_day":"2027-03-03"}`)
   _ = museum.request_change(showing, `{"lux":60}`)
+  for lux in [10, 20] {
+    _ = send_reading(sam.client, object, Terms { from: -1, to: 0, lux })
+  }
+
   _ = sam.sign(send_to(sam.client, object, gallery).int_at("id"), "release")
   _ = send_to(sam.client, museum.add_object("{name} 2", 0), gallery)
   Customer { people: [museum.registrar, museum.curator, sam.client, gus.client, admin()] }

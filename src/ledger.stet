@@ -243,6 +243,11 @@ pub fn Ledger.record(edit self, reading: Exposure, others: [Exposure]) {
   @extra += added
 }
 
+// Stops counting a reading, given the others that cover any of its days.
+pub fn Ledger.void(edit self, reading: Exposure, others: [Exposure]) {
+  @extra -= meter.added_by(reading, others, @periods)
+}
+
 // Adds a period to the object's showings.
 fn Ledger.book(edit self, wanted: Period) {
   claim succeeds

@@ -5,11 +5,11 @@ import json { Json }
 import sql { Row }
 import time { Date }
 import server/db { Page, Tx }
-import server/http { Created, SignedIn }
+import server/http { Created, Later, SignedIn }
 import server/row
 import server/row_ids { Id }
 import server/verbs { Verbs }
-import ./access { CustodianOrRegistrar, Identity, Readings }
+import ./access { CustodianOrRegistrar, Identity, Readings, Registrar }
 import ./calendar
 import ./fields { Name, Paging }
 import ./ledger_store
@@ -20,6 +20,7 @@ import ./objects
 pub fn add_routes(edit router: http.Router<Identity>) {
   router.query("GET /objects/:id/readings", list_readings)
   router.change("POST /objects/:id/readings", record)
+  router.change("POST /readings/:id/void", void)
 }
 
 const max_days = 366
@@ -31,6 +32,9 @@ data Reading is Json, Row {
   note: Text?,
   recorded_by: Int,
   recorded_at: Moment,
+  voided_by: Int?,
+  voided_at: Moment?,
+  reason: Text?,
 }
 
 fn list_readings(_: SignedIn<Identity>, edit tx: Tx, id: Int, paging: Paging) -> Page<Reading> {
@@ -78,6 +82,37 @@ fn record(caller: CustodianOrRegistrar, edit tx: Tx, id: Int, new: NewReading) -
       {exposure.hours_per_day}, {new.note}, {caller.id}, {today})
     returning *
     """)))
+}
+
+data Voiding is Json { reason: Name }
+
+fn void(
+  registrar: Registrar,
+  edit tx: Tx,
+  id: Int,
+  body: Later<http.Body>,
+  voiding: Later<Voiding>,
+) -> Reading {
+  // The library's own refusal of an empty body names no field.
+  if body.read().bytes.is_empty() { fail fields.invalid("reason", "is needed") }
+  reading = mark_void(edit tx, id, registrar.id, voiding.read().reason)
+  exposure = reading.exposure.value
+  others = overlapping(edit tx, reading.object_id, exposure)
+  ledger_store.update(edit tx, reading.object_id, ledger => ledger.void(exposure, others))
+  reading
+}
+
+// A reading is voided only once.
+fn mark_void(edit tx: Tx, id: Int, by: Int, reason: Name) -> Reading {
+  if error.found(tx.find<Reading>(access.readings(), id)).voided_by is not none {
+    fail error.conflict("the reading is already void", code: "already_void")
+  }
+
+  row.required(tx.execute_one<Reading>("""
+    update {access.readings_to_save()}
+    set voided_by = {by}, voided_at = now(), reason = {reason}
+    where id = {id} returning *
+    """))
 }
 
 // The object's readings that share a day with this one, and aren't void.

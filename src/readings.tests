@@ -149,3 +149,51 @@ test "no reading leaves an object over budget with light to come, even one that 
     expect museum.extra() == "0.00" and museum.readings().int_at("items.size") == 0
   })
 }
+
+fn Museum.void(self, id: Int) -> Reply {
+  @registrar.post("/readings/{id}/void", `{"reason":"Wrong case"}`)
+}
+
+test "each day counts at its greatest in any order, and a void reading as if it had never been" {
+  order = each([0, 1, 2], [0, 2, 1], [1, 0, 2], [1, 2, 0], [2, 0, 1], [2, 1, 0])
+  with_server(() => {
+    museum = on_day_six()
+    terms = [five_days_at(80), Terms { from: 4, to: 5, lux: 70, hours: "10" }, five_days_at(30)]
+    var ids = [0, 0, 0]
+    for at in order { ids[at] = museum.record(terms[at]).int_at("id") }
+    expect museum.extra() == "1320.00"
+
+    expect museum.void(ids[0]).status() == 200 and museum.extra() == "600.00"
+    voided = museum.void(ids[1])
+    expect museum.extra() == "0.00"
+    expect_refusal(museum.void(ids[1]), "already_void")
+    expect museum.light(object) == "2400.00 past, 5600.00 booked, 2000.00 left"
+
+    expect voided.int_at("voided_by") == 1 and voided.text_at("reason") == "Wrong case"
+    expect voided.text_at("voided_at").starts_with("2027-03-06T09:")
+    listed = museum.readings()
+    expect listed.int_at("items.size") == 3 and listed.body.count("voided_by") == 2
+    expect listed.json_at("items.{ids[1] - 1}") == voided.body
+  })
+}
+
+test "only a registrar voids a reading, with a reason, and its double still counts" {
+  with_server(() => {
+    museum = on_day_six()
+    sam = museum.add_keeper("sam", [museum.store]).client
+    for _ in 0..2 {
+      expect send_reading(sam, object, five_days_at(80)).status() == 201
+    }
+
+    expect sam.post("/readings/1/void", `{"reason":"Mine"}`).status() == 403
+    for body in [`{}`, `{"reason":null}`, `{"reason":""}`, `{"reason":" "}`, ""] {
+      expect_invalid(museum.registrar.post("/readings/1/void", body), "reason")
+    }
+
+    expect museum.void(99).status() == 404
+
+    force_budget(object, 1)  // Being over budget doesn't stop a correction.
+    expect museum.void(1).status() == 200 and museum.extra() == "1200.00"
+    expect museum.void(2).status() == 200 and museum.extra() == "0.00"
+  })
+}
