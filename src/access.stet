@@ -173,7 +173,11 @@ pub fn CustodianOrRegistrar.check_may_arrange(self, from: Int, to: Int) {
   }
 }
 
-pub fn CustodianOrRegistrar.check_may_record(self, location_id: Int) {
+pub fn CustodianOrRegistrar.check_may_record(self, location_id: Int, asks_to_shorten: Bool) {
+  if asks_to_shorten and not @is_registrar {
+    fail error.forbidden("only a registrar may shorten showings")
+  }
+
   if not (@is_registrar or @location_ids.has(location_id)) {
     fail error.forbidden("you don't look after that object's location")
   }

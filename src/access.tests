@@ -97,12 +97,12 @@ fn set_up_museum(name: Str) -> Customer {
   _ = museum.request(object, exhibition, Terms { from: 8, to: 9 })
   _ = museum.curator.post("/showings/{showing}/close", `{"last_day":"2027-03-03"}`)
   _ = museum.request_change(showing, `{"lux":60}`)
+  _ = sam.sign(send_to(sam.client, object, gallery).int_at("id"), "release")
+  _ = send_to(sam.client, museum.add_object("{name} 2", 0), gallery)
   for lux in [10, 20] {
     _ = send_reading(sam.client, object, Terms { from: -1, to: 0, lux })
   }
 
-  _ = sam.sign(send_to(sam.client, object, gallery).int_at("id"), "release")
-  _ = send_to(sam.client, museum.add_object("{name} 2", 0), gallery)
   Customer { people: [museum.registrar, museum.curator, sam.client, gus.client, admin()] }
 }
 

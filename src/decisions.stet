@@ -34,9 +34,9 @@ fn withdraw(caller: CuratorOrRegistrar, edit tx: Tx, id: Int) -> Request {
 }
 
 // A change was asked of the showing as it was, so it mustn't undo a later closing.
-pub fn withdraw_change(edit tx: Tx, caller: CuratorOrRegistrar, showing_id: Int) {
+pub fn withdraw_change(edit tx: Tx, showing_id: Int, by: Int) {
   if requests.waiting_change(edit tx, showing_id) is some(id) {
-    _ = settle(edit tx, id, :withdrawn, caller.id)
+    _ = settle(edit tx, id, :withdrawn, by)
   }
 }
 

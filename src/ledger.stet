@@ -1,5 +1,6 @@
 // One object's light, past and booked, and the rules for changing it. Nothing here reads the
 // database or the clock.
+import json { Json }
 import time { Date }
 import ./light { Amount, LitDay, LuxHours, Period }
 import ./meter { Exposure }
@@ -10,9 +11,13 @@ pub type Refusal =
   | day_has_passed
   | showing_is_over
   | light_is_booked(excess: LuxHours)
+  | needs_shortening(excess: LuxHours, first_lost: Date)
 
 // What a curator asks for. A change replaces the days that its showing has after today.
 pub type Proposal = showing(Period) | change(Period)
+
+// A showing that lost days to a reading. It has no last day if it lost them all.
+pub data Cut is Json { showing_id: Int, last_day: Date? }
 
 // `today` counts as already lit, and only the days after it can be changed.
 pub type Ledger {
@@ -231,16 +236,46 @@ pub fn Ledger.reassess(edit self, budget: Amount, prior: Amount) {
   @prior = prior
 }
 
-// Counts a reading, given the others that cover any of its days. Like a new budget, it may put the
-// object over only if no light is booked after today.
-pub fn Ledger.record(edit self, reading: Exposure, others: [Exposure]) {
+// Counts a reading, given the others that cover any of its days. If the bookings then don't fit, it
+// either drops their latest days and returns the showings that lost some, or else is refused.
+pub fn Ledger.record(
+  edit self,
+  reading: Exposure,
+  others: [Exposure],
+  may_shorten: Bool,
+) -> List<Cut> {
   added = meter.added_by(reading, others, @periods)
   excess = @total() + added - @budget
-  if excess > 0 and @periods.any(period => period.ends_on > @today) {
-    fail Refusal.light_is_booked(excess)
+  var cuts = List<Cut>()
+  if excess > 0 {
+    last_day = @last_day_that_frees(excess)
+    if not may_shorten and first_day_after(@periods, last_day) is some(first_lost) {
+      fail Refusal.needs_shortening(excess, first_lost)
+    }
+
+    kept = cut_all_short(@periods, last_day)
+    cuts = showings_after(@periods, last_day)
+      .map(id => Cut { showing_id: id, last_day: end_of(kept, id) })
+    @periods = kept
   }
 
   @extra += added
+  cuts
+}
+
+// The latest day with at least this much light booked after it, or today if there's none.
+fn Ledger.last_day_that_frees(self, excess: LuxHours) -> Date {
+  var enough = @today, too_late = @periods.map(period => period.ends_on).max() else @today
+  while time.days_between(enough, too_late) > 1 {
+    middle = Date.from_day_number(enough.day_number() + time.days_between(enough, too_late) / 2)
+    if @periods.sum(period => period.lux_hours_after(middle)) >= excess {
+      enough = middle
+    } else {
+      too_late = middle
+    }
+  }
+
+  enough
 }
 
 // Stops counting a reading, given the others that cover any of its days.
@@ -320,6 +355,32 @@ fn cut_short(periods: [Period], showing_id: Int, last_day: Date) -> List<Period>
   }
 
   kept
+}
+
+// Returns the periods, without any days after `last_day`.
+fn cut_all_short(periods: [Period], last_day: Date) -> List<Period> {
+  periods.filter_map(period => period.through(last_day))
+}
+
+// The first lit day after this one, if there is any.
+fn first_day_after(periods: [Period], day: Date) -> Date? {
+  periods.filter_map(period => period.after(day)?.starts_on).min()
+}
+
+// The showings that have a day after this one, in date order.
+fn showings_after(periods: [Period], day: Date) -> List<Int> {
+  var ids = List<Int>()
+  for period in periods.sorted_by(period => period.starts_on) {
+    if period.ends_on > day { ids.push_unique(period.showing_id) }
+  }
+
+  ids
+}
+
+fn end_of(periods: [Period], showing_id: Int) -> Date? {
+  periods
+    .filter(period => period.showing_id == showing_id)
+    .max_by(period => period.ends_on)?.ends_on
 }
 
 // ## Terms for claims

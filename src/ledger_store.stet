@@ -1,5 +1,5 @@
 // Loads and saves objects' ledgers. No other module writes a period, a budget or extra light.
-import error
+import error { Sentence }
 import sql { Row }
 import time { Date }
 import server/db { Tx }
@@ -163,7 +163,19 @@ pub fn explain(refusal: Refusal) -> error.Error {
       "the object would be {excess} lux-hours over its budget, so first end its showings",
       code: "light_is_booked",
     )
+    :needs_shortening(excess, first_lost) => {
+      remedy: Sentence = "shortening would drop its booked days from {in_words(first_lost)} on"
+      error.conflict(
+        "the object would be {excess} lux-hours over its budget, and {remedy}",
+        code: "light_is_booked",
+      )
+    }
     :day_has_passed => error.conflict("it's too late for those dates", code: "day_has_passed")
     :showing_is_over => error.conflict("the showing has no days left", code: "showing_is_over")
   }
+}
+
+// A sentence can hold numbers, but not a date or any other text.
+fn in_words(date: Date) -> Sentence {
+  "{date.year}-{date.month / 10}{date.month % 10}-{date.day / 10}{date.day % 10}"
 }

@@ -11,7 +11,9 @@ import server/row_ids { Id }
 import server/verbs { Verbs }
 import ./access { CustodianOrRegistrar, Identity, Readings, Registrar }
 import ./calendar
+import ./decisions
 import ./fields { Name, Paging }
+import ./ledger { Cut }
 import ./ledger_store
 import ./light { DailyHours, Lux }
 import ./meter { Exposure }
@@ -32,6 +34,7 @@ data Reading is Json, Row {
   note: Text?,
   recorded_by: Int,
   recorded_at: Moment,
+  shortened: json.AsText<List<Cut>>,
   voided_by: Int?,
   voided_at: Moment?,
   reason: Text?,
@@ -48,6 +51,7 @@ data NewReading is Json {
   lux: Lux,
   hours_per_day: DailyHours,
   note: Name? = none,
+  shorten: Bool = false,
 }
 
 // Fails with 400 unless a reading may cover these days.
@@ -68,18 +72,25 @@ fn NewReading.exposure(self, today: Date) -> Exposure {
 fn record(caller: CustodianOrRegistrar, edit tx: Tx, id: Int, new: NewReading) -> Created<Reading> {
   location_id =
     error.found(tx.one<Int>("select location_id from {access.objects()} where id = {id}"))
-  caller.check_may_record(location_id)
+  caller.check_may_record(location_id, new.shorten)
   today = calendar.today(edit tx)
   exposure = new.exposure(today)
 
   others = overlapping(edit tx, id, exposure)
-  ledger_store.update(edit tx, id, ledger => ledger.record(exposure, others))
+  var cuts = List<Cut>()
+  ledger_store.update(edit tx, id, ledger => {
+    cuts = ledger.record(exposure, others, new.shorten)
+  })
+
+  for cut in cuts {
+    decisions.withdraw_change(edit tx, cut.showing_id, caller.id)
+  }
 
   Created(row.required(tx.execute_one<Reading>("""
     insert into {access.readings_to_save()}
-      (object_id, starts_on, ends_on, lux, hours_per_day, note, recorded_by, recorded_on)
+      (object_id, starts_on, ends_on, lux, hours_per_day, note, shortened, recorded_by, recorded_on)
     values ({id}, {exposure.starts_on}, {exposure.ends_on}, {exposure.lux},
-      {exposure.hours_per_day}, {new.note}, {caller.id}, {today})
+      {exposure.hours_per_day}, {new.note}, {json.AsText(cuts)}, {caller.id}, {today})
     returning *
     """)))
 }

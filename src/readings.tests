@@ -1,7 +1,8 @@
+import json
 import server/scenarios { Reply, day, move_clock }
 import ./scenes {
-  Museum, Terms, add_place, admin, expect_refusal, force_budget, march, open_museum, send_reading,
-  send_to, with_server,
+  Museum, Terms, add_place, admin, expect_refusal, force_budget, is_accepted, march, open_museum,
+  send_reading, send_to, with_server,
 }
 
 with scenarios
@@ -34,11 +35,23 @@ fn Museum.extra(self) -> Text {
 
 fn Museum.readings(self) -> Reply { @curator.get("/objects/{object}/readings") }
 
+const shorten: Str = `, "shorten": true`
+
+// Each is a showing, with its new last day.
+fn expect_shortened(reply: Reply, cuts: [(Int, Int?)]) {
+  expected = cuts.map(((id, last_day)) => match last_day {
+    some(on) => json.object().put("showing_id", id).put("last_day", march(on)).finish()
+    none => json.object().put("showing_id", id).finish()
+  })
+
+  expect reply.status() == 201 and reply.json_at("shortened") == "[{expected.join(",")}]"
+}
+
 test "a reading counts once, wherever past light does" {
   with_server(() => {
     museum = on_day_six()
     for _ in 0..2 {
-      expect museum.record(five_days_at(80)).status() == 201
+      expect_shortened(museum.record(five_days_at(80)), [])
       expect museum.extra() == "1200.00"
       expect museum.light(object) == "3600.00 past, 5600.00 booked, 800.00 left"
     }
@@ -74,7 +87,9 @@ test "a custodian records how an object that's with them was lit, on show or not
       expect send_reading(client, object, terms).status() == 403
     }
 
-    expect send_reading(sam.client, object, terms).int_at("recorded_by") == sam.id
+    expect send_reading(sam.client, object, terms, shorten).status() == 403
+    expect send_reading(sam.client, object, terms, `, "shorten": false`).int_at("recorded_by")
+      == sam.id
     expect museum.extra() == "1000.00"
     expect museum.light(object) == "3400.00 past, 5600.00 booked, 1000.00 left"
 
@@ -92,7 +107,7 @@ test "an object's readings are listed as they were recorded, a page at a time" {
       == """
         \{"id":1,"object_id":1,"starts_on":"2027-03-01","ends_on":"2027-03-05","lux":80,
         "hours_per_day":8.00,"note":"Case 4","recorded_by":1,
-        "recorded_at":{first.json_at("recorded_at")}}
+        "recorded_at":{first.json_at("recorded_at")},"shortened":[]}
         """.replace("\n", "")
     expect first.text_at("recorded_at").starts_with("2027-03-06T09:")
 
@@ -147,6 +162,7 @@ test "no reading leaves an object over budget with light to come, even one that 
     force_budget(object, 7999)
     expect_refusal(museum.record(five_days_at(1)), "light_is_booked")
     expect museum.extra() == "0.00" and museum.readings().int_at("items.size") == 0
+    expect_shortened(museum.record(five_days_at(1), shorten), [(showing_b, 29)])
   })
 }
 
@@ -195,5 +211,85 @@ test "only a registrar voids a reading, with a reason, and its double still coun
     force_budget(object, 1)  // Being over budget doesn't stop a correction.
     expect museum.void(1).status() == 200 and museum.extra() == "1200.00"
     expect museum.void(2).status() == 200 and museum.extra() == "0.00"
+  })
+}
+
+fn Museum.status_of(self, request: Int) -> Text {
+  @curator.get("/requests/{request}").text_at("status")
+}
+
+test "shortening withdraws only the changes of showings that lose days, and a void restores none" {
+  with_server(() => {
+    museum = on_day_six()
+    waiting = [
+      museum.request_change(showing_a, `{"lux":40}`),
+      museum.request_change(showing_b, `{"lux":40}`),
+      museum.request(object, exhibition, Terms { from: 40, to: 41 }),
+    ].map(reply => reply.int_at("id"))
+
+    refused = museum.record(five_days_at(125))
+    expect_refusal(refused, "light_is_booked")
+    expect refused.contains("be 1000.00 lux-hours over") and refused.contains("from 2027-03-28 on")
+    expect museum.readings().int_at("items.size") == 0
+    expect waiting.all(id => museum.status_of(id) == "waiting")
+
+    recorded = museum.record(five_days_at(125), shorten)
+    expect_shortened(recorded, [(showing_b, 27)])
+    expect museum.light(object) == "5400.00 past, 4400.00 booked, 200.00 left"
+    expect waiting.map(id => museum.status_of(id)) == ["waiting", "withdrawn", "waiting"]
+
+    expect museum.void(recorded.int_at("id")).status() == 200
+    expect museum.light(object) == "2400.00 past, 4400.00 booked, 3200.00 left"
+    expect museum.curator.get("/showings/{showing_b}").text_at("periods.0.ends_on") == march(27)
+    expect museum.readings().json_at("items.0.shortened") == recorded.json_at("shortened")
+  })
+}
+
+data Outcome { lux: Int, first_lost: Int?, cuts: List<(Int, Int?)>, left: Int }
+
+const outcomes: List<Outcome> = [
+  Outcome { lux: 100, first_lost: none, cuts: [], left: 0 },
+  Outcome { lux: 200, first_lost: 21, cuts: [(showing_b, none)], left: 0 },
+  Outcome { lux: 225, first_lost: 8, cuts: [(showing_a, 7), (showing_b, none)], left: 200 },
+  Outcome { lux: 300, first_lost: 7, cuts: [(showing_a, 6), (showing_b, none)], left: -2400 },
+]
+
+test "shortening drops the latest days, until the rest fits or none is left" {
+  Outcome { lux, first_lost, cuts, left } = outcomes[each(0..outcomes.size)]
+  with_server(() => {
+    museum = on_day_six()
+    if first_lost is some(on) {
+      expect museum.record(five_days_at(lux)).text_at("error").contains(march(on))
+    }
+
+    expect_shortened(museum.record(five_days_at(lux), shorten), cuts)
+    expect museum.light(object).ends_with(", {left}.00 left")
+    for (id, last_day) in cuts {
+      stage = museum.curator.get("/showings/{id}").text_at("stage")
+      expect stage == if last_day is none { "cancelled" } else { "on_show" }
+    }
+  })
+}
+
+test "with nothing booked, a reading may put an object over budget, and it gets no day back" {
+  with_server(() => {
+    museum = on_day_six()
+    expect museum.record(five_days_at(300), shorten).status() == 201
+    expect_shortened(museum.record(five_days_at(310)), [])
+    expect museum.light(object) == "12800.00 past, 0.00 booked, -2800.00 left"
+
+    expect not is_accepted("insert into period values (1, 1, '2027-03-08', '2027-03-08', 50, 8)")
+    expect not is_accepted("update period set ends_on = '2027-03-08'")
+  })
+}
+
+test "a showing that was changed is listed once, with the last day that it has left" {
+  with_server(() => {
+    museum = on_day_six()
+    dimmed = museum.request_change(showing_a, `{"lux":25}`).int_at("id")
+    expect museum.approve(dimmed).status() == 200
+    expect_shortened(museum.record(five_days_at(230), shorten), [(showing_a, 8), (showing_b, none)])
+    expect_shortened(museum.record(five_days_at(240), shorten), [(showing_a, 6)])
+    expect museum.light(object) == "10000.00 past, 0.00 booked, 0.00 left"
   })
 }

@@ -122,6 +122,6 @@ fn end(caller: CuratorOrRegistrar, edit tx: Tx, id: Int, last_day: Date?) -> Sho
     ledger.close(id, last_day else ledger.today)
   })
 
-  decisions.withdraw_change(edit tx, caller, id)
+  decisions.withdraw_change(edit tx, id, caller.id)
   view(edit tx, showing)
 }
