@@ -4,7 +4,9 @@
 import json
 import time { Date }
 import server/scenarios { Reply, day, move_clock }
-import ./scenes { Museum, Terms, expect_refusal, force_budget, march, open_museum, with_server }
+import ./scenes {
+  Museum, Terms, expect_refusal, force_budget, march, open_museum, send_reading, with_server,
+}
 
 with scenarios
 
@@ -31,7 +33,9 @@ data NewAsk {
   hours: Hours,
 }
 
-// A `pick` chooses among the requests or showings that there are. Days count from today.
+data NewReading { object: Id, days_back: Offset, extra_days: Offset, lux: Brightness, hours: Hours }
+
+// A `pick` chooses among the requests, showings or readings that there are. Days count from today.
 type Action =
   | request(NewAsk, is_approved: Bool)
   | change(pick: Offset, end: Offset?, lux: Brightness?, hours: Hours?, is_approved: Bool)
@@ -40,6 +44,8 @@ type Action =
   | close(pick: Offset, last: Offset?)
   | reassess(object: Id, budget: Budget?, prior: Prior?)
   | overdraw(object: Id, budget: SmallBudget)  // As in an older database, it ignores what's booked.
+  | record(NewReading, shorten: Bool, days_later: Offset?)
+  | void(pick: Offset)
   | next_day
 
 type Actions = List<Action> where it.size <= 24
@@ -57,10 +63,18 @@ data Ask {
   hours: Int,
 }
 
-// One object's row of the calendar.
-data Strip { budget: Int, prior: Int, lit: List<LitDay> = [] }
+data MeteredDay { day: Int, reading: Int, light: Int }
 
-data Wall { today: Int = 1, strips: List<Strip>, waiting: List<Ask> = [], showings: List<Ask> = [] }
+// One object's row of the calendar. A void reading is rubbed out.
+data Strip { budget: Int, prior: Int, lit: List<LitDay> = [], metered: List<MeteredDay> = [] }
+
+data Wall {
+  today: Int = 1,
+  strips: List<Strip>,
+  waiting: List<Ask> = [],
+  showings: List<Ask> = [],
+  readings: List<Int> = [],
+}
 
 fn decimal_text(hundredths: Int) -> Text {
   sign = if hundredths < 0 { "-" } else { "" }
@@ -69,7 +83,15 @@ fn decimal_text(hundredths: Int) -> Text {
 
 fn light(lit: [LitDay]) -> Int { lit.sum(one => one.lux * one.hours) }
 
-fn Strip.total(self) -> Int { @prior + light(@lit) }
+fn Strip.counted_on(self, on: Int) -> Int {
+  approved = light(@lit.filter(lit => lit.day == on))
+  max(approved, @metered.filter(one => one.day == on).map(one => one.light).max() else 0)
+}
+
+fn Strip.total(self) -> Int {
+  days = Set.of(@lit.map(one => one.day) + @metered.map(one => one.day))
+  @prior + days.keys().sum(on => @counted_on(on))
+}
 
 fn Wall.strip(self, object: Id) -> read Strip { @strips[object - 1] }
 
@@ -188,13 +210,63 @@ fn Wall.reassess(edit self, museum: Museum, object: Id, budget: Int?, prior: Int
   reply = museum.registrar.patch("/objects/{object}/light", body)
 
   had = @strip(object)
-  strip = Strip { budget: budget else had.budget, prior: prior else had.prior, lit: had.lit }
+  strip = Strip { ..copy had, budget: budget else had.budget, prior: prior else had.prior }
   if strip.total() > strip.budget and strip.lit.any(lit => lit.day > @today) {
     return expect_refusal(reply, "light_is_booked")
   }
 
   expect reply.status() == 200
   @strips[object - 1] = strip
+}
+
+fn Wall.record(edit self, museum: Museum, new: NewReading, shorten: Bool) {
+  (id, to) = (@readings.size + 1, @today - 1 - new.days_back)
+  (from, hours) = (to - new.extra_days, decimal_text(new.hours.hundredths))
+  terms = Terms { from, to, lux: new.lux, hours }
+  reply = send_reading(museum.registrar, new.object, terms, ", \"shorten\": {shorten}")
+
+  var strip = copy @strip(new.object)
+  for on in from..=to {
+    strip.metered.push(MeteredDay { day: on, reading: id, light: new.lux * new.hours.hundredths })
+  }
+
+  excess = strip.total() - strip.budget
+  var lost = List<LitDay>()
+  strip.lit.sort_by(lit => lit.day)
+  while strip.total() > strip.budget and strip.lit.any(lit => lit.day > @today) {
+    lost.insert(0, strip.lit.remove(strip.lit.size - 1))
+  }
+
+  if not lost.is_empty() and not shorten {
+    expect reply.contains(" {decimal_text(excess)} ") and reply.contains(march(lost[0].day))
+    return expect_refusal(reply, "light_is_booked")
+  }
+
+  var showings = lost.map(lit => lit.showing)
+  showings.dedup()
+  shortened = showings.map(showing => {
+    last = strip.lit.filter(lit => lit.showing == showing).map(lit => lit.day).max()
+    body_of([
+      ("showing_id", some("{showing}")),
+      ("last_day", last.map(on => json.quote(march(on)))),
+    ])
+  })
+
+  expect reply.int_at("id") == id and reply.json_at("shortened") == "[{shortened.join(",")}]"
+
+  @strips[new.object - 1] = strip
+  @waiting.retain(ask => not showings.has(ask.showing))
+  @readings.push(id)
+}
+
+fn Wall.void(edit self, museum: Museum, id: Int) {
+  reply = museum.registrar.post("/readings/{id}/void", `{"reason":"Misread"}`)
+  if not @strips.any(strip => strip.metered.any(one => one.reading == id)) {
+    return expect_refusal(reply, "already_void")
+  }
+
+  expect reply.status() == 200
+  for edit strip in @strips { strip.metered.retain(one => one.reading != id) }
 }
 
 fn pick_from(asks: [Ask], pick: Int) -> Ask? {
@@ -230,6 +302,11 @@ fn Wall.take_step(edit self, museum: Museum, action: Action) {
       force_budget(object, budget)
       @strips[object - 1].budget = budget * 100
     }
+    :record(new, shorten, days_later) => {
+      for _ in 0..(days_later else 0) { @take_step(museum, :next_day) }
+      @record(museum, new, shorten)
+    }
+    :void(pick) => if not @readings.is_empty() { @void(museum, @readings[pick % @readings.size]) }
     :next_day => {
       move_clock(day)
       @today += 1
@@ -252,9 +329,11 @@ fn lit_days(reply: Reply) -> List<Text> {
 
 fn Wall.compare_light(self, museum: Museum, object: Id) {
   strip = @strip(object)
-  past = strip.prior + light(strip.lit.filter(lit => lit.day <= @today))
+  past = strip.total() - light(strip.lit.filter(lit => lit.day > @today))
   reply = museum.curator.get("/objects/{object}/light")
   expect reply.json_at("past_lux_hours") == decimal_text(past)
+  expect reply.json_at("extra_lux_hours")
+    == decimal_text(strip.total() - strip.prior - light(strip.lit))
   expect reply.json_at("booked_lux_hours") == decimal_text(strip.total() - past)
   expect reply.json_at("remaining_lux_hours") == decimal_text(strip.budget - strip.total())
   expect lit_days(reply) == strip.lit.sorted_by(lit => lit.day).map(lit => {
@@ -289,6 +368,9 @@ fn Wall.compare_forecast(self, museum: Museum, exhibition: Id, counts_elsewhere:
 
 fn Wall.compare(self, museum: Museum) {
   for object in [1, 2] { @compare_light(museum, object) }
+  waiting = json.parse(museum.curator.get("/requests?status=waiting").body)
+  expect waiting.at("items").items().map(item => item.at("id").int()) == @waiting.map(ask => ask.id)
+
   for exhibition in [1, 2] {
     for counts_elsewhere in [false, true] {
       @compare_forecast(museum, exhibition, counts_elsewhere)
