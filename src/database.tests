@@ -375,6 +375,7 @@ test "a showing and a signature from before the date stamp and the later rules s
     museum = open_museum()
     expect museum.registrar.post("/showings/1/cancel", "").status() == 200
     expect museum.light(1) == "1200.00 past, 0.00 booked, 2800.00 left"
+    expect museum.curator.get("/objects/1/light").json_at("extra_lux_hours") == "0.00"
     expect museum.add_keeper("gus", [2]).sign(1, "receive").status() == 200
     expect museum.location_of(1) == 2
   })

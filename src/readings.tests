@@ -1,4 +1,5 @@
 import json
+import tasks
 import server/scenarios { Reply, day, move_clock }
 import ./scenes {
   Museum, Terms, add_place, admin, expect_refusal, force_budget, is_accepted, march, open_museum,
@@ -291,5 +292,89 @@ test "a showing that was changed is listed once, with the last day that it has l
     expect_shortened(museum.record(five_days_at(230), shorten), [(showing_a, 8), (showing_b, none)])
     expect_shortened(museum.record(five_days_at(240), shorten), [(showing_a, 6)])
     expect museum.light(object) == "10000.00 past, 0.00 booked, 0.00 left"
+  })
+}
+
+// Each fits alone. Every run tries another order of the two transactions.
+test "a reading and an approval that are made at once don't overlook each other" {
+  more = each("", shorten)
+  with_server(() => {
+    museum = on_day_six()
+    id = museum.request(object, exhibition, Terms { from: 40, to: 42 }).int_at("id")
+    (reading, approval) = simulate(only: [], () => {
+      tasks.all(() => museum.record(five_days_at(80), more), () => museum.approve(id))
+    })
+
+    if approval.status() != 200 {
+      expect_refusal(approval, "over_budget")
+      expect_shortened(reading, [])
+      expect museum.light(object) == "3600.00 past, 5600.00 booked, 800.00 left"
+    } else if more == shorten {
+      expect_shortened(reading, [(id, 41)])
+      expect museum.light(object) == "3600.00 past, 6400.00 booked, 0.00 left"
+    } else {
+      expect_refusal(reading, "light_is_booked")
+      expect museum.light(object) == "2400.00 past, 6800.00 booked, 800.00 left"
+    }
+  })
+}
+
+test "a reading and two voids that are made at once each count once" {
+  with_server(() => {
+    museum = on_day_six()
+    id = museum.record(five_days_at(80)).int_at("id")
+    replies = simulate(only: [], () => {
+      tasks.map_index(3, i => if i == 0 {
+        museum.record(five_days_at(70))
+      } else {
+        museum.void(id)
+      })
+    })
+
+    expect replies.map(reply => reply.status()).sorted() == [200, 201, 409]
+    expect museum.extra() == "800.00"
+  })
+}
+
+test "whatever fails, a reading that's retried is saved once, with all of its shortening" {
+  set_time_limit(5m)
+  with_server(() => {
+    museum = on_day_six()
+    change = museum.request_change(showing_b, `{"lux":40}`).int_at("id")
+    registrar = museum.registrar.with_header("idempotency-key", "once")
+
+    _ = simulate(() => send_reading(registrar, object, five_days_at(125), shorten))
+    expect_shortened(send_reading(registrar, object, five_days_at(125), shorten), [(showing_b, 27)])
+    expect museum.readings().int_at("items.size") == 1 and museum.status_of(change) == "withdrawn"
+    expect museum.light(object).ends_with(", 200.00 left")
+  })
+}
+
+type DaysBack = Int where 0 <= it <= 1100
+type ExtraDays = Int where 0 <= it <= 365
+data LongReading { days_back: DaysBack, extra_days: ExtraDays, lux: Lux }
+type LongReadings = List<LongReading> where it.size <= 6
+
+// The database counts by blocks of days, which these cross. It refuses a total that isn't its own.
+test "long readings add up as they do day by day" (readings: LongReadings) {
+  set_time_limit(5m)
+  with_server(() => {
+    museum = open_museum()
+    _ = museum.book(museum.add_object("A", 400_000), museum.add_exhibition("Silk"), Terms {
+      from: 1,
+      to: 1000,
+    })
+
+    move_clock(day * 1100)
+
+    var brightest = Map<Int, Int>()
+    for on in 1..=1000 { brightest[on] = 50 }
+    for reading in readings {
+      (to, lux) = (1100 - reading.days_back, reading.lux)
+      from = to - reading.extra_days
+      expect museum.record(Terms { from, to, lux }).status() == 201
+      for on in from..=to { brightest[on] = max(brightest.get(on) else 0, lux) }
+      expect museum.extra() == "{brightest.values().sum() * 8 - 400_000}.00"
+    }
   })
 }

@@ -136,6 +136,46 @@ def race_for_one_number(museum):
         assert outcomes == {(201, None): 1, (409, "number_taken"): 1}, outcomes
 
 
+def reading(days_ago, days, lux, hours=8, **more):
+    return {"starts_on": in_days(1 - days_ago - days), "ends_on": in_days(-days_ago), "lux": lux,
+            "hours_per_day": hours, **more}
+
+
+def race_a_reading_and_an_approval(museum):
+    """Each takes 1,200 of the 2,000 that remains, so one has to give way."""
+    exhibition, start = museum.add_exhibition(), threading.Barrier(2)
+    for turn in range(40):
+        object_id, shorten = museum.add_object(f"metered {turn}", 2000), turn >= 20
+        request = museum.request(object_id, exhibition, in_days(40), in_days(42))[1]["id"]
+        calls = [(f"/objects/{object_id}/readings", reading(3, 5, 30, shorten=shorten)),
+                 (f"/requests/{request}/approve", None)]
+
+        def post(n):
+            start.wait()
+            status, body = call(museum.registrars[n], "POST", *calls[n], copy=n + turn)
+            return body.get("code", body.get("shortened", status))
+
+        outcome = at_once(2, post, 2)
+        outcome.append(must(museum.curator, "GET", f"/objects/{object_id}/light")["remaining_lux_hours"])
+        cut = {"showing_id": request, "last_day": in_days(41)}
+        if_approved_first = [[cut], 200, 0] if shorten else ["light_is_booked", 200, 800]
+        assert outcome in ([[], "over_budget", 800], if_approved_first), outcome
+
+
+def race_readings_and_voids(museum):
+    """Of 24 readings of the same days, the brighter half are voided as soon as they're recorded."""
+    object_id = museum.add_object("much metered", 0)
+
+    def record(n):
+        registrar = museum.registrars[n % 4]
+        saved = must(registrar, "POST", f"/objects/{object_id}/readings", reading(3, 5, n + 1), copy=n)
+        if n >= 12:
+            must(registrar, "POST", f"/readings/{saved['id']}/void", {"reason": "Misread"}, copy=n + 1)
+
+    at_once(24, record, 24)
+    assert must(museum.curator, "GET", f"/objects/{object_id}/light")["extra_lux_hours"] == 12 * 8 * 5
+
+
 def add_keeper(museum, *places):
     account = must(ADMIN, "POST", "/accounts", {"name": "keeper", "role": "custodian"})["id"]
     for place in places:
@@ -305,6 +345,32 @@ def use_a_crowded_exhibition(museum):
     assert light["remaining_lux_hours"] == 998, light
 
 
+def use_an_object_with_many_readings(museum, days_apart):
+    """Each call takes under a second, beside 5,000 of the longest and brightest readings."""
+    object_id = museum.add_object(f"{days_apart} days apart", 10**12)
+    request = museum.request(object_id, museum.add_exhibition(), in_days(5), "9999-12-31")[1]["id"]
+    extra = (366 + 4999 * days_apart) * 199_999 * 24
+    run_sql(f"""
+        insert into reading (object_id, starts_on, ends_on, lux, hours_per_day, recorded_by)
+        select {object_id}, day - 365, day, 199999, 24, 2
+        from (select date '{in_days(-3)}' - n * {days_apart} as day from generate_series(0, 4999) n) ends;
+        update object set extra_lux_hours = {extra} where id = {object_id}""")
+
+    def timed(*args):
+        began = time.monotonic()
+        body = must(museum.registrar, *args)
+        assert time.monotonic() - began < 1, args
+        return body
+
+    path = f"/objects/{object_id}"
+    timed("POST", f"/requests/{request}/approve")
+    saved = timed("POST", f"{path}/readings", reading(3, 366, 200_000, 24, note="é" * 300))
+    assert timed("GET", f"{path}/light")["extra_lux_hours"] == extra + 366 * 24
+    timed("POST", f"/readings/{saved['id']}/void", {"reason": "é" * 300})
+    assert timed("GET", f"{path}/light")["extra_lux_hours"] == extra
+    assert len(timed("GET", f"{path}/readings")["items"]) == 100
+
+
 try:
     for port in PORTS:
         start_copy(port, "Europe/London")
@@ -314,12 +380,16 @@ try:
     museum = Museum()
     race_for_one_budget(museum)
     race_for_one_number(museum)
+    race_a_reading_and_an_approval(museum)
+    race_readings_and_voids(museum)
     race_signatures(museum)
     overtake_a_plain_budget_cut(museum)
     revoke_a_busy_token(museum)
     ask_the_most_of_one_object(museum)
     forecast_a_large_exhibition(museum)
     use_a_crowded_exhibition(museum)
+    for days_apart in (0, 1, 30):
+        use_an_object_with_many_readings(museum, days_apart)
 finally:
     for server in servers:
         server.terminate()
