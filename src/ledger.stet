@@ -244,6 +244,30 @@ pub fn Ledger.record(
   others: [Exposure],
   may_shorten: Bool,
 ) -> List<Cut> {
+  spec had = old @periods
+  spec room = (old self).room_for_showings() - light_from(reading, others, had)
+  claim if succeeds {
+    @extra.units == (old @extra).units + light_from(reading, others, had)
+  }
+
+  claim if succeeds { @extra >= old @extra and @keeps_to_budget() }
+  claim self == Ledger { ..old self, extra: @extra, periods: @periods }
+  claim if fails { self == old self }
+
+  // It's refused, or takes days, only if the bookings don't fit. It takes them only if it may.
+  spec fits = all_light(had) <= room or every period in had { period.ends_on <= old @today }
+  claim succeeds == (fits or may_shorten)
+  claim if fits or not may_shorten { @periods == had }
+
+  // A day is kept exactly when it has been lit, or fits the budget along with all those before it.
+  claim @adds_no_light_to(old self)
+  claim if succeeds {
+    every lit: LitDay {
+      gives(@periods, lit)
+        == (gives(had, lit) and (lit.day <= @today or light_through(had, lit.day) <= room))
+    }
+  }
+
   added = meter.added_by(reading, others, @periods)
   excess = @total() + added - @budget
   var cuts = List<Cut>()
@@ -259,27 +283,54 @@ pub fn Ledger.record(
     @periods = kept
   }
 
+  prove every day: Date { light_through(had, day) <= all_light(had) } by {
+    light_only_grows(had, day, day)
+  }
+
   @extra += added
   cuts
 }
 
 // The latest day with at least this much light booked after it, or today if there's none.
 fn Ledger.last_day_that_frees(self, excess: LuxHours) -> Date {
+  proved require excess > 0
+  spec room = all_light(@periods) - excess.units
+  claim every day: Date {
+    (day <= result) == (day <= @today or light_through(@periods, day) <= room)
+  }
+
+  claim result >= @today and (result == @today or light_through(@periods, result) <= room)
+
   var enough = @today, too_late = @periods.map(period => period.ends_on).max() else @today
   while time.days_between(enough, too_late) > 1 {
+    invariant enough >= @today and (enough == @today or light_through(@periods, enough) <= room)
+    invariant light_through(@periods, too_late) > room
+
     middle = Date.from_day_number(enough.day_number() + time.days_between(enough, too_late) / 2)
-    if @periods.sum(period => period.lux_hours_after(middle)) >= excess {
-      enough = middle
-    } else {
-      too_late = middle
-    }
+    if @booked_after(middle) >= excess { enough = middle } else { too_late = middle }
+  }
+
+  prove every day: Date {
+    (day <= enough) == (day <= @today or light_through(@periods, day) <= room)
+  } by {
+    light_only_grows(@periods, day, enough)
+    light_only_grows(@periods, too_late, day)
   }
 
   enough
 }
 
+fn Ledger.booked_after(self, day: Date) -> LuxHours {
+  claim result.units == all_light(@periods) - light_through(@periods, day)
+
+  @periods.sum(period => period.lux_hours()) - @periods.sum(period => period.lux_hours_through(day))
+}
+
 // Stops counting a reading, given the others that cover any of its days.
 pub fn Ledger.void(edit self, reading: Exposure, others: [Exposure]) {
+  claim @extra.units == (old @extra).units - light_from(reading, others, @periods)
+  claim self == Ledger { ..old self, extra: @extra }
+
   @extra -= meter.added_by(reading, others, @periods)
 }
 
@@ -359,7 +410,18 @@ fn cut_short(periods: [Period], showing_id: Int, last_day: Date) -> List<Period>
 
 // Returns the periods, without any days after `last_day`.
 fn cut_all_short(periods: [Period], last_day: Date) -> List<Period> {
-  periods.filter_map(period => period.through(last_day))
+  claim has_all_through(result, periods, last_day)
+  claim if are_apart(periods) { are_apart(result) }
+
+  var kept = List<Period>()
+  for at, period in periods {
+    invariant has_all_through(kept, periods[..at], last_day)
+    invariant if are_apart(periods) { are_apart(kept) }
+
+    if period.through(last_day) is some(part) { kept.push(part) }
+  }
+
+  kept
 }
 
 // The first lit day after this one, if there is any.
@@ -403,7 +465,14 @@ spec fn light_after(periods: [Period], showing_id: Int, day: Date) -> Int {
   })
 }
 
+// How much more light counts with this reading than without it.
+spec fn light_from(reading: Exposure, others: [Exposure], periods: [Period]) -> Int {
+  meter.extra_light(others + [reading], periods) - meter.extra_light(others, periods)
+}
+
 spec fn Ledger.lifetime_light(self) -> Int { @prior.units + @extra.units + all_light(@periods) }
+
+spec fn Ledger.room_for_showings(self) -> Int { @budget.units - @prior.units - @extra.units }
 
 spec fn Ledger.added_light(self, proposal: Proposal) -> Int {
   match proposal {
@@ -518,4 +587,30 @@ spec fn is_cut_from(kept: [Period], periods: [Period], showing_id: Int, last_day
         period.starts_on <= part.starts_on and part.ends_on <= period.ends_on
       }
     }
+}
+
+// What's kept has the same days on the same terms up to `last_day`, and none after it.
+spec fn has_all_through(kept: [Period], periods: [Period], last_day: Date) -> Bool {
+  all_light(kept) == light_through(periods, last_day)
+    and all_light(kept) <= all_light(periods)
+    and every lit: LitDay {
+      gives(kept, lit) == (gives(periods, lit) and lit.day <= last_day)
+    }
+    and every day: Date {
+      if day <= last_day { light_on(kept, day) == light_on(periods, day) }
+    }
+    and every day: Date {
+      if day <= last_day { light_through(kept, day) == light_through(periods, day) }
+    }
+    and every part in kept {
+      part.ends_on <= last_day and any period in periods {
+        period.starts_on <= part.starts_on and part.ends_on <= period.ends_on
+      }
+    }
+    and (kept == periods or any period in periods { period.ends_on > last_day })
+}
+
+proof fn light_only_grows(periods: [Period], day: Date, later: Date) {
+  claim if day <= later { light_through(periods, day) <= light_through(periods, later) }
+  claim light_through(periods, day) <= all_light(periods)
 }

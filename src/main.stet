@@ -75,6 +75,24 @@ claim before ledger_store.save(_, _, before, after) inside db.change {
     or access.account_as(:registrar, _, _) returned _
 }
 
+// Extra light only goes up by a reading, and only down by one of that object's that the same
+// transaction has voided.
+claim before ledger_store.save(_, object_id, before, after) inside db.change {
+  (after.extra <= before.extra or Ledger.record returned _)
+    and (after.extra >= before.extra
+      or (last readings.mark_void returned reading and reading.object_id == object_id))
+}
+
+// Only a registrar voids a reading, and in their own name.
+claim before readings.mark_void(_, _, by, _) inside db.change {
+  any access.account_as(role, _, _) returned id { role == :registrar and id == by }
+}
+
+// A reading is only allowed to take days from showings if a registrar is calling.
+claim before Ledger.record(_, _, _, may_shorten) inside db.change {
+  not may_shorten or access.account_as(:registrar, _, _) returned _
+}
+
 // A handover is only signed by the custodian who is calling, for the locations just found for them.
 claim before Sheet.signed(_, _, signer) inside db.change {
   any access.account_as(role, _, _) returned id { role == :custodian and id == signer.id }

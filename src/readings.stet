@@ -13,7 +13,7 @@ import ./access { CustodianOrRegistrar, Identity, Readings, Registrar }
 import ./calendar
 import ./decisions
 import ./fields { Name, Paging }
-import ./ledger { Cut }
+import ./ledger { Cut, Ledger }
 import ./ledger_store
 import ./light { DailyHours, Lux }
 import ./meter { Exposure }
@@ -70,6 +70,10 @@ fn NewReading.exposure(self, today: Date) -> Exposure {
 }
 
 fn record(caller: CustodianOrRegistrar, edit tx: Tx, id: Int, new: NewReading) -> Created<Reading> {
+  // A reading is never saved without being counted, and shortens nothing unless it asks to.
+  claim if succeeds { Ledger.record returned _ and ledger_store.save returned _ }
+  claim before Ledger.record(_, _, _, may_shorten) { may_shorten == new.shorten }
+
   location_id =
     error.found(tx.one<Int>("select location_id from {access.objects()} where id = {id}"))
   caller.check_may_record(location_id, new.shorten)
