@@ -283,9 +283,7 @@ pub fn Ledger.record(
     @periods = kept
   }
 
-  prove every day: Date { light_through(had, day) <= all_light(had) } by {
-    light_only_grows(had, day, day)
-  }
+  prove every day: Date { light_through(had, day) <= all_light(had) }
 
   @extra += added
   cuts

@@ -16,9 +16,7 @@ pub fn added_by(reading: Exposure, others: [Exposure], periods: [Period]) -> Lux
 
   first = reading.starts_on.day_number()
   var counted = approved_by_day(periods, reading.starts_on, reading.ends_on)
-  spec size = counted.size
   for done, other in others {
-    invariant counted.size == size
     invariant every at, light in counted {
       light.units == counted_on(first + at, others[..done], periods)
     }
@@ -35,9 +33,6 @@ fn approved_by_day(periods: [Period], from: Date, to: Date) -> List<LuxHours> {
   claim every at, light in result { light.units == approved_on(from.day_number() + at, periods) }
 
   near = periods.filter(period => period.starts_on <= to and from <= period.ends_on)
-  prove every day in from.day_number()..=to.day_number() {
-    approved_on(day, near) == approved_on(day, periods)
-  }
 
   from.through(to).map(day => approved_for(day, near))
 }
