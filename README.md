@@ -50,6 +50,8 @@ Every route but `GET /healthz` needs `Authorization: Bearer TOKEN`. A field with
 | `PUT`, `DELETE /locations/:id/custodians/:account_id` | registrar | |
 | `POST /objects` | registrar | `accession_number`, `title`, `location_id`, `budget_lux_hours`, `prior_lux_hours?` |
 | `PATCH /objects/:id/light` | registrar | `budget_lux_hours?`, `prior_lux_hours?` |
+| `POST /objects/:id/readings` | registrar, or a custodian of its location | `starts_on`, `ends_on`, `lux`, `hours_per_day`, `note?`, and for a registrar `shorten?` |
+| `POST /readings/:id/void` | registrar | `reason` |
 | `POST /exhibitions` | curator | `title` |
 | `GET /exhibitions/:id/over-budget` | registrar | `count_waiting_elsewhere?` |
 | `POST /requests` | curator | `object_id`, `exhibition_id`, `starts_on`, `ends_on`, `lux`, `hours_per_day` |
@@ -66,18 +68,26 @@ Every route but `GET /healthz` needs `Authorization: Bearer TOKEN`. A field with
 | `GET /requests` | anyone | `object_id?`, `exhibition_id?`, `status?` |
 | `GET /handovers` | anyone | `object_id?`, `status?` |
 | `GET /objects/:id`, `/exhibitions/:id`, `/requests/:id`, `/showings/:id`, `/handovers/:id` | anyone | |
-| `GET /objects/:id/light` | anyone | Past, booked and remaining light, and each lit period |
+| `GET /objects/:id/light` | anyone | Past, extra, booked and remaining light, and each lit period |
+| `GET /objects/:id/readings` | anyone | In the order recorded, including void ones |
 
 A list is `{"items": […], "next": …}`, with up to 100 items. Pass `next` as `after` for the rest. The over-budget list comes whole. A refusal is `{"error": …}`, with a `field` for a bad input (400) or a `code` for a conflict (409). A write that's repeated with the same `idempotency-key` header gets its first reply.
 
+### Meter readings
+A reading says how an object was lit on 1 to 366 days before today. Each day counts once, at the greatest of its approved light and its readings that aren't void. What that adds is the object's `extra_lux_hours`, which is part of its past light.
+
+A reading that would leave its object over budget with light booked after today gets 409 `light_is_booked`. With `"shorten": true` it's saved, and the object loses booked days, latest first, until the rest fits or none is left. The reading's `shortened` lists each showing that lost days, with its new `last_day` if it has one. Voiding the reading doesn't restore them.
+
 ## What's proved, and what's only tested
-**Proved,** of the code that decides about one object's light (src/ledger.stet) and one handover (src/signing.stet):
-- After any approval, of a new showing or of a change, prior exposure and all the showings together are within the budget. A refusal changes nothing.
+**Proved,** of the code that decides about one object's light (src/ledger.stet, src/meter.stet) and one handover (src/signing.stet):
+- After any approval, of a new showing or of a change, prior exposure, extra light and all the showings together are within the budget. A refusal changes nothing.
 - A new showing is approved exactly when it fits the budget, doesn't start in the past, and shares no day with another.
 - A change is approved exactly when its showing isn't over, and it has a day after today, fits the budget, and takes none of those days from another showing.
 - An approved showing has just the days, lux and hours that were asked for, and so does a changed one after today. Every other day stays as it was.
-- No approval, closing or new budget puts an object over budget with light still to come. One that's already over gets no new light. It's never booked twice for one day.
-- None of those changes an earlier day's light, or takes away or dims what was booked for today.
+- No approval, closing, new budget, reading or void puts an object over budget with light still to come. One that's already over is booked no new light. It's never booked twice for one day.
+- None of those changes an earlier day's approved light, or takes away or dims what was booked for today.
+- A reading raises extra light, and a void lowers it, by exactly the difference that it makes when each day counts once, at the greatest of its approved light and the readings that were found. Their order doesn't matter. Finding them is only tested.
+- No reading leaves an object over budget with light still to come. One is refused exactly when it would and it may not shorten, and one that may not takes no days. A booked day is kept exactly when it fits the budget along with all the light before it.
 - A showing can be ended today or on any later day, whatever the budget. That the routes and the database let it be is only tested.
 - The forecast finds an object over budget exactly when its total and what the given requests would add come to more than that, and says by how much. It's never given a request that an approval would refuse as too late.
 - A signature is accepted exactly when the handover is open, that side is unsigned, and the signer looks after that side's location and didn't sign for the other.
@@ -86,7 +96,8 @@ A list is `{"items": […], "next": …}`, with up to 100 items. Pass `next` as 
 - What's saved of an object's light is what the same transaction loaded for that object, changed within the rules above on the budget, shared days and the past. The periods to delete, to shorten and to add make exactly that change.
 - A change to an object's light goes by the date that the same transaction found, and no copy serves until the check of its zone has passed. What those find is only tested. The compiler also keeps our code from reading its machine's clock or zone (package.stet).
 - Light is only booked on the terms of a request that the same transaction has approved, and on that request's object.
-- Only a caller who's signed in as a registrar approves, declines, or changes a budget or a prior exposure. Only one who's signed in as a custodian signs, and in their own name. Every route but `GET /healthz` asks for a token.
+- Extra light only goes up by a reading, and only down in a transaction that has voided one of that object's.
+- Only a caller who's signed in as a registrar approves, declines, changes a budget or a prior exposure, voids a reading, or lets one shorten showings, which the route only does if it's sent `shorten`. Only one who's signed in as a custodian signs, and in their own name. Every route but `GET /healthz` asks for a token.
 - A change to an object's light, a decision, a signature or a handover's cancellation is only saved by a transaction that has checked its caller's token again.
 - An object is only moved by its own stored handover, when that has just got its second signature from a different person, and a handover isn't saved as completed without that move. A stored handover is only changed by a signature, or by being cancelled while it's open.
 
@@ -95,7 +106,9 @@ These proofs stop at the SQL. They know which functions are called and with what
 **Checked on every call:** a loaded object's periods share no day. After a change to its light, a separate statement reads all of its periods back, and the change is undone unless they're exactly the ones that were decided.
 
 **Checked by the database at each commit,** whoever writes (src/database.stet):
-- New light fits the budget and shares no day. A new budget or prior exposure leaves room for all the showings, unless no light is booked after today.
+- New light fits the budget and shares no day. A new budget, prior exposure or reading leaves room for all the showings, unless no light is booked after today. Both checks count extra light.
+- An object's stored extra light is just what its readings add, so a write that changes one has to change the other.
+- A reading covers only days that were over when it was recorded. It can't be deleted or edited, except to be voided once, in a registrar's name.
 - A day that has been lit keeps its showing, lux and hours. A period can only be edited to lose days that are still to come, which is allowed even if its object is over budget.
 - A request starts out waiting, and is only approved or declined in a registrar's name. Approving it books its light, and once it's settled it doesn't change. New light has to be for an approved showing of that object.
 - An object's location changes only as its latest completed handover says. That needs two different signers, each a custodian of their end when they signed. A handover's object, ends and signatures can't be altered, a completed one can't be deleted, and an account's role doesn't change.
@@ -103,12 +116,13 @@ These proofs stop at the SQL. They know which functions are called and with what
 - No object is given an accession number that another has, however it's cased or spaced.
 - The museum's zone can't be deleted. Only `correct-zone` checks a change to it, so don't make one in SQL.
 
-The server tells the database the museum's date. Another program's write has to be right for every date that it then is somewhere on Earth, which is stricter by up to 26 hours. That goes for a build from before the migration `add_object_date_stamp` too, and any from before `create_museum` still goes by its own `TZ`, so stop older builds before you upgrade. The database doesn't know who is writing, so it doesn't check that a registrar was behind a budget, or that a decision or a signature is from the person it names. Nor does it check that a showing has no more days than were approved.
+The server tells the database the museum's date. Another program's write has to be right for every date that it then is somewhere on Earth, which is stricter by up to 26 hours. That goes for a build from before the migration `add_object_date_stamp` too, and any from before `create_museum` still goes by its own `TZ`, so stop older builds before you upgrade. One from before `create_reading` also leaves extra light out of its totals, and gets a 500 where the database counts it. The database doesn't know who is writing, so it doesn't check that a registrar was behind a budget, who may record a reading, or that a decision, a void or a signature is from the person it names. Nor does it check that a showing has no more days than were approved.
 
 **Only tested:**
-- The statements themselves, the date today, what a change leaves out being kept, finding the requests for a forecast, and the replies. On generated actions, they're compared with a day-by-day calendar of two objects and two exhibitions, and with a floor plan of their handovers.
+- The statements themselves, the date today, what a change leaves out being kept, finding the requests for a forecast, which showings a reading lists as shortened and whose changes it withdraws, and the replies. On generated actions, they're compared with a day-by-day calendar of two objects and two exhibitions, and with a floor plan of their handovers.
 - Which accession numbers are the same, on generated numbers and for every letter that has a case.
 - Which starts and corrections of the zone are refused, and that every running copy has the museum's date, on generated steps.
 - Finding whose a token is, that no route saves anything once it has been revoked, the roles for the other routes, and finding which locations a custodian looks after.
-- Calls made at the same moment, which rest on Postgres's serializable transactions. Approvals, budgets, registrations, signatures, cancellations and revocations are raced in simulation. test/two-copies.py, which needs `psql`, races approvals, registrations, signatures and a signature against a cancellation between two copies of the built server.
-- That a crash or a lost connection leaves an approval, a cancellation or a last signature either whole or not made.
+- Calls made at the same moment, which rest on Postgres's serializable transactions. Approvals, budgets, readings, voids, registrations, signatures, cancellations and revocations are raced in simulation. test/two-copies.py, which needs `psql`, races approvals, readings and voids, a reading against an approval, registrations, signatures and a signature against a cancellation between two copies of the built server.
+- That a crash or a lost connection leaves an approval, a reading, a cancellation or a last signature either whole or not made.
+- That an object with 5,000 overlapping readings has its light read, a reading recorded or voided, and a request approved, each in under a second.
