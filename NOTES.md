@@ -1,15 +1,15 @@
 # Notes
 
 ## Open questions about the spec
-- **Should a reading that adds nothing be refused if its object is already over budget with light booked?** Only an older database has such an object. We refuse it, since it would "leave" the object so. A registrar can send `shorten`, or end the showings first.
+- **Should reinstating give back some of the lost days when they can't all come back?** The ticket doesn't say what happens if they no longer fit the budget, or another showing has taken one. Rules 1, 4 and 9 forbid giving them all, so we give none, and refuse with 409 `over_budget` or `clash`, as for an approval. A registrar can first void the reading, raise the budget or end the other showing.
 
 ## Rules that must always hold
 1. No object is booked for more light than its budget has left, counting past exposure, readings and every approved showing, even if two registrars approve at once.
-2. Extending or brightening a showing faces the same check as a new request.
+2. Extending, brightening or reinstating a showing faces the same check as a new request.
 3. Light that an object has had is never given back, whether its showing is cancelled, closed early or dimmed. Voiding a reading corrects the record, and isn't giving light back.
 4. An object has one showing a day at most.
 5. An object's location changes only after two different people have signed that handover: a custodian of the place it leaves, and one of the place it goes to.
-6. Only registrars set budgets, approve, decline and void, and nobody does anything without a valid token.
+6. Only registrars set budgets, approve, decline, void and reinstate, and nobody does anything without a valid token.
 7. No object is registered under a number that another already has, however it's cased or spaced.
 8. Every running copy agrees on the museum's date, so a day that has been lit is never given back.
 9. Being over budget never stops a showing from being cancelled or closed early. Such an object still gets no new light, whoever writes to the database.
@@ -17,6 +17,7 @@
 11. No reading leaves an object over budget with light still to come, and no approval overlooks a reading, even at the same moment.
 12. A reading takes days from showings only when a registrar asks, and only as many as it must.
 13. A reading is never deleted, and never changes except by being voided once.
+14. Reinstating gives a showing only days, lux and hours that were approved for it, and changes no day before today.
 
 ## Other rules
 - A showing's light is lux × hours a day × days, counting both its first day and its last. It's counted as approved, whether or not the object was handed over.
@@ -24,7 +25,9 @@
 - A request may start today. One whose first day passes while it waits can't be approved, and has to be made again.
 - A request that's over budget is accepted, and keeps waiting after a refused approval until it's declined or withdrawn.
 - A change applies to the days after the one on which it's approved. It can't move the showing's start, and can't be approved once the showing is over.
-- Any curator may request an object for any exhibition, or ask to change any showing. A showing has one waiting change at most, which closing or cancelling withdraws.
+- Any curator may request an object for any exhibition, or ask to change any showing. A showing has one waiting change at most, which closing, cancelling or reinstating withdraws, in the caller's name.
+- Reinstating runs a showing to the last day of its latest approval, which is its latest approved change or else its first request. Lost days come back from today on, including today, and those that have passed stay unlit. With none to give back, it's refused as `nothing_to_reinstate`, whatever the budget.
+- Reinstated days that follow straight on from a period with the same terms lengthen that period.
 - The forecast covers objects with a waiting request for the exhibition, and adds up all of those requests. It leaves out any that it's too late to approve, though they wait until they're declined or withdrawn. A waiting change that would save light frees none.
 - The forecast counts other exhibitions' waiting requests only when it's asked to.
 - A budget goes below what's counted only if no light is booked after today.
@@ -32,6 +35,7 @@
 - A reading covers 1 to 366 days, all before today, on show or not. What readings add is on top of prior exposure, and a showing's own `lux_hours` stays what was approved.
 - Shortening drops whole booked days, latest first, across all of an object's showings, until the rest fits or none is left after today. It never skips a dim late day to drop a bright earlier one. A refusal names the earliest booked day that would go.
 - A showing that loses days to a reading has its waiting change withdrawn, in that registrar's name. Voiding the reading restores neither.
+- A reading that adds nothing is judged like any other, so it's refused without `shorten` if its object is already over budget with light booked.
 - A reading can be voided even if its object stays over budget.
 - Accession numbers are the same if they differ only in letter case or in white space, anywhere in them. The `accession_number` filter compares them so too, and a number is shown as it was typed.
 - Case pairs one letter with one letter, by Unicode's default rules, so `ß` and `SS` differ, as do Turkish `ı` and `I`. So do numbers that only look alike, such as `Ä` and `A` with a combining accent, or one with a zero-width space.
