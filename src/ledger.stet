@@ -10,11 +10,18 @@ pub type Refusal =
   | clash(showing_id: Int)
   | day_has_passed
   | showing_is_over
+  | nothing_to_reinstate
   | light_is_booked(excess: LuxHours)
   | needs_shortening(excess: LuxHours, first_lost: Date)
 
 // What a curator asks for. A change replaces the days that its showing has after today.
 pub type Proposal = showing(Period) | change(Period)
+
+pub fn Proposal.period(self) -> Period {
+  match self {
+    :showing(period) | :change(period) => period
+  }
+}
 
 // A showing that lost days to a reading. It has no last day if it lost them all.
 pub data Cut is Json { showing_id: Int, last_day: Date? }
@@ -137,7 +144,7 @@ fn Ledger.booked_for(self, showing_id: Int) -> LuxHours {
   booked
 }
 
-// This is the only way to give an object more light, so a change faces the same check as a request.
+// Both kinds of proposal are booked in the same way, so a change faces the same check as a request.
 pub fn Ledger.approve(edit self, proposal: Proposal) {
   spec asked = (old self).lifetime_light() + (old self).added_light(proposal)
   claim if succeeds { @lifetime_light() == asked and asked <= @budget.units }
@@ -217,6 +224,21 @@ pub fn Ledger.approve(edit self, proposal: Proposal) {
       self = changed
     }
   }
+}
+
+// Gives a showing back the days of its latest approval that it has lost, from today on. Their light
+// and their dates were freed, so they face the same check as a new request.
+pub fn Ledger.reinstate(edit self, approval: Proposal) {
+  lost = @lost_from(approval.period()) else fail Refusal.nothing_to_reinstate
+  @check_may_book(lost)
+  @periods = joined(@periods, lost)
+}
+
+// The approved days from today on that come after the showing's last. A showing only ever loses its
+// latest days, so no others can be missing.
+fn Ledger.lost_from(self, approved: Period) -> Period? {
+  left = try approved.since(@today)
+  if end_of(@periods, approved.showing_id) is some(last_day) { left.after(last_day) } else { left }
 }
 
 // Sets the budget and the prior exposure. They may put the object over budget, since that can be
@@ -346,14 +368,18 @@ fn Ledger.book(edit self, wanted: Period) {
   claim (fails Refusal.day_has_passed) == (wanted.starts_on < @today)
   claim never fails Refusal.showing_is_over
 
+  @check_may_book(wanted)
+  @periods.push(wanted)
+}
+
+// All of an object's new light has to pass this.
+fn Ledger.check_may_book(self, wanted: Period) {
   if wanted.starts_on < @today { fail Refusal.day_has_passed }
   excess = @total() + wanted.lux_hours() - @budget
   if excess > 0 { fail Refusal.over_budget(excess) }
   if @periods.first_where(period => period.overlaps(wanted)) is some(other) {
     fail Refusal.clash(other.showing_id)
   }
-
-  @periods.push(wanted)
 }
 
 // Ends a showing on `last_day`, which frees the light of the days after it. If the showing would
@@ -380,6 +406,18 @@ pub fn Ledger.close(edit self, showing_id: Int, last_day: Date) {
 
   if last_day < @today { fail Refusal.day_has_passed }
   @periods = cut_short(@periods, showing_id, last_day)
+}
+
+// Returns the periods with these days added, to the one that they continue if there is one. A
+// change is asked of a showing's last period, so that has to hold all of its days after today.
+fn joined(periods: [Period], more: Period) -> List<Period> {
+  var all = copy periods
+  match periods.find_where(period => more.continues(period)) {
+    some(at) => all[at] = Period { ..more, starts_on: periods[at].starts_on }
+    none => all.push(more)
+  }
+
+  all
 }
 
 // Returns the periods, without the days that one showing has after `last_day`.

@@ -99,3 +99,46 @@ test "a ledger that's already over budget takes no more light, but its showings 
   ledger.close(1, march(15))
   expect ledger.total() == 2400
 }
+
+test "reinstating undoes a closing or a cancellation exactly, and only once" {
+  (showings, id) = ([lit(1, 1, 10), lit(2, 21, 30)], each(1, 2))
+  var ledger = ledger_of(8000, 0, copy showings, march(6))
+  ledger.close(id, march(each(6, if id == 1 { 9 } else { 25 })))
+  ledger.reinstate(:showing(showings[id - 1]))
+  expect ledger.periods == showings
+  expect ledger.reinstate(:showing(showings[id - 1])) fails :nothing_to_reinstate
+}
+
+fn reinstated_on(today: Int, approval: Proposal) -> List<Period> {
+  var ledger = ledger_of(100_000, 0, [lit(1, 1, 6)], march(today))
+  ledger.reinstate(approval)
+  ledger.periods
+}
+
+test "lost days come back from today on, and those that have passed stay unlit" {
+  approval: Proposal = :showing(lit(1, 1, 10))
+  expect reinstated_on(7, approval) == [lit(1, 1, 10)]
+  expect reinstated_on(8, approval) == [lit(1, 1, 6), lit(1, 8, 10)]
+  expect reinstated_on(10, approval) == [lit(1, 1, 6), lit(1, 10, 10)]
+  expect reinstated_on(11, approval) fails :nothing_to_reinstate
+}
+
+test "reinstating a change that waited leaves today on the terms that it was lit on" {
+  expect reinstated_on(6, :change(lit(1, 3, 12, lux: 40))) == [lit(1, 1, 6), lit(1, 7, 12, lux: 40)]
+  expect reinstated_on(6, :change(lit(1, 3, 9, hours: 4))) == [lit(1, 1, 6), lit(1, 7, 9, hours: 4)]
+}
+
+test "lost days come back only if they all fit the budget, and no other showing has one" {
+  approval: Proposal = :showing(lit(1, 1, 10))
+  var short = ledger_of(4099.99, 100, [lit(1, 1, 6)], march(6))
+  expect short.reinstate(approval) fails :over_budget(0.01)
+
+  showings = [lit(1, 1, 6), lit(2, 7, 8)]
+  var taken = ledger_of(100_000, 0, copy showings, march(8))
+  expect taken.reinstate(approval) fails :clash(2)
+  expect taken.periods == showings
+
+  var later = ledger_of(100_000, 0, copy showings, march(9))
+  later.reinstate(approval)
+  expect later.periods == [lit(1, 1, 6), lit(2, 7, 8), lit(1, 9, 10)]
+}

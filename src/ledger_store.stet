@@ -172,6 +172,8 @@ pub fn explain(refusal: Refusal) -> error.Error {
     }
     :day_has_passed => error.conflict("it's too late for those dates", code: "day_has_passed")
     :showing_is_over => error.conflict("the showing has no days left", code: "showing_is_over")
+    :nothing_to_reinstate =>
+      error.conflict("the showing has no lost days from today on", code: "nothing_to_reinstate")
   }
 }
 

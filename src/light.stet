@@ -61,6 +61,20 @@ pub fn Period.is_start_of(self, whole: Period) -> Bool {
   @ends_on < whole.ends_on and whole.through(@ends_on) == self
 }
 
+// Whether this carries on from the day after `earlier`, for the same showing and on the same terms.
+pub fn Period.continues(self, earlier: Period) -> Bool {
+  time.days_between(earlier.ends_on, @starts_on) == 1
+    and (@showing_id, @lux, @hours_per_day)
+      == (earlier.showing_id, earlier.lux, earlier.hours_per_day)
+}
+
+// The part of the period that's on or after `first_day`, if any is.
+pub fn Period.since(self, first_day: Date) -> Period? {
+  if @ends_on < first_day { return none }
+  if first_day <= @starts_on { return self }
+  Period { ..self, starts_on: first_day }
+}
+
 // The part of the period that's on or before `last_day`, if any is.
 pub fn Period.through(self, last_day: Date) -> Period? {
   if last_day < @starts_on { return none }
