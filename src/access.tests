@@ -38,6 +38,7 @@ const routes: List<(Text, Text)> = [
   ("POST /showings/99/changes", "curator"),
   ("POST /showings/99/close", "curator registrar"),
   ("POST /showings/99/cancel", "curator registrar"),
+  ("POST /showings/99/reinstate", "registrar"),
   ("GET /handovers", "admin curator registrar custodian"),
   ("GET /handovers/99", "admin curator registrar custodian"),
   ("POST /handovers", "registrar custodian"),

@@ -33,7 +33,7 @@ fn withdraw(caller: CuratorOrRegistrar, edit tx: Tx, id: Int) -> Request {
   settle(edit tx, id, :withdrawn, caller.id)
 }
 
-// A change was asked of the showing as it was, so it mustn't undo a later closing.
+// A change was asked of the showing as it was, so it mustn't undo a later closing or reinstatement.
 pub fn withdraw_change(edit tx: Tx, showing_id: Int, by: Int) {
   if requests.waiting_change(edit tx, showing_id) is some(id) {
     _ = settle(edit tx, id, :withdrawn, by)

@@ -1,28 +1,13 @@
 import json
 import tasks
 import server/scenarios { Reply, day, move_clock }
+import ./day_six { exhibition, object, on_day_six, showing_a, showing_b }
 import ./scenes {
   Museum, Terms, add_place, admin, expect_refusal, force_budget, is_accepted, march, open_museum,
   send_reading, send_to, with_server,
 }
 
 with scenarios
-
-// These are the ids in `on_day_six`.
-const object = 1
-const exhibition = 1
-const showing_a = 1
-const showing_b = 2
-
-// Past light is 2,400, booked light is 5,600, and 2,000 remains.
-fn on_day_six() -> Museum {
-  museum = open_museum()
-  expect museum.add_object("A", 10_000) == object and museum.add_exhibition("Silk") == exhibition
-  expect museum.book(object, exhibition, Terms { from: 1, to: 10 }) == showing_a
-  expect museum.book(object, exhibition, Terms { from: 21, to: 30 }) == showing_b
-  move_clock(day * 5)
-  museum
-}
 
 fn five_days_at(lux: Int) -> Terms { Terms { from: 1, to: 5, lux } }
 
@@ -167,10 +152,6 @@ test "no reading leaves an object over budget with light to come, even one that 
   })
 }
 
-fn Museum.void(self, id: Int) -> Reply {
-  @registrar.post("/readings/{id}/void", `{"reason":"Wrong case"}`)
-}
-
 test "each day counts at its greatest in any order, and a void reading as if it had never been" {
   order = each([0, 1, 2], [0, 2, 1], [1, 0, 2], [1, 2, 0], [2, 0, 1], [2, 1, 0])
   with_server(() => {
@@ -213,10 +194,6 @@ test "only a registrar voids a reading, with a reason, and its double still coun
     expect museum.void(1).status() == 200 and museum.extra() == "1200.00"
     expect museum.void(2).status() == 200 and museum.extra() == "0.00"
   })
-}
-
-fn Museum.status_of(self, request: Int) -> Text {
-  @curator.get("/requests/{request}").text_at("status")
 }
 
 test "shortening withdraws only the changes of showings that lose days, and a void restores none" {

@@ -123,6 +123,17 @@ pub fn add(edit tx: Tx, curator: Curator, new: NewRequest, amends: Int?) -> Requ
     """))
 }
 
+// A showing's latest approved change, or else its first request. Only one change waits at a time,
+// so they're approved in the order of their ids.
+pub fn latest_approval(edit tx: Tx, showing: Request) -> Request {
+  row.required(tx.one<Request>("""
+    select * from {access.requests()}
+    where object_id = {showing.object_id} and coalesce(amends, id) = {showing.id}
+      and status = 'approved'
+    order by id desc limit 1
+    """))
+}
+
 // The id of the request to change a showing that's waiting, if there is one.
 pub fn waiting_change(edit tx: Tx, showing_id: Int) -> Int? {
   tx.one<Int>(

@@ -141,6 +141,14 @@ pub fn send_reading(client: TestClient, object: Int, terms: Terms, more: Str = "
   )
 }
 
+pub fn Museum.void(self, id: Int) -> Reply {
+  @registrar.post("/readings/{id}/void", `{"reason":"Wrong case"}`)
+}
+
+pub fn Museum.status_of(self, request: Int) -> Text {
+  @curator.get("/requests/{request}").text_at("status")
+}
+
 pub fn Museum.request_change(self, showing: Int, body: Str) -> Reply {
   @curator.post("/showings/{showing}/changes", body)
 }

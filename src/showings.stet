@@ -1,4 +1,5 @@
-// A showing is an approved request, and has its id. It can be changed, cancelled or closed early.
+// A showing is an approved request, and has its id. It can be changed, cancelled, closed early or
+// reinstated.
 import error
 import json { Json }
 import time { Date }
@@ -6,7 +7,7 @@ import server/db { Tx }
 import server/http { Created, SignedIn }
 import server/row_ids { Id }
 import server/verbs { Verbs }
-import ./access { Curator, CuratorOrRegistrar, Identity, Requests }
+import ./access { Curator, CuratorOrRegistrar, Identity, Registrar, Requests }
 import ./calendar
 import ./decisions
 import ./fields
@@ -19,6 +20,7 @@ pub fn add_routes(edit router: http.Router<Identity>) {
   router.change("POST /showings/:id/changes", request_change)
   router.change("POST /showings/:id/close", close_early)
   router.change("POST /showings/:id/cancel", cancel)
+  router.change("POST /showings/:id/reinstate", reinstate)
 }
 
 // Returns the request that began the showing.
@@ -123,5 +125,13 @@ fn end(caller: CuratorOrRegistrar, edit tx: Tx, id: Int, last_day: Date?) -> Sho
   })
 
   decisions.withdraw_change(edit tx, id, caller.id)
+  view(edit tx, showing)
+}
+
+fn reinstate(registrar: Registrar, edit tx: Tx, id: Int) -> Showing {
+  showing = find(edit tx, id)
+  approval = requests.latest_approval(edit tx, showing)
+  ledger_store.update(edit tx, approval.object_id, ledger => ledger.reinstate(approval.proposal()))
+  decisions.withdraw_change(edit tx, id, registrar.id)
   view(edit tx, showing)
 }

@@ -1,0 +1,260 @@
+import json
+import sql
+import time { Date }
+import server/scenarios { Reply, day, move_clock }
+import server/test_db
+import ./database
+import ./day_six { exhibition, object, on_day_six, showing_a, showing_b }
+import ./main
+import ./scenes {
+  Museum, Terms, admin, admin_setting, expect_refusal, hire, march, open_museum, send_reading,
+  with_server, with_server_in,
+}
+
+with scenarios
+
+fn Museum.reinstate(self, showing: Int) -> Reply {
+  @registrar.post("/showings/{showing}/reinstate", "")
+}
+
+fn Museum.cancel(self, showing: Int) {
+  expect @curator.post("/showings/{showing}/cancel", "").status() == 200
+}
+
+fn Museum.close(self, showing: Int, last_day: Int) {
+  body = json.object().put("last_day", march(last_day)).finish()
+  expect @curator.post("/showings/{showing}/close", body).status() == 200
+}
+
+// Asks for a change and approves it, and returns its id.
+fn Museum.change(self, showing: Int, body: Str) -> Int {
+  @approve(@request_change(showing, body).int_at("id")).int_at("id")
+}
+
+fn Museum.has_left(self, lux_hours: Int) -> Bool {
+  @light(object).ends_with(", {lux_hours}.00 left")
+}
+
+// A showing's periods, by their days in March.
+fn days_of(reply: Reply) -> Text {
+  expect reply.status() == 200
+  showing = json.parse(reply.body)
+  periods = showing.at("periods").items().map(period => {
+    (from, to) = (period.at("starts_on").decode<Date>(), period.at("ends_on").decode<Date>())
+    "{from.day} to {to.day} at {period.at("lux").int()}"
+  })
+
+  periods.join(", ")
+}
+
+test "a cancelled showing comes back as it was, once, with no new request" {
+  with_server(() => {
+    museum = on_day_six()
+    (before, requests) =
+      (museum.curator.get("/showings/{showing_b}"), museum.curator.get("/requests"))
+    museum.cancel(showing_b)
+    expect museum.has_left(6000)
+
+    reply = museum.reinstate(showing_b)
+    expect days_of(reply) == "21 to 30 at 50" and reply.body == before.body
+    expect reply.int_at("id") == showing_b and reply.text_at("stage") == "upcoming"
+    expect reply.json_at("lux_hours") == "4000.00" and museum.has_left(2000)
+    expect museum.curator.get("/requests").body == requests.body
+    for id in [showing_b, showing_a] {
+      expect_refusal(museum.reinstate(id), "nothing_to_reinstate")
+    }
+  })
+}
+
+test "one reinstatement undoes several endings, and a later ending can be undone too" {
+  with_server(() => {
+    museum = on_day_six()
+    museum.close(showing_a, 8)
+    museum.cancel(showing_a)
+    expect museum.has_left(3600)
+    expect days_of(museum.reinstate(showing_a)) == "1 to 10 at 50" and museum.has_left(2000)
+
+    museum.close(showing_a, 9)
+    expect museum.has_left(2400)
+    expect days_of(museum.reinstate(showing_a)) == "1 to 10 at 50" and museum.has_left(2000)
+  })
+}
+
+test "the days that a mistaken reading took come back once it's void" {
+  with_server(() => {
+    museum = on_day_six()
+    mistyped = Terms { from: 1, to: 5, lux: 800 }
+    reading = send_reading(museum.registrar, object, mistyped, `, "shorten": true`)
+    cuts = `[{"showing_id":1,"last_day":"2027-03-06"},{"showing_id":2}]`
+    expect reading.json_at("shortened") == cuts
+    for id in [showing_b, showing_a] { expect_refusal(museum.reinstate(id), "over_budget") }
+
+    expect museum.void(reading.int_at("id")).status() == 200
+    for id in [showing_b, showing_a] { expect museum.reinstate(id).status() == 200 }
+    expect museum.light(object) == "2400.00 past, 5600.00 booked, 2000.00 left"
+    expect museum.curator.get("/objects/{object}/readings").json_at("items.0.shortened") == cuts
+  })
+}
+
+test "a showing comes back on the terms of its latest approved change" {
+  with_server(() => {
+    museum = on_day_six()
+    _ = museum.change(showing_a, `{"lux":60,"ends_on":"2027-03-13"}`)
+    _ = museum.change(showing_a, `{"lux":40,"ends_on":"2027-03-12"}`)
+    declined = museum.request_change(showing_a, `{"lux":45}`).int_at("id")
+    expect museum.registrar.post("/requests/{declined}/decline", "").status() == 200
+    expect museum.request_change(showing_a, `{"lux":46}`).status() == 201
+    museum.cancel(showing_a)
+
+    reply = museum.reinstate(showing_a)
+    expect days_of(reply) == "1 to 6 at 50, 7 to 12 at 40"
+    expect reply.json_at("lux_hours") == "4320.00" and museum.has_left(1680)
+  })
+}
+
+test "a change that's approved after a closing leaves nothing to reinstate" {
+  with_server(() => {
+    museum = on_day_six()
+    museum.close(showing_a, 8)
+    _ = museum.change(showing_a, `{"lux":40}`)
+    expect_refusal(museum.reinstate(showing_a), "nothing_to_reinstate")
+  })
+}
+
+test "lost days that have passed stay unlit" {
+  with_server(() => {
+    museum = on_day_six()
+    museum.cancel(showing_a)
+    move_clock(day * 3)
+    reply = museum.reinstate(showing_a)
+    expect days_of(reply) == "1 to 6 at 50, 9 to 10 at 50"
+    expect reply.text_at("stage") == "on_show" and reply.json_at("lux_hours") == "3200.00"
+    expect museum.light(object) == "2800.00 past, 4400.00 booked, 2800.00 left"
+
+    _ = museum.change(showing_a, `{"lux":40}`)
+    museum.cancel(showing_a)
+    expect days_of(museum.reinstate(showing_a)) == "1 to 6 at 50, 9 to 9 at 50, 10 to 10 at 40"
+  })
+}
+
+test "there's nothing to reinstate once every lost day has passed" {
+  with_server(() => {
+    museum = on_day_six()
+    museum.cancel(showing_a)
+    move_clock(day * 5)
+    expect_refusal(museum.reinstate(showing_a), "nothing_to_reinstate")
+  })
+}
+
+test "reinstating withdraws just that showing's waiting change, in the registrar's name" {
+  with_server(() => {
+    (museum, rob) = (on_day_six(), hire("rob", :registrar))
+    museum.close(showing_a, 8)
+    change = museum.request_change(showing_a, `{"lux":40}`).int_at("id")
+    other = museum.request_change(showing_b, `{"lux":40}`).int_at("id")
+
+    expect days_of(rob.client.post("/showings/{showing_a}/reinstate", "")) == "1 to 10 at 50"
+    settled = museum.curator.get("/requests/{change}")
+    expect settled.text_at("status") == "withdrawn" and settled.int_at("settled_by") == rob.id
+    expect museum.status_of(other) == "waiting"
+  })
+}
+
+test "a change to a reinstated showing applies to all of its days to come" {
+  with_server(() => {
+    museum = on_day_six()
+    for (id, last_day) in [(showing_a, 8), (showing_b, 25)] {
+      museum.close(id, last_day)
+      expect museum.reinstate(id).status() == 200
+    }
+
+    _ = museum.change(showing_a, `{"lux":40}`)
+    _ = museum.change(showing_b, `{"ends_on":"2027-03-23"}`)
+    expect days_of(museum.curator.get("/showings/{showing_a}")) == "1 to 6 at 50, 7 to 10 at 40"
+    expect days_of(museum.curator.get("/showings/{showing_b}")) == "21 to 23 at 50"
+  })
+}
+
+test "a showing whose days or light have been taken doesn't come back, and nothing changes" {
+  (from, lux, code) = each((10, 1, "clash"), (40, 251, "over_budget"))
+  with_server(() => {
+    museum = on_day_six()
+    museum.close(showing_a, 8)
+    change = museum.request_change(showing_a, `{"lux":40}`).int_at("id")
+    other = museum.book(object, exhibition, Terms { from, to: from, lux })
+    before = museum.curator.get("/objects/{object}/light")
+
+    expect_refusal(museum.reinstate(showing_a), code)
+    expect museum.curator.get("/objects/{object}/light").body == before.body
+    expect museum.status_of(change) == "waiting"
+
+    museum.cancel(other)
+    expect days_of(museum.reinstate(showing_a)) == "1 to 10 at 50"
+  })
+}
+
+test "an object that's over budget doesn't get even today back" {
+  with_server(() => {
+    museum = on_day_six()
+    for id in [showing_a, showing_b] { museum.cancel(id) }
+    expect museum.registrar.patch("/objects/{object}/light", `{"budget_lux_hours":1}`).status()
+      == 200
+    move_clock(day * 4)
+    expect_refusal(museum.reinstate(showing_a), "over_budget")
+    move_clock(day)
+    expect_refusal(museum.reinstate(showing_a), "nothing_to_reinstate")
+  })
+}
+
+test "only a registrar reinstates, and only a showing" {
+  with_server(() => {
+    museum = on_day_six()
+    museum.cancel(showing_b)
+    for client in [museum.curator, museum.add_keeper("sam", [museum.store]).client, admin()] {
+      expect client.post("/showings/{showing_b}/reinstate", "").status() == 403
+    }
+
+    waiting = museum.request(object, exhibition, Terms { from: 40, to: 40 }).int_at("id")
+    change = museum.change(showing_a, `{"lux":40}`)
+    museum.cancel(showing_a)
+    for id in [99, waiting, change] { expect museum.reinstate(id).status() == 404 }
+    expect museum.light(object) == "2400.00 past, 0.00 booked, 7600.00 left"
+  })
+}
+
+// At 11:00 UTC it's already the next day 14 hours ahead, and still the day before 12 hours behind.
+test "lost days come back from the museum's date, in any time zone" {
+  (zone, today) = each(("EAST-14", 7), ("WEST12", 5))
+  with_server_in(zone, () => {
+    museum = open_museum()
+    id = museum.book(museum.add_object("A", 4000), museum.add_exhibition("Silk"), Terms {
+      from: 1,
+      to: 10,
+    })
+
+    museum.close(id, 2)
+    move_clock(day * 5 + 2h)
+    expect days_of(museum.reinstate(id)) == "1 to 2 at 50, {today} to 10 at 50"
+  })
+}
+
+// These are the rows that a cancellation has always left: its request, and no period.
+test "a showing that was cancelled in an older database is reinstated" {
+  inserts: List<Sql> = [
+    "insert into account (name, role) values ('rose', 'registrar'), ('cleo', 'curator')",
+    "insert into location (name) values ('Attic')",
+    "insert into object values (default, 'A', 'Robe', 1, 10000, 0)",
+    "insert into exhibition values (default, 'Silk', 2)",
+    "insert into request values (default, 1, 1, 2, '2027-03-01', '2027-03-10', 50, 8, 'approved', 1)",
+    "insert into request values (default, 1, 1, 2, '2027-03-21', '2027-03-30', 50, 8, 'approved', 1)",
+    "insert into period values (1, 1, '2027-03-01', '2027-03-10', 50, 8)",
+  ]
+  earlier = database.Migrations.steps[..15]
+  test_db.run(main.main, earlier, settings: [admin_setting, "TZ=UTC"], inserts: inserts, () => {
+    museum = open_museum()
+    move_clock(day * 5)
+    expect museum.has_left(6000)
+    expect days_of(museum.reinstate(showing_b)) == "21 to 30 at 50" and museum.has_left(2000)
+    expect_refusal(museum.reinstate(showing_b), "nothing_to_reinstate")
+  })
+}
