@@ -42,6 +42,8 @@ type Action =
   | approve(pick: Offset)
   | drop(pick: Offset, is_declined: Bool)
   | close(pick: Offset, last: Offset?)
+  | reinstate(pick: Offset)
+  | close_and_reinstate(pick: Offset, last: Offset?, days_later: Offset)
   | reassess(object: Id, budget: Budget?, prior: Prior?)
   | overdraw(object: Id, budget: SmallBudget)  // As in an older database, it ignores what's booked.
   | record(NewReading, shorten: Bool, days_later: Offset?)
@@ -66,13 +68,20 @@ data Ask {
 data MeteredDay { day: Int, reading: Int, light: Int }
 
 // One object's row of the calendar. A void reading is rubbed out.
-data Strip { budget: Int, prior: Int, lit: List<LitDay> = [], metered: List<MeteredDay> = [] }
+data Strip {
+  budget: Int,
+  prior: Int,
+  lit: List<LitDay> = [],
+  crossed_out: List<LitDay> = [],  // Each day that a showing has ever lost, as it last had it.
+  metered: List<MeteredDay> = [],
+}
 
 data Wall {
   today: Int = 1,
   strips: List<Strip>,
   waiting: List<Ask> = [],
   showings: List<Ask> = [],
+  approved_until: Map<Int, Int> = Map(),  // The last day of each showing's latest approval.
   readings: List<Int> = [],
 }
 
@@ -91,6 +100,18 @@ fn Strip.counted_on(self, on: Int) -> Int {
 fn Strip.total(self) -> Int {
   days = Set.of(@lit.map(one => one.day) + @metered.map(one => one.day))
   @prior + days.keys().sum(on => @counted_on(on))
+}
+
+fn Strip.cross_out(edit self, lost: LitDay) {
+  @lit.retain(lit => lit != lost)
+  @crossed_out.retain(other => (other.day, other.showing) != (lost.day, lost.showing))
+  @crossed_out.push(lost)
+}
+
+// Why the strip can't be given its latest light, if it can't.
+fn Strip.refusal(self) -> Text? {
+  if @total() > @budget { return "over_budget" }
+  if Set.of(@lit.map(one => one.day)).size < @lit.size { "clash" } else { none }
 }
 
 fn Wall.strip(self, object: Id) -> read Strip { @strips[object - 1] }
@@ -112,7 +133,7 @@ fn Wall.after(self, ask: Ask) -> Strip {
   strip
 }
 
-fn Wall.refusal(self, ask: Ask) -> Str? {
+fn Wall.refusal(self, ask: Ask) -> Text? {
   if ask.id == ask.showing {
     if ask.from < @today { return "day_has_passed" }
   } else {
@@ -120,9 +141,7 @@ fn Wall.refusal(self, ask: Ask) -> Str? {
     if ask.to <= @today { return "day_has_passed" }
   }
 
-  strip = @after(ask)
-  if strip.total() > strip.budget { return "over_budget" }
-  if Set.of(strip.lit.map(one => one.day)).size < strip.lit.size { "clash" } else { none }
+  @after(ask).refusal()
 }
 
 fn Wall.approve(edit self, museum: Museum, ask: Ask) {
@@ -132,6 +151,7 @@ fn Wall.approve(edit self, museum: Museum, ask: Ask) {
 
   @strips[ask.object - 1] = @after(ask)
   @waiting.retain(other => other.id != ask.id)
+  @approved_until[ask.showing] = ask.to
   if ask.id == ask.showing { @showings.push(ask) }
 }
 
@@ -198,7 +218,29 @@ fn Wall.close(edit self, museum: Museum, showing: Ask, last_day: Int?) {
   expect reply.status() == expected
   if expected != 200 { return }
 
-  @strips[showing.object - 1].lit.retain(lit => lit.showing != showing.id or lit.day <= last)
+  for lit in @days_left(showing) {
+    if lit.day > last { @strips[showing.object - 1].cross_out(lit) }
+  }
+
+  @waiting.retain(ask => ask.showing != showing.id)
+}
+
+// The server goes by the approval's terms. This goes by the days that were crossed out.
+fn Wall.reinstate(edit self, museum: Museum, showing: Ask) {
+  reply = museum.registrar.post("/showings/{showing.id}/reinstate", "")
+  until = @approved_until.get(showing.id) else panic("a showing has been approved")
+  kept = @days_left(showing).map(lit => lit.day)
+
+  var strip = copy @strip(showing.object)
+  back = strip.crossed_out.filter(
+    lost => lost.showing == showing.id and @today <= lost.day <= until and not kept.has(lost.day)
+  )
+  if back.is_empty() { return expect_refusal(reply, "nothing_to_reinstate") }
+  strip.lit.append(back)
+  if strip.refusal() is some(code) { return expect_refusal(reply, code) }
+  expect reply.status() == 200
+
+  @strips[showing.object - 1] = strip
   @waiting.retain(ask => ask.showing != showing.id)
 }
 
@@ -234,7 +276,8 @@ fn Wall.record(edit self, museum: Museum, new: NewReading, shorten: Bool) {
   var lost = List<LitDay>()
   strip.lit.sort_by(lit => lit.day)
   while strip.total() > strip.budget and strip.lit.any(lit => lit.day > @today) {
-    lost.insert(0, strip.lit.remove(strip.lit.size - 1))
+    lost.insert(0, strip.lit[strip.lit.size - 1])
+    strip.cross_out(lost[0])
   }
 
   if not lost.is_empty() and not shorten {
@@ -296,6 +339,12 @@ fn Wall.take_step(edit self, museum: Museum, action: Action) {
     }
     :close(pick, last) =>
       @close(museum, pick_from(@showings, pick) else return, last.map(days => @today + days))
+    :reinstate(pick) => @reinstate(museum, pick_from(@showings, pick) else return)
+    :close_and_reinstate(pick, last, days_later) => {
+      @take_step(museum, :close(pick, last))
+      for _ in 0..days_later { @take_step(museum, :next_day) }
+      @take_step(museum, :reinstate(pick))
+    }
     :reassess(object, budget, prior) =>
       @reassess(museum, object, budget.map(n => n * 100), prior.map(n => n * 100))
     :overdraw(object, budget) => {
