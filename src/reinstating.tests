@@ -1,5 +1,6 @@
 import json
 import sql
+import tasks
 import time { Date }
 import server/scenarios { Reply, day, move_clock }
 import server/test_db
@@ -256,5 +257,102 @@ test "a showing that was cancelled in an older database is reinstated" {
     expect museum.has_left(6000)
     expect days_of(museum.reinstate(showing_b)) == "21 to 30 at 50" and museum.has_left(2000)
     expect_refusal(museum.reinstate(showing_b), "nothing_to_reinstate")
+  })
+}
+
+test "when two registrars reinstate a showing at once, it comes back once" {
+  with_server(() => {
+    museum = on_day_six()
+    registrars = [museum.registrar, hire("rob", :registrar).client]
+    museum.cancel(showing_b)
+    replies = simulate(only: [], () => {
+      tasks.map_index(2, i => registrars[i].post("/showings/{showing_b}/reinstate", ""))
+    }).sorted_by(reply => reply.status())
+
+    expect replies[0].status() == 200 and museum.has_left(2000)
+    expect_refusal(replies[1], "nothing_to_reinstate")
+  })
+}
+
+// Each fits alone. The request wants either one of B's days, or some of its light.
+test "a reinstatement and an approval that are made at once don't overlook each other" {
+  (from, lux, code) = each((30, 50, "clash"), (40, 300, "over_budget"))
+  with_server(() => {
+    museum = on_day_six()
+    museum.cancel(showing_b)
+    id = museum.request(object, exhibition, Terms { from, to: from, lux }).int_at("id")
+    (reinstated, approval) = simulate(only: [], () => {
+      tasks.all(() => museum.reinstate(showing_b), () => museum.approve(id))
+    })
+
+    if reinstated.status() == 200 {
+      expect_refusal(approval, code)
+      expect museum.has_left(2000)
+    } else {
+      expect_refusal(reinstated, code)
+      expect approval.status() == 200 and museum.has_left(6000 - lux * 8)
+    }
+  })
+}
+
+test "a reinstatement and a reading that are made at once don't overlook each other" {
+  with_server(() => {
+    museum = on_day_six()
+    museum.cancel(showing_b)
+    (reinstated, reading) = simulate(only: [], () => {
+      tasks.all(
+        () => museum.reinstate(showing_b),
+        () => send_reading(museum.registrar, object, Terms { from: 1, to: 5, lux: 125 }),
+      )
+    })
+
+    if reinstated.status() == 200 {
+      expect_refusal(reading, "light_is_booked")
+      expect museum.has_left(2000)
+    } else {
+      expect_refusal(reinstated, "over_budget")
+      expect reading.status() == 201 and museum.has_left(3000)
+    }
+  })
+}
+
+test "when a showing is reinstated as its change is approved, just one of them happens" {
+  with_server(() => {
+    museum = on_day_six()
+    museum.close(showing_a, 8)
+    change = museum.request_change(showing_a, `{"lux":40}`).int_at("id")
+    (reinstated, approval) = simulate(only: [], () => {
+      tasks.all(() => museum.reinstate(showing_a), () => museum.approve(change))
+    })
+
+    days = days_of(museum.curator.get("/showings/{showing_a}"))
+    if reinstated.status() == 200 {
+      expect_refusal(approval, "already_settled")
+      expect days == "1 to 10 at 50"
+    } else {
+      expect_refusal(reinstated, "nothing_to_reinstate")
+      expect days == "1 to 6 at 50, 7 to 8 at 40"
+    }
+  })
+}
+
+test "whatever fails, a reinstatement is whole or not made, and can be retried" {
+  set_time_limit(5m)
+  with_server(() => {
+    museum = on_day_six()
+    museum.close(showing_a, 8)
+    change = museum.request_change(showing_a, `{"lux":40}`).int_at("id")
+    registrar = museum.registrar.with_header("idempotency-key", "once")
+    path = "/showings/{showing_a}/reinstate"
+
+    reply = simulate(() => registrar.post(path, ""))
+    if museum.has_left(2000) {
+      expect museum.status_of(change) == "withdrawn"
+    } else {
+      expect reply.end is not :status(200)
+      expect museum.has_left(2800) and museum.status_of(change) == "waiting"
+    }
+
+    expect days_of(registrar.post(path, "")) == "1 to 10 at 50" and museum.has_left(2000)
   })
 }

@@ -195,6 +195,23 @@ def race(turn, *calls):
     return at_once(len(calls), post, len(calls))
 
 
+def race_reinstatements(museum):
+    """A cancelled showing comes back once, and not if an approval has just taken its light."""
+    exhibition, (rita, rob, *_) = museum.add_exhibition(), museum.registrars
+    for turn in range(30):
+        object_id = museum.add_object(f"reinstated {turn}", 6000)
+        showing, rival = (museum.request(object_id, exhibition, in_days(n), in_days(n + 9))[1]["id"]
+                          for n in (15, 40))
+        must(rita, "POST", f"/requests/{showing}/approve")
+        reinstate = f"/showings/{showing}/reinstate"
+
+        for other, code in (reinstate, "nothing_to_reinstate"), (f"/requests/{rival}/approve", "over_budget"):
+            must(museum.curator, "POST", f"/showings/{showing}/cancel")
+            outcomes = race(turn, (rita, reinstate), (rob, other))
+            assert outcomes in (["ok", code], [code, "ok"]), outcomes
+            assert must(rita, "GET", f"/objects/{object_id}/light")["remaining_lux_hours"] == 2000
+
+
 def race_signatures(museum):
     """Whichever call wins, the handover and the object's location agree with the replies."""
     gallery = must(museum.registrar, "POST", "/locations", {"name": "Gallery"})["id"]
@@ -364,6 +381,9 @@ def use_an_object_with_many_readings(museum, days_apart):
 
     path = f"/objects/{object_id}"
     timed("POST", f"/requests/{request}/approve")
+    showing = timed("GET", f"/showings/{request}")
+    timed("POST", f"/showings/{request}/close", {"last_day": in_days(9)})
+    assert timed("POST", f"/showings/{request}/reinstate") == showing
     saved = timed("POST", f"{path}/readings", reading(3, 366, 200_000, 24, note="é" * 300))
     assert timed("GET", f"{path}/light")["extra_lux_hours"] == extra + 366 * 24
     timed("POST", f"/readings/{saved['id']}/void", {"reason": "é" * 300})
@@ -382,6 +402,7 @@ try:
     race_for_one_number(museum)
     race_a_reading_and_an_approval(museum)
     race_readings_and_voids(museum)
+    race_reinstatements(museum)
     race_signatures(museum)
     overtake_a_plain_budget_cut(museum)
     revoke_a_busy_token(museum)
