@@ -229,6 +229,37 @@ pub fn Ledger.approve(edit self, proposal: Proposal) {
 // Gives a showing back the days of its latest approval that it has lost, from today on. Their light
 // and their dates were freed, so they face the same check as a new request.
 pub fn Ledger.reinstate(edit self, approval: Proposal) {
+  spec had = old self
+  spec approved = approval.period()
+  claim (fails Refusal.nothing_to_reinstate) == not any day: Date { had.has_lost(approved, day) }
+
+  // Otherwise it's refused exactly when they don't fit the budget, or another showing has one.
+  claim every lost: Period {
+    if had.are_lost_days(lost, approved) {
+      succeeds
+        == (had.lifetime_light() + lost.light() <= @budget.units
+          and every period in had.periods { not period.overlaps(lost) })
+    }
+  }
+
+  // Every lost day comes back on the approved terms, and the other days stay as they were.
+  claim if succeeds {
+    every lit: LitDay {
+      is_back = approved.gives(lit) and had.has_lost(approved, lit.day)
+      gives(@periods, lit) == (is_back or gives(had.periods, lit))
+    }
+  }
+
+  // The object gets no light that wasn't approved or doesn't fit, and its past isn't rewritten.
+  claim @adds_only(approval, had)
+  claim if succeeds { @lifetime_light() <= @budget.units }
+  claim every lit: LitDay {
+    if lit.day < @today { gives(@periods, lit) == gives(had.periods, lit) }
+  }
+
+  claim self == Ledger { ..had, periods: @periods }
+  claim if fails { self == had }
+
   lost = @lost_from(approval.period()) else fail Refusal.nothing_to_reinstate
   @check_may_book(lost)
   @periods = joined(@periods, lost)
@@ -237,6 +268,9 @@ pub fn Ledger.reinstate(edit self, approval: Proposal) {
 // The approved days from today on that come after the showing's last. A showing only ever loses its
 // latest days, so no others can be missing.
 fn Ledger.lost_from(self, approved: Period) -> Period? {
+  claim (result is none) == not any day: Date { @has_lost(approved, day) }
+  claim if result is some(lost) { @are_lost_days(lost, approved) }
+
   left = try approved.since(@today)
   if end_of(@periods, approved.showing_id) is some(last_day) { left.after(last_day) } else { left }
 }
@@ -411,9 +445,26 @@ pub fn Ledger.close(edit self, showing_id: Int, last_day: Date) {
 // Returns the periods with these days added, to the one that they continue if there is one. A
 // change is asked of a showing's last period, so that has to hold all of its days after today.
 fn joined(periods: [Period], more: Period) -> List<Period> {
+  claim all_light(result) == all_light(periods) + more.light()
+  claim every day: Date {
+    light_on(result, day) == light_on(periods, day) + more.light_on(day)
+  }
+
+  claim every day: Date {
+    light_through(result, day) == light_through(periods, day) + more.light_through(day)
+  }
+
+  claim every lit: LitDay {
+    gives(result, lit) == (gives(periods, lit) or more.gives(lit))
+  }
+
+  claim if are_apart(periods) and every period in periods { not period.overlaps(more) } {
+    are_apart(result)
+  }
+
   var all = copy periods
   match periods.find_where(period => more.continues(period)) {
-    some(at) => all[at] = Period { ..more, starts_on: periods[at].starts_on }
+    some(at) => all[at] = periods[at].followed_by(more)
     none => all.push(more)
   }
 
@@ -476,6 +527,16 @@ fn showings_after(periods: [Period], day: Date) -> List<Int> {
 }
 
 fn end_of(periods: [Period], showing_id: Int) -> Date? {
+  claim every period in periods {
+    if period.showing_id == showing_id { result is some(last_day) and period.ends_on <= last_day }
+  }
+
+  claim if result is some(last_day) {
+    any period in periods {
+      period.showing_id == showing_id and period.ends_on == last_day
+    }
+  }
+
   periods
     .filter(period => period.showing_id == showing_id)
     .max_by(period => period.ends_on)?.ends_on
@@ -517,6 +578,20 @@ spec fn Ledger.added_light(self, proposal: Proposal) -> Int {
       - wanted.light_through(@today)
       - light_after(@periods, wanted.showing_id, @today)
   }
+}
+
+// Whether this day was approved, hasn't passed, and is later than all that its showing still has.
+spec fn Ledger.has_lost(self, approved: Period, day: Date) -> Bool {
+  approved.has(day) and day >= @today and every period in @periods {
+    if period.showing_id == approved.showing_id { period.ends_on < day }
+  }
+}
+
+// Whether a period has just those days, on the approved terms.
+spec fn Ledger.are_lost_days(self, lost: Period, approved: Period) -> Bool {
+  (lost.showing_id, lost.lux, lost.hours_per_day)
+      == (approved.showing_id, approved.lux, approved.hours_per_day)
+    and every day: Date { lost.has(day) == @has_lost(approved, day) }
 }
 
 // What every change keeps to, whatever the ledger held before it.

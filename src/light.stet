@@ -68,6 +68,25 @@ pub fn Period.continues(self, earlier: Period) -> Bool {
       == (earlier.showing_id, earlier.lux, earlier.hours_per_day)
 }
 
+// The one period that has the days of both.
+pub fn Period.followed_by(self, more: Period) -> Period {
+  proved require more.continues(self)
+  claim result.light() == @light() + more.light()
+  claim every day: Date { result.has(day) == (@has(day) or more.has(day)) }
+  claim every day: Date { result.light_on(day) == @light_on(day) + more.light_on(day) }
+  claim every day: Date {
+    result.light_through(day) == @light_through(day) + more.light_through(day)
+  }
+
+  claim every lit: LitDay { result.gives(lit) == (@gives(lit) or more.gives(lit)) }
+
+  prove every day: Date { (more.starts_on <= day) == (@ends_on < day) } by {
+    prove (more.starts_on <= day) == (more.starts_on.day_number() <= day.day_number())
+  }
+
+  Period { ..self, ends_on: more.ends_on }
+}
+
 // The part of the period that's on or after `first_day`, if any is.
 pub fn Period.since(self, first_day: Date) -> Period? {
   if @ends_on < first_day { return none }

@@ -47,10 +47,21 @@ claim before Ledger.approve(_, proposal) inside db.change {
   last decisions.settle(_, _, :approved, _) returned request and proposal == request.proposal()
 }
 
-// It goes on the ledger of that request's own object, and no other light is added.
+// Only a registrar reinstates, and by the approval that the same transaction has just found.
+claim before Ledger.reinstate(_, approval) inside db.change {
+  access.account_as(:registrar, _, _) returned _
+    and last requests.latest_approval returned request
+    and approval == request.proposal()
+}
+
+// Either way, light goes on the ledger of that request's own object, and no other is added.
 claim before ledger_store.save(_, object_id, before, after) inside db.change {
   if Ledger.approve called {
     last decisions.settle(_, _, :approved, _) returned request
+      and object_id == request.object_id
+      and after.adds_only(request.proposal(), before)
+  } else if Ledger.reinstate called {
+    last requests.latest_approval returned request
       and object_id == request.object_id
       and after.adds_only(request.proposal(), before)
   } else {
