@@ -80,9 +80,7 @@ pub fn Period.followed_by(self, more: Period) -> Period {
 
   claim every lit: LitDay { result.gives(lit) == (@gives(lit) or more.gives(lit)) }
 
-  prove every day: Date { (more.starts_on <= day) == (@ends_on < day) } by {
-    prove (more.starts_on <= day) == (more.starts_on.day_number() <= day.day_number())
-  }
+  prove every day: Date { (more.starts_on <= day) == (@ends_on < day) }
 
   Period { ..self, ends_on: more.ends_on }
 }
