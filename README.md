@@ -60,6 +60,7 @@ Every route but `GET /healthz` needs `Authorization: Bearer TOKEN`. A field with
 | `POST /showings/:id/changes` | curator | `ends_on?`, `lux?`, `hours_per_day?`. It makes a request, which `amends` the showing once it's approved |
 | `POST /showings/:id/close` | its curator, or a registrar | `last_day` |
 | `POST /showings/:id/cancel` | its curator, or a registrar | |
+| `POST /showings/:id/reinstate` | registrar | Gives the showing back its lost days |
 | `POST /handovers` | registrar, or a custodian at either end | `object_id`, `to_location_id` |
 | `POST /handovers/:id/release`, `/receive` | a custodian at that end | The second signature moves the object |
 | `POST /handovers/:id/cancel` | registrar, or a custodian at either end | |
@@ -76,7 +77,12 @@ A list is `{"items": […], "next": …}`, with up to 100 items. Pass `next` as 
 ### Meter readings
 A reading says how an object was lit on 1 to 366 days before today. Each day counts once, at the greatest of its approved light and its readings that aren't void. What that adds is the object's `extra_lux_hours`, which is part of its past light.
 
-A reading that would leave its object over budget with light booked after today gets 409 `light_is_booked`. With `"shorten": true` it's saved, and the object loses booked days, latest first, until the rest fits or none is left. The reading's `shortened` lists each showing that lost days, with its new `last_day` if it has one. Voiding the reading doesn't restore them.
+A reading that would leave its object over budget with light booked after today gets 409 `light_is_booked`. With `"shorten": true` it's saved, and the object loses booked days, latest first, until the rest fits or none is left. The reading's `shortened` lists each showing that lost days, with its new `last_day` if it has one. Voiding the reading doesn't restore them, but a registrar can then reinstate each showing.
+
+### Reinstating a showing
+This undoes cancellations, early closings and a reading's shortening, with no new request or approval. The showing keeps its id, and runs again to the last day of its latest approval, with the lux and hours that those days had. They come back from today on. Any that have passed stay unlit, so a showing may have a gap. A change that's waiting is withdrawn.
+
+With no day to give back, the reply is 409 `nothing_to_reinstate`. If the days no longer fit the budget, or another showing has taken one, it's 409 `over_budget` or `clash`, and none comes back.
 
 ## What's proved, and what's only tested
 **Proved,** of the code that decides about one object's light (src/ledger.stet, src/meter.stet) and one handover (src/signing.stet):
@@ -84,7 +90,9 @@ A reading that would leave its object over budget with light booked after today 
 - A new showing is approved exactly when it fits the budget, doesn't start in the past, and shares no day with another.
 - A change is approved exactly when its showing isn't over, and it has a day after today, fits the budget, and takes none of those days from another showing.
 - An approved showing has just the days, lux and hours that were asked for, and so does a changed one after today. Every other day stays as it was.
-- No approval, closing, new budget, reading or void puts an object over budget with light still to come. One that's already over is booked no new light. It's never booked twice for one day.
+- Reinstating adds just the days of the approval it's given that haven't passed and come after the showing's last, with that approval's lux and hours. Every other day stays as it was, so none before today changes. That those are the days which the showing lost, on the terms that they had, is only tested.
+- Reinstating succeeds exactly when there's such a day, they all fit the budget, and no other showing has one. It's refused as `nothing_to_reinstate` exactly when there's none. A refusal changes nothing.
+- No approval, closing, reinstatement, new budget, reading or void puts an object over budget with light still to come. One that's already over is booked no new light. It's never booked twice for one day.
 - None of those changes an earlier day's approved light, or takes away or dims what was booked for today.
 - A reading raises extra light, and a void lowers it, by exactly the difference that it makes when each day counts once, at the greatest of its approved light and the readings that were found. Their order doesn't matter. Finding them is only tested.
 - No reading leaves an object over budget with light still to come. One is refused exactly when it would and it may not shorten, and one that may not takes no days. A booked day is kept exactly when it fits the budget along with all the light before it.
@@ -95,9 +103,9 @@ A reading that would leave its object over budget with light booked after today 
 **Proved of every route,** including any that's added later (src/main.stet):
 - What's saved of an object's light is what the same transaction loaded for that object, changed within the rules above on the budget, shared days and the past. The periods to delete, to shorten and to add make exactly that change.
 - A change to an object's light goes by the date that the same transaction found, and no copy serves until the check of its zone has passed. What those find is only tested. The compiler also keeps our code from reading its machine's clock or zone (package.stet).
-- Light is only booked on the terms of a request that the same transaction has approved, and on that request's object.
+- Light is only booked on the terms of a request, and on that request's object. The same transaction has either approved that request, or found it as the latest approval of a showing to reinstate. Finding it is only tested.
 - Extra light only goes up by a reading, and only down in a transaction that has voided one of that object's.
-- Only a caller who's signed in as a registrar approves, declines, changes a budget or a prior exposure, voids a reading, or lets one shorten showings, which the route only does if it's sent `shorten`. Only one who's signed in as a custodian signs, and in their own name. Every route but `GET /healthz` asks for a token.
+- Only a caller who's signed in as a registrar approves, declines, reinstates, changes a budget or a prior exposure, voids a reading, or lets one shorten showings, which the route only does if it's sent `shorten`. Only one who's signed in as a custodian signs, and in their own name. Every route but `GET /healthz` asks for a token.
 - A change to an object's light, a decision, a signature or a handover's cancellation is only saved by a transaction that has checked its caller's token again.
 - An object is only moved by its own stored handover, when that has just got its second signature from a different person, and a handover isn't saved as completed without that move. A stored handover is only changed by a signature, or by being cancelled while it's open.
 
@@ -119,10 +127,10 @@ These proofs stop at the SQL. They know which functions are called and with what
 The server tells the database the museum's date. Another program's write has to be right for every date that it then is somewhere on Earth, which is stricter by up to 26 hours. That goes for a build from before the migration `add_object_date_stamp` too, and any from before `create_museum` still goes by its own `TZ`, so stop older builds before you upgrade. One from before `create_reading` also leaves extra light out of its totals, and gets a 500 where the database counts it. The database doesn't know who is writing, so it doesn't check that a registrar was behind a budget, who may record a reading, or that a decision, a void or a signature is from the person it names. Nor does it check that a showing has no more days than were approved.
 
 **Only tested:**
-- The statements themselves, the date today, what a change leaves out being kept, finding the requests for a forecast, which showings a reading lists as shortened and whose changes it withdraws, and the replies. On generated actions, they're compared with a day-by-day calendar of two objects and two exhibitions, and with a floor plan of their handovers.
+- The statements themselves, the date today, what a change leaves out being kept, finding the requests for a forecast, which showings a reading lists as shortened, which changes a reading or a reinstatement withdraws, and the replies. On generated actions, they're compared with a day-by-day calendar of two objects and two exhibitions, and with a floor plan of their handovers.
 - Which accession numbers are the same, on generated numbers and for every letter that has a case.
 - Which starts and corrections of the zone are refused, and that every running copy has the museum's date, on generated steps.
 - Finding whose a token is, that no route saves anything once it has been revoked, the roles for the other routes, and finding which locations a custodian looks after.
-- Calls made at the same moment, which rest on Postgres's serializable transactions. Approvals, budgets, readings, voids, registrations, signatures, cancellations and revocations are raced in simulation. test/two-copies.py, which needs `psql`, races approvals, readings and voids, a reading against an approval, registrations, signatures and a signature against a cancellation between two copies of the built server.
-- That a crash or a lost connection leaves an approval, a reading, a cancellation or a last signature either whole or not made.
-- That an object with 5,000 overlapping readings has its light read, a reading recorded or voided, and a request approved, each in under a second.
+- Calls made at the same moment, which rest on Postgres's serializable transactions. Approvals, budgets, readings, voids, registrations, signatures, cancellations, reinstatements and revocations are raced in simulation. test/two-copies.py, which needs `psql`, races approvals, readings and voids, a reading against an approval, reinstatements against each other and against an approval, registrations, signatures and a signature against a cancellation between two copies of the built server.
+- That a crash or a lost connection leaves an approval, a reading, a cancellation, a reinstatement or a last signature either whole or not made.
+- That an object with 5,000 overlapping readings has its light read, a reading recorded or voided, a request approved and a showing reinstated, each in under a second.
