@@ -1,98 +1,12 @@
 #!/usr/bin/env python3
-"""Runs two copies of the built server on one database: races between them, and the largest inputs."""
-import datetime
-import json
-import os
+"""Races two copies of the built server on one database."""
 import subprocess
 import threading
-import time
-import urllib.error
-import urllib.request
 from collections import Counter
 from concurrent.futures import ThreadPoolExecutor
-from decimal import Decimal
 
-ADMIN = "a-token-for-the-administrator"
-PORTS = [int(os.environ["PORT"]) + copy for copy in (0, 1)]
-PSQL = ["psql", "--no-psqlrc", "--quiet", "--tuples-only", os.environ["DATABASE_URL"]]
-CLIENT = urllib.request.build_opener(urllib.request.ProxyHandler({}))
-servers = []
-
-
-def call(token, method, path, body=None, copy=0):
-    request = urllib.request.Request(
-        f"http://127.0.0.1:{PORTS[copy % 2]}{path}",
-        data=None if body is None else json.dumps(body).encode(),
-        headers={"Authorization": f"Bearer {token}", "Content-Type": "application/json"},
-        method=method,
-    )
-    try:
-        reply = CLIENT.open(request, timeout=60)
-    except urllib.error.HTTPError as refusal:
-        reply = refusal
-    with reply:
-        return reply.status, json.loads(reply.read() or "null", parse_float=Decimal)
-
-
-def must(*args, **options):
-    status, body = call(*args, **options)
-    assert status < 300, (args[1:], status, body)
-    return body
-
-
-def at_once(count, action, threads):
-    with ThreadPoolExecutor(threads) as pool:
-        return list(pool.map(action, range(count)))
-
-
-def start_copy(port, zone, **options):
-    settings = {**os.environ, "PORT": str(port), "ADMIN_TOKEN": ADMIN, "TZ": zone}
-    servers.append(subprocess.Popen([os.environ["PROGRAM"]], env=settings, **options))
-    return servers[-1]
-
-
-def wait_until_up(port):
-    for _ in range(600):
-        try:
-            return CLIENT.open(f"http://127.0.0.1:{port}/healthz", timeout=5).close()
-        except OSError:
-            time.sleep(0.1)
-    raise SystemExit("the server didn't start")
-
-
-def hire(role):
-    account = must(ADMIN, "POST", "/accounts", {"name": role, "role": role})
-    return must(ADMIN, "POST", f"/accounts/{account['id']}/token")["token"]
-
-
-def in_days(count):
-    return str(datetime.date.today() + datetime.timedelta(days=count))
-
-
-class Museum:
-    def __init__(self):
-        self.curator = hire("curator")
-        self.registrars = [hire("registrar") for _ in range(4)]
-        self.registrar = self.registrars[0]
-        self.store = must(self.registrar, "POST", "/locations", {"name": "Store"})["id"]
-
-    def register(self, number, budget, copy=0):
-        body = {"accession_number": number, "title": "é" * 300, "location_id": self.store,
-                "budget_lux_hours": budget}
-        return call(self.registrars[copy], "POST", "/objects", body, copy)
-
-    def add_object(self, number, budget):
-        status, body = self.register(number, budget)
-        assert status == 201, (number, status, body)
-        return body["id"]
-
-    def add_exhibition(self):
-        return must(self.curator, "POST", "/exhibitions", {"title": "Silk"})["id"]
-
-    def request(self, object_id, exhibition_id, starts_on, ends_on, lux=50, hours=8):
-        body = {"object_id": object_id, "exhibition_id": exhibition_id, "starts_on": starts_on,
-                "ends_on": ends_on, "lux": lux, "hours_per_day": hours}
-        return call(self.curator, "POST", "/requests", body)
+from desk import (ADMIN, PORTS, PSQL, at_once, call, in_days, must, open_museum, reading, run_sql,
+                  start_copy, wait_until_up)
 
 
 def start_a_third_copy():
@@ -134,11 +48,6 @@ def race_for_one_number(museum):
 
         outcomes = Counter((status, body.get("code")) for status, body in at_once(2, register, 2))
         assert outcomes == {(201, None): 1, (409, "number_taken"): 1}, outcomes
-
-
-def reading(days_ago, days, lux, hours=8, **more):
-    return {"starts_on": in_days(1 - days_ago - days), "ends_on": in_days(-days_ago), "lux": lux,
-            "hours_per_day": hours, **more}
 
 
 def race_a_reading_and_an_approval(museum):
@@ -253,10 +162,6 @@ def race_signatures(museum):
             expect(path, "cancelled", releaser, None)
 
 
-def run_sql(statement):
-    return subprocess.check_output([*PSQL, "--command", statement], text=True).strip()
-
-
 def begin_plain_write(statement):
     """Returns a psql that has made this write, and has yet to commit it."""
     pipes = {name: subprocess.PIPE for name in ("stdin", "stdout", "stderr")}
@@ -302,102 +207,8 @@ def revoke_a_busy_token(museum):
     assert [reply.result()[0] for reply in replies] == [200, 204, 401]
 
 
-def ask_the_most_of_one_object(museum):
-    """The longest and brightest request, as many times as may wait, still adds up exactly."""
-    object_id, exhibition = museum.add_object("coveted", 10**12), museum.add_exhibition()
-    start = in_days(5)
-    replies = [museum.request(object_id, exhibition, start, "9999-12-31", 200_000, 24)
-               for _ in range(1001)]
-    assert [status for status, _ in replies] == [201] * 1000 + [409]
-
-    days = (datetime.date.max - datetime.date.fromisoformat(start)).days + 1
-    [item] = must(museum.registrar, "GET", f"/exhibitions/{exhibition}/over-budget")["items"]
-    assert item["excess_lux_hours"] == 1000 * days * 200_000 * 24 - 10**12, item
-    status, body = call(museum.registrar, "POST", f"/requests/{replies[0][1]['id']}/approve")
-    assert (status, body["code"]) == (409, "over_budget"), body
-
-
-def forecast_a_large_exhibition(museum):
-    exhibition = museum.add_exhibition()
-
-    def add(n):
-        object_id = museum.add_object(f"large {n}", 400 - n % 2)
-        return museum.request(object_id, exhibition, in_days(5), in_days(5))[0]
-
-    assert Counter(at_once(2000, add, 4)) == {201: 2000}
-    items = must(museum.registrar, "GET", f"/exhibitions/{exhibition}/over-budget")["items"]
-    assert [item["excess_lux_hours"] for item in items] == [1] * 1000
-
-
-def use_a_crowded_exhibition(museum):
-    """Each of 500 objects has as many requests waiting as it may."""
-    exhibition = museum.add_exhibition()
-
-    # Adding these through the routes, or checking the rules for each, would take too long.
-    run_sql(f"""
-        alter table request disable trigger user;
-        with added as (
-          insert into object (accession_number, title, location_id, budget_lux_hours, prior_lux_hours)
-          select 'crowded ' || n, 'Robe', {museum.store}, 999, 0 from generate_series(1, 500) n
-          returning id)
-        insert into request
-          (object_id, exhibition_id, curator_id, starts_on, ends_on, lux, hours_per_day)
-        select added.id, exhibition.id, curator_id, '{in_days(5)}', '{in_days(5)}', 1, 1
-        from added, exhibition, generate_series(1, 1000) where exhibition.id = {exhibition};
-        alter table request enable trigger user""")
-
-    for path in ("/objects?", "/requests?", "/requests?status=waiting&",
-                 f"/requests?exhibition_id={exhibition}&"):
-        page = must(museum.registrar, "GET", path)
-        assert len(must(museum.registrar, "GET", f"{path}after={page['next']}")["items"]) == 100
-
-    for counts_elsewhere in ("false", "true"):
-        path = f"/exhibitions/{exhibition}/over-budget?count_waiting_elsewhere={counts_elsewhere}"
-        items = must(museum.registrar, "GET", path)["items"]
-        assert [item["excess_lux_hours"] for item in items] == [1] * 500
-
-    crowded = items[0]
-    must(museum.registrar, "POST", f"/requests/{crowded['request_ids'][0]}/approve")
-    light = must(museum.curator, "GET", f"/objects/{crowded['object_id']}/light")
-    assert light["remaining_lux_hours"] == 998, light
-
-
-def use_an_object_with_many_readings(museum, days_apart):
-    """Each call takes under a second, beside 5,000 of the longest and brightest readings."""
-    object_id = museum.add_object(f"{days_apart} days apart", 10**12)
-    request = museum.request(object_id, museum.add_exhibition(), in_days(5), "9999-12-31")[1]["id"]
-    extra = (366 + 4999 * days_apart) * 199_999 * 24
-    run_sql(f"""
-        insert into reading (object_id, starts_on, ends_on, lux, hours_per_day, recorded_by)
-        select {object_id}, day - 365, day, 199999, 24, 2
-        from (select date '{in_days(-3)}' - n * {days_apart} as day from generate_series(0, 4999) n) ends;
-        update object set extra_lux_hours = {extra} where id = {object_id}""")
-
-    def timed(*args):
-        began = time.monotonic()
-        body = must(museum.registrar, *args)
-        assert time.monotonic() - began < 1, args
-        return body
-
-    path = f"/objects/{object_id}"
-    timed("POST", f"/requests/{request}/approve")
-    showing = timed("GET", f"/showings/{request}")
-    timed("POST", f"/showings/{request}/close", {"last_day": in_days(9)})
-    assert timed("POST", f"/showings/{request}/reinstate") == showing
-    saved = timed("POST", f"{path}/readings", reading(3, 366, 200_000, 24, note="é" * 300))
-    assert timed("GET", f"{path}/light")["extra_lux_hours"] == extra + 366 * 24
-    timed("POST", f"/readings/{saved['id']}/void", {"reason": "é" * 300})
-    assert timed("GET", f"{path}/light")["extra_lux_hours"] == extra
-    assert len(timed("GET", f"{path}/readings")["items"]) == 100
-
-
-try:
-    for port in PORTS:
-        start_copy(port, "Europe/London")
-    for port in PORTS:
-        wait_until_up(port)
+with open_museum() as museum:
     start_a_third_copy()
-    museum = Museum()
     race_for_one_budget(museum)
     race_for_one_number(museum)
     race_a_reading_and_an_approval(museum)
@@ -406,13 +217,3 @@ try:
     race_signatures(museum)
     overtake_a_plain_budget_cut(museum)
     revoke_a_busy_token(museum)
-    ask_the_most_of_one_object(museum)
-    forecast_a_large_exhibition(museum)
-    use_a_crowded_exhibition(museum)
-    for days_apart in (0, 1, 30):
-        use_an_object_with_many_readings(museum, days_apart)
-finally:
-    for server in servers:
-        server.terminate()
-    for server in servers:
-        server.wait()
