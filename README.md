@@ -72,7 +72,7 @@ Every route but `GET /healthz` needs `Authorization: Bearer TOKEN`. A field with
 | `GET /objects/:id/light` | anyone | Past, extra, booked and remaining light, and each lit period |
 | `GET /objects/:id/readings` | anyone | In the order recorded, including void ones |
 
-A list is `{"items": […], "next": …}`, with up to 100 items. Pass `next` as `after` for the rest. The over-budget list comes whole. A refusal is `{"error": …}`, with a `field` for a bad input (400) or a `code` for a conflict (409). A write that's repeated with the same `idempotency-key` header gets its first reply.
+A list is `{"items": […], "next": …}`, with up to 100 items. Pass `next` as `after` for the rest. The over-budget list comes whole. A refusal is `{"error": …}`, with a `field` for a bad input (400) or a `code` for a conflict (409). A write that's repeated with the same `idempotency-key` header within a day gets its first reply. One that was refused is tried again, and a repeated request for a token makes a new one.
 
 ### Meter readings
 A reading says how an object was lit on 1 to 366 days before today. Each day counts once, at the greatest of its approved light and its readings that aren't void. What that adds is the object's `extra_lux_hours`, which is part of its past light.
@@ -90,13 +90,13 @@ With no day to give back, the reply is 409 `nothing_to_reinstate`. If the days n
 - A new showing is approved exactly when it fits the budget, doesn't start in the past, and shares no day with another.
 - A change is approved exactly when its showing isn't over, and it has a day after today, fits the budget, and takes none of those days from another showing.
 - An approved showing has just the days, lux and hours that were asked for, and so does a changed one after today. Every other day stays as it was.
-- Reinstating adds just the days of the approval it's given that haven't passed and come after the showing's last, with that approval's lux and hours. Every other day stays as it was, so none before today changes. That those are the days which the showing lost, on the terms that they had, is only tested.
-- Reinstating succeeds exactly when there's such a day, they all fit the budget, and no other showing has one. It's refused as `nothing_to_reinstate` exactly when there's none. A refusal changes nothing.
+- Reinstating gives a showing the rest of an approval's days, from today on, with that approval's lux and hours. The rest means those after the last day that the showing still has. No other day changes, so none before today does. That these are the very days it lost, on the terms that they had, is only tested.
+- Reinstating succeeds exactly when there are days to give back, they all fit the budget, and no other showing has any of them. It's refused as `nothing_to_reinstate` exactly when there are none. A refusal changes nothing.
 - No approval, closing, reinstatement, new budget, reading or void puts an object over budget with light still to come. One that's already over is booked no new light. It's never booked twice for one day.
-- None of those changes an earlier day's approved light, or takes away or dims what was booked for today.
+- None of those actions changes a past day's approved light, or takes away or dims what was booked for today.
 - A reading raises extra light, and a void lowers it, by exactly the difference that it makes when each day counts once, at the greatest of its approved light and the readings that were found. Their order doesn't matter. Finding them is only tested.
-- No reading leaves an object over budget with light still to come. One is refused exactly when it would and it may not shorten, and one that may not takes no days. A booked day is kept exactly when it fits the budget along with all the light before it.
-- A showing can be ended today or on any later day, whatever the budget. That the routes and the database let it be is only tested.
+- No reading leaves an object over budget with light still to come. Without `shorten`, a reading takes no days, and is refused exactly when it would leave the object so. With `shorten`, a day after today is kept exactly when it fits the budget along with all the light before it.
+- A showing can be ended today or on any later day, whatever the budget.
 - The forecast finds an object over budget exactly when its total and what the given requests would add come to more than that, and says by how much. It's never given a request that an approval would refuse as too late.
 - A signature is accepted exactly when the handover is open, that side is unsigned, and the signer looks after that side's location and didn't sign for the other.
 
@@ -109,7 +109,9 @@ With no day to give back, the reply is 409 `nothing_to_reinstate`. If the days n
 - A change to an object's light, a decision, a signature or a handover's cancellation is only saved by a transaction that has checked its caller's token again.
 - An object is only moved by its own stored handover, when that has just got its second signature from a different person, and a handover isn't saved as completed without that move. A stored handover is only changed by a signature, or by being cancelled while it's open.
 
-These proofs stop at the SQL. They know which functions are called and with what, but not which rows a statement reads or writes.
+These proofs leave two gaps:
+- They limit what a route may save, but don't show that it does what was asked. That it acts on the showing that was named, saves the whole of what was decided, takes no other showing's days to come, and isn't refused for some other reason, is only tested.
+- They stop at the SQL. They know which functions are called and with what, but not which rows a statement reads or writes.
 
 **Checked on every call:** a loaded object's periods share no day. After a change to its light, a separate statement reads all of its periods back, and the change is undone unless they're exactly the ones that were decided.
 
@@ -124,7 +126,7 @@ These proofs stop at the SQL. They know which functions are called and with what
 - No object is given an accession number that another has, however it's cased or spaced.
 - The museum's zone can't be deleted. Only `correct-zone` checks a change to it, so don't make one in SQL.
 
-The server tells the database the museum's date. Another program's write has to be right for every date that it then is somewhere on Earth, which is stricter by up to 26 hours. That goes for a build from before the migration `add_object_date_stamp` too, and any from before `create_museum` still goes by its own `TZ`, so stop older builds before you upgrade. One from before `create_reading` also leaves extra light out of its totals, and gets a 500 where the database counts it. The database doesn't know who is writing, so it doesn't check that a registrar was behind a budget, who may record a reading, or that a decision, a void or a signature is from the person it names. Nor does it check that a showing has no more days than were approved.
+The server tells the database the museum's date. Another program's write has to be right for every date that it then is somewhere on Earth, which is stricter by up to 26 hours. That goes for a build from before the migration `add_object_date_stamp` too, and any from before `create_museum` still goes by its own `TZ`, so stop older builds before you upgrade. One from before `create_reading` also leaves extra light out of its totals, and gets a 500 where the database counts it. The database doesn't know who is writing, so it doesn't check that a registrar was behind a budget, who may record a reading, or that a decision, a void or a signature is from the person it names. Nor does it check that a showing has only the days, lux and hours that were approved.
 
 **Only tested:**
 - The statements themselves, the date today, what a change leaves out being kept, finding the requests for a forecast, which showings a reading lists as shortened, which changes a reading or a reinstatement withdraws, and the replies. On generated actions, they're compared with a day-by-day calendar of two objects and two exhibitions, and with a floor plan of their handovers.
