@@ -1,5 +1,34 @@
 # Reviews
 
+## 2027-01-07, at 035e400 (a second look)
+**One small bug,** which needs an unusual `TZ`. Nothing went over budget, and no object moved without two signatures.
+
+### Bug: a zone is accepted in which showings can't be ended for an hour each day
+- **Input:** Start on a new database with `TZ=UTC+13`, as someone in Tonga might. Approve a showing for next month. Between 12:00 and 13:00 UTC, send `POST /showings/:id/cancel` as a registrar.
+- **Right answer:** Either the start is refused, as it is for an unknown zone, or the reply is 200. README.md allows a zone that's a rule, and says that a showing can be ended today or on any later day.
+- **What it did:** It started, and replied 400 `a value is invalid` to a request that has no body. Closing early, a new budget and a reading got the same. At 13:30 all four worked.
+
+### What was tried
+This went where the review below didn't. All of it ran against the built server, with the database's clock moved by hand where the date mattered.
+- Upgrades of databases filled by four older builds (61769e1, 32aa5c5, 0d934ac and 596e51a), with twins, an object over budget, ended showings and a half-signed handover. Two copies started on each at once. Each was then dumped and restored. The replies stayed the same, and reinstating worked.
+- Thirteen values of `TZ`, around midnight and changes of the clocks, and 9,500 cancellations, reinstatements and readings raced across twelve midnights.
+- 2,161 handovers raced on two copies, while custodians came and went and 336 database connections were killed. Every signature that got 200 was kept, and each object was where its handovers said.
+- A collection of 500,000 objects, with 600,000 readings and 300,000 handovers. Each call took under 0.1 s, apart from forecasts: 0.3 s for 10,000 objects and 4 s for 100,000. That last one got 504 until Postgres had analysed the seeded tables. A reading that cancels 5,000 showings took 1.4 s.
+- Three SQL writers at read committed racing an approval, `truncate`, one idempotency key sent to both copies at once or to another route, bodies that stall while their token is revoked, and README.md's example.
+
+### More gaps for the owner to decide
+Each of these was seen, and none is in the list below. The worst come first.
+1. **A custodian's true reading is lost just when it matters.** A budget is 10,000, with 4,000 booked. A custodian's reading of 8,000 gets 409 `light_is_booked`, and only a registrar may `shorten`. Nothing of it is kept for a registrar to see, and another 4,000 was then approved.
+2. **Two readings for parts of one day don't add up.** At 100 lux, 8 hours by day and 4 that evening count as 800, not 1,200. Both get 201. That's rule 10, but a custodian has to know to send the day's total.
+3. **`TZ=UTC+9` means nine hours behind UTC, and nothing warns of it.** That's how such rules are written. For a museum in Tokyo, the date is then a day behind until 18:00. Cancelling at 17:00 on a showing's first day gave back that day's light.
+4. **Budgets and endings have no history.** A registrar set a prior exposure of 9,000 to 0, and a refused request was then approved. No row keeps the old value or who changed it, and the log names neither the object nor the values. Nor does any row say who cancelled, closed or reinstated a showing, or cancelled a handover.
+5. **A cancelled showing is still listed as `approved`, with its first dates.** There's no list of showings, so staff who plan from `GET /requests?status=approved` have to fetch each showing to learn that it's off.
+6. **More input is ignored than gap 3 below says.** `/approve` with `{"lux": 10}` approved the request at its 50 lux. A misspelt query name is ignored too: `count_waiting_elswhere=true` gave an empty forecast, where the right spelling found an object 3,000 over.
+7. **An extension can undo a dimming.** A showing was dimmed from 50 lux to 10, and cancelled that day. A change with only `ends_on` then asked for 50 lux. It still needs an approval.
+8. **Some mistakes can't be put right.** No route corrects an object's number or title. A showing that never took place, and that nobody cancelled in time, keeps its 4,000 lux-hours for good.
+9. **One curator can block changes to another's showing.** While their change waits, the showing's own curator gets 409 `change_waiting` for a dimming, and 403 for withdrawing it. A registrar can decline it.
+10. **The database takes values that the server can't read.** After another program stored a request for 250,000 lux, `GET /requests` and that exhibition's forecast got 500. A budget of `NaN` did the same to `GET /objects`, and to the `PATCH` that would mend it.
+
 ## 2027-01-07, at 9ab138f (after reinstating)
 **No bug found.**
 
