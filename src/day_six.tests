@@ -1,19 +1,26 @@
-// One object with two showings, which the tests of readings and of reinstating start from.
+// One object with a showing that's on and another to come, which many tests start from.
 import server/scenarios { day, move_clock }
 import ./scenes { Museum, Terms, open_museum }
 
-// These are the ids in `on_day_six`.
+// These are the ids in the museums below. B is a request until it's approved.
 pub const object = 1
 pub const exhibition = 1
 pub const showing_a = 1
 pub const showing_b = 2
 
-// Past light is 2,400, booked light is 5,600, and 2,000 remains.
-pub fn on_day_six() -> Museum {
+// Past light is 2,400, booked light is 1,600, and 6,000 remains.
+pub fn while_b_waits() -> Museum {
   museum = open_museum()
   expect museum.add_object("A", 10_000) == object and museum.add_exhibition("Silk") == exhibition
   expect museum.book(object, exhibition, Terms { from: 1, to: 10 }) == showing_a
-  expect museum.book(object, exhibition, Terms { from: 21, to: 30 }) == showing_b
+  expect museum.request(object, exhibition, Terms { from: 21, to: 30 }).int_at("id") == showing_b
   move_clock(day * 5)
+  museum
+}
+
+// Past light is 2,400, booked light is 5,600, and 2,000 remains.
+pub fn on_day_six() -> Museum {
+  museum = while_b_waits()
+  expect museum.approve(showing_b).status() == 200
   museum
 }

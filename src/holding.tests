@@ -1,0 +1,69 @@
+// A custodian's reading that doesn't fit the budget is held, and stops new light until it's voided.
+import json
+import server/scenarios { Reply, TestClient }
+import ./day_six { object, showing_a, showing_b, while_b_waits }
+import ./scenes { Museum, Terms, expect_refusal, send_reading, with_server }
+
+with scenarios
+
+fn Museum.keeper(self) -> TestClient { @add_keeper("sam", [@store]).client }
+
+// At 220 lux this adds 6,800, which is 800 more than remains while B waits.
+fn report(client: TestClient, lux: Int = 220, more: Str = "") -> Reply {
+  send_reading(client, object, Terms { from: 1, to: 5, lux }, more)
+}
+
+fn expect_saved(reply: Reply, held: Bool) {
+  expect reply.status() == 201 and reply.json_at("held") == "{held}"
+}
+
+fn Museum.objects_where(self, query: Str) -> List<Int> {
+  listed = json.parse(@curator.get("/objects?{query}").body)
+  listed.at("items").items().map(item => item.at("id").int())
+}
+
+fn Museum.reinstate_a(self) -> Reply { @registrar.post("/showings/{showing_a}/reinstate", "") }
+
+test "a custodian's reading that doesn't fit is held, until a registrar has dealt with it" {
+  with_server(() => {
+    museum = while_b_waits()
+    other = museum.add_object("B", 10_000)
+    held = report(museum.keeper())
+    expect_saved(held, held: true)
+    expect held.json_at("shortened") == "[]"
+    expect museum.curator.get("/objects/{object}/readings").json_at("items") == "[{held.body}]"
+    expect museum.light(object) == "2400.00 past, 1600.00 booked, 6000.00 left"
+    expect museum.objects_where("held_readings=true") == [object]
+    expect museum.objects_where("held_readings=false") == [other]
+
+    expect_refusal(museum.approve(showing_b), "reading_held")
+    expect museum.status_of(showing_b) == "waiting"
+
+    expect_refusal(report(museum.registrar), "light_is_booked")
+    counted = report(museum.registrar, more: `, "shorten": true`)
+    expect_saved(counted, held: false)
+    expect counted.json_at("shortened") == `[{"showing_id":1,"last_day":"2027-03-08"}]`
+    expect museum.light(object) == "9200.00 past, 800.00 booked, 0.00 left"
+
+    expect museum.void(held.int_at("id")).json_at("held") == "true"
+    expect museum.light(object) == "9200.00 past, 800.00 booked, 0.00 left"
+    expect museum.objects_where("held_readings=true").is_empty()
+    expect_refusal(museum.approve(showing_b), "over_budget")
+  })
+}
+
+test "a reading stays held once it would fit, and stops a reinstatement" {
+  with_server(() => {
+    museum = while_b_waits()
+    sam = museum.keeper()
+    id = report(sam).int_at("id")
+    closed = museum.curator.post("/showings/{showing_a}/close", `{"last_day":"2027-03-08"}`)
+    expect closed.status() == 200
+    expect museum.light(object) == "2400.00 past, 800.00 booked, 6800.00 left"
+
+    expect_refusal(museum.reinstate_a(), "reading_held")
+    expect museum.void(id).status() == 200 and museum.reinstate_a().status() == 200
+    expect_saved(report(sam, 80), held: false)
+    expect museum.light(object) == "3600.00 past, 1600.00 booked, 4800.00 left"
+  })
+}
