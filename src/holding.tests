@@ -1,5 +1,4 @@
 // A custodian's reading that doesn't fit the budget is held, and stops new light until it's voided.
-import json
 import server/scenarios { Reply, TestClient }
 import ./day_six { object, showing_a, showing_b, while_b_waits }
 import ./scenes { Museum, Terms, expect_refusal, send_reading, with_server }
@@ -17,11 +16,6 @@ fn expect_saved(reply: Reply, held: Bool) {
   expect reply.status() == 201 and reply.json_at("held") == "{held}"
 }
 
-fn Museum.objects_where(self, query: Str) -> List<Int> {
-  listed = json.parse(@curator.get("/objects?{query}").body)
-  listed.at("items").items().map(item => item.at("id").int())
-}
-
 fn Museum.reinstate_a(self) -> Reply { @registrar.post("/showings/{showing_a}/reinstate", "") }
 
 test "a custodian's reading that doesn't fit is held, until a registrar has dealt with it" {
@@ -33,8 +27,8 @@ test "a custodian's reading that doesn't fit is held, until a registrar has deal
     expect held.json_at("shortened") == "[]"
     expect museum.curator.get("/objects/{object}/readings").json_at("items") == "[{held.body}]"
     expect museum.light(object) == "2400.00 past, 1600.00 booked, 6000.00 left"
-    expect museum.objects_where("held_readings=true") == [object]
-    expect museum.objects_where("held_readings=false") == [other]
+    expect museum.ids_at("/objects?held_readings=true") == [object]
+    expect museum.ids_at("/objects?held_readings=false") == [other]
 
     expect_refusal(museum.approve(showing_b), "reading_held")
     expect museum.status_of(showing_b) == "waiting"
@@ -47,7 +41,7 @@ test "a custodian's reading that doesn't fit is held, until a registrar has deal
 
     expect museum.void(held.int_at("id")).json_at("held") == "true"
     expect museum.light(object) == "9200.00 past, 800.00 booked, 0.00 left"
-    expect museum.objects_where("held_readings=true").is_empty()
+    expect museum.ids_at("/objects?held_readings=true").is_empty()
     expect_refusal(museum.approve(showing_b), "over_budget")
   })
 }

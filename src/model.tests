@@ -3,7 +3,7 @@
 // hundredths of a lux-hour.
 import json
 import time { Date }
-import server/scenarios { Reply, day, move_clock }
+import server/scenarios { Reply, TestClient, day, move_clock }
 import ./scenes {
   Museum, Terms, expect_refusal, force_budget, march, open_museum, send_reading, with_server,
 }
@@ -34,6 +34,7 @@ data NewAsk {
 }
 
 data NewReading { object: Id, days_back: Offset, extra_days: Offset, lux: Brightness, hours: Hours }
+type Recorder = registrar | registrar_who_shortens | custodian
 
 // A `pick` chooses among the requests, showings or readings that there are. Days count from today.
 type Action =
@@ -46,7 +47,7 @@ type Action =
   | close_and_reinstate(pick: Offset, last: Offset?, days_later: Offset)
   | reassess(object: Id, budget: Budget?, prior: Prior?)
   | overdraw(object: Id, budget: SmallBudget)  // As in an older database, it ignores what's booked.
-  | record(NewReading, shorten: Bool, days_later: Offset?)
+  | record(NewReading, by: Recorder, days_later: Offset?)
   | void(pick: Offset)
   | next_day
 
@@ -74,10 +75,12 @@ data Strip {
   lit: List<LitDay> = [],
   crossed_out: List<LitDay> = [],  // Each day that a showing has ever lost, as it last had it.
   metered: List<MeteredDay> = [],
+  held: List<Int> = [],  // Readings that are pinned beside the row, and not written in.
 }
 
 data Wall {
   today: Int = 1,
+  custodian: TestClient,
   strips: List<Strip>,
   waiting: List<Ask> = [],
   showings: List<Ask> = [],
@@ -111,7 +114,8 @@ fn Strip.cross_out(edit self, lost: LitDay) {
 // Why the strip can't be given its latest light, if it can't.
 fn Strip.refusal(self) -> Text? {
   if @total() > @budget { return "over_budget" }
-  if Set.of(@lit.map(one => one.day)).size < @lit.size { "clash" } else { none }
+  if Set.of(@lit.map(one => one.day)).size < @lit.size { return "clash" }
+  if @held.is_empty() { none } else { "reading_held" }
 }
 
 fn Wall.strip(self, object: Id) -> read Strip { @strips[object - 1] }
@@ -261,11 +265,13 @@ fn Wall.reassess(edit self, museum: Museum, object: Id, budget: Int?, prior: Int
   @strips[object - 1] = strip
 }
 
-fn Wall.record(edit self, museum: Museum, new: NewReading, shorten: Bool) {
+fn Wall.record(edit self, museum: Museum, new: NewReading, by: Recorder) {
   (id, to) = (@readings.size + 1, @today - 1 - new.days_back)
   (from, hours) = (to - new.extra_days, decimal_text(new.hours.hundredths))
   terms = Terms { from, to, lux: new.lux, hours }
-  reply = send_reading(museum.registrar, new.object, terms, ", \"shorten\": {shorten}")
+  shorten = by == :registrar_who_shortens
+  client = if by == :custodian { @custodian } else { museum.registrar }
+  reply = send_reading(client, new.object, terms, ", \"shorten\": {shorten}")
 
   var strip = copy @strip(new.object)
   for on in from..=to {
@@ -278,6 +284,13 @@ fn Wall.record(edit self, museum: Museum, new: NewReading, shorten: Bool) {
   while strip.total() > strip.budget and strip.lit.any(lit => lit.day > @today) {
     lost.insert(0, strip.lit[strip.lit.size - 1])
     strip.cross_out(lost[0])
+  }
+
+  if not lost.is_empty() and by == :custodian {
+    expect reply.int_at("id") == id and reply.json_at("shortened") == "[]"
+    expect reply.json_at("held") == "true"
+    @strips[new.object - 1].held.push(id)
+    return @readings.push(id)
   }
 
   if not lost.is_empty() and not shorten {
@@ -296,6 +309,7 @@ fn Wall.record(edit self, museum: Museum, new: NewReading, shorten: Bool) {
   })
 
   expect reply.int_at("id") == id and reply.json_at("shortened") == "[{shortened.join(",")}]"
+  expect reply.json_at("held") == "false"
 
   @strips[new.object - 1] = strip
   @waiting.retain(ask => not showings.has(ask.showing))
@@ -304,12 +318,15 @@ fn Wall.record(edit self, museum: Museum, new: NewReading, shorten: Bool) {
 
 fn Wall.void(edit self, museum: Museum, id: Int) {
   reply = museum.registrar.post("/readings/{id}/void", `{"reason":"Misread"}`)
-  if not @strips.any(strip => strip.metered.any(one => one.reading == id)) {
+  if not @strips.any(strip => strip.held.has(id) or strip.metered.any(one => one.reading == id)) {
     return expect_refusal(reply, "already_void")
   }
 
   expect reply.status() == 200
-  for edit strip in @strips { strip.metered.retain(one => one.reading != id) }
+  for edit strip in @strips {
+    strip.metered.retain(one => one.reading != id)
+    strip.held.retain(other => other != id)
+  }
 }
 
 fn pick_from(asks: [Ask], pick: Int) -> Ask? {
@@ -351,9 +368,9 @@ fn Wall.take_step(edit self, museum: Museum, action: Action) {
       force_budget(object, budget)
       @strips[object - 1].budget = budget * 100
     }
-    :record(new, shorten, days_later) => {
+    :record(new, by, days_later) => {
       for _ in 0..(days_later else 0) { @take_step(museum, :next_day) }
-      @record(museum, new, shorten)
+      @record(museum, new, by)
     }
     :void(pick) => if not @readings.is_empty() { @void(museum, @readings[pick % @readings.size]) }
     :next_day => {
@@ -417,8 +434,11 @@ fn Wall.compare_forecast(self, museum: Museum, exhibition: Id, counts_elsewhere:
 
 fn Wall.compare(self, museum: Museum) {
   for object in [1, 2] { @compare_light(museum, object) }
-  waiting = json.parse(museum.curator.get("/requests?status=waiting").body)
-  expect waiting.at("items").items().map(item => item.at("id").int()) == @waiting.map(ask => ask.id)
+  expect museum.ids_at("/requests?status=waiting") == @waiting.map(ask => ask.id)
+  for is_blocked in [false, true] {
+    expect museum.ids_at("/objects?held_readings={is_blocked}")
+      == [1, 2].filter(object => @strip(object).held.is_empty() != is_blocked)
+  }
 
   for exhibition in [1, 2] {
     for counts_elsewhere in [false, true] {
@@ -431,7 +451,7 @@ test "the server agrees with a calendar of lit days" (budgets: [Budget; 2], acti
   set_time_limit(5m)
   with_server(() => {
     museum = open_museum()
-    var wall = Wall { strips: [] }
+    var wall = Wall { custodian: museum.add_keeper("sam", [museum.store]).client, strips: [] }
     for id in [1, 2] {
       (budget, prior) = (budgets[id - 1] + 10, 3 - id)
       expect museum.add_object("{id}", budget, prior) == id and museum.add_exhibition("{id}") == id

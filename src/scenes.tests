@@ -145,6 +145,12 @@ pub fn Museum.void(self, id: Int) -> Reply {
   @registrar.post("/readings/{id}/void", `{"reason":"Wrong case"}`)
 }
 
+// The ids on a list's first page.
+pub fn Museum.ids_at(self, path: Str) -> List<Int> {
+  listed = json.parse(@curator.get(path).body)
+  listed.at("items").items().map(item => item.at("id").int())
+}
+
 pub fn Museum.status_of(self, request: Int) -> Text {
   @curator.get("/requests/{request}").text_at("status")
 }
