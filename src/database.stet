@@ -500,5 +500,83 @@ pub Migrations is db.Schema {
             where period.object_id = new.object_id and period.ends_on > new.recorded_on)
         """,
     ),
+
+    db.step(
+      "add_reading_held",
+      """
+        alter table reading add column held boolean not null default false,
+          add constraint held_reading_shortens_nothing check (not held or shortened = '[]');
+        create index held_reading_by_object on reading (object_id, id)
+          where held and voided_by is null
+        """,
+    ),
+    db_rules.on_update("held_is_final", "reading", "new.held = old.held"),
+
+    // These are the two rules on what readings add again, with held ones left out.
+    db_rules.always(
+      "extra_light_is_what_unheld_readings_add",
+      "object",
+      """
+        extra_lux_hours = case
+          when not exists (select 1 from reading where reading.object_id = object.id) then 0
+          else (
+            select coalesce(sum(ranked.daily * (
+              bit_count(coalesce(ranked.days & ~ranked.taken, ranked.days))
+                - case when ranked.is_approved then bit_count(ranked.days) else 0 end)), 0)
+            from (
+              select lit.daily, lit.is_approved, bits.days, bit_or(bits.days) over (
+                partition by blocks.block order by lit.daily desc
+                rows between unbounded preceding and 1 preceding) as taken
+              from (
+                select starts_on - date '0001-01-01' as first_day,
+                  ends_on - date '0001-01-01' as last_day,
+                  lux * hours_per_day as daily, true as is_approved
+                from period where period.object_id = object.id
+                union all
+                select starts_on - date '0001-01-01', ends_on - date '0001-01-01',
+                  lux * hours_per_day, false
+                from reading where reading.object_id = object.id and voided_by is null and not held) lit,
+              lateral (select generate_series(lit.first_day / 512, lit.last_day / 512) as block) blocks,
+              lateral (
+                select (~0::bit(512) >> greatest(lit.first_day - blocks.block * 512, 0))
+                  & (~0::bit(512) << greatest(blocks.block * 512 + 511 - lit.last_day, 0)) as days) bits) ranked)
+          end
+        """,
+    ),
+    db_rules.drop("extra_light_is_what_readings_add"),
+    db_rules.on_insert(
+      "unheld_reading_leaves_room_for_bookings",
+      "reading",
+      """
+        new.held or (select budget_lux_hours - prior_lux_hours - extra_lux_hours
+          from object where object.id = new.object_id)
+          >= (select coalesce(sum(lux * hours_per_day * (ends_on - starts_on + 1)), 0)
+              from period where period.object_id = new.object_id)
+          or not exists (
+            select 1 from period
+            where period.object_id = new.object_id and period.ends_on > new.recorded_on)
+        """,
+    ),
+    db_rules.drop("reading_leaves_room_for_booked_light"),
+
+    // A reinstatement only adds a period, and the approval of an earlier end may add none.
+    db_rules.on_insert(
+      "held_reading_stops_new_light",
+      "period",
+      """
+        not exists (
+          select 1 from reading
+          where reading.object_id = new.object_id and held and voided_by is null)
+        """,
+    ),
+    db_rules.on_update(
+      "held_reading_stops_approvals",
+      "request",
+      """
+        new.status <> 'approved' or not exists (
+          select 1 from reading
+          where reading.object_id = new.object_id and held and voided_by is null)
+        """,
+    ),
   ]
 }

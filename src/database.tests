@@ -467,3 +467,50 @@ test "the database counts extra light against a reading, a new budget and new li
     expect can_record(-1, -1, 200, extra: 1600)
   })
 }
+
+// Adds a held reading of the first object, at 200 lux for one hour.
+fn can_hold(extra: Int = 0, shortened: Str = "[]") -> Bool {
+  is_accepted("""
+    with counted as (update object set extra_lux_hours = {extra} where id = 1 returning id)
+    insert into reading
+      (object_id, starts_on, ends_on, lux, hours_per_day, recorded_by, held, shortened)
+    select id, '2027-02-01', '2027-02-01', 200, 1, 1, true, {shortened}::text::jsonb from counted
+    """)
+}
+
+test "the database takes a held reading whatever the budget, and never counts it" {
+  with_server(() => {
+    museum = open_museum()
+    (object, exhibition) = (museum.add_object("A", 9000), museum.add_exhibition("Silk"))
+    _ = museum.book(object, exhibition, Terms { from: 2, to: 2 })
+    expect not can_hold(extra: 200) and not can_hold(shortened: `[{"showing_id":1}]`)
+    force_budget(object, 1)
+    expect can_hold()
+
+    expect not is_accepted("update reading set held = false")
+    expect not is_accepted(
+      "update reading set held = false, voided_by = 1, voided_at = now(), reason = 'Misread'"
+    )
+    expect not can_void(200, extra: -200) and can_void(200, extra: 0)
+  })
+}
+
+test "the database refuses an object's new light and approvals until its held reading is void" {
+  with_server(() => {
+    museum = open_museum()
+    (object, other) = (museum.add_object("A", 9000), museum.add_object("B", 9000))
+    exhibition = museum.add_exhibition("Silk")
+    showing = museum.book(object, exhibition, Terms { from: 2, to: 4 })
+    earlier_end = museum.request_change(showing, `{"ends_on":"2027-03-03"}`).int_at("id")
+    expect can_hold() and is_accepted("update period set ends_on = '2027-03-03'")
+    expect can_book(other, museum.book(other, exhibition, Terms { from: 2, to: 4 }))
+
+    for is_void in [false, true] {
+      if is_void { expect can_void(200, extra: 0) }
+      expect can_book(object, showing) == is_void
+      expect is_void == is_accepted(
+        "update request set status = 'approved', settled_by = 1 where id = {earlier_end}"
+      )
+    }
+  })
+}
