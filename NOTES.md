@@ -13,11 +13,12 @@
 7. No object is registered under a number that another already has, however it's cased or spaced.
 8. Every running copy agrees on the museum's date, so a day that has been lit is never given back.
 9. Being over budget never stops a showing from being cancelled or closed early. Such an object still gets no new light, whoever writes to the database.
-10. A past day counts exactly once, at the greatest of its approved light and its readings that aren't void, in whatever order they came.
-11. No reading leaves an object over budget with light still to come, and no approval overlooks a reading, even at the same moment.
+10. A past day counts exactly once, at the greatest of its approved light and its readings that are neither held nor void, in whatever order they came.
+11. No reading that counts leaves an object over budget with light still to come, and no approval overlooks a reading, even at the same moment.
 12. A reading takes days from showings only when a registrar asks, and only as many as it must.
 13. A reading is never deleted, and never changes except by being voided once.
 14. Reinstating gives a showing only days, lux and hours that were approved for it, and changes no day before today.
+15. No light is approved or reinstated for an object while it has a held reading that isn't void, even at the same moment.
 
 ## Other rules
 - A showing's light is lux × hours a day × days, counting both its first day and its last. It's counted as approved, whether or not the object was handed over.
@@ -35,7 +36,9 @@
 - A reading covers 1 to 366 days, all before today, on show or not. What readings add is on top of prior exposure, and a showing's own `lux_hours` stays what was approved.
 - Shortening drops whole booked days, latest first, across all of an object's showings, until the rest fits or none is left after today. It never skips a dim late day to drop a bright earlier one. A refusal names the earliest booked day that would go.
 - A showing that loses days to a reading has its waiting change withdrawn, in that registrar's name. Voiding the reading restores neither.
-- A reading that adds nothing is judged like any other, so it's refused without `shorten` if its object is already over budget with light booked.
+- A reading that adds nothing is judged like any other, so without `shorten` it's refused, or held if it's a custodian's, when its object is already over budget with light booked.
+- A held reading stops the approval of any change, even one that dims or ends earlier. Cancelling and closing still work. Any other refusal comes first, and of several held readings the earliest is named.
+- A held reading keeps `"held": true` once it's void. The forecast leaves it out, as every total does.
 - A reading can be voided even if its object stays over budget.
 - Accession numbers are the same if they differ only in letter case or in white space, anywhere in them. The `accession_number` filter compares them so too, and a number is shown as it was typed.
 - Case pairs one letter with one letter, by Unicode's default rules, so `ß` and `SS` differ, as do Turkish `ı` and `I`. So do numbers that only look alike, such as `Ä` and `A` with a combining accent, or one with a zero-width space.

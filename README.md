@@ -65,19 +65,21 @@ Every route but `GET /healthz` needs `Authorization: Bearer TOKEN`. A field with
 | `POST /handovers/:id/release`, `/receive` | a custodian at that end | The second signature moves the object |
 | `POST /handovers/:id/cancel` | registrar, or a custodian at either end | |
 | `GET /accounts`, `/locations`, `/exhibitions` | anyone | |
-| `GET /objects` | anyone | `location_id?`, `accession_number?` |
+| `GET /objects` | anyone | `location_id?`, `accession_number?`, `held_readings?` |
 | `GET /requests` | anyone | `object_id?`, `exhibition_id?`, `status?` |
 | `GET /handovers` | anyone | `object_id?`, `status?` |
 | `GET /objects/:id`, `/exhibitions/:id`, `/requests/:id`, `/showings/:id`, `/handovers/:id` | anyone | |
 | `GET /objects/:id/light` | anyone | Past, extra, booked and remaining light, and each lit period |
-| `GET /objects/:id/readings` | anyone | In the order recorded, including void ones |
+| `GET /objects/:id/readings` | anyone | In the order recorded, including held and void ones |
 
 A list is `{"items": […], "next": …}`, with up to 100 items. Pass `next` as `after` for the rest. The over-budget list comes whole. A refusal is `{"error": …}`, with a `field` for a bad input (400) or a `code` for a conflict (409). A write that's repeated with the same `idempotency-key` header within a day gets its first reply. One that was refused is tried again, and a repeated request for a token makes a new one.
 
 ### Meter readings
-A reading says how an object was lit on 1 to 366 days before today. Each day counts once, at the greatest of its approved light and its readings that aren't void. What that adds is the object's `extra_lux_hours`, which is part of its past light.
+A reading says how an object was lit on 1 to 366 days before today. Each day counts once, at the greatest of its approved light and its readings that are neither held nor void. What that adds is the object's `extra_lux_hours`, which is part of its past light.
 
-A reading that would leave its object over budget with light booked after today gets 409 `light_is_booked`. With `"shorten": true` it's saved, and the object loses booked days, latest first, until the rest fits or none is left. The reading's `shortened` lists each showing that lost days, with its new `last_day` if it has one. Voiding the reading doesn't restore them, but a registrar can then reinstate each showing.
+A registrar's reading that would leave its object over budget with light booked after today gets 409 `light_is_booked`. With `"shorten": true` it's saved, and the object loses booked days, latest first, until the rest fits or none is left. The reading's `shortened` lists each showing that lost days, with its new `last_day` if it has one. Voiding the reading doesn't restore them, but a registrar can then reinstate each showing.
+
+A custodian's reading that would do that is saved with `"held": true`. It's listed, but never counts or shortens anything, even once it would fit. Until it's voided, an approval or a reinstatement for its object that would have succeeded gets 409 `reading_held`, which names it. To count that light, a registrar records it again, and then voids the held one. `GET /objects?held_readings=true` lists the objects that are blocked in this way, and `false` lists the rest.
 
 ### Reinstating a showing
 This undoes cancellations, early closings and a reading's shortening, with no new request or approval. The showing keeps its id, and runs again to the last day of its latest approval, with the lux and hours that those days had. They come back from today on. Any that have passed stay unlit, so a showing may have a gap. A change that's waiting is withdrawn.

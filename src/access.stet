@@ -156,7 +156,11 @@ pub fn CuratorOrRegistrar.check_may_end(self, requested_by: Int) {
 }
 
 // Someone who may open or cancel a handover, or record a reading.
-pub check CustodianOrRegistrar { pub readonly id: Int, is_registrar: Bool, location_ids: List<Int> }
+pub check CustodianOrRegistrar {
+  pub readonly id: Int,
+  pub readonly is_registrar: Bool,
+  location_ids: List<Int>,
+}
 
 pub CustodianOrRegistrar is verbs.Caller<Identity> {
   checks = ["custodian or registrar"]
@@ -308,6 +312,9 @@ pub Readings is row_ids.Table {
 }
 
 pub fn readings() -> sql.Rows<Readings> { Readings.rows().read_only() }
+
+// Those that stop their objects from getting new light.
+pub fn held_readings() -> sql.Rows<Readings> { readings().where("held and voided_by is null") }
 
 // package.stet lets only readings.stet call this.
 pub fn readings_to_save() -> sql.Writable<Readings, sql.Everyone> { Readings.rows() }

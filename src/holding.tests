@@ -1,7 +1,7 @@
 // A custodian's reading that doesn't fit the budget is held, and stops new light until it's voided.
 import server/scenarios { Reply, TestClient }
-import ./day_six { object, showing_a, showing_b, while_b_waits }
-import ./scenes { Museum, Terms, expect_refusal, send_reading, with_server }
+import ./day_six { exhibition, object, showing_a, showing_b, while_b_waits }
+import ./scenes { Museum, Terms, expect_refusal, force_budget, send_reading, with_server }
 
 with scenarios
 
@@ -59,5 +59,62 @@ test "a reading stays held once it would fit, and stops a reinstatement" {
     expect museum.void(id).status() == 200 and museum.reinstate_a().status() == 200
     expect_saved(report(sam, 80), held: false)
     expect museum.light(object) == "3600.00 past, 1600.00 booked, 4800.00 left"
+  })
+}
+
+test "a held reading stops only what would have succeeded, until the last one is voided" {
+  with_server(() => {
+    museum = while_b_waits()
+    sam = museum.keeper()
+    expect_saved(report(sam, 80), held: false)
+    held = [report(sam), report(sam, 300)].map(reply => reply.int_at("id"))
+
+    expect_refusal(museum.reinstate_a(), "nothing_to_reinstate")
+    for (from, to, code) in [(10, 11, "clash"), (40, 60, "over_budget")] {
+      id = museum.request(object, exhibition, Terms { from, to }).int_at("id")
+      expect_refusal(museum.approve(id), code)
+      expect museum.registrar.post("/requests/{id}/decline", "").status() == 200
+    }
+
+    _ = museum.book(museum.add_object("B", 400), exhibition, Terms { from: 7, to: 7 })
+    expect_saved(report(sam, 90), held: false)
+    raised = museum.registrar.patch("/objects/{object}/light", `{"budget_lux_hours":90000}`)
+    expect raised.json_at("extra_lux_hours") == "1600.00"
+
+    dimming = museum.request_change(showing_a, `{"lux":10}`).int_at("id")
+    for id in held {
+      refused = museum.approve(dimming)
+      expect_refusal(refused, "reading_held")
+      expect refused.text_at("error").starts_with("reading {id} ")
+      expect museum.void(id).status() == 200
+    }
+
+    expect museum.approve(dimming).status() == 200
+    expect museum.light(object) == "4000.00 past, 320.00 booked, 85680.00 left"
+  })
+}
+
+test "a custodian's reading is held only while light is booked, even if it adds nothing" {
+  with_server(() => {
+    museum = while_b_waits()
+    sam = museum.keeper()
+    force_budget(object, 3999)
+    expect_saved(report(sam, 1), held: true)
+
+    expect museum.curator.post("/showings/{showing_a}/cancel", "").status() == 200
+    expect_saved(report(sam), held: false)
+    expect museum.light(object) == "9200.00 past, 0.00 booked, -5201.00 left"
+  })
+}
+
+test "the filter on held readings takes true or false, along with the others" {
+  with_server(() => {
+    museum = while_b_waits()
+    expect_saved(report(museum.keeper()), held: true)
+    expect museum.ids_at("/objects?held_readings=true&accession_number=a") == [object]
+    expect museum.ids_at("/objects?held_readings=true&location_id=9").is_empty()
+    for value in ["", "=", "=maybe"] {
+      expect museum.curator.get("/objects?held_readings{value}").text_at("field") == "held_readings"
+    }
   })
 }

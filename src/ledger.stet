@@ -8,6 +8,7 @@ import ./meter { Exposure }
 pub type Refusal =
   | over_budget(excess: LuxHours)
   | clash(showing_id: Int)
+  | reading_held(reading_id: Int)
   | day_has_passed
   | showing_is_over
   | nothing_to_reinstate
@@ -33,6 +34,8 @@ pub type Ledger {
   pub readonly extra: LuxHours,  // What readings add to the light that was approved.
   pub readonly periods: List<Period>,
   pub readonly today: Date,
+  // One that isn't void. It counts for nothing, but stops new light.
+  pub readonly held_reading: Int?,
 }
   // No two showings have the object on one day.
   claim are_apart(@periods)
@@ -49,6 +52,7 @@ pub fn Ledger.of(
   extra: LuxHours,
   take periods: List<Period>,
   today: Date,
+  held_reading: Int?,
 ) -> Ledger? {
   claim (result is not none) == are_in_order(old periods)
   claim if result is some(ledger) {
@@ -60,7 +64,7 @@ pub fn Ledger.of(
     if at > 0 and period.starts_on <= periods[at - 1].ends_on { return none }
   }
 
-  Ledger { budget, prior, extra, periods, today }
+  Ledger { budget, prior, extra, periods, today, held_reading }
 }
 
 // What its showings have given the object, up to the end of today.
@@ -414,6 +418,8 @@ fn Ledger.check_may_book(self, wanted: Period) {
   if @periods.first_where(period => period.overlaps(wanted)) is some(other) {
     fail Refusal.clash(other.showing_id)
   }
+
+  if @held_reading is some(id) { fail Refusal.reading_held(id) }
 }
 
 // Ends a showing on `last_day`, which frees the light of the days after it. If the showing would

@@ -7,7 +7,7 @@ fn lit(showing_id: Int, from: Int, to: Int, lux: Lux = 50, hours: DailyHours = 8
 }
 
 fn ledger_of(budget: Amount, prior: Amount, take periods: List<Period>, today: Date) -> Ledger {
-  Ledger.of(budget, prior, 0, periods, today) else panic("those periods are in order")
+  Ledger.of(budget, prior, 0, periods, today, none) else panic("those periods are in order")
 }
 
 test "both the first day and the last are lit, and part of an hour counts exactly" {
@@ -86,9 +86,9 @@ test "a showing can be changed until the end of its last day, but not into anoth
 }
 
 test "a ledger isn't made from periods that share a day, or are out of order" {
-  expect Ledger.of(9000, 0, 0, [lit(1, 1, 4), lit(2, 4, 6)], march(1)) is none
-  expect Ledger.of(9000, 0, 0, [lit(1, 5, 6), lit(2, 1, 4)], march(1)) is none
-  expect Ledger.of(9000, 0, 0, [lit(1, 1, 4), lit(2, 5, 6)], march(1)) is not none
+  expect Ledger.of(9000, 0, 0, [lit(1, 1, 4), lit(2, 4, 6)], march(1), none) is none
+  expect Ledger.of(9000, 0, 0, [lit(1, 5, 6), lit(2, 1, 4)], march(1), none) is none
+  expect Ledger.of(9000, 0, 0, [lit(1, 1, 4), lit(2, 5, 6)], march(1), none) is not none
 }
 
 test "a ledger that's already over budget takes no more light, but its showings can be ended" {

@@ -13,6 +13,7 @@ data Allowance is Row {
   budget_lux_hours: Amount,
   prior_lux_hours: Amount,
   extra_lux_hours: LuxHours,
+  held_reading: Int?,
 }
 
 data StoredPeriod is Row { object_id: Int, period: Period }
@@ -26,8 +27,10 @@ pub fn load(edit tx: Tx, object_id: Int) -> Ledger {
 // Returns the ledgers of those objects that exist, by their ids.
 pub fn load_all(edit tx: Tx, object_ids: [Int], today: Date) -> Map<Int, Ledger> {
   allowances = tx.all<Allowance>("""
-    select id, budget_lux_hours, prior_lux_hours, extra_lux_hours from {access.objects()}
-    where id = any({object_ids})
+    select id, budget_lux_hours, prior_lux_hours, extra_lux_hours,
+      (select min(reading.id) from {access.held_readings()} where reading.object_id = object.id)
+        as held_reading
+    from {access.objects()} where id = any({object_ids})
     """)
   stored = tx.all<StoredPeriod>("""
     select * from {access.periods()} where object_id = any({object_ids}) order by starts_on
@@ -38,6 +41,7 @@ pub fn load_all(edit tx: Tx, object_ids: [Int], today: Date) -> Map<Int, Ledger>
     periods = stored.get(object.id)?.map(row => row.period) else []
     ledger = Ledger.of(
       object.budget_lux_hours, object.prior_lux_hours, object.extra_lux_hours, periods, today,
+      object.held_reading,
     ) else panic("the database lets no two of an object's periods share a day")
     (object.id, ledger)
   })
@@ -159,6 +163,10 @@ pub fn explain(refusal: Refusal) -> error.Error {
       error.conflict("the object would be {excess} lux-hours over its budget", code: "over_budget")
     :clash(showing_id) =>
       error.conflict("showing {showing_id} has the object on some of those days", code: "clash")
+    :reading_held(reading_id) => error.conflict(
+      "reading {reading_id} of the object is held, so first void it, and record it again if it's true",
+      code: "reading_held",
+    )
     :light_is_booked(excess) => error.conflict(
       "the object would be {excess} lux-hours over its budget, so first end its showings",
       code: "light_is_booked",

@@ -38,7 +38,7 @@ claim before ledger_store.save(_, object_id, before, after) inside db.change {
 }
 
 // A ledger's today is the museum's date, as the same transaction found it.
-claim before Ledger.of(_, _, _, _, today) inside db.change, db.snapshot {
+claim before Ledger.of(_, _, _, _, today, _) inside db.change, db.snapshot {
   last calendar.today returned date and date == today
 }
 
@@ -147,7 +147,7 @@ claim never uses access.objects_to_save except [ledger_store.save, handovers.mov
 claim never uses access.objects_to_add except [objects.add_object]
 claim never uses access.requests_to_settle except [decisions.settle]
 claim never uses access.requests_of except [requests.add]
-claim never uses access.readings_to_save except [readings.record, readings.mark_void]
+claim never uses access.readings_to_save except [readings.add, readings.mark_void]
 claim never uses access.handovers_to_save except [handovers.open_handover, handovers.save]
 
 fn add_routes(edit router: http.Router<Identity>) {

@@ -28,11 +28,31 @@ data Object is Json, Row {
 
 data Filter is http.Query { location_id: Int? = none, accession_number: Text? = none }
 
-fn list_objects(_: SignedIn<Identity>, filter: Filter, paging: Paging) -> Page<Object> {
+// An empty value is refused, since a bare `?held_readings` would otherwise list every object.
+data HeldFilter { held_readings: Bool? = none }
+HeldFilter is http.Query { null_is_none = false }
+
+fn list_objects(
+  _: SignedIn<Identity>,
+  filter: Filter,
+  held: HeldFilter,
+  paging: Paging,
+) -> Page<Object> {
   var rows = access.objects()
   if filter.location_id is some(id) { rows = rows.where("location_id = {id}") }
   if filter.accession_number is some(number) {
     rows = rows.where("accession_key(accession_number) = accession_key({number})")
+  }
+
+  if held.held_readings is some(is_blocked) {
+    readings = access.held_readings()
+    rows = rows.where(
+      if is_blocked {
+        "exists (select 1 from {readings} where reading.object_id = object.id)"
+      } else {
+        "not exists (select 1 from {readings} where reading.object_id = object.id)"
+      }
+    )
   }
 
   db.page<Object>(rows, "id", paging.page())

@@ -34,6 +34,7 @@ data Reading is Json, Row {
   note: Text?,
   recorded_by: Int,
   recorded_at: Moment,
+  held: Bool,  // It didn't fit the budget, and is never counted.
   shortened: json.AsText<List<Cut>>,
   voided_by: Int?,
   voided_at: Moment?,
@@ -70,8 +71,12 @@ fn NewReading.exposure(self, today: Date) -> Exposure {
 }
 
 fn record(caller: CustodianOrRegistrar, edit tx: Tx, id: Int, new: NewReading) -> Created<Reading> {
-  // A reading is never saved without being counted, and shortens nothing unless it asks to.
-  claim if succeeds { Ledger.record returned _ and ledger_store.save returned _ }
+  // A reading is either counted or held, and shortens nothing unless it asks to.
+  claim if succeeds { add returned _ and ledger_store.save returned _ }
+  claim before add(held: held) {
+    if held { Ledger.record failed and not caller.is_registrar } else { Ledger.record returned _ }
+  }
+
   claim before Ledger.record(_, _, _, may_shorten) { may_shorten == new.shorten }
 
   location_id =
@@ -81,22 +86,40 @@ fn record(caller: CustodianOrRegistrar, edit tx: Tx, id: Int, new: NewReading) -
   exposure = new.exposure(today)
 
   others = overlapping(edit tx, id, exposure)
-  var cuts = List<Cut>()
+  var cuts = List<Cut>(), held = false
   ledger_store.update(edit tx, id, ledger => {
-    cuts = ledger.record(exposure, others, new.shorten)
+    // A custodian can't make room for it, and it mustn't be lost.
+    cuts = ledger.record(exposure, others, new.shorten) catch refusal {
+      if caller.is_registrar { fail refusal }
+      held = true
+      []
+    }
   })
 
   for cut in cuts {
     decisions.withdraw_change(edit tx, cut.showing_id, caller.id)
   }
 
-  Created(row.required(tx.execute_one<Reading>("""
+  Created(add(edit tx, id, new, held, cuts, caller.id, today))
+}
+
+fn add(
+  edit tx: Tx,
+  object_id: Int,
+  new: NewReading,
+  held: Bool,
+  cuts: List<Cut>,
+  by: Int,
+  today: Date,
+) -> Reading {
+  row.required(tx.execute_one<Reading>("""
     insert into {access.readings_to_save()}
-      (object_id, starts_on, ends_on, lux, hours_per_day, note, shortened, recorded_by, recorded_on)
-    values ({id}, {exposure.starts_on}, {exposure.ends_on}, {exposure.lux},
-      {exposure.hours_per_day}, {new.note}, {json.AsText(cuts)}, {caller.id}, {today})
+      (object_id, starts_on, ends_on, lux, hours_per_day, note, held, shortened, recorded_by,
+        recorded_on)
+    values ({object_id}, {new.starts_on}, {new.ends_on}, {new.lux}, {new.hours_per_day},
+      {new.note}, {held}, {json.AsText(cuts)}, {by}, {today})
     returning *
-    """)))
+    """))
 }
 
 data Voiding is Json { reason: Name }
@@ -111,6 +134,8 @@ fn void(
   // The library's own refusal of an empty body names no field.
   if body.read().bytes.is_empty() { fail fields.invalid("reason", "is needed") }
   reading = mark_void(edit tx, id, registrar.id, voiding.read().reason)
+  if reading.held { return reading }
+
   exposure = reading.exposure.value
   others = overlapping(edit tx, reading.object_id, exposure)
   ledger_store.update(edit tx, reading.object_id, ledger => ledger.void(exposure, others))
@@ -130,11 +155,11 @@ fn mark_void(edit tx: Tx, id: Int, by: Int, reason: Name) -> Reading {
     """))
 }
 
-// The object's readings that share a day with this one, and aren't void.
+// The object's readings that share a day with this one, and are neither held nor void.
 fn overlapping(edit tx: Tx, object_id: Int, exposure: Exposure) -> List<Exposure> {
   tx.all<Exposure>("""
     select starts_on, ends_on, lux, hours_per_day from {access.readings()}
-    where object_id = {object_id} and voided_by is null
+    where object_id = {object_id} and not held and voided_by is null
       and starts_on <= {exposure.ends_on} and {exposure.starts_on} <= ends_on
     """)
 }

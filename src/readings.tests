@@ -93,7 +93,7 @@ test "an object's readings are listed as they were recorded, a page at a time" {
       == """
         \{"id":1,"object_id":1,"starts_on":"2027-03-01","ends_on":"2027-03-05","lux":80,
         "hours_per_day":8.00,"note":"Case 4","recorded_by":1,
-        "recorded_at":{first.json_at("recorded_at")},"shortened":[]}
+        "recorded_at":{first.json_at("recorded_at")},"held":false,"shortened":[]}
         """.replace("\n", "")
     expect first.text_at("recorded_at").starts_with("2027-03-06T09:")
 
