@@ -135,6 +135,6 @@ The server tells the database the museum's date. Another program's write has to 
 - Which accession numbers are the same, on generated numbers and for every letter that has a case.
 - Which starts and corrections of the zone are refused, and that every running copy has the museum's date, on generated steps.
 - Finding whose a token is, that no route saves anything once it has been revoked, the roles for the other routes, and finding which locations a custodian looks after.
-- Calls made at the same moment, which rest on Postgres's serializable transactions. Approvals, budgets, readings, voids, registrations, signatures, cancellations, reinstatements and revocations are raced in simulation. test/two-copies.py, which needs `psql`, races approvals, readings and voids, a reading against an approval, reinstatements against each other and against an approval, registrations, signatures and a signature against a cancellation between two copies of the built server.
+- Calls made at the same moment, which rest on Postgres's serializable transactions. Approvals, budgets, readings, voids, registrations, signatures, cancellations, reinstatements and revocations are raced in simulation. test/two-copies.py, which needs `psql`, races approvals, readings and voids, a counted or a held reading against an approval, reinstatements against each other and against an approval, registrations, signatures and a signature against a cancellation between two copies of the built server.
 - That a crash or a lost connection leaves an approval, a reading, a cancellation, a reinstatement or a last signature either whole or not made.
 - That an object with 5,000 overlapping readings has its light read, a reading recorded or voided, a request approved and a showing reinstated, each in under a second.

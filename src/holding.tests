@@ -1,4 +1,5 @@
 // A custodian's reading that doesn't fit the budget is held, and stops new light until it's voided.
+import tasks
 import server/scenarios { Reply, TestClient }
 import ./day_six { exhibition, object, showing_a, showing_b, while_b_waits }
 import ./scenes { Museum, Terms, expect_refusal, force_budget, send_reading, with_server }
@@ -116,5 +117,51 @@ test "the filter on held readings takes true or false, along with the others" {
     for value in ["", "=", "=maybe"] {
       expect museum.curator.get("/objects?held_readings{value}").text_at("field") == "held_readings"
     }
+  })
+}
+
+// Every run tries another order of the two transactions.
+test "a reading that's held as new light is asked for either follows that, or stops it" {
+  is_approval = each(true, false)
+  with_server(() => {
+    museum = while_b_waits()
+    sam = museum.keeper()
+    if not is_approval {
+      expect museum.approve(showing_b).status() == 200
+      expect museum.curator.post("/showings/{showing_b}/cancel", "").status() == 200
+    }
+
+    path = if is_approval {
+      "/requests/{showing_b}/approve"
+    } else {
+      "/showings/{showing_b}/reinstate"
+    }
+
+    ((reading, light_when_held), reply) = simulate(only: [], () => {
+      tasks.all(() => (report(sam), museum.light(object)), () => museum.registrar.post(path, ""))
+    })
+
+    expect_saved(reading, held: true)
+    expect museum.light(object) == light_when_held
+    if reply.status() == 200 {
+      expect light_when_held == "2400.00 past, 5600.00 booked, 2000.00 left"
+    } else {
+      expect_refusal(reply, "reading_held")
+      expect light_when_held == "2400.00 past, 1600.00 booked, 6000.00 left"
+    }
+  })
+}
+
+// At 120 lux it fits until B is approved, and then B doesn't fit beside it.
+test "a custodian's reading that an approval overtakes is held, and not lost" {
+  with_server(() => {
+    museum = while_b_waits()
+    sam = museum.keeper()
+    (reading, approval) = simulate(only: [], () => {
+      tasks.all(() => report(sam, 120), () => museum.approve(showing_b))
+    })
+
+    expect_saved(reading, held: approval.status() == 200)
+    if approval.status() != 200 { expect_refusal(approval, "over_budget") }
   })
 }

@@ -92,6 +92,31 @@ def add_keeper(museum, *places):
     return {"id": account, "token": must(ADMIN, "POST", f"/accounts/{account}/token")["token"]}
 
 
+def race_a_held_reading_and_an_approval(museum):
+    """The reading never fits. Once it has been answered, the object gets no more light."""
+    exhibition, start = museum.add_exhibition(), threading.Barrier(2)
+    keeper = add_keeper(museum, museum.store)["token"]
+    for turn in range(40):
+        object_id = museum.add_object(f"held {turn}", 10_000)
+        booked, waiting = (museum.request(object_id, exhibition, in_days(n), in_days(n + 9))[1]["id"]
+                           for n in (5, 20))
+        must(museum.registrar, "POST", f"/requests/{booked}/approve")
+
+        def remaining():
+            return must(museum.curator, "GET", f"/objects/{object_id}/light")["remaining_lux_hours"]
+
+        def post(n):
+            start.wait()
+            if n == 0:
+                saved = must(keeper, "POST", f"/objects/{object_id}/readings", reading(3, 5, 170), copy=turn)
+                return saved["held"], remaining()
+            status, body = call(museum.registrar, "POST", f"/requests/{waiting}/approve", copy=turn + 1)
+            return body.get("code", status)
+
+        outcome = [*at_once(2, post, 2), remaining()]
+        assert outcome in ([(True, 2000), 200, 2000], [(True, 6000), "reading_held", 6000]), outcome
+
+
 def race(turn, *calls):
     """Posts each (token, path) at one moment, to the two copies in turn, and returns the outcomes."""
     start = threading.Barrier(len(calls))
@@ -212,6 +237,7 @@ with open_museum() as museum:
     race_for_one_budget(museum)
     race_for_one_number(museum)
     race_a_reading_and_an_approval(museum)
+    race_a_held_reading_and_an_approval(museum)
     race_readings_and_voids(museum)
     race_reinstatements(museum)
     race_signatures(museum)
