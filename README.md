@@ -89,27 +89,30 @@ With no day to give back, the reply is 409 `nothing_to_reinstate`. If the days n
 ## What's proved, and what's only tested
 **Proved,** of the code that decides about one object's light (src/ledger.stet, src/meter.stet) and one handover (src/signing.stet):
 - After any approval, of a new showing or of a change, prior exposure, extra light and all the showings together are within the budget. A refusal changes nothing.
-- A new showing is approved exactly when it fits the budget, doesn't start in the past, and shares no day with another.
-- A change is approved exactly when its showing isn't over, and it has a day after today, fits the budget, and takes none of those days from another showing.
+- A new showing is approved exactly when it fits the budget, doesn't start in the past, and shares no day with another, and the object has no held reading.
+- A change is approved exactly when its showing isn't over, and it has a day after today, fits the budget, and takes none of those days from another showing, and the object has no held reading.
 - An approved showing has just the days, lux and hours that were asked for, and so does a changed one after today. Every other day stays as it was.
 - Reinstating gives a showing the rest of an approval's days, from today on, with that approval's lux and hours. The rest means those after the last day that the showing still has. No other day changes, so none before today does. That these are the very days it lost, on the terms that they had, is only tested.
-- Reinstating succeeds exactly when there are days to give back, they all fit the budget, and no other showing has any of them. It's refused as `nothing_to_reinstate` exactly when there are none. A refusal changes nothing.
+- Reinstating succeeds exactly when there are days to give back, they all fit the budget, no other showing has any of them, and the object has no held reading. It's refused as `nothing_to_reinstate` exactly when there are none. A refusal changes nothing.
+- An approval or a reinstatement is refused as `reading_held` only if it would otherwise have succeeded. While an object has a held reading, no action gives it new light. Finding that reading is only tested.
 - No approval, closing, reinstatement, new budget, reading or void puts an object over budget with light still to come. One that's already over is booked no new light. It's never booked twice for one day.
 - None of those actions changes a past day's approved light, or takes away or dims what was booked for today.
 - A reading raises extra light, and a void lowers it, by exactly the difference that it makes when each day counts once, at the greatest of its approved light and the readings that were found. Their order doesn't matter. Finding them is only tested.
-- No reading leaves an object over budget with light still to come. Without `shorten`, a reading takes no days, and is refused exactly when it would leave the object so. With `shorten`, a day after today is kept exactly when it fits the budget along with all the light before it.
+- No reading that's counted leaves an object over budget with light still to come. Without `shorten`, a reading takes no days, and is turned down exactly when it would leave the object so. With `shorten`, a day after today is kept exactly when it fits the budget along with all the light before it.
 - A showing can be ended today or on any later day, whatever the budget.
 - The forecast finds an object over budget exactly when its total and what the given requests would add come to more than that, and says by how much. It's never given a request that an approval would refuse as too late.
 - A signature is accepted exactly when the handover is open, that side is unsigned, and the signer looks after that side's location and didn't sign for the other.
 
 **Proved of every route,** including any that's added later (src/main.stet):
-- What's saved of an object's light is what the same transaction loaded for that object, changed within the rules above on the budget, shared days and the past. The periods to delete, to shorten and to add make exactly that change.
+- What's saved of an object's light is what the same transaction loaded for that object, changed within the rules above on the budget, held readings, shared days and the past. The periods to delete, to shorten and to add make exactly that change.
 - A change to an object's light goes by the date that the same transaction found, and no copy serves until the check of its zone has passed. What those find is only tested. The compiler also keeps our code from reading its machine's clock or zone (package.stet).
 - Light is only booked on the terms of a request, and on that request's object. The same transaction has either approved that request, or found it as the latest approval of a showing to reinstate. Finding it is only tested.
-- Extra light only goes up by a reading, and only down in a transaction that has voided one of that object's.
+- Extra light only goes up by a reading, and only down in a transaction that has voided one of that object's that wasn't held.
 - Only a caller who's signed in as a registrar approves, declines, reinstates, changes a budget or a prior exposure, voids a reading, or lets one shorten showings, which the route only does if it's sent `shorten`. Only one who's signed in as a custodian signs, and in their own name. Every route but `GET /healthz` asks for a token.
 - A change to an object's light, a decision, a signature or a handover's cancellation is only saved by a transaction that has checked its caller's token again.
 - An object is only moved by its own stored handover, when that has just got its second signature from a different person, and a handover isn't saved as completed without that move. A stored handover is only changed by a signature, or by being cancelled while it's open.
+
+It's also proved that a reading is only saved as held if it's a custodian's and was turned down as above, and otherwise only once it has been counted (src/readings.stet). That a custodian's is always kept is only tested.
 
 These proofs leave two gaps:
 - They limit what a route may save, but don't show that it does what was asked. That it acts on the showing that was named, saves the whole of what was decided, takes no other showing's days to come, and isn't refused for some other reason, is only tested.
@@ -118,8 +121,9 @@ These proofs leave two gaps:
 **Checked on every call:** a loaded object's periods share no day. After a change to its light, a separate statement reads all of its periods back, and the change is undone unless they're exactly the ones that were decided.
 
 **Checked by the database at each commit,** whoever writes (src/database.stet):
-- New light fits the budget and shares no day. A new budget, prior exposure or reading leaves room for all the showings, unless no light is booked after today. Both checks count extra light.
-- An object's stored extra light is just what its readings add, so a write that changes one has to change the other.
+- New light fits the budget and shares no day. A new budget, prior exposure or reading that isn't held leaves room for all the showings, unless no light is booked after today. Both checks count extra light.
+- An object with a held reading that isn't void gets no approval and no new light.
+- An object's stored extra light is just what its readings add, leaving out held ones, so a write that changes one has to change the other.
 - A reading covers only days that were over when it was recorded. It can't be deleted or edited, except to be voided once, in a registrar's name.
 - A day that has been lit keeps its showing, lux and hours. A period can only be edited to lose days that are still to come, which is allowed even if its object is over budget.
 - A request starts out waiting, and is only approved or declined in a registrar's name. Approving it books its light, and once it's settled it doesn't change. New light has to be for an approved showing of that object.
@@ -128,7 +132,7 @@ These proofs leave two gaps:
 - No object is given an accession number that another has, however it's cased or spaced.
 - The museum's zone can't be deleted. Only `correct-zone` checks a change to it, so don't make one in SQL.
 
-The server tells the database the museum's date. Another program's write has to be right for every date that it then is somewhere on Earth, which is stricter by up to 26 hours. That goes for a build from before the migration `add_object_date_stamp` too, and any from before `create_museum` still goes by its own `TZ`, so stop older builds before you upgrade. One from before `create_reading` also leaves extra light out of its totals, and gets a 500 where the database counts it. The database doesn't know who is writing, so it doesn't check that a registrar was behind a budget, who may record a reading, or that a decision, a void or a signature is from the person it names. Nor does it check that a showing has only the days, lux and hours that were approved.
+The server tells the database the museum's date. Another program's write has to be right for every date that it then is somewhere on Earth, which is stricter by up to 26 hours. That goes for a build from before the migration `add_object_date_stamp` too, and any from before `create_museum` still goes by its own `TZ`, so stop older builds before you upgrade. One from before `create_reading` also leaves extra light out of its totals, and gets a 500 where the database counts it. One from before `add_reading_held` takes a held reading for an ordinary one, and gets a 500 where the database doesn't. The database doesn't know who is writing, so it doesn't check that a registrar was behind a budget, who may record a reading, or that a decision, a void or a signature is from the person it names. Nor does it check that a showing has only the days, lux and hours that were approved.
 
 **Only tested:**
 - The statements themselves, the date today, what a change leaves out being kept, finding the requests for a forecast, which showings a reading lists as shortened, which changes a reading or a reinstatement withdraws, and the replies. On generated actions, they're compared with a day-by-day calendar of two objects and two exhibitions, and with a floor plan of their handovers.

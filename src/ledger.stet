@@ -58,6 +58,7 @@ pub fn Ledger.of(
   claim if result is some(ledger) {
     (ledger.budget, ledger.prior, ledger.extra, ledger.today) == (budget, prior, extra, today)
       and ledger.periods == old periods
+      and ledger.held_reading == held_reading
   }
 
   for at, period in periods {
@@ -156,19 +157,23 @@ pub fn Ledger.approve(edit self, proposal: Proposal) {
     excess > 0 and excess.units == asked - @budget.units
   }
 
+  // A held reading stops whatever nothing else has.
+  claim if succeeds { @held_reading is none }
+  claim if fails Refusal.reading_held(id) { @held_reading == id }
+
   claim (fails Refusal.day_has_passed or fails Refusal.showing_is_over)
     == (old self).has_lapsed(proposal)
   claim if proposal is :showing(wanted) {
-    succeeds
+    (succeeds or fails Refusal.reading_held(..))
       == (wanted.starts_on >= @today
         and asked <= @budget.units
         and every period in old @periods { not period.overlaps(wanted) })
   }
 
-  // A change is approved exactly when its showing isn't over, and it has a day after today, fits
-  // the budget, and takes none of those days from another showing.
+  // But for that, a change is approved exactly when its showing isn't over, and it has a day after
+  // today, fits the budget, and takes none of those days from another showing.
   claim if proposal is :change(wanted) {
-    succeeds
+    (succeeds or fails Refusal.reading_held(..))
       == (any period in old @periods {
         period.showing_id == wanted.showing_id and period.ends_on >= @today
       }
@@ -237,10 +242,13 @@ pub fn Ledger.reinstate(edit self, approval: Proposal) {
   spec approved = approval.period()
   claim (fails Refusal.nothing_to_reinstate) == not any day: Date { had.has_lost(approved, day) }
 
-  // Otherwise it's refused exactly when they don't fit the budget, or another showing has one.
+  // Otherwise it's refused exactly when they don't fit the budget, another showing has one, or
+  // failing those, a reading is held.
+  claim if succeeds { @held_reading is none }
+  claim if fails Refusal.reading_held(id) { @held_reading == id }
   claim every lost: Period {
     if had.are_lost_days(lost, approved) {
-      succeeds
+      (succeeds or fails Refusal.reading_held(..))
         == (had.lifetime_light() + lost.light() <= @budget.units
           and every period in had.periods { not period.overlaps(lost) })
     }
@@ -394,7 +402,9 @@ pub fn Ledger.void(edit self, reading: Exposure, others: [Exposure]) {
 
 // Adds a period to the object's showings.
 fn Ledger.book(edit self, wanted: Period) {
-  claim succeeds
+  claim if succeeds { @held_reading is none }
+  claim if fails Refusal.reading_held(id) { @held_reading == id }
+  claim (succeeds or fails Refusal.reading_held(..))
     == (wanted.starts_on >= @today
       and (old self).lifetime_light() + wanted.light() <= @budget.units
       and every period in old @periods { not period.overlaps(wanted) })
@@ -602,7 +612,10 @@ spec fn Ledger.are_lost_days(self, lost: Period, approved: Period) -> Bool {
 
 // What every change keeps to, whatever the ledger held before it.
 pub spec fn Ledger.may_follow(self, earlier: Ledger) -> Bool {
-  @today == earlier.today and @keeps_the_past_of(earlier) and @adds_no_excess_to(earlier)
+  (@today, @held_reading) == (earlier.today, earlier.held_reading)
+    and @keeps_the_past_of(earlier)
+    and @adds_no_excess_to(earlier)
+    and (earlier.held_reading is none or @adds_no_light_to(earlier))
 }
 
 // Light that a showing has given is never taken back, and none is added to a day that has passed.

@@ -86,12 +86,14 @@ claim before ledger_store.save(_, _, before, after) inside db.change {
     or access.account_as(:registrar, _, _) returned _
 }
 
-// Extra light only goes up by a reading, and only down by one of that object's that the same
-// transaction has voided.
+// Extra light only goes up by a reading, and only down by one of that object's that wasn't held,
+// and that the same transaction has voided.
 claim before ledger_store.save(_, object_id, before, after) inside db.change {
   (after.extra <= before.extra or Ledger.record returned _)
     and (after.extra >= before.extra
-      or (last readings.mark_void returned reading and reading.object_id == object_id))
+      or (last readings.mark_void returned reading
+        and reading.object_id == object_id
+        and not reading.held))
 }
 
 // Only a registrar voids a reading, and in their own name.
