@@ -3,8 +3,8 @@ import tasks
 import server/scenarios { Reply, day, move_clock }
 import ./day_six { exhibition, object, on_day_six, showing_a, showing_b }
 import ./scenes {
-  Museum, Terms, add_place, admin, expect_refusal, force_budget, is_accepted, march, open_museum,
-  send_reading, send_to, with_server,
+  Museum, Terms, add_place, admin, expect_invalid, expect_refusal, force_budget, is_accepted, march,
+  open_museum, send_reading, send_to, with_server,
 }
 
 with scenarios
@@ -109,10 +109,6 @@ test "an object's readings are listed as they were recorded, a page at a time" {
     expect museum.curator.get("/objects/99/readings").status() == 404
     expect send_reading(museum.registrar, 99, five_days_at(80)).status() == 404
   })
-}
-
-fn expect_invalid(reply: Reply, field: Str) {
-  expect reply.status() == 400 and reply.text_at("field") == field
 }
 
 test "a reading covers 1 to 366 days before today, within a request's limits" {

@@ -65,6 +65,11 @@ pub fn expect_refusal(reply: Reply, code: Str) {
   expect reply.status() == 409 and reply.text_at("code") == code
 }
 
+pub fn expect_invalid(reply: Reply, field: Str) {
+  expect reply.status() == 400 and reply.text_at("field") == field
+  expect reply.text_at("error").count(field) == 1
+}
+
 pub fn add_place(registrar: TestClient, name: Str) -> Int {
   registrar.post("/locations", json.object().put("name", name).finish()).int_at("id")
 }
