@@ -2,61 +2,23 @@ import tasks
 import server/access_test { Customer }
 import server/request_search
 import server/scenarios { anonymous, wait }
+import ./all_routes { Route, all_routes }
 import ./scenes { Museum, Terms, add_place, admin, hire, send_reading, send_to, with_server }
 
 with scenarios
-
-// Each route, and who isn't turned away by their role alone. Nothing has the id 99.
-const routes: List<(Text, Text)> = [
-  ("GET /accounts", "admin curator registrar custodian"),
-  ("POST /accounts", "admin"),
-  ("POST /accounts/99/token", "admin"),
-  ("DELETE /accounts/99/token", "admin"),
-  ("GET /locations", "admin curator registrar custodian"),
-  ("POST /locations", "registrar"),
-  ("PUT /locations/99/custodians/99", "registrar"),
-  ("DELETE /locations/99/custodians/99", "registrar"),
-  ("GET /objects", "admin curator registrar custodian"),
-  ("GET /objects/99", "admin curator registrar custodian"),
-  ("POST /objects", "registrar"),
-  ("GET /objects/99/light", "admin curator registrar custodian"),
-  ("PATCH /objects/99/light", "registrar"),
-  ("GET /objects/99/readings", "admin curator registrar custodian"),
-  ("POST /objects/99/readings", "registrar custodian"),
-  ("POST /readings/99/void", "registrar"),
-  ("GET /exhibitions", "admin curator registrar custodian"),
-  ("GET /exhibitions/99", "admin curator registrar custodian"),
-  ("POST /exhibitions", "curator"),
-  ("GET /exhibitions/99/over-budget", "registrar"),
-  ("GET /requests", "admin curator registrar custodian"),
-  ("GET /requests/99", "admin curator registrar custodian"),
-  ("POST /requests", "curator"),
-  ("POST /requests/99/approve", "registrar"),
-  ("POST /requests/99/decline", "registrar"),
-  ("POST /requests/99/withdraw", "curator registrar"),
-  ("GET /showings/99", "admin curator registrar custodian"),
-  ("POST /showings/99/changes", "curator"),
-  ("POST /showings/99/close", "curator registrar"),
-  ("POST /showings/99/cancel", "curator registrar"),
-  ("POST /showings/99/reinstate", "registrar"),
-  ("GET /handovers", "admin curator registrar custodian"),
-  ("GET /handovers/99", "admin curator registrar custodian"),
-  ("POST /handovers", "registrar custodian"),
-  ("POST /handovers/99/release", "custodian"),
-  ("POST /handovers/99/receive", "custodian"),
-  ("POST /handovers/99/cancel", "registrar custodian"),
-]
 
 test "each route is for just its own roles, and none is for a stranger" {
   with_server(() => {
     var callers = Role.all.map(role => (role.name, hire(role.name, role).client))
     callers.push(("admin", admin()))
-    for (route, allowed) in routes {
-      [method, path] = route.words().list() else panic("a route is a method and a path")
+    for route in all_routes {
+      Route { method, path, allowed } = route
       expect anonymous().call(method, path, "").status() == 401
       for (name, client) in callers {
-        status = client.call(method, path, "").status()
-        expect (status == 403) == not allowed.contains(name)
+        for (query, body) in [("", ""), ("?colour=red", `{"colour":"red"}`)] {
+          status = client.call(method, "{path}{query}", body).status()
+          expect (status == 403) == not allowed.contains(name)
+        }
       }
     }
   })
@@ -65,8 +27,8 @@ test "each route is for just its own roles, and none is for a stranger" {
 test "no route takes a write from a token that ended while the request was arriving" {
   ending = each("DELETE", "POST")  // The token is revoked, or replaced.
   with_server(() => {
-    for (route, allowed) in routes {
-      [method, path] = route.words().list() else panic("a route is a method and a path")
+    for route in all_routes {
+      Route { method, path, allowed } = route
       for role in Role.all.filter(role => method != "GET" and allowed.contains(role.name)) {
         person = hire(role.name, role)
         (reply, _) = tasks.all(

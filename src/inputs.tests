@@ -1,7 +1,10 @@
 // Input that a route doesn't take, or can't use, is refused by its name.
-import server/scenarios { Reply }
+import json
+import server/scenarios { TestClient }
+import ./access { Role }
+import ./all_routes { Route, all_routes }
 import ./day_six { exhibition, object, showing_a, showing_b, while_b_waits }
-import ./scenes { Museum, Terms, expect_invalid, send_reading, with_server }
+import ./scenes { Museum, Terms, admin, expect_invalid, hire, send_reading, with_server }
 
 with scenarios
 
@@ -54,5 +57,47 @@ test "a refusal has its field's name just once" {
     for body in ["", `{}`] {
       expect_invalid(museum.registrar.post("/readings/{id}/void", body), "reason")
     }
+  })
+}
+
+// Tries each route as someone who may call it.
+fn on_every_route(try_it: fn(TestClient, Route)) {
+  with_server(() => {
+    staff = Role.all.map(role => (role.name, hire(role.name, role).client))
+    for route in all_routes {
+      try_it(staff.first_where(((role, _)) => route.allowed.contains(role))?.1 else admin(), route)
+    }
+  })
+}
+
+// Those that some route takes, in its path, its query or its body, and one that none does.
+const names: Str = """
+  account_id accession_number after budget_lux_hours count_waiting_elsewhere ends_on exhibition_id
+  held_readings hours_per_day last_day limit location_id lux name note object_id prior_lux_hours
+  reason role shorten starts_on status title to_location_id colour
+  """
+
+// No input can hold a NUL, so a route that doesn't refuse one by its name has ignored it.
+test "no route passes over any name, in its query or its body" {
+  set_time_limit(2m)
+  on_every_route((client, route) => {
+    for name in names.words() {
+      expect_invalid(client.call(route.method, "{route.path}?{name}=a%00", ""), name)
+      body = json.object().put(name, "a\0").finish()
+      expect_invalid(client.call(route.method, route.path, body), name)
+    }
+  })
+}
+
+test "every route refuses a body that isn't a JSON object, and takes none as it does an empty one" {
+  on_every_route((client, route) => {
+    for body in ["please", " ", "null", "[]", `[{"lux":10}]`, `"lux"`, `{}{"lux":10}`] {
+      expect client.call(route.method, route.path, body).status() == 400
+    }
+
+    [with_none, with_empty] = ["", `{ }`].map(body => client.call(route.method, route.path, body))
+      else panic("two were sent")
+    if with_empty.contains(`"field"`) { expect_invalid(with_none, with_empty.text_at("field")) }
+    if with_none.status() != 400 { expect with_empty.body == with_none.body }
   })
 }
