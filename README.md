@@ -40,7 +40,7 @@ To correct the zone, stop every copy, and run this with `DATABASE_URL` set, or t
 That's refused, with exit code 2, while the date in the new zone is earlier than in the old one. Try again when their dates agree.
 
 ## Routes
-Every route but `GET /healthz` needs `Authorization: Bearer TOKEN`. A field with `?` may be left out.
+Every route but `GET /healthz` needs `Authorization: Bearer TOKEN`. A field with `?` may be left out. A field or a query name that a route doesn't take gets 400, and a route that takes no body accepts only none or `{}`.
 
 | Route | Who | Body or query |
 |-|-|-|
@@ -72,7 +72,7 @@ Every route but `GET /healthz` needs `Authorization: Bearer TOKEN`. A field with
 | `GET /objects/:id/light` | anyone | Past, extra, booked and remaining light, and each lit period |
 | `GET /objects/:id/readings` | anyone | In the order recorded, including held and void ones |
 
-A list is `{"items": […], "next": …}`, with up to 100 items. Pass `next` as `after` for the rest. The over-budget list comes whole. A refusal is `{"error": …}`, with a `field` for a bad input (400) or a `code` for a conflict (409). A write that's repeated with the same `idempotency-key` header within a day gets its first reply. One that was refused is tried again, and a repeated request for a token makes a new one.
+A list is `{"items": […], "next": …}`, with up to 100 items. Pass `next` as `after` for the rest, or `limit` for fewer. The over-budget list comes whole. A refusal is `{"error": …}`, with a `field` for a bad input (400) or a `code` for a conflict (409). A write that's repeated with the same `idempotency-key` header within a day gets its first reply. One that was refused is tried again, and a repeated request for a token makes a new one.
 
 ### Meter readings
 A reading says how an object was lit on 1 to 366 days before today. Each day counts once, at the greatest of its approved light and its readings that are neither held nor void. What that adds is the object's `extra_lux_hours`, which is part of its past light.

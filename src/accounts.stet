@@ -6,23 +6,23 @@ import server/db { Page, Tx }
 import server/http { Created, SignedIn }
 import server/row
 import server/row_ids { Id }
-import server/verbs { Verbs }
 import ./access { Accounts, Admin, Identity, Role }
 import ./fields { Name, Paging }
+import ./routes { Router }
 
-pub fn add_routes(edit router: http.Router<Identity>) {
-  router.read("GET /accounts", list_accounts)
-  router.change("POST /accounts", add_account)
+pub fn add_routes(edit router: Router) {
+  routes.query(edit router, "GET /accounts", list_accounts)
+  routes.change(edit router, "POST /accounts", add_account)
 
   // A token is never stored, so a retry can't be sent the same one. It gets a new one.
-  router.change("POST /accounts/:id/token", replace_token, key: :ignored)
-  router.change("DELETE /accounts/:id/token", revoke_token)
+  routes.change(edit router, "POST /accounts/:id/token", replace_token, key: :ignored)
+  routes.change(edit router, "DELETE /accounts/:id/token", revoke_token)
 }
 
 data Account is Json, Row { id: Id<Accounts>, name: Text, role: Role }
 
-fn list_accounts(_: SignedIn<Identity>, paging: Paging) -> Page<Account> {
-  db.page<Account>(access.accounts(), "id", paging.page())
+fn list_accounts(_: SignedIn<Identity>, edit tx: Tx, paging: Paging) -> Page<Account> {
+  tx.page<Account>(access.accounts(), "id", paging.page())
 }
 
 data NewAccount is Json { name: Name, role: Role }

@@ -2,15 +2,15 @@
 import json { Json }
 import server/db { Tx }
 import server/http { SignedIn }
-import server/verbs { Verbs }
 import ./access { Identity, Registrar }
 import ./ledger { Ledger }
 import ./ledger_store
 import ./light { Amount, LuxHours, Period }
+import ./routes { Router }
 
-pub fn add_routes(edit router: http.Router<Identity>) {
-  router.query("GET /objects/:id/light", show_light)
-  router.change("PATCH /objects/:id/light", reassess)
+pub fn add_routes(edit router: Router) {
+  routes.query(edit router, "GET /objects/:id/light", show_light)
+  routes.change(edit router, "PATCH /objects/:id/light", reassess)
 }
 
 data Light is Json {

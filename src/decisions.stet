@@ -1,18 +1,17 @@
 // What becomes of a request that's waiting.
 import error
 import server/db { Tx }
-import server/http
 import server/row
-import server/verbs { Verbs }
 import ./access { CuratorOrRegistrar, Identity, Registrar }
 import ./ledger { Ledger }
 import ./ledger_store
 import ./requests { Request, Status }
+import ./routes { Router }
 
-pub fn add_routes(edit router: http.Router<Identity>) {
-  router.change("POST /requests/:id/approve", approve)
-  router.change("POST /requests/:id/decline", decline)
-  router.change("POST /requests/:id/withdraw", withdraw)
+pub fn add_routes(edit router: Router) {
+  routes.change(edit router, "POST /requests/:id/approve", approve)
+  routes.change(edit router, "POST /requests/:id/decline", decline)
+  routes.change(edit router, "POST /requests/:id/withdraw", withdraw)
 }
 
 fn approve(registrar: Registrar, edit tx: Tx, id: Int) -> Request {

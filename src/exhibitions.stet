@@ -6,20 +6,20 @@ import server/db { Page, Tx }
 import server/http { Created, SignedIn }
 import server/row
 import server/row_ids { Id }
-import server/verbs { Verbs }
 import ./access { Curator, Exhibitions, Identity }
 import ./fields { Name, Paging }
+import ./routes { Router }
 
-pub fn add_routes(edit router: http.Router<Identity>) {
-  router.read("GET /exhibitions", list_exhibitions)
-  router.query("GET /exhibitions/:id", show_exhibition)
-  router.change("POST /exhibitions", add_exhibition)
+pub fn add_routes(edit router: Router) {
+  routes.query(edit router, "GET /exhibitions", list_exhibitions)
+  routes.query(edit router, "GET /exhibitions/:id", show_exhibition)
+  routes.change(edit router, "POST /exhibitions", add_exhibition)
 }
 
 data Exhibition is Json, Row { id: Id<Exhibitions>, title: Text, curator_id: Int }
 
-fn list_exhibitions(_: SignedIn<Identity>, paging: Paging) -> Page<Exhibition> {
-  db.page<Exhibition>(access.exhibitions(), "id", paging.page())
+fn list_exhibitions(_: SignedIn<Identity>, edit tx: Tx, paging: Paging) -> Page<Exhibition> {
+  tx.page<Exhibition>(access.exhibitions(), "id", paging.page())
 }
 
 fn show_exhibition(_: SignedIn<Identity>, edit tx: Tx, id: Int) -> Exhibition {

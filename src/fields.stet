@@ -15,3 +15,11 @@ pub fn invalid(field: Literal, problem: Literal) -> error.Error {
 }
 
 pub fn unknown(field: Literal) -> error.Error { invalid(field, "names nothing that exists") }
+
+// The code is the one that the library gives a body's unknown field.
+pub fn not_in_query(name: Str) -> error.Error {
+  error.with_field(
+    error.bad_request("isn't taken in this route's query", code: "unknown_name"),
+    name,
+  )
+}

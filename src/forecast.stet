@@ -5,7 +5,6 @@ import sql { Row }
 import time { Date }
 import server/db { Tx }
 import server/http
-import server/verbs { Verbs }
 import ./access { Identity, ReadingRegistrar }
 import ./calendar
 import ./exhibitions
@@ -13,9 +12,10 @@ import ./ledger { Ledger, Proposal }
 import ./ledger_store
 import ./light { Amount, LuxHours }
 import ./requests { Request }
+import ./routes { Router }
 
-pub fn add_routes(edit router: http.Router<Identity>) {
-  router.query("GET /exhibitions/:id/over-budget", list_over_budget)
+pub fn add_routes(edit router: Router) {
+  routes.query(edit router, "GET /exhibitions/:id/over-budget", list_over_budget)
 }
 
 // Objects are taken a batch at a time, so that a large exhibition doesn't hold up its core. Each

@@ -7,19 +7,19 @@ import server/db { Page, Tx }
 import server/http { Created, SignedIn }
 import server/row
 import server/row_ids { Id }
-import server/verbs { Verbs }
 import ./access { Custodian, CustodianOrRegistrar, Handovers, Identity }
 import ./fields { Paging }
 import ./locations
+import ./routes { Router }
 import ./signing { Refusal, Sheet, Side, Signer, Status }
 
-pub fn add_routes(edit router: http.Router<Identity>) {
-  router.read("GET /handovers", list_handovers)
-  router.query("GET /handovers/:id", show_handover)
-  router.change("POST /handovers", open_handover)
-  router.change("POST /handovers/:id/release", release)
-  router.change("POST /handovers/:id/receive", receive)
-  router.change("POST /handovers/:id/cancel", cancel)
+pub fn add_routes(edit router: Router) {
+  routes.query(edit router, "GET /handovers", list_handovers)
+  routes.query(edit router, "GET /handovers/:id", show_handover)
+  routes.change(edit router, "POST /handovers", open_handover)
+  routes.change(edit router, "POST /handovers/:id/release", release)
+  routes.change(edit router, "POST /handovers/:id/receive", receive)
+  routes.change(edit router, "POST /handovers/:id/cancel", cancel)
 }
 
 data Handover is Json, Row {
@@ -32,11 +32,16 @@ data Handover is Json, Row {
 
 data Filter is http.Query { object_id: Int? = none, status: Status? = none }
 
-fn list_handovers(_: SignedIn<Identity>, filter: Filter, paging: Paging) -> Page<Handover> {
+fn list_handovers(
+  _: SignedIn<Identity>,
+  edit tx: Tx,
+  filter: Filter,
+  paging: Paging,
+) -> Page<Handover> {
   var rows = access.handovers()
   if filter.object_id is some(id) { rows = rows.where("object_id = {id}") }
   if filter.status is some(status) { rows = rows.where("status = {status}") }
-  db.page<Handover>(rows, "id", paging.page())
+  tx.page<Handover>(rows, "id", paging.page())
 }
 
 fn show_handover(_: SignedIn<Identity>, edit tx: Tx, id: Int) -> Handover { find(edit tx, id) }

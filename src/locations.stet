@@ -5,27 +5,27 @@ import sql { Row }
 import server/db { Page, Tx }
 import server/http { Created, SignedIn }
 import server/row_ids { Id }
-import server/verbs { Verbs }
 import ./access { Identity, Locations, Registrar, Role }
 import ./fields { Name, Paging }
+import ./routes { Router }
 
-pub fn add_routes(edit router: http.Router<Identity>) {
-  router.read("GET /locations", list_locations)
-  router.change("POST /locations", add_location)
-  router.change("PUT /locations/:id/custodians/:account_id", assign_custodian)
-  router.change("DELETE /locations/:id/custodians/:account_id", remove_custodian)
+pub fn add_routes(edit router: Router) {
+  routes.query(edit router, "GET /locations", list_locations)
+  routes.change(edit router, "POST /locations", add_location)
+  routes.change(edit router, "PUT /locations/:id/custodians/:account_id", assign_custodian)
+  routes.change(edit router, "DELETE /locations/:id/custodians/:account_id", remove_custodian)
 }
 
 data Location is Json, Row { id: Id<Locations>, name: Text, custodian_ids: List<Int> }
 
-fn list_locations(_: SignedIn<Identity>, paging: Paging) -> Page<Location> {
+fn list_locations(_: SignedIn<Identity>, edit tx: Tx, paging: Paging) -> Page<Location> {
   rows: sql.Rows<Location> = """
     select id, name, array(
       select custodian_id from {access.custody()} where location_id = location.id order by 1
     ) as custodian_ids
     from {access.locations()}
     """
-  db.page<Location>(rows, "id", paging.page())
+  tx.page<Location>(rows, "id", paging.page())
 }
 
 data NewLocation is Json { name: Name }

@@ -9,7 +9,8 @@ import system
 import server/config
 import server/db { Db }
 import server/http
-import ./access { Identity }
+import server/kept_replies
+import ./access
 import ./accounts
 import ./budgets
 import ./calendar { ZoneName }
@@ -24,6 +25,7 @@ import ./locations
 import ./objects
 import ./readings
 import ./requests
+import ./routes { Router }
 import ./showings
 import ./signing { Sheet }
 
@@ -152,7 +154,10 @@ claim never uses access.requests_of except [requests.add]
 claim never uses access.readings_to_save except [readings.add, readings.mark_void]
 claim never uses access.handovers_to_save except [handovers.open_handover, handovers.save]
 
-fn add_routes(edit router: http.Router<Identity>) {
+// Nor can one go round the check that none of its input is ignored.
+claim never uses http.Router.adds except [routes.query, routes.change, http.Router.health]
+
+fn add_routes(edit router: Router) {
   // Nobody does anything without a token, except ask whether the server is up.
   claim before http.Router.adds(_, route, _) {
     route.entry is :credential | :staff or route.text == "GET /healthz"
@@ -170,6 +175,7 @@ fn add_routes(edit router: http.Router<Identity>) {
   forecast.add_routes(edit router)
   handovers.add_routes(edit router)
   router.health("/healthz", () => true)
+  kept_replies.delete_when_expired(edit router)
 }
 
 // HOSTS lists the names that the server answers to, DATABASE_URL names the database, and TZ is

@@ -5,16 +5,16 @@ import sql { Row }
 import server/db { Page, Tx }
 import server/http { Created, SignedIn }
 import server/row_ids { Id }
-import server/verbs { Verbs }
 import ./access { Identity, Objects, Registrar }
 import ./fields { Name, Paging }
 import ./light { Amount }
 import ./locations
+import ./routes { Router }
 
-pub fn add_routes(edit router: http.Router<Identity>) {
-  router.read("GET /objects", list_objects)
-  router.query("GET /objects/:id", show_object)
-  router.change("POST /objects", add_object)
+pub fn add_routes(edit router: Router) {
+  routes.query(edit router, "GET /objects", list_objects)
+  routes.query(edit router, "GET /objects/:id", show_object)
+  routes.change(edit router, "POST /objects", add_object)
 }
 
 data Object is Json, Row {
@@ -34,6 +34,7 @@ HeldFilter is http.Query { null_is_none = false }
 
 fn list_objects(
   _: SignedIn<Identity>,
+  edit tx: Tx,
   filter: Filter,
   held: HeldFilter,
   paging: Paging,
@@ -55,7 +56,7 @@ fn list_objects(
     )
   }
 
-  db.page<Object>(rows, "id", paging.page())
+  tx.page<Object>(rows, "id", paging.page())
 }
 
 fn show_object(_: SignedIn<Identity>, edit tx: Tx, id: Int) -> Object {

@@ -8,7 +8,6 @@ import server/db { Page, Tx }
 import server/http { Created, Later, SignedIn }
 import server/row
 import server/row_ids { Id }
-import server/verbs { Verbs }
 import ./access { CustodianOrRegistrar, Identity, Readings, Registrar }
 import ./calendar
 import ./decisions
@@ -18,11 +17,12 @@ import ./ledger_store
 import ./light { DailyHours, Lux }
 import ./meter { Exposure }
 import ./objects
+import ./routes { Router }
 
-pub fn add_routes(edit router: http.Router<Identity>) {
-  router.query("GET /objects/:id/readings", list_readings)
-  router.change("POST /objects/:id/readings", record)
-  router.change("POST /readings/:id/void", void)
+pub fn add_routes(edit router: Router) {
+  routes.query(edit router, "GET /objects/:id/readings", list_readings)
+  routes.change(edit router, "POST /objects/:id/readings", record)
+  routes.change(edit router, "POST /readings/:id/void", void)
 }
 
 const max_days = 366

@@ -7,7 +7,6 @@ import server/db { Page, Tx }
 import server/http { Created, SignedIn }
 import server/row
 import server/row_ids { Id }
-import server/verbs { Verbs }
 import ./access { Curator, Identity, Requests }
 import ./calendar
 import ./exhibitions
@@ -15,11 +14,12 @@ import ./fields { Paging }
 import ./ledger { Proposal }
 import ./light { DailyHours, Lux, Period }
 import ./objects
+import ./routes { Router }
 
-pub fn add_routes(edit router: http.Router<Identity>) {
-  router.read("GET /requests", list_requests)
-  router.query("GET /requests/:id", show_request)
-  router.change("POST /requests", request_showing)
+pub fn add_routes(edit router: Router) {
+  routes.query(edit router, "GET /requests", list_requests)
+  routes.query(edit router, "GET /requests/:id", show_request)
+  routes.change(edit router, "POST /requests", request_showing)
 }
 
 // This also keeps the sum of what's asked of one object from overflowing.
@@ -73,12 +73,17 @@ data Filter is http.Query {
   status: Status? = none,
 }
 
-fn list_requests(_: SignedIn<Identity>, filter: Filter, paging: Paging) -> Page<Request> {
+fn list_requests(
+  _: SignedIn<Identity>,
+  edit tx: Tx,
+  filter: Filter,
+  paging: Paging,
+) -> Page<Request> {
   var rows = access.requests()
   if filter.object_id is some(id) { rows = rows.where("object_id = {id}") }
   if filter.exhibition_id is some(id) { rows = rows.where("exhibition_id = {id}") }
   if filter.status is some(status) { rows = rows.where("status = {status}") }
-  db.page<Request>(rows, "id", paging.page())
+  tx.page<Request>(rows, "id", paging.page())
 }
 
 fn show_request(_: SignedIn<Identity>, edit tx: Tx, id: Int) -> Request { find(edit tx, id) }

@@ -6,7 +6,6 @@ import time { Date }
 import server/db { Tx }
 import server/http { Created, SignedIn }
 import server/row_ids { Id }
-import server/verbs { Verbs }
 import ./access { Curator, CuratorOrRegistrar, Identity, Registrar, Requests }
 import ./calendar
 import ./decisions
@@ -14,13 +13,14 @@ import ./fields
 import ./ledger_store
 import ./light { DailyHours, Lux, LuxHours, Period }
 import ./requests { NewRequest, Request }
+import ./routes { Router }
 
-pub fn add_routes(edit router: http.Router<Identity>) {
-  router.query("GET /showings/:id", show_showing)
-  router.change("POST /showings/:id/changes", request_change)
-  router.change("POST /showings/:id/close", close_early)
-  router.change("POST /showings/:id/cancel", cancel)
-  router.change("POST /showings/:id/reinstate", reinstate)
+pub fn add_routes(edit router: Router) {
+  routes.query(edit router, "GET /showings/:id", show_showing)
+  routes.change(edit router, "POST /showings/:id/changes", request_change)
+  routes.change(edit router, "POST /showings/:id/close", close_early)
+  routes.change(edit router, "POST /showings/:id/cancel", cancel)
+  routes.change(edit router, "POST /showings/:id/reinstate", reinstate)
 }
 
 // Returns the request that began the showing.
