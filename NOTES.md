@@ -51,4 +51,5 @@
 - Each person has one account, with one role that doesn't change. The administrator is trusted to keep it so, and to give a token only to its owner. They can read what the staff can, but can't request, approve or sign.
 - The administrator is trusted with "two different people", since they could take two custodians' tokens and sign both sides.
 - The limit on waiting requests is the object's, so one curator can use it up. Nobody can then request that object or ask to change its showings, until some are settled.
-- Lux is a whole number from 1 to 200,000. Hours a day are above 0 and at most 24, and budgets and prior exposures are 0 to 10^12, all with up to two decimal places. A name, a note or a reason has up to 300 characters, and an object up to 1,000 waiting requests.
+- A bad input is only refused once the caller's token and role have passed. The first bad one is the `field`, and a missing body is refused for the first field that it needed.
+- Lux is a whole number from 1 to 200,000. Hours a day are above 0 and at most 24, and budgets and prior exposures are 0 to 10^12, all with up to two decimal places. A name, a note or a reason has up to 300 characters and no NUL, and an object up to 1,000 waiting requests.

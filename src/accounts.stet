@@ -22,7 +22,7 @@ pub fn add_routes(edit router: Router) {
 data Account is Json, Row { id: Id<Accounts>, name: Text, role: Role }
 
 fn list_accounts(_: SignedIn<Identity>, edit tx: Tx, paging: Paging) -> Page<Account> {
-  tx.page<Account>(access.accounts(), "id", paging.page())
+  fields.page(paging, wanted => tx.page<Account>(access.accounts(), "id", wanted))
 }
 
 data NewAccount is Json { name: Name, role: Role }

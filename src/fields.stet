@@ -1,17 +1,32 @@
 // Inputs that several routes take.
 import error
+import server/db { Page }
 import server/owned
 
-pub type Name = Text
+// The database can neither store a NUL nor look for one.
+pub type DatabaseText = Text where not it.contains("\0"), "can't have a NUL in it"
+
+pub type Name = DatabaseText
   where 1 <= it.char_count() <= 300 and not it.is_blank(),
     "must have 1 to 300 characters, and not be blank"
 
 // A list's `after` and `limit`, from the query string.
 pub type Paging = owned.Wanted<100>
 
-// The refusal of a body whose field has the right type, but a value that can't be used.
+// Returns the page that `find` does. The library's own refusal of an `after` names no field.
+pub fn page<R: Owned>(
+  paging: Paging,
+  find: fn(db.PageRequest) -> Page<R> fails error.Error,
+) -> Page<R> {
+  find(paging.page()) catch error.Error { status: 400, .. } {
+    fail invalid("after", "must be the `next` of an earlier page")
+  }
+}
+
+// The refusal of an input that has the right type, but a value that can't be used. The reply has
+// the field's name before the problem.
 pub fn invalid(field: Literal, problem: Literal) -> error.Error {
-  error.with_field(error.bad_request("{field} {problem}"), field)
+  error.with_field(error.bad_request("{problem}"), field)
 }
 
 pub fn unknown(field: Literal) -> error.Error { invalid(field, "names nothing that exists") }

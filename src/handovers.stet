@@ -41,7 +41,7 @@ fn list_handovers(
   var rows = access.handovers()
   if filter.object_id is some(id) { rows = rows.where("object_id = {id}") }
   if filter.status is some(status) { rows = rows.where("status = {status}") }
-  tx.page<Handover>(rows, "id", paging.page())
+  fields.page(paging, wanted => tx.page<Handover>(rows, "id", wanted))
 }
 
 fn show_handover(_: SignedIn<Identity>, edit tx: Tx, id: Int) -> Handover { find(edit tx, id) }

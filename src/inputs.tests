@@ -4,7 +4,9 @@ import server/scenarios { TestClient }
 import ./access { Role }
 import ./all_routes { Route, all_routes }
 import ./day_six { exhibition, object, showing_a, showing_b, while_b_waits }
-import ./scenes { Museum, Terms, admin, expect_invalid, hire, send_reading, with_server }
+import ./scenes {
+  Museum, Terms, admin, expect_invalid, hire, is_accepted, send_reading, with_server,
+}
 
 with scenarios
 
@@ -64,6 +66,10 @@ test "a refusal has its field's name just once" {
 fn on_every_route(try_it: fn(TestClient, Route)) {
   with_server(() => {
     staff = Role.all.map(role => (role.name, hire(role.name, role).client))
+
+    // An `after` is only judged once its list has been found, so the readings need their object.
+    expect is_accepted("insert into location values (99, 'Store')")
+    expect is_accepted("insert into object values (99, 'A', 'Robe', 99, 0, 0)")
     for route in all_routes {
       try_it(staff.first_where(((role, _)) => route.allowed.contains(role))?.1 else admin(), route)
     }

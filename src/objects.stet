@@ -6,7 +6,7 @@ import server/db { Page, Tx }
 import server/http { Created, SignedIn }
 import server/row_ids { Id }
 import ./access { Identity, Objects, Registrar }
-import ./fields { Name, Paging }
+import ./fields { DatabaseText, Name, Paging }
 import ./light { Amount }
 import ./locations
 import ./routes { Router }
@@ -26,7 +26,7 @@ data Object is Json, Row {
   prior_lux_hours: Amount,
 }
 
-data Filter is http.Query { location_id: Int? = none, accession_number: Text? = none }
+data Filter is http.Query { location_id: Int? = none, accession_number: DatabaseText? = none }
 
 // An empty value is refused, since a bare `?held_readings` would otherwise list every object.
 data HeldFilter { held_readings: Bool? = none }
@@ -56,7 +56,7 @@ fn list_objects(
     )
   }
 
-  tx.page<Object>(rows, "id", paging.page())
+  fields.page(paging, wanted => tx.page<Object>(rows, "id", wanted))
 }
 
 fn show_object(_: SignedIn<Identity>, edit tx: Tx, id: Int) -> Object {

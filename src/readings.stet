@@ -5,7 +5,7 @@ import json { Json }
 import sql { Row }
 import time { Date }
 import server/db { Page, Tx }
-import server/http { Created, Later, SignedIn }
+import server/http { Created, SignedIn }
 import server/row
 import server/row_ids { Id }
 import ./access { CustodianOrRegistrar, Identity, Readings, Registrar }
@@ -43,7 +43,10 @@ data Reading is Json, Row {
 
 fn list_readings(_: SignedIn<Identity>, edit tx: Tx, id: Int, paging: Paging) -> Page<Reading> {
   if not objects.exists(edit tx, id) { fail error.not_found() }
-  tx.page<Reading>(access.readings().where("object_id = {id}"), "id", paging.page())
+  fields.page(
+    paging,
+    wanted => tx.page<Reading>(access.readings().where("object_id = {id}"), "id", wanted),
+  )
 }
 
 data NewReading is Json {
@@ -124,16 +127,8 @@ fn add(
 
 data Voiding is Json { reason: Name }
 
-fn void(
-  registrar: Registrar,
-  edit tx: Tx,
-  id: Int,
-  body: Later<http.Body>,
-  voiding: Later<Voiding>,
-) -> Reading {
-  // The library's own refusal of an empty body names no field.
-  if body.read().bytes.is_empty() { fail fields.invalid("reason", "is needed") }
-  reading = mark_void(edit tx, id, registrar.id, voiding.read().reason)
+fn void(registrar: Registrar, edit tx: Tx, id: Int, voiding: Voiding) -> Reading {
+  reading = mark_void(edit tx, id, registrar.id, voiding.reason)
   if reading.held { return reading }
 
   exposure = reading.exposure.value

@@ -83,7 +83,7 @@ fn list_requests(
   if filter.object_id is some(id) { rows = rows.where("object_id = {id}") }
   if filter.exhibition_id is some(id) { rows = rows.where("exhibition_id = {id}") }
   if filter.status is some(status) { rows = rows.where("status = {status}") }
-  tx.page<Request>(rows, "id", paging.page())
+  fields.page(paging, wanted => tx.page<Request>(rows, "id", wanted))
 }
 
 fn show_request(_: SignedIn<Identity>, edit tx: Tx, id: Int) -> Request { find(edit tx, id) }

@@ -52,7 +52,7 @@ data NoFields is Json {}
 
 // Fails with 400 unless A has a place for all that was sent. The library alone only sees to that
 // for a body that it reads.
-fn all_inputs<B, A: record of Input + Named>(call: http.Call<B>) -> A {
+fn all_inputs<B: Copy, A: record of Input + Named>(call: http.Call<B>) -> A {
   var query_names = List<Str>(), takes_body = false
   for part<F> in A {
     query_names.extend(F.query_names)
@@ -64,9 +64,11 @@ fn all_inputs<B, A: record of Input + Named>(call: http.Call<B>) -> A {
     if not query_names.has(sent.name) { fail fields.not_in_query(sent.name) }
   }
 
-  if not takes_body and not call.sent().body().is_empty() {
-    _ = call.sent().json_strict<NoFields>()
-  }
+  has_body = not call.sent().body().is_empty()
+  if has_body and not takes_body { _ = call.sent().json_strict<NoFields>() }
+
+  // The library's refusal of a missing body names no field, but its refusal of `{}` does.
+  if takes_body and not has_body { _ = call.reading(call.request.with_body(`{}`)).inputs<A>() }
 
   call.inputs<A>()
 }
