@@ -67,6 +67,7 @@ fn can_correct(zone: Str) -> Bool {
 }
 
 const kiritimati: Str = "Pacific/Kiritimati"
+const tokyo: Str = "Asia/Tokyo"
 const pago_pago: Str = "Pacific/Pago_Pago"
 
 test "the first start with a known zone fixes it, on an older database too" {
@@ -129,6 +130,72 @@ test "a copy that's left running through a correction gives back no light" {
     expect can_correct(kiritimati)
     expect museum.curator.post("/showings/{id}/cancel", "").status() == 200
     expect museum.light(object) == "400.00 past, 0.00 booked, 3600.00 left"
+  })
+}
+
+test "a zone that's written as an offset is refused, and isn't kept" {
+  with_new_database(() => {
+    for offset in ["UTC+9", "UTC+13", "JST-9", "Etc/GMT+9"] {
+      expect start_copy(offset).refuses([offset, "place's name"])
+    }
+
+    expect start_copy("").refuses(["no time zone yet"])
+    expect start_copy(tokyo).comes_up()
+    move_clock(23h)  // It's 17:00 in Tokyo, on 2 March.
+    museum = open_museum()
+    object = museum.add_object("A", 4000)
+    id = museum.book(object, museum.add_exhibition("Silk"), Terms { from: 2, to: 11 })
+    expect museum.curator.post("/showings/{id}/cancel", "").status() == 200
+    expect museum.light(object) == "400.00 past, 0.00 booked, 3600.00 left"
+  })
+}
+
+test "a known name with no digit in it is accepted" {
+  name = each("UTC", "America/Port-au-Prince")
+  with_new_database(() => { expect start_copy(name).comes_up() })
+}
+
+// Runs a scene on a database from before held readings, when an offset was still taken as a zone.
+fn with_zone_kept_as(zone: Str, scene: fn()) {
+  steps = database.Migrations.steps[..52]
+  test_db.run(main.main, steps, autostart: false, settings: [admin_setting], () => {
+    expect is_accepted("insert into museum (time_zone) values ({zone})")
+    scene()
+  })
+}
+
+test "a database that has an offset for its zone serves only once that's corrected" {
+  with_zone_kept_as("UTC+9", () => {
+    expect is_accepted("insert into account (name, role) values ('sam', 'custodian')")
+    expect is_accepted("insert into location (name) values ('Attic')")
+    expect is_accepted("""
+      with added as (
+        insert into object
+          (accession_number, title, location_id, budget_lux_hours, prior_lux_hours, extra_lux_hours)
+        values ('A', 'Robe', 1, 4000, 0, 960) returning id)
+      insert into reading (object_id, starts_on, ends_on, lux, hours_per_day, recorded_by)
+      select id, '2027-02-01', '2027-02-02', lux, 8, 1 from added, unnest(array[50, 60]) lux
+      """)
+
+    for zone in ["UTC+9", "", tokyo] {
+      expect start_copy(zone).refuses(["UTC+9", "place's name", "correct-zone"])
+    }
+
+    expect not can_correct("JST-9") and can_correct(tokyo)
+    expect start_copy("").comes_up()
+    museum = open_museum()
+    expect museum.curator.get("/objects/1/readings").body.count(`"held":false`) == 2
+    expect museum.ids_at("/objects?held_readings=false") == [1]
+    expect museum.light(1) == "960.00 past, 0.00 booked, 3040.00 left"
+  })
+}
+
+test "an offset isn't corrected to a place whose date is earlier" {
+  with_zone_kept_as("LINT-14", () => {
+    move_clock(5h + 50m)
+    expect not can_correct(tokyo)
+    move_clock(10m)
+    expect can_correct(tokyo)
   })
 }
 
