@@ -199,12 +199,35 @@ test "an offset isn't corrected to a place whose date is earlier" {
   })
 }
 
+test "a name is a zone exactly when it has no digit, and then has a date that's somewhere's" {
+  now = time.parse("2027-03-01T12:30:00Z") else panic("that's a time")
+  for name in tzdata.names() {
+    accepted = ZoneName.of(name)
+    expect (accepted is none) == name.bytes.any(byte => byte.is_digit())
+    if accepted is some(place) {
+      expect "{date_in(place, now)}" is "2027-03-01" | "2027-03-02"
+    }
+  }
+}
+
+test "no way of writing an offset is a zone" {
+  prefix = each("", ":", "UTC", ":UTC", "GMT", "Etc/GMT", "JST", "<+09>", "Asia/Tokyo")
+  for hours in 0..=24 {
+    for sign in ["", "+", "-"] {
+      for rest in ["", ":30", "BST", "BST,M3.5.0/1,M10.5.0"] {
+        expect ZoneName.of("{prefix}{sign}{hours}{rest}") is none
+      }
+    }
+  }
+}
+
 // What an operator may give as a zone. Those with no offset can't be a museum's.
 table Choice | written: Str         | hours_ahead: Int? {
   unset      | ""                   | none
   utc        | "UTC"                | 0
-  east_rule  | "LINT-14"            | 14
-  west_rule  | "SST11"              | -11
+  east_rule  | "LINT-14"            | none
+  west_rule  | "SST11"              | none
+  numbered   | "Etc/GMT+9"          | none
   east       | "Pacific/Kiritimati" | 14
   west       | "Pacific/Pago_Pago"  | -11
   west_alias | "Pacific/Samoa"      | -11
