@@ -24,6 +24,7 @@
 ## Other rules
 - A showing's light is lux × hours a day × days, counting both its first day and its last. It's counted as approved, whether or not the object was handed over.
 - Today, in the museum's time zone, counts as already lit. Cancelling frees the days after it, and closing early frees those after `last_day`, which can't have passed. Neither needs an approval.
+- A zone's name may have a colon before it, as `TZ` allows.
 - A request may start today. One whose first day passes while it waits can't be approved, and has to be made again.
 - A request that's over budget is accepted, and keeps waiting after a refused approval until it's declined or withdrawn.
 - A change applies to the days after the one on which it's approved. It can't move the showing's start, and can't be approved once the showing is over.

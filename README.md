@@ -31,13 +31,13 @@ Once it's ready, this asks for 10 days at 50 lux and 8 hours a day, which is 1,0
 ### The museum's time zone
 The first start with `TZ` set fixes the zone, which is kept in the database. Until then, a copy without `TZ` refuses to start, even on a database from an older build. Afterwards, a copy without `TZ` uses the museum's zone, and one with another `TZ`, compared as written, refuses to start. An empty `TZ` counts as none.
 
-A zone is a name such as `Europe/London`, or a rule such as `JST-9`. The time is the database's, and the zones' rules are built into the program, so a copy's own machine has no say in the date. If the museum's country changes its rules, build with a newer Stet and replace every copy.
+A zone has to be a known name with no digit in it, such as `Asia/Tokyo` or `UTC`. So an offset such as `UTC+9`, `JST-9` or `Etc/GMT+9` is refused, at a start or a correction. If an older build has kept one in the database, no copy starts until it's corrected. The time is the database's, and the zones' rules are built into the program, so a copy's own machine has no say in the date. If the museum's country changes its rules, build with a newer Stet and replace every copy.
 
 To correct the zone, stop every copy, and run this with `DATABASE_URL` set, or through kit/bin/with-database:
 
     tmp/main correct-zone Europe/Paris
 
-That's refused, with exit code 2, while the date in the new zone is earlier than in the old one. Try again when their dates agree.
+That's refused, with exit code 2, while the date in the new zone is earlier than in the old one. Try again when their dates agree. An old offset has the date that the older build gave it, so `UTC+9` is nine hours behind UTC.
 
 ## Routes
 Every route but `GET /healthz` needs `Authorization: Bearer TOKEN`. A field with `?` may be left out. A field or a query name that a route doesn't take gets 400, and a route that takes no body accepts only none or `{}`.
@@ -137,7 +137,7 @@ The server tells the database the museum's date. Another program's write has to 
 **Only tested:**
 - The statements themselves, the date today, what a change leaves out being kept, finding the requests for a forecast, which showings a reading lists as shortened, which changes a reading or a reinstatement withdraws, and the replies. On generated actions, they're compared with a day-by-day calendar of two objects and two exhibitions, and with a floor plan of their handovers.
 - Which accession numbers are the same, on generated numbers and for every letter that has a case.
-- Which starts and corrections of the zone are refused, and that every running copy has the museum's date, on generated steps.
+- Which starts and corrections of the zone are refused, and that every running copy has the museum's date, on generated steps. Every known name is tried as a zone.
 - Finding whose a token is, that no route saves anything once it has been revoked, the roles for the other routes, and finding which locations a custodian looks after.
 - Calls made at the same moment, which rest on Postgres's serializable transactions. Approvals, budgets, readings, voids, registrations, signatures, cancellations, reinstatements and revocations are raced in simulation. test/two-copies.py, which needs `psql`, races approvals, readings and voids, a counted or a held reading against an approval, reinstatements against each other and against an approval, registrations, signatures and a signature against a cancellation between two copies of the built server.
 - That a crash or a lost connection leaves an approval, a reading, a cancellation, a reinstatement or a last signature either whole or not made.

@@ -9,8 +9,12 @@ import server/db { Tx }
 import server/row
 import ./access
 
-// A known zone as it was written, which is a name such as Europe/London or a rule such as JST-9.
-pub type ZoneName = Text where find_zone(it) is not none
+// A zone as it was written. An older build may have kept a rule such as JST-9.
+type KeptZone = Text where find_zone(it) is not none
+
+// A name such as Europe/London. Every offset has a digit, and its sign means the reverse of what
+// people expect: UTC+9 is nine hours behind UTC.
+pub type ZoneName = KeptZone where not it.bytes.any(byte => byte.is_digit())
 
 // Names are looked up in the build's own list, since each machine's files may say something else.
 fn find_zone(written: Str) -> Zone? {
@@ -19,15 +23,21 @@ fn find_zone(written: Str) -> Zone? {
 }
 
 pub fn known_zone(written: Str) -> ZoneName {
-  ZoneName.of(written) else fail refusal("{written} isn't a known time zone")
+  ZoneName.of(written) else {
+    // TZ is checked before the database is opened, so this can't tell what the museum has.
+    remedy: LogLine = "If the museum has that zone, stop every copy and run: main correct-zone NAME"
+    fail refusal(
+      "{written} can't be the time zone. Give a place's name, as in Asia/Tokyo. {remedy}"
+    )
+  }
 }
 
-fn date_in(name: ZoneName, now: Moment) -> Date {
-  found = find_zone(name) else panic("a ZoneName is a known zone")
+fn date_in(name: KeptZone, now: Moment) -> Date {
+  found = find_zone(name) else panic("a KeptZone is a known zone")
   found.to_local(now).date
 }
 
-data MuseumClock is Row { time_zone: ZoneName, now: Moment }
+data MuseumClock is Row { time_zone: KeptZone, now: Moment }
 
 // Returns none until the zone has been fixed.
 fn read_clock(edit tx: Tx) -> MuseumClock? {
@@ -48,8 +58,9 @@ pub fn agree_on_zone(edit tx: Tx, wanted: ZoneName?) {
     return
   }
 
-  if wanted is some(other) and other != clock.time_zone {
-    fail refusal("TZ is {other}, but the museum's time zone is {clock.time_zone}")
+  kept = known_zone(clock.time_zone)
+  if wanted is some(other) and other != kept {
+    fail refusal("TZ is {other}, but the museum's time zone is {kept}")
   }
 }
 

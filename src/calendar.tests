@@ -10,7 +10,7 @@ import ./scenes {
 with scenarios
 
 test "a copy on a machine that's a day behind gives back no light" {
-  with_server_in("LINT-14", () => {
+  with_server_in(kiritimati, () => {
     move_clock(2h)  // It's now 2 March in the museum, and still the first in the machine's own UTC.
     museum = open_museum()
     object = museum.add_object("A", 4000)

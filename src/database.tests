@@ -333,11 +333,11 @@ test "an over-budget object's period can lose days to come, and change in no oth
   })
 }
 
-// The scene begins at 09:00 UTC, which is 23:00 on the same day 14 hours ahead, and 21:00 on the
-// day before 12 hours behind.
+// The scene begins at 09:00 UTC, which is 23:00 on the same day 14 hours ahead, and 22:00 on the
+// day before 11 hours behind.
 test "the database's rules agree with the server about the date, in any time zone" {
-  (zone, hours_ahead) = each(("UTC0", 0), ("EAST-14", 14), ("WEST12", -12))
-  hours_later = each(0, 2, 4, 16)
+  (zone, hours_ahead) = each(("UTC", 0), ("Pacific/Kiritimati", 14), ("Pacific/Pago_Pago", -11))
+  hours_later = each(0, 1, 2, 4, 16)
   with_server_in(zone, () => {
     museum = open_museum()
     (object, exhibition) = (museum.add_object("A", 9000), museum.add_exhibition("Silk"))

@@ -223,9 +223,9 @@ test "only a registrar reinstates, and only a showing" {
   })
 }
 
-// At 11:00 UTC it's already the next day 14 hours ahead, and still the day before 12 hours behind.
+// At 10:30 UTC it's already the next day 14 hours ahead, and still the day before 11 hours behind.
 test "lost days come back from the museum's date, in any time zone" {
-  (zone, today) = each(("EAST-14", 7), ("WEST12", 5))
+  (zone, today) = each(("Pacific/Kiritimati", 7), ("Pacific/Pago_Pago", 5))
   with_server_in(zone, () => {
     museum = open_museum()
     id = museum.book(museum.add_object("A", 4000), museum.add_exhibition("Silk"), Terms {
@@ -234,7 +234,7 @@ test "lost days come back from the museum's date, in any time zone" {
     })
 
     museum.close(id, 2)
-    move_clock(day * 5 + 2h)
+    move_clock(day * 5 + 90m)
     expect days_of(museum.reinstate(id)) == "1 to 2 at 50, {today} to 10 at 50"
   })
 }

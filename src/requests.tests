@@ -46,7 +46,7 @@ test "a request that makes no sense is refused, and names the field at fault" {
 
 test "today is the day in the museum's own time zone" {
   // In Hawaii it's still the last day of February.
-  with_server_in("HST10", () => {
+  with_server_in("Pacific/Honolulu", () => {
     museum = open_museum()
     (object, exhibition) = (museum.add_object("A", budget: 1), museum.add_exhibition("Silk"))
     expect museum.request(object, exhibition, Terms { from: 0, to: 3 }).status() == 201
