@@ -1,5 +1,7 @@
-import server/scenarios
-import ./scenes { Terms, open_museum, with_server, with_server_in }
+import json
+import server/scenarios { Reply, day, move_clock }
+import ./day_six { showing_a, showing_b, while_b_waits }
+import ./scenes { Museum, Terms, open_museum, with_server, with_server_in }
 
 with scenarios
 
@@ -51,5 +53,52 @@ test "today is the day in the museum's own time zone" {
     (object, exhibition) = (museum.add_object("A", budget: 1), museum.add_exhibition("Silk"))
     expect museum.request(object, exhibition, Terms { from: 0, to: 3 }).status() == 201
     expect museum.request(object, exhibition, Terms { from: -1, to: 3 }).status() == 400
+  })
+}
+
+// Those of a request's fields on its showing that it has. The list has to show it in the same way.
+fn Museum.showing_of(self, request: Int) -> List<Text> {
+  shown = @curator.get("/requests/{request}")
+  expect @curator.get("/requests").json_at("items.{request - 1}") == shown.body
+  fields = json.parse(shown.body)
+  ["showing_stage", "showing_last_day"].filter_map(name => fields.at(name).opt_text())
+}
+
+test "an approved request says how its showing now stands, and keeps its own status and dates" {
+  with_server(() => {
+    museum = while_b_waits()
+    expect museum.showing_of(showing_b).is_empty()
+    approved = museum.approve(showing_b)
+    expect approved.body == museum.curator.get("/requests/{showing_b}").body
+    expect museum.showing_of(showing_b) == ["upcoming", "2027-03-30"]
+
+    expect museum.curator.post("/showings/{showing_b}/cancel", "").status() == 200
+    expect museum.curator.get("/requests?status=approved").json_at("items.1")
+      == approved.body.replace(`"upcoming","showing_last_day":"2027-03-30"`, `"cancelled"`)
+    expect museum.showing_of(showing_b) == ["cancelled"]
+
+    expect museum.registrar.post("/showings/{showing_b}/reinstate", "").status() == 200
+    expect museum.showing_of(showing_b) == ["upcoming", "2027-03-30"]
+  })
+}
+
+test "an approved change says how its showing now stands, and no other change does" {
+  with_server(() => {
+    museum = while_b_waits()
+    for verb in ["decline", "withdraw"] {
+      asked = museum.request_change(showing_a, `{"lux":40}`)
+      dropped = museum.registrar.post("/requests/{asked.int_at("id")}/{verb}", "")
+      expect not asked.contains("showing_") and not dropped.contains("showing_")
+      expect museum.showing_of(dropped.int_at("id")).is_empty()
+    }
+
+    change = museum.request_change(showing_a, `{"lux":40}`).int_at("id")
+    expect museum.approve(change).text_at("showing_last_day") == "2027-03-10"
+    closed = museum.curator.post("/showings/{showing_a}/close", `{"last_day":"2027-03-08"}`)
+    expect closed.status() == 200
+    for stage in ["on_show", "over"] {
+      for id in [showing_a, change] { expect museum.showing_of(id) == [stage, "2027-03-08"] }
+      move_clock(day * 3)
+    }
   })
 }
