@@ -84,7 +84,7 @@ data Wall {
   strips: List<Strip>,
   waiting: List<Ask> = [],
   showings: List<Ask> = [],
-  approved_until: Map<Int, Int> = Map(),  // The last day of each showing's latest approval.
+  approvals: List<Ask> = [],  // Of showings and of changes, in the order that they were given.
   readings: List<Int> = [],
 }
 
@@ -124,6 +124,28 @@ fn Wall.days_left(self, ask: Ask) -> List<LitDay> {
   @strip(ask.object).lit.filter(lit => lit.showing == ask.showing and lit.day >= @today)
 }
 
+fn Wall.latest_approval(self, showing: Ask) -> Ask {
+  @approvals.last_where(ask => ask.showing == showing.id) else panic("a showing has been approved")
+}
+
+// A request's id and its own last day, and then its showing's stage and last day if it has them.
+fn as_shown(request: json.Node) -> Text {
+  rest =
+    ["ends_on", "showing_stage", "showing_last_day"].filter_map(name => request.at(name).opt_text())
+  "{request.at("id").int()} {rest.join(" ")}"
+}
+
+// How that request should be shown.
+fn Wall.as_it_stands(self, ask: Ask) -> Text {
+  own = "{ask.id} {march(ask.to)}"
+  if not @approvals.has(ask) { return own }
+  days = @strip(ask.object).lit.filter(lit => lit.showing == ask.showing).map(lit => lit.day)
+  last = days.max() else return "{own} cancelled"
+  has_opened = days.any(on => on <= @today)
+  stage = if last < @today { "over" } else if has_opened { "on_show" } else { "upcoming" }
+  "{own} {stage} {march(last)}"
+}
+
 // The object's strip as it would be after an approval, whether or not that's allowed.
 fn Wall.after(self, ask: Ask) -> Strip {
   var strip = copy @strip(ask.object)
@@ -155,7 +177,8 @@ fn Wall.approve(edit self, museum: Museum, ask: Ask) {
 
   @strips[ask.object - 1] = @after(ask)
   @waiting.retain(other => other.id != ask.id)
-  @approved_until[ask.showing] = ask.to
+  @approvals.push(ask)
+  expect as_shown(json.parse(reply.body).root()) == @as_it_stands(ask)
   if ask.id == ask.showing { @showings.push(ask) }
 }
 
@@ -232,7 +255,7 @@ fn Wall.close(edit self, museum: Museum, showing: Ask, last_day: Int?) {
 // The server goes by the approval's terms. This goes by the days that were crossed out.
 fn Wall.reinstate(edit self, museum: Museum, showing: Ask) {
   reply = museum.registrar.post("/showings/{showing.id}/reinstate", "")
-  until = @approved_until.get(showing.id) else panic("a showing has been approved")
+  until = @latest_approval(showing).to
   kept = @days_left(showing).map(lit => lit.day)
 
   var strip = copy @strip(showing.object)
@@ -434,7 +457,11 @@ fn Wall.compare_forecast(self, museum: Museum, exhibition: Id, counts_elsewhere:
 
 fn Wall.compare(self, museum: Museum) {
   for object in [1, 2] { @compare_light(museum, object) }
-  expect museum.ids_at("/requests?status=waiting") == @waiting.map(ask => ask.id)
+  for (status, asks) in [("waiting", @waiting), ("approved", @approvals.sorted_by(ask => ask.id))] {
+    listed = json.parse(museum.curator.get("/requests?status={status}").body)
+    expect listed.at("items").items().map(as_shown) == asks.map(ask => @as_it_stands(ask))
+  }
+
   for is_blocked in [false, true] {
     expect museum.ids_at("/objects?held_readings={is_blocked}")
       == [1, 2].filter(object => @strip(object).held.is_empty() != is_blocked)
