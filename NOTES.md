@@ -28,6 +28,7 @@
 - A request may start today. One whose first day passes while it waits can't be approved, and has to be made again.
 - A request that's over budget is accepted, and keeps waiting after a refused approval until it's declined or withdrawn.
 - A change applies to the days after the one on which it's approved. It can't move the showing's start, and can't be approved once the showing is over.
+- An approval that's repeated under its `idempotency-key` gets its first reply, so its `showing_stage` and `showing_last_day` are as they were then.
 - Any curator may request an object for any exhibition, or ask to change any showing. A showing has one waiting change at most, which closing, cancelling or reinstating withdraws, in the caller's name.
 - Reinstating runs a showing to the last day of its latest approval, which is its latest approved change or else its first request. Lost days come back from today on, including today, and those that have passed stay unlit. With none to give back, it's refused as `nothing_to_reinstate`, whatever the budget.
 - Reinstated days that follow straight on from a period with the same terms lengthen that period.

@@ -74,6 +74,8 @@ Every route but `GET /healthz` needs `Authorization: Bearer TOKEN`. A field with
 
 A list is `{"items": […], "next": …}`, with up to 100 items. Pass `next` as `after` for the rest, or `limit` for fewer. The over-budget list comes whole. A refusal is `{"error": …}`, with a `field` for a bad input (400) or a `code` for a conflict (409). A write that's repeated with the same `idempotency-key` header within a day gets its first reply. One that was refused is tried again, and a repeated request for a token makes a new one.
 
+A request keeps its own status and dates, whatever becomes of its showing. So an approved request or change also has `showing_stage` (`upcoming`, `on_show`, `over` or `cancelled`) and `showing_last_day`, as its showing now stands. The last day is left out if the showing has no days.
+
 ### Meter readings
 A reading says how an object was lit on 1 to 366 days before today. Each day counts once, at the greatest of its approved light and its readings that are neither held nor void. What that adds is the object's `extra_lux_hours`, which is part of its past light.
 
@@ -135,7 +137,7 @@ These proofs leave two gaps:
 The server tells the database the museum's date. Another program's write has to be right for every date that it then is somewhere on Earth, which is stricter by up to 26 hours. That goes for a build from before the migration `add_object_date_stamp` too, and any from before `create_museum` still goes by its own `TZ`, so stop older builds before you upgrade. One from before `create_reading` also leaves extra light out of its totals, and gets a 500 where the database counts it. One from before `add_reading_held` takes a held reading for an ordinary one, and gets a 500 where the database doesn't. The database doesn't know who is writing, so it doesn't check that a registrar was behind a budget, who may record a reading, or that a decision, a void or a signature is from the person it names. Nor does it check that a showing has only the days, lux and hours that were approved.
 
 **Only tested:**
-- The statements themselves, the date today, what a change leaves out being kept, finding the requests for a forecast, which showings a reading lists as shortened, which changes a reading or a reinstatement withdraws, and the replies. On generated actions, they're compared with a day-by-day calendar of two objects and two exhibitions, and with a floor plan of their handovers.
+- The statements themselves, the date today, what a change leaves out being kept, the stage and last day that a request is shown with, finding the requests for a forecast, which showings a reading lists as shortened, which changes a reading or a reinstatement withdraws, and the replies. On generated actions, they're compared with a day-by-day calendar of two objects and two exhibitions, and with a floor plan of their handovers.
 - Which accession numbers are the same, on generated numbers and for every letter that has a case.
 - Which starts and corrections of the zone are refused, and that every running copy has the museum's date, on generated steps. Every known name is tried as a zone.
 - Finding whose a token is, that no route saves anything once it has been revoked, the roles for the other routes, and finding which locations a custodian looks after.

@@ -5,7 +5,7 @@ import server/row
 import ./access { CuratorOrRegistrar, Identity, Registrar }
 import ./ledger { Ledger }
 import ./ledger_store
-import ./requests { Request, Status }
+import ./requests { Request, ShownRequest, Status }
 import ./routes { Router }
 
 pub fn add_routes(edit router: Router) {
@@ -14,13 +14,13 @@ pub fn add_routes(edit router: Router) {
   routes.change(edit router, "POST /requests/:id/withdraw", withdraw)
 }
 
-fn approve(registrar: Registrar, edit tx: Tx, id: Int) -> Request {
+fn approve(registrar: Registrar, edit tx: Tx, id: Int) -> ShownRequest {
   // The request is never left approved without its light.
   claim if succeeds { Ledger.approve returned _ and ledger_store.save returned _ }
 
   request = settle(edit tx, id, :approved, registrar.id)
   ledger_store.update(edit tx, request.object_id, ledger => ledger.approve(request.proposal()))
-  request
+  requests.view(edit tx, request)
 }
 
 fn decline(registrar: Registrar, edit tx: Tx, id: Int) -> Request {

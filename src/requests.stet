@@ -1,5 +1,6 @@
 // Curators' requests to show an object, or to change a showing.
 import error
+import format { Flat }
 import json { Json }
 import sql { Row }
 import time { Date }
@@ -15,6 +16,7 @@ import ./ledger { Proposal }
 import ./light { DailyHours, Lux, Period }
 import ./objects
 import ./routes { Router }
+import ./stage { Stage }
 
 pub fn add_routes(edit router: Router) {
   routes.query(edit router, "GET /requests", list_requests)
@@ -45,6 +47,8 @@ pub data Request is Json, Row {
 }
 
 // A new showing takes the id of its request.
+fn Request.showing_id(self) -> Int { @amends else @id.value }
+
 pub fn Request.proposal(self) -> Proposal {
   claim match result {
     :showing(wanted) => @amends is none and wanted.showing_id == @id.value and @asks_for(wanted)
@@ -52,7 +56,7 @@ pub fn Request.proposal(self) -> Proposal {
   }
 
   wanted = Period {
-    showing_id: @amends else @id.value,
+    showing_id: @showing_id(),
     starts_on: @starts_on,
     ends_on: @ends_on,
     lux: @lux,
@@ -67,6 +71,40 @@ spec fn Request.asks_for(self, period: Period) -> Bool {
     and (period.lux, period.hours_per_day) == (@lux, @hours_per_day)
 }
 
+// A request keeps the dates that it asked for, so an approved one also says how its showing stands.
+pub data ShownRequest is Json {
+  request: Flat<Request>,
+  showing_stage: Stage? = none,
+  showing_last_day: Date? = none,
+}
+
+pub fn view(edit tx: Tx, request: Request) -> ShownRequest { view_all(edit tx, [request])[0] }
+
+fn view_all(edit tx: Tx, all: [Request]) -> List<ShownRequest> {
+  approved = all.filter(request => request.status == :approved)
+  if approved.is_empty() {
+    return all.map(request => ShownRequest { request: Flat(request) })
+  }
+
+  today = calendar.today(edit tx)
+  by_showing = tx.all<Period>("""
+    select * from {access.periods()}
+    where object_id = any({approved.map(request => request.object_id)})
+      and showing_id = any({approved.map(request => request.showing_id())})
+    """)
+    .group_by(period => period.showing_id)
+
+  all.map(request => {
+    if request.status != :approved { return ShownRequest { request: Flat(request) } }
+    periods = by_showing.get(request.showing_id()) else []
+    ShownRequest {
+      request: Flat(request),
+      showing_stage: Stage.of(periods, today),
+      showing_last_day: periods.map(period => period.ends_on).max(),
+    }
+  })
+}
+
 data Filter is http.Query {
   object_id: Int? = none,
   exhibition_id: Int? = none,
@@ -78,15 +116,19 @@ fn list_requests(
   edit tx: Tx,
   filter: Filter,
   paging: Paging,
-) -> Page<Request> {
+) -> Page<ShownRequest> {
   var rows = access.requests()
   if filter.object_id is some(id) { rows = rows.where("object_id = {id}") }
   if filter.exhibition_id is some(id) { rows = rows.where("exhibition_id = {id}") }
   if filter.status is some(status) { rows = rows.where("status = {status}") }
-  fields.page(paging, wanted => tx.page<Request>(rows, "id", wanted))
+  page = fields.page(paging, wanted => tx.page<Request>(rows, "id", wanted))
+  Page { items: view_all(edit tx, page.items), next: page.next }
 }
 
-fn show_request(_: SignedIn<Identity>, edit tx: Tx, id: Int) -> Request { find(edit tx, id) }
+fn show_request(_: SignedIn<Identity>, edit tx: Tx, id: Int) -> ShownRequest {
+  request = find(edit tx, id)
+  view(edit tx, request)
+}
 
 pub fn find(edit tx: Tx, id: Int) -> Request {
   error.found(tx.find<Request>(access.requests(), id))

@@ -14,6 +14,7 @@ import ./ledger_store
 import ./light { DailyHours, Lux, LuxHours, Period }
 import ./requests { NewRequest, Request }
 import ./routes { Router }
+import ./stage { Stage }
 
 pub fn add_routes(edit router: Router) {
   routes.query(edit router, "GET /showings/:id", show_showing)
@@ -36,14 +37,6 @@ fn current_terms(edit tx: Tx, showing: Request) -> Period {
     else fail ledger_store.explain(:showing_is_over)
 }
 
-type Stage = upcoming | on_show | over | cancelled
-
-fn stage_of(periods: [Period], today: Date) -> Stage {
-  if periods.is_empty() { return :cancelled }
-  if periods.all(period => period.starts_on > today) { return :upcoming }
-  if periods.all(period => period.ends_on < today) { :over } else { :on_show }
-}
-
 data Showing is Json {
   id: Id<Requests>,
   object_id: Int,
@@ -60,7 +53,7 @@ fn view(edit tx: Tx, showing: Request) -> Showing {
     id: showing.id,
     object_id: showing.object_id,
     exhibition_id: showing.exhibition_id,
-    stage: stage_of(periods, ledger.today),
+    stage: Stage.of(periods, ledger.today),
     lux_hours: periods.sum(period => period.lux_hours()),
     periods,
   }
