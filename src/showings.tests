@@ -1,5 +1,6 @@
 import tasks
 import server/scenarios { day, move_clock }
+import ./day_six
 import ./scenes { Terms, expect_refusal, force_budget, hire, is_accepted, open_museum, with_server }
 
 with scenarios
@@ -167,5 +168,19 @@ test "whatever fails, cancelling a showing that has opened keeps the days that w
     }
 
     expect museum.curator.post(cancel, "").status() == 200 and museum.light(object) == cancelled
+  })
+}
+
+test "an extension keeps a dimming, even if the showing was cancelled before that began" {
+  with_server(() => {
+    (museum, id) = (day_six.while_b_waits(), day_six.showing_a)
+    expect museum.approve(museum.request_change(id, `{"lux":10}`).int_at("id")).status() == 200
+    expect museum.curator.post("/showings/{id}/cancel", "").status() == 200
+
+    longer = museum.request_change(id, `{"ends_on":"2027-03-12"}`)
+    expect ["lux", "hours_per_day", "starts_on", "ends_on"].map(name => longer.json_at(name))
+      == ["10", "8.00", `"2027-03-07"`, `"2027-03-12"`]
+    expect museum.approve(longer.int_at("id")).status() == 200
+    expect museum.light(day_six.object) == "2400.00 past, 480.00 booked, 7120.00 left"
   })
 }
