@@ -45,6 +45,7 @@ type Action =
   | close(pick: Offset, last: Offset?)
   | reinstate(pick: Offset)
   | close_and_reinstate(pick: Offset, last: Offset?, days_later: Offset)
+  | change_cancel_and_extend(pick: Offset, lux: Brightness?, hours: Hours?, end: Offset)
   | reassess(object: Id, budget: Budget?, prior: Prior?)
   | overdraw(object: Id, budget: SmallBudget)  // As in an older database, it ignores what's booked.
   | record(NewReading, by: Recorder, days_later: Offset?)
@@ -195,7 +196,7 @@ fn body_of(fields: [(Str, Text?)]) -> Text {
   "\{" + fields.filter_map(((name, value)) => "\"{name}\":{try value}").join(",") + "}"
 }
 
-// What's left out stays as it is on the showing's last day.
+// An end that's left out is the showing's last day, and lux or hours are those last approved.
 fn Wall.change(self, museum: Museum, showing: Ask, end: Int?, lux: Int?, hours: Int?) -> Ask? {
   body = body_of([
     ("ends_on", end.map(on => json.quote(march(on)))),
@@ -214,18 +215,23 @@ fn Wall.change(self, museum: Museum, showing: Ask, end: Int?, lux: Int?, hours: 
     return none
   }
 
-  last = left[left.size - 1]
-  (from, to) = (max(left[0].day, @today + 1), end else last.day)
+  (from, to) = (max(left[0].day, @today + 1), end else left[left.size - 1].day)
   expect reply.status() == if from <= to { 201 } else { 400 }
   if from > to { return none }
-  Ask {
+
+  latest = @latest_approval(showing)
+  ask = Ask {
     ..showing,
     id: reply.int_at("id"),
     from,
     to,
-    lux: lux else last.lux,
-    hours: hours else last.hours,
+    lux: lux else latest.lux,
+    hours: hours else latest.hours,
   }
+
+  expect reply.int_at("lux") == ask.lux
+    and reply.json_at("hours_per_day") == decimal_text(ask.hours)
+  ask
 }
 
 // With no last day, it's cancelled.
@@ -384,6 +390,12 @@ fn Wall.take_step(edit self, museum: Museum, action: Action) {
       @take_step(museum, :close(pick, last))
       for _ in 0..days_later { @take_step(museum, :next_day) }
       @take_step(museum, :reinstate(pick))
+    }
+    :change_cancel_and_extend(pick, lux, hours, end) => {
+      @take_step(museum, :next_day)  // So that the first showings have begun.
+      @take_step(museum, :change(pick, none, lux, hours, true))
+      @take_step(museum, :close(pick, none))
+      @take_step(museum, :change(pick, end, none, none, true))
     }
     :reassess(object, budget, prior) =>
       @reassess(museum, object, budget.map(n => n * 100), prior.map(n => n * 100))

@@ -69,6 +69,15 @@ data Change is Json { ends_on: Date? = none, lux: Lux? = none, hours_per_day: Da
 
 // This makes a request, which a registrar approves or declines like any other.
 fn request_change(curator: Curator, edit tx: Tx, id: Int, change: Change) -> Created<Request> {
+  // It never asks for lux or hours other than those it gives, or those last approved.
+  claim before requests.add(_, _, new, _) {
+    last requests.latest_approval(_, approved) returned latest
+      and last find(_, id) returned named
+      and approved == named
+      and new.lux == (change.lux else latest.lux)
+      and new.hours_per_day == (change.hours_per_day else latest.hours_per_day)
+  }
+
   if change == (Change {}) { fail error.bad_request("give ends_on, lux or hours_per_day") }
   showing = find(edit tx, id)
   terms = current_terms(edit tx, showing)
