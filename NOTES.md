@@ -20,6 +20,7 @@
 14. Reinstating gives a showing only days, lux and hours that were approved for it, and changes no day before today.
 15. No light is approved or reinstated for an object while it has a held reading that isn't void, even at the same moment.
 16. No call but the health check succeeds with a field or a query name ignored.
+17. A change never asks for lux or hours other than those it gives, or those last approved.
 
 ## Other rules
 - A showing's light is lux × hours a day × days, counting both its first day and its last. It's counted as approved, whether or not the object was handed over.

@@ -74,6 +74,8 @@ Every route but `GET /healthz` needs `Authorization: Bearer TOKEN`. A field with
 
 A list is `{"items": […], "next": …}`, with up to 100 items. Pass `next` as `after` for the rest, or `limit` for fewer. The over-budget list comes whole. A refusal is `{"error": …}`, with a `field` for a bad input (400) or a `code` for a conflict (409). A write that's repeated with the same `idempotency-key` header within a day gets its first reply. One that was refused is tried again, and a repeated request for a token makes a new one.
 
+Lux or hours that a change leaves out are those of the showing's latest approval, and an `ends_on` that's left out is the showing's present last day.
+
 A request keeps its own status and dates, whatever becomes of its showing. So an approved request or change also has `showing_stage` (`upcoming`, `on_show`, `over` or `cancelled`) and `showing_last_day`, as its showing now stands. The last day is left out if the showing has no days.
 
 ### Meter readings
@@ -114,7 +116,7 @@ With no day to give back, the reply is 409 `nothing_to_reinstate`. If the days n
 - A change to an object's light, a decision, a signature or a handover's cancellation is only saved by a transaction that has checked its caller's token again.
 - An object is only moved by its own stored handover, when that has just got its second signature from a different person, and a handover isn't saved as completed without that move. A stored handover is only changed by a signature, or by being cancelled while it's open.
 
-It's also proved that a reading is only saved as held if it's a custodian's and was turned down as above, and otherwise only once it has been counted (src/readings.stet). That a custodian's is always kept is only tested.
+It's also proved that a reading is only saved as held if it's a custodian's and was turned down as above, and otherwise only once it has been counted (src/readings.stet). That a custodian's is always kept is only tested. And a change asks for the lux and hours that it gives, or else for those of its showing's latest approval (src/showings.stet). Finding that approval is only tested.
 
 These proofs leave two gaps:
 - They limit what a route may save, but don't show that it does what was asked. That it acts on the showing that was named, saves the whole of what was decided, takes no other showing's days to come, and isn't refused for some other reason, is only tested.
@@ -137,7 +139,7 @@ These proofs leave two gaps:
 The server tells the database the museum's date. Another program's write has to be right for every date that it then is somewhere on Earth, which is stricter by up to 26 hours. That goes for a build from before the migration `add_object_date_stamp` too, and any from before `create_museum` still goes by its own `TZ`, so stop older builds before you upgrade. One from before `create_reading` also leaves extra light out of its totals, and gets a 500 where the database counts it. One from before `add_reading_held` takes a held reading for an ordinary one, and gets a 500 where the database doesn't. The database doesn't know who is writing, so it doesn't check that a registrar was behind a budget, who may record a reading, or that a decision, a void or a signature is from the person it names. Nor does it check that a showing has only the days, lux and hours that were approved.
 
 **Only tested:**
-- The statements themselves, the date today, what a change leaves out being kept, the stage and last day that a request is shown with, finding the requests for a forecast, which showings a reading lists as shortened, which changes a reading or a reinstatement withdraws, and the replies. On generated actions, they're compared with a day-by-day calendar of two objects and two exhibitions, and with a floor plan of their handovers.
+- The statements themselves, the date today, the days that a change asks for, the stage and last day that a request is shown with, finding the requests for a forecast, which showings a reading lists as shortened, which changes a reading or a reinstatement withdraws, and the replies. On generated actions, they're compared with a day-by-day calendar of two objects and two exhibitions, and with a floor plan of their handovers.
 - Which accession numbers are the same, on generated numbers and for every letter that has a case.
 - Which starts and corrections of the zone are refused, and that every running copy has the museum's date, on generated steps. Every known name is tried as a zone.
 - Finding whose a token is, that no route saves anything once it has been revoked, the roles for the other routes, and finding which locations a custodian looks after.

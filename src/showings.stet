@@ -64,7 +64,7 @@ fn show_showing(_: SignedIn<Identity>, edit tx: Tx, id: Int) -> Showing {
   view(edit tx, showing)
 }
 
-// What's left out stays as it is.
+// An `ends_on` that's left out is the showing's present last day.
 data Change is Json { ends_on: Date? = none, lux: Lux? = none, hours_per_day: DailyHours? = none }
 
 // This makes a request, which a registrar approves or declines like any other.
@@ -90,13 +90,15 @@ fn request_change(curator: Curator, edit tx: Tx, id: Int, change: Change) -> Cre
   to_come = Period { ..terms, ends_on }.after(calendar.today(edit tx))
     else fail fields.invalid("ends_on", "must be after today")
 
+  // The showing may have lost all of its latest approval's days, so its periods can't give these.
+  approval = requests.latest_approval(edit tx, showing)
   new = NewRequest {
     object_id: showing.object_id,
     exhibition_id: showing.exhibition_id,
     starts_on: to_come.starts_on,
     ends_on,
-    lux: change.lux else terms.lux,
-    hours_per_day: change.hours_per_day else terms.hours_per_day,
+    lux: change.lux else approval.lux,
+    hours_per_day: change.hours_per_day else approval.hours_per_day,
   }
 
   Created(requests.add(edit tx, curator, new, amends: id))

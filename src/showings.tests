@@ -184,3 +184,16 @@ test "an extension keeps a dimming, even if the showing was cancelled before tha
     expect museum.light(day_six.object) == "2400.00 past, 480.00 booked, 7120.00 left"
   })
 }
+
+test "an extension keeps the hours of the latest approved change, and not those of a declined one" {
+  with_server(() => {
+    (museum, id) = (day_six.while_b_waits(), day_six.showing_a)
+    for (hours, verb) in [(6, "approve"), (4, "approve"), (2, "decline")] {
+      change = museum.request_change(id, "\{\"hours_per_day\":{hours}}").int_at("id")
+      expect museum.registrar.post("/requests/{change}/{verb}", "").status() == 200
+    }
+
+    expect museum.curator.post("/showings/{id}/cancel", "").status() == 200
+    expect museum.request_change(id, `{"ends_on":"2027-03-12"}`).json_at("hours_per_day") == "4.00"
+  })
+}
