@@ -7,6 +7,14 @@ from collections import Counter
 from desk import at_once, call, in_days, must, open_museum, reading, run_sql
 
 
+def quickly(send, museum, *args):
+    """Sends a registrar's call, which has to take under a second."""
+    began = time.monotonic()
+    reply = send(museum.registrar, *args)
+    assert time.monotonic() - began < 1, args
+    return reply
+
+
 def ask_the_most_of_one_object(museum):
     """The longest and brightest request, as many times as may wait, still adds up exactly."""
     object_id, exhibition = museum.add_object("coveted", 10**12), museum.add_exhibition()
@@ -79,10 +87,7 @@ def use_an_object_with_many_readings(museum, days_apart):
         update object set extra_lux_hours = {extra} where id = {object_id}""")
 
     def timed(*args):
-        began = time.monotonic()
-        body = must(museum.registrar, *args)
-        assert time.monotonic() - began < 1, args
-        return body
+        return quickly(must, museum, *args)
 
     path = f"/objects/{object_id}"
     timed("POST", f"/requests/{request}/approve")
@@ -96,9 +101,48 @@ def use_an_object_with_many_readings(museum, days_apart):
     assert len(timed("GET", f"{path}/readings")["items"]) == 100
 
 
+def use_an_object_with_many_held_readings(museum):
+    """Each call takes under a second beside 5,000 held readings, and the earliest is named."""
+    object_id = museum.add_object("much held", 400)
+    request = museum.request(object_id, museum.add_exhibition(), in_days(5), in_days(5))[1]["id"]
+    first = int(run_sql(f"""
+        with added as (
+          insert into reading (object_id, starts_on, ends_on, lux, hours_per_day, recorded_by, held)
+          select {object_id}, '{in_days(-368)}', '{in_days(-3)}', 200000, 24, 2, true
+          from generate_series(1, 5000) returning id)
+        select min(id) from added"""))
+
+    for held in (first, first + 1):
+        status, body = quickly(call, museum, "POST", f"/requests/{request}/approve")
+        assert status == 409 and body["error"].startswith(f"reading {held} "), body
+        quickly(must, museum, "POST", f"/readings/{held}/void", {"reason": "Misread"})
+
+    blocked = quickly(must, museum, "GET", "/objects?held_readings=true")["items"]
+    assert [item["id"] for item in blocked] == [object_id], blocked
+    assert len(quickly(must, museum, "GET", "/objects?held_readings=false")["items"]) == 100
+
+
+def list_showings_with_long_histories(museum):
+    """A page has 100 showings, whose terms have each changed on every one of 1,000 days."""
+    exhibition = museum.add_exhibition()
+    for n in range(100):
+        request = museum.request(museum.add_object(f"changed {n}", 10**6), exhibition, in_days(5), in_days(5))
+        must(museum.registrar, "POST", f"/requests/{request[1]['id']}/approve")
+    run_sql(f"""
+        alter table period disable trigger user;
+        insert into period select object_id, id, starts_on - n, starts_on - n, 1 + n % 2, 1
+        from request, generate_series(1, 1000) n where exhibition_id = {exhibition};
+        alter table period enable trigger user""")
+
+    items = quickly(must, museum, "GET", f"/requests?exhibition_id={exhibition}")["items"]
+    assert [(item["showing_stage"], item["showing_last_day"]) for item in items] == [("on_show", in_days(5))] * 100
+
+
 with open_museum() as museum:
     ask_the_most_of_one_object(museum)
     forecast_a_large_exhibition(museum)
     use_a_crowded_exhibition(museum)
     for days_apart in (0, 1, 30):
         use_an_object_with_many_readings(museum, days_apart)
+    use_an_object_with_many_held_readings(museum)
+    list_showings_with_long_histories(museum)
