@@ -151,7 +151,7 @@ claim never uses access.objects_to_save except [ledger_store.save, handovers.mov
 claim never uses access.objects_to_add except [objects.add_object]
 claim never uses access.requests_to_settle except [decisions.settle]
 claim never uses access.requests_of except [requests.add]
-claim never uses access.readings_to_save except [readings.add, readings.mark_void]
+claim never uses access.readings_to_save except [readings.record, readings.mark_void]
 claim never uses access.handovers_to_save except [handovers.open_handover, handovers.save]
 
 // Nor can one go round the check that none of its input is ignored.
