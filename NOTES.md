@@ -1,7 +1,7 @@
 # Notes
 
 ## Open questions about the spec
-- **Should reinstating give back some of the lost days when they can't all come back?** The ticket doesn't say what happens if they no longer fit the budget, or another showing has taken one. Rules 1, 4 and 9 forbid giving them all, so we give none, and refuse with 409 `over_budget` or `clash`, as for an approval. A registrar can first void the reading, raise the budget or end the other showing.
+- **Does a filter with an empty value count as ignored?** `?status=` and `?object_id=` filter nothing, and an optional field that's `null` counts as left out. The ticket only refuses names that a route doesn't take, so we kept both. The new `held_readings` has to be true or false.
 
 ## Rules that must always hold
 1. No object is booked for more light than its budget has left, counting past exposure, readings and every approved showing, even if two registrars approve at once.
@@ -32,6 +32,7 @@
 - An approval that's repeated under its `idempotency-key` gets its first reply, so its `showing_stage` and `showing_last_day` are as they were then.
 - Any curator may request an object for any exhibition, or ask to change any showing. A showing has one waiting change at most, which closing, cancelling or reinstating withdraws, in the caller's name.
 - Reinstating runs a showing to the last day of its latest approval, which is its latest approved change or else its first request. Lost days come back from today on, including today, and those that have passed stay unlit. With none to give back, it's refused as `nothing_to_reinstate`, whatever the budget.
+- Reinstating gives back all of the lost days or none, since a curator can request a shorter run.
 - Reinstated days that follow straight on from a period with the same terms lengthen that period.
 - The forecast covers objects with a waiting request for the exhibition, and adds up all of those requests. It leaves out any that it's too late to approve, though they wait until they're declined or withdrawn. A waiting change that would save light frees none.
 - The forecast counts other exhibitions' waiting requests only when it's asked to.

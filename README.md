@@ -113,6 +113,7 @@ With no day to give back, the reply is 409 `nothing_to_reinstate`. If the days n
 - Light is only booked on the terms of a request, and on that request's object. The same transaction has either approved that request, or found it as the latest approval of a showing to reinstate. Finding it is only tested.
 - Extra light only goes up by a reading, and only down in a transaction that has voided one of that object's that wasn't held.
 - Only a caller who's signed in as a registrar approves, declines, reinstates, changes a budget or a prior exposure, voids a reading, or lets one shorten showings, which the route only does if it's sent `shorten`. Only one who's signed in as a custodian signs, and in their own name. Every route but `GET /healthz` asks for a token.
+- Every route but `GET /healthz` is added through src/routes.stet, which is where input that it doesn't take is refused. The refusing itself is only tested.
 - A change to an object's light, a decision, a signature or a handover's cancellation is only saved by a transaction that has checked its caller's token again.
 - An object is only moved by its own stored handover, when that has just got its second signature from a different person, and a handover isn't saved as completed without that move. A stored handover is only changed by a signature, or by being cancelled while it's open.
 
@@ -140,9 +141,10 @@ The server tells the database the museum's date. Another program's write has to 
 
 **Only tested:**
 - The statements themselves, the date today, the days that a change asks for, the stage and last day that a request is shown with, finding the requests for a forecast, which showings a reading lists as shortened, which changes a reading or a reinstatement withdraws, and the replies. On generated actions, they're compared with a day-by-day calendar of two objects and two exhibitions, and with a floor plan of their handovers.
+- That no route ignores a field or a query name, and that a refusal names it once. Each route is sent every name that any of them takes.
 - Which accession numbers are the same, on generated numbers and for every letter that has a case.
 - Which starts and corrections of the zone are refused, and that every running copy has the museum's date, on generated steps. Every known name is tried as a zone.
 - Finding whose a token is, that no route saves anything once it has been revoked, the roles for the other routes, and finding which locations a custodian looks after.
 - Calls made at the same moment, which rest on Postgres's serializable transactions. Approvals, budgets, readings, voids, registrations, signatures, cancellations, reinstatements and revocations are raced in simulation. test/two-copies.py, which needs `psql`, races approvals, readings and voids, a counted or a held reading against an approval, reinstatements against each other and against an approval, registrations, signatures and a signature against a cancellation between two copies of the built server.
 - That a crash or a lost connection leaves an approval, a reading, a cancellation, a reinstatement or a last signature either whole or not made.
-- That an object with 5,000 overlapping readings has its light read, a reading recorded or voided, a request approved and a showing reinstated, each in under a second.
+- That an object with 5,000 overlapping readings has its light read, a reading recorded or voided, a request approved and a showing reinstated, each in under a second. So is an approval refused beside 5,000 held readings, and a page of showings listed that have 1,000 periods each.
