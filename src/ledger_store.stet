@@ -164,7 +164,7 @@ pub fn explain(refusal: Refusal) -> error.Error {
     :clash(showing_id) =>
       error.conflict("showing {showing_id} has the object on some of those days", code: "clash")
     :reading_held(reading_id) => error.conflict(
-      "reading {reading_id} of the object is held, so first void it, and record it again if it's true",
+      "reading {reading_id} of the object is held, so record it again if it's true, and then void it",
       code: "reading_held",
     )
     :light_is_booked(excess) => error.conflict(
