@@ -1,26 +1,19 @@
 # Notes
 
-## Open questions about the spec
-- **Does a filter with an empty value count as ignored?** `?status=` and `?object_id=` filter nothing, and an optional field that's `null` counts as left out. The ticket only refuses names that a route doesn't take, so we kept both. The new `held_readings` has to be true or false.
-
 ## Rules that must always hold
-1. No object is booked for more light than its budget has left, counting past exposure, readings and every approved showing, even if two registrars approve at once.
-2. Extending, brightening or reinstating a showing faces the same check as a new request.
-3. Light that an object has had is never given back, whether its showing is cancelled, closed early or dimmed. Voiding a reading corrects the record, and isn't giving light back.
-4. An object has one showing a day at most.
-5. An object's location changes only after two different people have signed that handover: a custodian of the place it leaves, and one of the place it goes to.
-6. Only registrars set budgets, approve, decline, void and reinstate, and nobody does anything without a valid token.
-7. No object is registered under a number that another already has, however it's cased or spaced.
-8. Every running copy agrees on the museum's date, so a day that has been lit is never given back.
-9. Being over budget never stops a showing from being cancelled or closed early. Such an object still gets no new light, whoever writes to the database.
-10. A past day counts exactly once, at the greatest of its approved light and its readings that are neither held nor void, in whatever order they came.
-11. No reading that counts leaves an object over budget with light still to come, and no approval overlooks a reading, even at the same moment.
-12. A reading takes days from showings only when a registrar asks, and only as many as it must.
-13. A reading is never deleted, and never changes except by being voided once.
-14. Reinstating gives a showing only days, lux and hours that were approved for it, and changes no day before today.
-15. No light is approved or reinstated for an object while it has a held reading that isn't void, even at the same moment.
-16. No call but the health check succeeds with a field or a query name ignored.
-17. A change never asks for lux or hours other than those it gives, or those last approved.
+1. No object is booked for more light than its budget has left, counting prior exposure, readings and every approved showing. Approving, extending, brightening and reinstating all face that check, and no reading that counts leaves an object over budget with light still to come. This holds even for calls that are made at the same moment.
+2. An object gets no new light while it's over budget, or has a held reading that isn't void, whoever writes to the database and even at the same moment. Neither stops a showing from being cancelled or closed early.
+3. Light that an object has had is never given back, whether its showing is cancelled, closed early or dimmed, and so every running copy agrees on the museum's date. Voiding a reading corrects the record, and isn't giving light back.
+4. A past day counts exactly once, at the greatest of its approved light and its readings that are neither held nor void, in whatever order they came.
+5. An object has one showing a day at most.
+6. Reinstating gives a showing only days, lux and hours that were approved for it, and changes no day before today.
+7. A change never asks for lux or hours other than those it gives, or those last approved.
+8. A reading takes days from showings only when a registrar asks, and only as many as it must.
+9. A reading is never deleted, and never changes except by being voided once.
+10. An object's location changes only after two different people have signed that handover: a custodian of the place it leaves, and one of the place it goes to.
+11. Only registrars set budgets, approve, decline, void and reinstate, and nobody does anything without a valid token.
+12. No object is registered under a number that another already has, however it's cased or spaced.
+13. No call but the health check succeeds with a field or a query name ignored. An empty filter or a `null` that's accepted counts as left out, which isn't ignoring it.
 
 ## Other rules
 - A showing's light is lux × hours a day × days, counting both its first day and its last. It's counted as approved, whether or not the object was handed over.

@@ -42,6 +42,8 @@ That's refused, with exit code 2, while the date in the new zone is earlier than
 ## Routes
 Every route but `GET /healthz` needs `Authorization: Bearer TOKEN`. A field with `?` may be left out. A field or a query name that a route doesn't take gets 400, and a route that takes no body accepts only none or `{}`.
 
+An empty filter, such as `?status=`, or a field that's `null` counts as left out wherever it's accepted, and that isn't ignoring it. It isn't accepted for `limit`, `held_readings`, `count_waiting_elsewhere`, a reading's `shorten` or a new object's `prior_lux_hours`, which get 400.
+
 | Route | Who | Body or query |
 |-|-|-|
 | `POST /accounts` | administrator | `name`, `role` (curator, registrar or custodian) |
