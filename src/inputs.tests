@@ -5,7 +5,8 @@ import ./access { Role }
 import ./all_routes { Route, all_routes }
 import ./day_six { exhibition, object, showing_a, showing_b, while_b_waits }
 import ./scenes {
-  Museum, Terms, admin, expect_invalid, hire, is_accepted, send_reading, with_server,
+  Museum, Terms, add_place, admin, expect_invalid, hire, is_accepted, send_reading, send_to,
+  with_server,
 }
 
 with scenarios
@@ -105,5 +106,58 @@ test "every route refuses a body that isn't a JSON object, and takes none as it 
       else panic("two were sent")
     if with_empty.contains(`"field"`) { expect_invalid(with_none, with_empty.text_at("field")) }
     if with_none.status() != 400 { expect with_empty.body == with_none.body }
+  })
+}
+
+test "an empty filter or a null counts as left out, where it's accepted" {
+  with_server(() => {
+    museum = while_b_waits()
+    expect send_to(museum.registrar, object, add_place(museum.registrar, "Gallery")).status() == 201
+    for (path, query) in [
+      ("/requests", "status=&object_id=&exhibition_id="),
+      ("/objects", "accession_number=&location_id="),
+      ("/handovers", "status=&object_id="),
+    ] {
+      whole = museum.curator.get(path)
+      expect whole.int_at("items.size") > 0
+      expect museum.curator.get("{path}?{query}").body == whole.body
+    }
+
+    expect museum.request_change(showing_a, `{"lux":null}`).status() == 400
+    longer = museum.request_change(showing_a, `{"lux":null,"ends_on":"2027-03-12"}`)
+    expect longer.status() == 201 and longer.int_at("lux") == 50
+
+    body = `{"budget_lux_hours":null,"prior_lux_hours":100}`
+    light = museum.registrar.patch("/objects/{object}/light", body)
+    expect light.json_at("budget_lux_hours") == "10000.00"
+    expect light.json_at("remaining_lux_hours") == "5900.00"
+  })
+}
+
+test "an empty value or a null is refused for an input that has a default" {
+  with_server(() => {
+    rita = while_b_waits().registrar
+    expect_invalid(rita.get("/requests?limit="), "limit")
+    forecast = rita.get("/exhibitions/{exhibition}/over-budget?count_waiting_elsewhere=")
+    expect_invalid(forecast, "count_waiting_elsewhere")
+    reading = send_reading(rita, object, Terms { from: 1, to: 5 }, `, "shorten": null`)
+    expect_invalid(reading, "shorten")
+    body = `{"accession_number":"B","title":"Robe","location_id":1,"budget_lux_hours":1,`
+      + `"prior_lux_hours":null}`
+    expect_invalid(rita.post("/objects", body), "prior_lux_hours")
+  })
+}
+
+test "an input that's out of range, given twice or too large is refused" {
+  with_server(() => {
+    museum = while_b_waits()
+    for limit in [0, 101] {
+      expect_invalid(museum.curator.get("/requests?limit={limit}"), "limit")
+    }
+
+    expect_invalid(museum.curator.get("/requests?object_id=1&object_id=2"), "object_id")
+    expect_invalid(museum.request_change(showing_a, `{"lux":10,"lux":20}`), "lux")
+    long_title = json.object().put("title", "x".repeat(70_000)).finish()
+    expect museum.curator.post("/exhibitions", long_title).status() == 413
   })
 }

@@ -5,7 +5,7 @@ import time { Date }
 import server/scenarios { Reply, day, move_clock }
 import server/test_db
 import ./database
-import ./day_six { exhibition, object, on_day_six, showing_a, showing_b }
+import ./day_six { exhibition, object, on_day_six, showing_a, showing_b, while_b_waits }
 import ./main
 import ./scenes {
   Museum, Terms, admin, admin_setting, expect_refusal, hire, march, open_museum, send_reading,
@@ -135,6 +135,26 @@ test "lost days that have passed stay unlit" {
     _ = museum.change(showing_a, `{"lux":40}`)
     museum.cancel(showing_a)
     expect days_of(museum.reinstate(showing_a)) == "1 to 6 at 50, 9 to 9 at 50, 10 to 10 at 40"
+  })
+}
+
+test "days before a reinstatement count only if a reading covers them, and then at its greatest" {
+  with_server(() => {
+    museum = while_b_waits()
+    museum.cancel(showing_a)
+    move_clock(day * 3)
+    expect museum.reinstate(showing_a).status() == 200
+    expect museum.light(object) == "2800.00 past, 400.00 booked, 6800.00 left"
+
+    for (terms, extra, left) in [
+      (Terms { from: 7, to: 8 }, "800.00", 6000),
+      (Terms { from: 8, to: 8, hours: "4" }, "800.00", 6000),
+      (Terms { from: 8, to: 8, hours: "12" }, "1000.00", 5800),
+    ] {
+      expect send_reading(museum.registrar, object, terms).status() == 201
+      expect museum.curator.get("/objects/{object}/light").json_at("extra_lux_hours") == extra
+      expect museum.has_left(left)
+    }
   })
 }
 

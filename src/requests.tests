@@ -1,7 +1,9 @@
 import json
 import server/scenarios { Reply, day, move_clock }
 import ./day_six { showing_a, showing_b, while_b_waits }
-import ./scenes { Museum, Terms, open_museum, with_server, with_server_in }
+import ./scenes {
+  Museum, Terms, expect_refusal, is_accepted, open_museum, with_server, with_server_in,
+}
 
 with scenarios
 
@@ -100,5 +102,21 @@ test "an approved change says how its showing now stands, and no other change do
       for id in [showing_a, change] { expect museum.showing_of(id) == [stage, "2027-03-08"] }
       move_clock(day * 3)
     }
+  })
+}
+
+test "an object with 1,000 requests waiting takes no change until one of them is settled" {
+  with_server(() => {
+    museum = while_b_waits()
+    expect is_accepted("""
+      insert into request
+        (object_id, exhibition_id, curator_id, starts_on, ends_on, lux, hours_per_day)
+      select object_id, exhibition_id, curator_id, starts_on, ends_on, lux, hours_per_day
+      from request, generate_series(1, 999) where id = {showing_b}
+      """)
+
+    expect_refusal(museum.request_change(showing_a, `{"lux":10}`), "too_many_requests")
+    expect museum.registrar.post("/requests/{showing_b}/decline", "").status() == 200
+    expect museum.request_change(showing_a, `{"lux":10}`).status() == 201
   })
 }

@@ -197,3 +197,22 @@ test "an extension keeps the hours of the latest approved change, and not those 
     expect museum.request_change(id, `{"ends_on":"2027-03-12"}`).json_at("hours_per_day") == "4.00"
   })
 }
+
+test "another curator's change stands in the way until the showing's own curator closes it" {
+  with_server(() => {
+    (museum, id) = (day_six.while_b_waits(), day_six.showing_a)
+    carl = hire("carl", :curator).client
+    brighter = carl.post("/showings/{id}/changes", `{"lux":60}`)
+    expect brighter.status() == 201
+    change = "/requests/{brighter.int_at("id")}"
+    expect_refusal(museum.request_change(id, `{"lux":10}`), "change_waiting")
+    expect museum.curator.post("{change}/withdraw", "").status() == 403
+
+    (close, last_day) = ("/showings/{id}/close", `{"last_day":"2027-03-08"}`)
+    expect carl.post(close, last_day).status() == 403
+    expect museum.curator.post(close, last_day).status() == 200
+    settled = carl.get(change)
+    expect settled.text_at("status") == "withdrawn"
+    expect settled.int_at("settled_by") == carl.get("/requests/{id}").int_at("curator_id")
+  })
+}
