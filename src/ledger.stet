@@ -1,9 +1,16 @@
 // One object's light, past and booked, and the rules for changing it. Nothing here reads the
-// database or the clock.
+// database or the clock. The terms that its claims use are in ledger_spec and schedule_spec.
+part ledger_spec
+
 import json { Json }
 import time { Date }
 import ./light { Amount, LitDay, LuxHours, Period }
 import ./meter { Exposure }
+import ./schedule
+import ./schedule_spec {
+  all_light, are_apart, are_in_order, cuts_only, gives, has_all_but, light_after, light_on,
+  light_through, share_a_day_after,
+}
 
 pub type Refusal =
   | over_budget(excess: LuxHours)
@@ -27,7 +34,8 @@ pub fn Proposal.period(self) -> Period {
 // A showing that lost days to a reading. It has no last day if it lost them all.
 pub data Cut is Json { showing_id: Int, last_day: Date? }
 
-// `today` counts as already lit, and only the days after it can be changed.
+// Earlier days never change. `today` counts as already lit, so light that it has is never taken
+// away or dimmed, but if it has none, a new or reinstated showing can take it.
 pub type Ledger {
   pub readonly budget: Amount,
   pub readonly prior: Amount,    // Exposure that isn't from a showing in this service.
@@ -133,20 +141,9 @@ fn Ledger.increase(self, proposal: Proposal) -> LuxHours {
 
   match proposal {
     :showing(wanted) => wanted.lux_hours()
-    :change(wanted) => wanted.lux_hours_after(@today) - @booked_for(wanted.showing_id)
+    :change(wanted) =>
+      wanted.lux_hours_after(@today) - schedule.left_in_showing(@periods, wanted.showing_id, @today)
   }
-}
-
-// The light that one showing has still to give, after today.
-fn Ledger.booked_for(self, showing_id: Int) -> LuxHours {
-  claim result.units == light_after(@periods, showing_id, @today)
-
-  var booked: LuxHours = 0
-  for period in @periods {
-    if period.showing_id == showing_id { booked += period.lux_hours_after(@today) }
-  }
-
-  booked
 }
 
 // Both kinds of proposal are booked in the same way, so a change faces the same check as a request.
@@ -274,7 +271,7 @@ pub fn Ledger.reinstate(edit self, approval: Proposal) {
 
   lost = @lost_from(approval.period()) else fail Refusal.nothing_to_reinstate
   @check_may_book(lost)
-  @periods = joined(@periods, lost)
+  @periods = schedule.joined(@periods, lost)
 }
 
 // The approved days from today on that come after the showing's last. A showing only ever loses its
@@ -284,7 +281,11 @@ fn Ledger.lost_from(self, approved: Period) -> Period? {
   claim if result is some(lost) { @are_lost_days(lost, approved) }
 
   left = try approved.since(@today)
-  if end_of(@periods, approved.showing_id) is some(last_day) { left.after(last_day) } else { left }
+  if schedule.end_of(@periods, approved.showing_id) is some(last_day) {
+    left.after(last_day)
+  } else {
+    left
+  }
 }
 
 // Sets the budget and the prior exposure. They may put the object over budget, since that can be
@@ -340,14 +341,14 @@ pub fn Ledger.record(
   excess = @total() + added - @budget
   var cuts = List<Cut>()
   if excess > 0 {
-    last_day = @last_day_that_frees(excess)
-    if not may_shorten and first_day_after(@periods, last_day) is some(first_lost) {
+    last_day = schedule.last_day_that_frees(@periods, excess, @today)
+    if not may_shorten and schedule.first_day_after(@periods, last_day) is some(first_lost) {
       fail Refusal.needs_shortening(excess, first_lost)
     }
 
-    kept = cut_all_short(@periods, last_day)
-    cuts = showings_after(@periods, last_day)
-      .map(id => Cut { showing_id: id, last_day: end_of(kept, id) })
+    kept = schedule.cut_all_short(@periods, last_day)
+    cuts = schedule.showings_after(@periods, last_day)
+      .map(id => Cut { showing_id: id, last_day: schedule.end_of(kept, id) })
     @periods = kept
   }
 
@@ -355,41 +356,6 @@ pub fn Ledger.record(
 
   @extra += added
   cuts
-}
-
-// The latest day with at least this much light booked after it, or today if there's none.
-fn Ledger.last_day_that_frees(self, excess: LuxHours) -> Date {
-  proved require excess > 0
-  spec room = all_light(@periods) - excess.units
-  claim every day: Date {
-    (day <= result) == (day <= @today or light_through(@periods, day) <= room)
-  }
-
-  claim result >= @today and (result == @today or light_through(@periods, result) <= room)
-
-  var enough = @today, too_late = @periods.map(period => period.ends_on).max() else @today
-  while time.days_between(enough, too_late) > 1 {
-    invariant enough >= @today and (enough == @today or light_through(@periods, enough) <= room)
-    invariant light_through(@periods, too_late) > room
-
-    middle = Date.from_day_number(enough.day_number() + time.days_between(enough, too_late) / 2)
-    if @booked_after(middle) >= excess { enough = middle } else { too_late = middle }
-  }
-
-  prove every day: Date {
-    (day <= enough) == (day <= @today or light_through(@periods, day) <= room)
-  } by {
-    light_only_grows(@periods, day, enough)
-    light_only_grows(@periods, too_late, day)
-  }
-
-  enough
-}
-
-fn Ledger.booked_after(self, day: Date) -> LuxHours {
-  claim result.units == all_light(@periods) - light_through(@periods, day)
-
-  @periods.sum(period => period.lux_hours()) - @periods.sum(period => period.lux_hours_through(day))
 }
 
 // Stops counting a reading, given the others that cover any of its days.
@@ -455,292 +421,5 @@ pub fn Ledger.close(edit self, showing_id: Int, last_day: Date) {
   claim if succeeds { cuts_only(@periods, old @periods, showing_id, last_day) }
 
   if last_day < @today { fail Refusal.day_has_passed }
-  @periods = cut_short(@periods, showing_id, last_day)
-}
-
-// Returns the periods with these days added, to the one that they continue if there is one. A
-// change is asked of a showing's last period, so that has to hold all of its days after today.
-fn joined(periods: [Period], more: Period) -> List<Period> {
-  claim all_light(result) == all_light(periods) + more.light()
-  claim every day: Date {
-    light_on(result, day) == light_on(periods, day) + more.light_on(day)
-  }
-
-  claim every day: Date {
-    light_through(result, day) == light_through(periods, day) + more.light_through(day)
-  }
-
-  claim every lit: LitDay {
-    gives(result, lit) == (gives(periods, lit) or more.gives(lit))
-  }
-
-  claim if are_apart(periods) and every period in periods { not period.overlaps(more) } {
-    are_apart(result)
-  }
-
-  var all = copy periods
-  match periods.find_where(period => more.continues(period)) {
-    some(at) => all[at] = periods[at].followed_by(more)
-    none => all.push(more)
-  }
-
-  all
-}
-
-// Returns the periods, without the days that one showing has after `last_day`.
-fn cut_short(periods: [Period], showing_id: Int, last_day: Date) -> List<Period> {
-  claim is_cut_from(result, periods, showing_id, last_day)
-  claim has_all_but(result, periods, showing_id, last_day)
-  claim cuts_only(result, periods, showing_id, last_day)
-  claim if are_apart(periods) { are_apart(result) }
-
-  var kept = List<Period>()
-  for at, period in periods {
-    invariant is_cut_from(kept, periods[..at], showing_id, last_day)
-    invariant has_all_but(kept, periods[..at], showing_id, last_day)
-    invariant cuts_only(kept, periods[..at], showing_id, last_day)
-    invariant if are_apart(periods) { are_apart(kept) }
-
-    if period.showing_id != showing_id {
-      kept.push(period)
-    } else if period.through(last_day) is some(part) {
-      kept.push(part)
-    }
-  }
-
-  kept
-}
-
-// Returns the periods, without any days after `last_day`.
-fn cut_all_short(periods: [Period], last_day: Date) -> List<Period> {
-  claim has_all_through(result, periods, last_day)
-  claim if are_apart(periods) { are_apart(result) }
-
-  var kept = List<Period>()
-  for at, period in periods {
-    invariant has_all_through(kept, periods[..at], last_day)
-    invariant if are_apart(periods) { are_apart(kept) }
-
-    if period.through(last_day) is some(part) { kept.push(part) }
-  }
-
-  kept
-}
-
-// The first lit day after this one, if there is any.
-fn first_day_after(periods: [Period], day: Date) -> Date? {
-  periods.filter_map(period => period.after(day)?.starts_on).min()
-}
-
-// The showings that have a day after this one, in date order.
-fn showings_after(periods: [Period], day: Date) -> List<Int> {
-  var ids = List<Int>()
-  for period in periods.sorted_by(period => period.starts_on) {
-    if period.ends_on > day { ids.push_unique(period.showing_id) }
-  }
-
-  ids
-}
-
-fn end_of(periods: [Period], showing_id: Int) -> Date? {
-  claim every period in periods {
-    if period.showing_id == showing_id { result is some(last_day) and period.ends_on <= last_day }
-  }
-
-  claim if result is some(last_day) {
-    any period in periods {
-      period.showing_id == showing_id and period.ends_on == last_day
-    }
-  }
-
-  periods
-    .filter(period => period.showing_id == showing_id)
-    .max_by(period => period.ends_on)?.ends_on
-}
-
-// ## Terms for claims
-// These count light in hundredths of a lux-hour.
-
-spec fn all_light(periods: [Period]) -> Int { periods.sum(period => period.light()) }
-
-spec fn light_on(periods: [Period], day: Date) -> Int {
-  periods.sum(period => period.light_on(day))
-}
-
-spec fn light_through(periods: [Period], day: Date) -> Int {
-  periods.sum(period => period.light_through(day))
-}
-
-// The light that one showing has booked for the days after `day`.
-spec fn light_after(periods: [Period], showing_id: Int, day: Date) -> Int {
-  periods.sum(period => {
-    if period.showing_id == showing_id { period.light() - period.light_through(day) } else { 0 }
-  })
-}
-
-// How much more light counts with this reading than without it.
-spec fn light_from(reading: Exposure, others: [Exposure], periods: [Period]) -> Int {
-  meter.extra_light(others + [reading], periods) - meter.extra_light(others, periods)
-}
-
-spec fn Ledger.lifetime_light(self) -> Int { @prior.units + @extra.units + all_light(@periods) }
-
-spec fn Ledger.room_for_showings(self) -> Int { @budget.units - @prior.units - @extra.units }
-
-spec fn Ledger.added_light(self, proposal: Proposal) -> Int {
-  match proposal {
-    :showing(wanted) => wanted.light()
-    :change(wanted) => wanted.light()
-      - wanted.light_through(@today)
-      - light_after(@periods, wanted.showing_id, @today)
-  }
-}
-
-// Whether this day was approved, hasn't passed, and is later than all that its showing still has.
-spec fn Ledger.has_lost(self, approved: Period, day: Date) -> Bool {
-  approved.has(day) and day >= @today and every period in @periods {
-    if period.showing_id == approved.showing_id { period.ends_on < day }
-  }
-}
-
-// Whether a period has just those days, on the approved terms.
-spec fn Ledger.are_lost_days(self, lost: Period, approved: Period) -> Bool {
-  (lost.showing_id, lost.lux, lost.hours_per_day)
-      == (approved.showing_id, approved.lux, approved.hours_per_day)
-    and every day: Date { lost.has(day) == @has_lost(approved, day) }
-}
-
-// What every change keeps to, whatever the ledger held before it.
-pub spec fn Ledger.may_follow(self, earlier: Ledger) -> Bool {
-  (@today, @held_reading) == (earlier.today, earlier.held_reading)
-    and @keeps_the_past_of(earlier)
-    and @adds_no_excess_to(earlier)
-    and (earlier.held_reading is none or @adds_no_light_to(earlier))
-}
-
-// Light that a showing has given is never taken back, and none is added to a day that has passed.
-spec fn Ledger.keeps_the_past_of(self, earlier: Ledger) -> Bool {
-  light_through(@periods, @today) >= light_through(earlier.periods, @today)
-    and every day: Date {
-      if day < @today { light_on(@periods, day) == light_on(earlier.periods, day) }
-    }
-    and every lit: LitDay {
-      if lit.day <= @today and gives(earlier.periods, lit) { gives(@periods, lit) }
-    }
-}
-
-// If the object is left over its budget, it was given no new light. And if its budget or its prior
-// exposure was changed too, or its extra light went up, it has no light still to come.
-spec fn Ledger.adds_no_excess_to(self, earlier: Ledger) -> Bool {
-  is_reassessed = (@budget, @prior) != (earlier.budget, earlier.prior) or @extra > earlier.extra
-  @lifetime_light() <= @budget.units
-    or (@adds_no_light_to(earlier) and (not is_reassessed or @keeps_to_budget()))
-}
-
-pub spec fn Ledger.adds_no_light_to(self, earlier: Ledger) -> Bool {
-  all_light(@periods) <= all_light(earlier.periods) and every lit: LitDay {
-    if gives(@periods, lit) { gives(earlier.periods, lit) }
-  }
-}
-
-// Each day's light was there before, or is what the proposal asks for.
-pub spec fn Ledger.adds_only(self, proposal: Proposal, earlier: Ledger) -> Bool {
-  wanted = match proposal {
-    :showing(period) | :change(period) => period
-  }
-
-  every lit: LitDay {
-    if gives(@periods, lit) { gives(earlier.periods, lit) or wanted.gives(lit) }
-  }
-}
-
-// An object may already have had too much light, but then it has no more to come.
-spec fn Ledger.keeps_to_budget(self) -> Bool {
-  @lifetime_light() <= @budget.units or every period in @periods { period.ends_on <= @today }
-}
-
-spec fn are_in_order(periods: [Period]) -> Bool {
-  every i in 0..periods.size {
-    every j in 0..i { periods[j].ends_on < periods[i].starts_on }
-  }
-}
-
-spec fn are_apart(periods: [Period]) -> Bool {
-  every i in 0..periods.size {
-    every j in 0..i {
-      periods[i].ends_on < periods[j].starts_on or periods[j].ends_on < periods[i].starts_on
-    }
-  }
-}
-
-spec fn gives(periods: [Period], lit: LitDay) -> Bool {
-  any period in periods { period.gives(lit) }
-}
-
-spec fn share_a_day_after(one: Period, other: Period, day: Date) -> Bool {
-  claim result == any later: Date { later > day and one.has(later) and other.has(later) }
-
-  last = if one.ends_on < other.ends_on { one.ends_on } else { other.ends_on }
-  last > day and one.has(last) and other.has(last)
-}
-
-// What's kept has the same days on the same terms, except for one showing's after `last_day`.
-spec fn has_all_but(kept: [Period], periods: [Period], showing_id: Int, last_day: Date) -> Bool {
-  every lit: LitDay {
-    is_cut = lit.showing_id == showing_id and lit.day > last_day
-    gives(kept, lit) == (gives(periods, lit) and not is_cut)
-  }
-}
-
-// One showing's periods end by `last_day`, and the others are just as they were.
-spec fn cuts_only(kept: [Period], periods: [Period], showing_id: Int, last_day: Date) -> Bool {
-  every period in periods { period.showing_id == showing_id or kept.has(period) }
-    and every part in kept {
-      if part.showing_id == showing_id { part.ends_on <= last_day } else { periods.has(part) }
-    }
-}
-
-// What's kept has all of the light but that of the days that were cut, and has no new days.
-spec fn is_cut_from(kept: [Period], periods: [Period], showing_id: Int, last_day: Date) -> Bool {
-  all_light(kept) == all_light(periods) - light_after(periods, showing_id, last_day)
-    and all_light(kept) <= all_light(periods)
-    and every day: Date {
-      light_on(kept, day) == periods.sum(period => {
-        if period.showing_id == showing_id and day > last_day { 0 } else { period.light_on(day) }
-      })
-    }
-    and every day: Date {
-      if day <= last_day { light_through(kept, day) == light_through(periods, day) }
-    }
-    and every part in kept {
-      any period in periods {
-        period.starts_on <= part.starts_on and part.ends_on <= period.ends_on
-      }
-    }
-}
-
-// What's kept has the same days on the same terms up to `last_day`, and none after it.
-spec fn has_all_through(kept: [Period], periods: [Period], last_day: Date) -> Bool {
-  all_light(kept) == light_through(periods, last_day)
-    and all_light(kept) <= all_light(periods)
-    and every lit: LitDay {
-      gives(kept, lit) == (gives(periods, lit) and lit.day <= last_day)
-    }
-    and every day: Date {
-      if day <= last_day { light_on(kept, day) == light_on(periods, day) }
-    }
-    and every day: Date {
-      if day <= last_day { light_through(kept, day) == light_through(periods, day) }
-    }
-    and every part in kept {
-      part.ends_on <= last_day and any period in periods {
-        period.starts_on <= part.starts_on and part.ends_on <= period.ends_on
-      }
-    }
-    and (kept == periods or any period in periods { period.ends_on > last_day })
-}
-
-proof fn light_only_grows(periods: [Period], day: Date, later: Date) {
-  claim if day <= later { light_through(periods, day) <= light_through(periods, later) }
-  claim light_through(periods, day) <= all_light(periods)
+  @periods = schedule.cut_short(@periods, showing_id, last_day)
 }
