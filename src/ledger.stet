@@ -346,7 +346,7 @@ pub fn Ledger.record(
       fail Refusal.needs_shortening(excess, first_lost)
     }
 
-    kept = schedule.cut_all_short(@periods, last_day)
+    kept = schedule.cut_short(@periods, :all, last_day)
     cuts = schedule.showings_after(@periods, last_day)
       .map(id => Cut { showing_id: id, last_day: schedule.end_of(kept, id) })
     @periods = kept
@@ -417,9 +417,14 @@ pub fn Ledger.close(edit self, showing_id: Int, last_day: Date) {
     }
   }
 
-  claim if succeeds { has_all_but(@periods, old @periods, showing_id, last_day) }
-  claim if succeeds { cuts_only(@periods, old @periods, showing_id, last_day) }
+  claim if succeeds {
+    has_all_but(@periods, old @periods, :only(showing_id), last_day)
+  }
+
+  claim if succeeds {
+    cuts_only(@periods, old @periods, :only(showing_id), last_day)
+  }
 
   if last_day < @today { fail Refusal.day_has_passed }
-  @periods = schedule.cut_short(@periods, showing_id, last_day)
+  @periods = schedule.cut_short(@periods, :only(showing_id), last_day)
 }

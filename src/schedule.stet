@@ -3,8 +3,8 @@
 import time { Date }
 import ./light { LitDay, LuxHours, Period }
 import ./schedule_spec {
-  all_light, are_apart, cuts_only, gives, has_all_but, has_all_through, is_cut_from, light_after,
-  light_on, light_only_grows, light_through,
+  all_light, are_apart, cuts_only, gives, has_all_but, is_cut_from, light_after, light_on,
+  light_only_grows, light_through,
 }
 
 // The light that all of the showings give after this day.
@@ -84,41 +84,27 @@ pub fn joined(periods: [Period], more: Period) -> List<Period> {
   all
 }
 
-// Returns the periods, without the days that one showing has after `last_day`.
-pub fn cut_short(periods: [Period], showing_id: Int, last_day: Date) -> List<Period> {
-  claim is_cut_from(result, periods, showing_id, last_day)
-  claim has_all_but(result, periods, showing_id, last_day)
-  claim cuts_only(result, periods, showing_id, last_day)
+pub type Showings = all | only(showing_id: Int)
+
+// Returns the periods, without the days that these showings have after `last_day`.
+pub fn cut_short(periods: [Period], which: Showings, last_day: Date) -> List<Period> {
+  claim is_cut_from(result, periods, which, last_day)
+  claim has_all_but(result, periods, which, last_day)
+  claim cuts_only(result, periods, which, last_day)
   claim if are_apart(periods) { are_apart(result) }
 
   var kept = List<Period>()
   for at, period in periods {
-    invariant is_cut_from(kept, periods[..at], showing_id, last_day)
-    invariant has_all_but(kept, periods[..at], showing_id, last_day)
-    invariant cuts_only(kept, periods[..at], showing_id, last_day)
+    invariant is_cut_from(kept, periods[..at], which, last_day)
+    invariant has_all_but(kept, periods[..at], which, last_day)
+    invariant cuts_only(kept, periods[..at], which, last_day)
     invariant if are_apart(periods) { are_apart(kept) }
 
-    if period.showing_id != showing_id {
+    if which is :only(id) and period.showing_id != id {
       kept.push(period)
     } else if period.through(last_day) is some(part) {
       kept.push(part)
     }
-  }
-
-  kept
-}
-
-// Returns the periods, without any days after `last_day`.
-pub fn cut_all_short(periods: [Period], last_day: Date) -> List<Period> {
-  claim has_all_through(result, periods, last_day)
-  claim if are_apart(periods) { are_apart(result) }
-
-  var kept = List<Period>()
-  for at, period in periods {
-    invariant has_all_through(kept, periods[..at], last_day)
-    invariant if are_apart(periods) { are_apart(kept) }
-
-    if period.through(last_day) is some(part) { kept.push(part) }
   }
 
   kept

@@ -2,6 +2,7 @@
 // They're written apart from schedule.stet, so that one slip can't change both.
 import time { Date }
 import ./light { LitDay, Period }
+import ./schedule { Showings }
 
 pub spec fn all_light(periods: [Period]) -> Int { periods.sum(period => period.light()) }
 
@@ -45,24 +46,31 @@ pub spec fn share_a_day_after(one: Period, other: Period, day: Date) -> Bool {
   last > day and one.has(last) and other.has(last)
 }
 
-// What's kept has the same days on the same terms, except for one showing's after `last_day`.
+spec fn is_among(which: Showings, showing_id: Int) -> Bool {
+  match which {
+    :all => true
+    :only(id) => id == showing_id
+  }
+}
+
+// What's kept has the same days on the same terms, except for these showings' after `last_day`.
 pub spec fn has_all_but(
   kept: [Period],
   periods: [Period],
-  showing_id: Int,
+  which: Showings,
   last_day: Date,
 ) -> Bool {
   every lit: LitDay {
-    is_cut = lit.showing_id == showing_id and lit.day > last_day
+    is_cut = is_among(which, lit.showing_id) and lit.day > last_day
     gives(kept, lit) == (gives(periods, lit) and not is_cut)
   }
 }
 
-// One showing's periods end by `last_day`, and the others are just as they were.
-pub spec fn cuts_only(kept: [Period], periods: [Period], showing_id: Int, last_day: Date) -> Bool {
-  every period in periods { period.showing_id == showing_id or kept.has(period) }
+// These showings' periods end by `last_day`, and the others are just as they were.
+pub spec fn cuts_only(kept: [Period], periods: [Period], which: Showings, last_day: Date) -> Bool {
+  every period in periods { is_among(which, period.showing_id) or kept.has(period) }
     and every part in kept {
-      if part.showing_id == showing_id { part.ends_on <= last_day } else { periods.has(part) }
+      if is_among(which, part.showing_id) { part.ends_on <= last_day } else { periods.has(part) }
     }
 }
 
@@ -70,14 +78,19 @@ pub spec fn cuts_only(kept: [Period], periods: [Period], showing_id: Int, last_d
 pub spec fn is_cut_from(
   kept: [Period],
   periods: [Period],
-  showing_id: Int,
+  which: Showings,
   last_day: Date,
 ) -> Bool {
-  all_light(kept) == all_light(periods) - light_after(periods, showing_id, last_day)
+  light_left = match which {
+    :all => light_through(periods, last_day)
+    :only(id) => all_light(periods) - light_after(periods, id, last_day)
+  }
+
+  all_light(kept) == light_left
     and all_light(kept) <= all_light(periods)
     and every day: Date {
       light_on(kept, day) == periods.sum(period => {
-        if period.showing_id == showing_id and day > last_day { 0 } else { period.light_on(day) }
+        if is_among(which, period.showing_id) and day > last_day { 0 } else { period.light_on(day) }
       })
     }
     and every day: Date {
@@ -85,26 +98,6 @@ pub spec fn is_cut_from(
     }
     and every part in kept {
       any period in periods {
-        period.starts_on <= part.starts_on and part.ends_on <= period.ends_on
-      }
-    }
-}
-
-// What's kept has the same days on the same terms up to `last_day`, and none after it.
-pub spec fn has_all_through(kept: [Period], periods: [Period], last_day: Date) -> Bool {
-  all_light(kept) == light_through(periods, last_day)
-    and all_light(kept) <= all_light(periods)
-    and every lit: LitDay {
-      gives(kept, lit) == (gives(periods, lit) and lit.day <= last_day)
-    }
-    and every day: Date {
-      if day <= last_day { light_on(kept, day) == light_on(periods, day) }
-    }
-    and every day: Date {
-      if day <= last_day { light_through(kept, day) == light_through(periods, day) }
-    }
-    and every part in kept {
-      part.ends_on <= last_day and any period in periods {
         period.starts_on <= part.starts_on and part.ends_on <= period.ends_on
       }
     }
