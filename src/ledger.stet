@@ -90,19 +90,18 @@ pub fn Ledger.total(self) -> LuxHours {
   @prior + @extra + @periods.sum(period => period.lux_hours())
 }
 
-// The last period of a showing that's on now or still to come. Only such a showing can be changed.
-pub fn Ledger.current_terms(self, showing_id: Int) -> Period? {
+// Only a showing that's on now or still to come can be changed or ended.
+pub fn Ledger.last_period_unless_over(self, showing_id: Int) -> Period? {
   claim (result is not none)
     == @periods.any(period => period.showing_id == showing_id and period.ends_on >= @today)
-  claim if result is some(terms) {
-    @periods.has(terms) and terms.showing_id == showing_id and every period in @periods {
-      if period.showing_id == showing_id { period.ends_on <= terms.ends_on }
+  claim if result is some(last) {
+    @periods.has(last) and last.showing_id == showing_id and every period in @periods {
+      if period.showing_id == showing_id { period.ends_on <= last.ends_on }
     }
   }
 
-  @periods
-    .filter(period => period.showing_id == showing_id and period.ends_on >= @today)
-    .max_by(period => period.ends_on)
+  last = try schedule.last_period(@periods, showing_id)
+  if last.ends_on >= @today { last } else { none }
 }
 
 // Whether it's too late to approve this, whatever becomes of the budget and the other showings.
@@ -202,7 +201,7 @@ pub fn Ledger.approve(edit self, proposal: Proposal) {
   match proposal {
     :showing(wanted) => @book(wanted)
     :change(wanted) => {
-      if @current_terms(wanted.showing_id) is none { fail Refusal.showing_is_over }
+      if @last_period_unless_over(wanted.showing_id) is none { fail Refusal.showing_is_over }
       to_come = wanted.after(@today) else fail Refusal.day_has_passed
       var changed = copy self
       changed.close(wanted.showing_id, @today)
@@ -281,11 +280,8 @@ fn Ledger.lost_from(self, approved: Period) -> Period? {
   claim if result is some(lost) { @are_lost_days(lost, approved) }
 
   left = try approved.since(@today)
-  if schedule.end_of(@periods, approved.showing_id) is some(last_day) {
-    left.after(last_day)
-  } else {
-    left
-  }
+  last = schedule.last_period(@periods, approved.showing_id) else return left
+  left.after(last.ends_on)
 }
 
 // Sets the budget and the prior exposure. They may put the object over budget, since that can be
@@ -348,7 +344,7 @@ pub fn Ledger.record(
 
     kept = schedule.cut_short(@periods, :all, last_day)
     cuts = schedule.showings_after(@periods, last_day)
-      .map(id => Cut { showing_id: id, last_day: schedule.end_of(kept, id) })
+      .map(id => Cut { showing_id: id, last_day: schedule.last_period(kept, id)?.ends_on })
     @periods = kept
   }
 

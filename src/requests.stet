@@ -16,6 +16,7 @@ import ./ledger { Proposal }
 import ./light { DailyHours, Lux, Period }
 import ./objects
 import ./routes { Router }
+import ./schedule
 import ./stage { Stage }
 
 pub fn add_routes(edit router: Router) {
@@ -100,7 +101,7 @@ fn view_all(edit tx: Tx, all: [Request]) -> List<ShownRequest> {
     ShownRequest {
       request: Flat(request),
       showing_stage: Stage.of(periods, today),
-      showing_last_day: periods.map(period => period.ends_on).max(),
+      showing_last_day: schedule.last_period(periods, request.showing_id())?.ends_on,
     }
   })
 }

@@ -7,6 +7,17 @@ import ./schedule_spec {
   light_only_grows, light_through,
 }
 
+// The period that has a showing's last day, unless it has no days.
+pub fn last_period(periods: [Period], showing_id: Int) -> Period? {
+  claim every period in periods {
+    if period.showing_id == showing_id { result is some(last) and period.ends_on <= last.ends_on }
+  }
+
+  claim if result is some(last) { periods.has(last) and last.showing_id == showing_id }
+
+  periods.filter(period => period.showing_id == showing_id).max_by(period => period.ends_on)
+}
+
 // The light that all of the showings give after this day.
 fn lux_hours_after(periods: [Period], day: Date) -> LuxHours {
   claim result.units == all_light(periods) - light_through(periods, day)
@@ -123,20 +134,4 @@ pub fn showings_after(periods: [Period], day: Date) -> List<Int> {
   }
 
   ids
-}
-
-pub fn end_of(periods: [Period], showing_id: Int) -> Date? {
-  claim every period in periods {
-    if period.showing_id == showing_id { result is some(last_day) and period.ends_on <= last_day }
-  }
-
-  claim if result is some(last_day) {
-    any period in periods {
-      period.showing_id == showing_id and period.ends_on == last_day
-    }
-  }
-
-  periods
-    .filter(period => period.showing_id == showing_id)
-    .max_by(period => period.ends_on)?.ends_on
 }

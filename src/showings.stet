@@ -32,8 +32,8 @@ fn find(edit tx: Tx, id: Int) -> Request {
 }
 
 // Fails with 409 if the showing is over.
-fn current_terms(edit tx: Tx, showing: Request) -> Period {
-  ledger_store.load(edit tx, showing.object_id).current_terms(showing.id.value)
+fn last_period(edit tx: Tx, showing: Request) -> Period {
+  ledger_store.load(edit tx, showing.object_id).last_period_unless_over(showing.id.value)
     else fail ledger_store.explain(:showing_is_over)
 }
 
@@ -80,14 +80,14 @@ fn request_change(curator: Curator, edit tx: Tx, id: Int, change: Change) -> Cre
 
   if change == (Change {}) { fail error.bad_request("give ends_on, lux or hours_per_day") }
   showing = find(edit tx, id)
-  terms = current_terms(edit tx, showing)
+  last = last_period(edit tx, showing)
   if requests.waiting_change(edit tx, id) is some(other) {
     fail error.conflict("request {other} is waiting to change that showing", code: "change_waiting")
   }
 
-  ends_on = change.ends_on else terms.ends_on
-  if ends_on < terms.starts_on { fail fields.invalid("ends_on", "is too early") }
-  to_come = Period { ..terms, ends_on }.after(calendar.today(edit tx))
+  ends_on = change.ends_on else last.ends_on
+  if ends_on < last.starts_on { fail fields.invalid("ends_on", "is too early") }
+  to_come = Period { ..last, ends_on }.after(calendar.today(edit tx))
     else fail fields.invalid("ends_on", "must be after today")
 
   // The showing may have lost all of its latest approval's days, so its periods can't give these.
@@ -119,8 +119,8 @@ fn cancel(caller: CuratorOrRegistrar, edit tx: Tx, id: Int) -> Showing {
 fn end(caller: CuratorOrRegistrar, edit tx: Tx, id: Int, last_day: Date?) -> Showing {
   showing = find(edit tx, id)
   caller.check_may_end(showing.curator_id)
-  terms = current_terms(edit tx, showing)
-  if last_day is some(day) and day > terms.ends_on {
+  last = last_period(edit tx, showing)
+  if last_day is some(day) and day > last.ends_on {
     fail fields.invalid("last_day", "is after the showing's end")
   }
 
