@@ -58,7 +58,7 @@ fn set_up_museum(name: Str) -> Customer {
 
   showing = museum.book(object, exhibition, Terms { from: 1, to: 4 })
   _ = museum.request(object, exhibition, Terms { from: 8, to: 9 })
-  _ = museum.curator.post("/showings/{showing}/close", `{"last_day":"2027-03-03"}`)
+  museum.close(showing, 3)
   _ = museum.request_change(showing, `{"lux":60}`)
   _ = sam.sign(send_to(sam.client, object, gallery).int_at("id"), "release")
   _ = send_to(sam.client, museum.add_object("{name} 2", 0), gallery)

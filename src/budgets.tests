@@ -16,7 +16,7 @@ test "a budget only goes below what's counted once no more light is booked" {
     expect_refusal(museum.registrar.patch(path, `{"budget_lux_hours":3999.99}`), "light_is_booked")
     expect_refusal(museum.registrar.patch(path, `{"prior_lux_hours":0.01}`), "light_is_booked")
 
-    expect museum.registrar.post("/showings/{id}/cancel", "").status() == 200
+    museum.via(museum.registrar).cancel(id)
     expect museum.registrar.patch(path, `{"budget_lux_hours":1000,"prior_lux_hours":50}`).status()
       == 200
     expect museum.light(object) == "1250.00 past, 0.00 booked, -250.00 left"

@@ -17,7 +17,7 @@ test "a copy on a machine that's a day behind gives back no light" {
     id = museum.book(object, museum.add_exhibition("Silk"), Terms { from: 2, to: 11 })
 
     start(["TZ="])
-    expect museum.curator.post("/showings/{id}/cancel", "").status() == 200
+    museum.cancel(id)
     expect museum.light(object) == "400.00 past, 0.00 booked, 3600.00 left"
   })
 }
@@ -128,7 +128,7 @@ test "a copy that's left running through a correction gives back no light" {
     id = museum.book(object, museum.add_exhibition("Silk"), Terms { from: 1, to: 10 })
 
     expect can_correct(kiritimati)
-    expect museum.curator.post("/showings/{id}/cancel", "").status() == 200
+    museum.cancel(id)
     expect museum.light(object) == "400.00 past, 0.00 booked, 3600.00 left"
   })
 }
@@ -145,7 +145,7 @@ test "a zone that's written as an offset is refused, and isn't kept" {
     museum = open_museum()
     object = museum.add_object("A", 4000)
     id = museum.book(object, museum.add_exhibition("Silk"), Terms { from: 2, to: 11 })
-    expect museum.curator.post("/showings/{id}/cancel", "").status() == 200
+    museum.cancel(id)
     expect museum.light(object) == "400.00 past, 0.00 booked, 3600.00 left"
   })
 }

@@ -346,7 +346,7 @@ test "the database's rules agree with the server about the date, in any time zon
 
     for from in [today + 1, today] {
       id = museum.book(object, exhibition, Terms { from, to: today + 3 })
-      expect museum.curator.post("/showings/{id}/cancel", "").status() == 200
+      museum.cancel(id)
     }
 
     expect museum.registrar.patch("/objects/{object}/light", `{"budget_lux_hours":1}`).status()
@@ -373,7 +373,7 @@ test "a showing and a signature from before the date stamp and the later rules s
   ]
   test_db.run(main.main, earlier, settings: [admin_setting, "TZ=UTC"], inserts: inserts, () => {
     museum = open_museum()
-    expect museum.registrar.post("/showings/1/cancel", "").status() == 200
+    museum.via(museum.registrar).cancel(1)
     expect museum.light(1) == "1200.00 past, 0.00 booked, 2800.00 left"
     expect museum.curator.get("/objects/1/light").json_at("extra_lux_hours") == "0.00"
     expect museum.add_keeper("gus", [2]).sign(1, "receive").status() == 200
@@ -463,7 +463,7 @@ test "the database counts extra light against a reading, a new budget and new li
     // Over budget, it takes a void, but no reading until nothing is booked.
     force_budget(object, 1)
     expect not can_record(-1, -1, 1, extra: 800) and can_void(100, extra: 0)
-    expect museum.curator.post("/showings/{showing}/cancel", "").status() == 200
+    museum.cancel(showing)
     expect can_record(-1, -1, 200, extra: 1600)
   })
 }

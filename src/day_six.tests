@@ -1,6 +1,6 @@
 // One object with a showing that's on and another to come, which many tests start from.
-import server/scenarios { day, move_clock }
-import ./scenes { Museum, Terms, open_museum }
+import server/scenarios { Reply, TestClient, day, move_clock }
+import ./scenes { Museum, Terms, open_museum, send_reading }
 
 // These are the ids in the museums below. B is a request until it's approved.
 pub const object = 1
@@ -23,4 +23,12 @@ pub fn on_day_six() -> Museum {
   museum = while_b_waits()
   expect museum.approve(showing_b).status() == 200
   museum
+}
+
+// The days of A that are over. A reading of them adds 40 lux-hours for each lux above 50.
+pub fn five_days_at(lux: Int) -> Terms { Terms { from: 1, to: 5, lux } }
+
+// Sends a reading of the object.
+pub fn report(client: TestClient, terms: Terms, more: Str = "") -> Reply {
+  send_reading(client, object, terms, more)
 }

@@ -3,10 +3,9 @@ import json
 import server/scenarios { TestClient }
 import ./access { Role }
 import ./all_routes { Route, all_routes }
-import ./day_six { exhibition, object, showing_a, showing_b, while_b_waits }
+import ./day_six { exhibition, five_days_at, object, report, showing_a, showing_b, while_b_waits }
 import ./scenes {
-  Museum, Terms, add_place, admin, expect_invalid, hire, is_accepted, send_reading, send_to,
-  with_server,
+  Museum, Terms, add_place, admin, expect_invalid, hire, is_accepted, send_to, with_server,
 }
 
 with scenarios
@@ -42,7 +41,7 @@ test "a NUL is refused by its field's name" {
   with_server(() => {
     museum = while_b_waits()
     expect_invalid(museum.curator.post("/exhibitions", `{"title":"Silk\u0000"}`), "title")
-    noted = send_reading(museum.registrar, object, Terms { from: 1, to: 5 }, `, "note":"\u0000"`)
+    noted = report(museum.registrar, five_days_at(50), `, "note":"\u0000"`)
     expect_invalid(noted, "note")
     body = `{"accession_number":"B\u0000","title":"Robe","location_id":1,"budget_lux_hours":1}`
     expect_invalid(museum.registrar.post("/objects", body), "accession_number")
@@ -55,8 +54,8 @@ test "a refusal has its field's name just once" {
     museum = while_b_waits()
     expect_invalid(museum.request(object, exhibition, Terms { from: 5, to: 9 }), "starts_on")
     expect_invalid(museum.request(99, exhibition, Terms { from: 40, to: 41 }), "object_id")
-    expect_invalid(send_reading(museum.registrar, object, Terms { from: 1, to: 6 }), "ends_on")
-    id = send_reading(museum.registrar, object, Terms { from: 1, to: 5 }).int_at("id")
+    expect_invalid(report(museum.registrar, Terms { from: 1, to: 6 }), "ends_on")
+    id = report(museum.registrar, five_days_at(50)).int_at("id")
     for body in ["", `{}`] {
       expect_invalid(museum.registrar.post("/readings/{id}/void", body), "reason")
     }
@@ -140,8 +139,7 @@ test "an empty value or a null is refused for an input that has a default" {
     expect_invalid(rita.get("/requests?limit="), "limit")
     forecast = rita.get("/exhibitions/{exhibition}/over-budget?count_waiting_elsewhere=")
     expect_invalid(forecast, "count_waiting_elsewhere")
-    reading = send_reading(rita, object, Terms { from: 1, to: 5 }, `, "shorten": null`)
-    expect_invalid(reading, "shorten")
+    expect_invalid(report(rita, five_days_at(50), `, "shorten": null`), "shorten")
     body = `{"accession_number":"B","title":"Robe","location_id":1,"budget_lux_hours":1,`
       + `"prior_lux_hours":null}`
     expect_invalid(rita.post("/objects", body), "prior_lux_hours")

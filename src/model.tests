@@ -237,9 +237,8 @@ fn Wall.change(self, museum: Museum, showing: Ask, end: Int?, lux: Int?, hours: 
 // With no last day, it's cancelled.
 fn Wall.close(edit self, museum: Museum, showing: Ask, last_day: Int?) {
   reply = match last_day {
-    some(on) =>
-      museum.curator.post("/showings/{showing.id}/close", `{"last_day":"` + march(on) + `"}`)
-    none => museum.curator.post("/showings/{showing.id}/cancel", "")
+    some(on) => museum.try_close(showing.id, on)
+    none => museum.try_cancel(showing.id)
   }
 
   last = last_day else @today
@@ -260,7 +259,7 @@ fn Wall.close(edit self, museum: Museum, showing: Ask, last_day: Int?) {
 
 // The server goes by the approval's terms. This goes by the days that were crossed out.
 fn Wall.reinstate(edit self, museum: Museum, showing: Ask) {
-  reply = museum.registrar.post("/showings/{showing.id}/reinstate", "")
+  reply = museum.reinstate(showing.id)
   until = @latest_approval(showing).to
   kept = @days_left(showing).map(lit => lit.day)
 
@@ -346,7 +345,7 @@ fn Wall.record(edit self, museum: Museum, new: NewReading, by: Recorder) {
 }
 
 fn Wall.void(edit self, museum: Museum, id: Int) {
-  reply = museum.registrar.post("/readings/{id}/void", `{"reason":"Misread"}`)
+  reply = museum.void(id)
   if not @strips.any(strip => strip.held.has(id) or strip.metered.any(one => one.reading == id)) {
     return expect_refusal(reply, "already_void")
   }

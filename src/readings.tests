@@ -1,27 +1,19 @@
 import json
 import tasks
 import server/scenarios { Reply, day, move_clock }
-import ./day_six { exhibition, object, on_day_six, showing_a, showing_b }
+import ./day_six { exhibition, five_days_at, object, on_day_six, report, showing_a, showing_b }
 import ./scenes {
   Museum, Terms, add_place, admin, expect_invalid, expect_refusal, force_budget, is_accepted, march,
-  open_museum, send_reading, send_to, with_server,
+  open_museum, send_reading, send_to, shorten, with_server,
 }
 
 with scenarios
-
-fn five_days_at(lux: Int) -> Terms { Terms { from: 1, to: 5, lux } }
-
-fn Museum.record(self, terms: Terms, more: Str = "") -> Reply {
-  send_reading(@registrar, object, terms, more)
-}
 
 fn Museum.extra(self) -> Text {
   @curator.get("/objects/{object}/light").json_at("extra_lux_hours")
 }
 
 fn Museum.readings(self) -> Reply { @curator.get("/objects/{object}/readings") }
-
-const shorten: Str = `, "shorten": true`
 
 // Each is a showing, with its new last day.
 fn expect_shortened(reply: Reply, cuts: [(Int, Int?)]) {
@@ -37,7 +29,7 @@ test "a reading counts once, wherever past light does" {
   with_server(() => {
     museum = on_day_six()
     for _ in 0..2 {
-      expect_shortened(museum.record(five_days_at(80)), [])
+      expect_shortened(report(museum.registrar, five_days_at(80)), [])
       expect museum.extra() == "1200.00"
       expect museum.light(object) == "3600.00 past, 5600.00 booked, 800.00 left"
     }
@@ -70,25 +62,24 @@ test "a custodian records how an object that's with them was lit, on show or not
 
     terms = Terms { from: -1, to: 2, lux: 60, hours: "7.5" }
     for client in [museum.curator, admin(), gus.client] {
-      expect send_reading(client, object, terms).status() == 403
+      expect report(client, terms).status() == 403
     }
 
-    expect send_reading(sam.client, object, terms, shorten).status() == 403
-    expect send_reading(sam.client, object, terms, `, "shorten": false`).int_at("recorded_by")
-      == sam.id
+    expect report(sam.client, terms, shorten).status() == 403
+    expect report(sam.client, terms, `, "shorten": false`).int_at("recorded_by") == sam.id
     expect museum.extra() == "1000.00"
     expect museum.light(object) == "3400.00 past, 5600.00 booked, 1000.00 left"
 
     expect gus.sign(handover, "receive").status() == 200
-    expect send_reading(sam.client, object, terms).status() == 403
-    expect send_reading(gus.client, object, terms).status() == 201
+    expect report(sam.client, terms).status() == 403
+    expect report(gus.client, terms).status() == 201
   })
 }
 
 test "an object's readings are listed as they were recorded, a page at a time" {
   with_server(() => {
     museum = on_day_six()
-    first = museum.record(five_days_at(80), `, "note": "Case 4"`)
+    first = report(museum.registrar, five_days_at(80), `, "note": "Case 4"`)
     expect first.body
       == """
         \{"id":1,"object_id":1,"starts_on":"2027-03-01","ends_on":"2027-03-05","lux":80,
@@ -100,7 +91,7 @@ test "an object's readings are listed as they were recorded, a page at a time" {
     other = museum.add_object("B", 0)
     expect send_reading(museum.registrar, other, five_days_at(80)).status() == 201
     expect museum.light(other) == "3200.00 past, 0.00 booked, -3200.00 left"
-    second = museum.record(Terms { from: -9, to: -9, lux: 1 })
+    second = report(museum.registrar, Terms { from: -9, to: -9, lux: 1 })
 
     page = museum.curator.get("/objects/{object}/readings?limit=1")
     expect page.json_at("items") == "[{first.body}]"
@@ -114,25 +105,32 @@ test "an object's readings are listed as they were recorded, a page at a time" {
 test "a reading covers 1 to 366 days before today, within a request's limits" {
   with_server(() => {
     museum = on_day_six()
-    expect_invalid(museum.record(Terms { from: 1, to: 6 }), "ends_on")
-    expect_invalid(museum.record(Terms { from: 2, to: 1 }), "ends_on")
-    expect_invalid(museum.record(Terms { from: -361, to: 5 }), "ends_on")
-    for lux in [0, 200_001] { expect_invalid(museum.record(five_days_at(lux)), "lux") }
+    expect_invalid(report(museum.registrar, Terms { from: 1, to: 6 }), "ends_on")
+    expect_invalid(report(museum.registrar, Terms { from: 2, to: 1 }), "ends_on")
+    expect_invalid(report(museum.registrar, Terms { from: -361, to: 5 }), "ends_on")
+    for lux in [0, 200_001] {
+      expect_invalid(report(museum.registrar, five_days_at(lux)), "lux")
+    }
+
     for hours in ["0", "24.01", "1.001"] {
-      expect_invalid(museum.record(Terms { from: 1, to: 1, hours }), "hours_per_day")
+      expect_invalid(report(museum.registrar, Terms { from: 1, to: 1, hours }), "hours_per_day")
     }
 
     for note in ["", " ", "x".repeat(301)] {
-      expect_invalid(museum.record(five_days_at(1), ", \"note\": \"{note}\""), "note")
+      expect_invalid(report(museum.registrar, five_days_at(1), ", \"note\": \"{note}\""), "note")
     }
 
     earliest = -740_039
     expect march(earliest) == "0001-01-01"
-    expect_invalid(museum.record(Terms { from: earliest - 1, to: earliest }), "starts_on")
+    expect_invalid(
+      report(museum.registrar, Terms { from: earliest - 1, to: earliest }),
+      "starts_on",
+    )
     expect museum.readings().int_at("items.size") == 0
 
-    expect museum.record(Terms { from: earliest, to: earliest }).status() == 201
-    expect museum.record(Terms { from: -360, to: 5, lux: 1, hours: "0.01" }).status() == 201
+    expect report(museum.registrar, Terms { from: earliest, to: earliest }).status() == 201
+    expect report(museum.registrar, Terms { from: -360, to: 5, lux: 1, hours: "0.01" }).status()
+      == 201
     expect museum.extra() == "403.61"
   })
 }
@@ -140,11 +138,11 @@ test "a reading covers 1 to 366 days before today, within a request's limits" {
 test "no reading leaves an object over budget with light to come, even one that adds nothing" {
   with_server(() => {
     museum = on_day_six()
-    expect_refusal(museum.record(five_days_at(101)), "light_is_booked")
+    expect_refusal(report(museum.registrar, five_days_at(101)), "light_is_booked")
     force_budget(object, 7999)
-    expect_refusal(museum.record(five_days_at(1)), "light_is_booked")
+    expect_refusal(report(museum.registrar, five_days_at(1)), "light_is_booked")
     expect museum.extra() == "0.00" and museum.readings().int_at("items.size") == 0
-    expect_shortened(museum.record(five_days_at(1), shorten), [(showing_b, 29)])
+    expect_shortened(report(museum.registrar, five_days_at(1), shorten), [(showing_b, 29)])
   })
 }
 
@@ -154,7 +152,7 @@ test "each day counts at its greatest in any order, and a void reading as if it 
     museum = on_day_six()
     terms = [five_days_at(80), Terms { from: 4, to: 5, lux: 70, hours: "10" }, five_days_at(30)]
     var ids = [0, 0, 0]
-    for at in order { ids[at] = museum.record(terms[at]).int_at("id") }
+    for at in order { ids[at] = report(museum.registrar, terms[at]).int_at("id") }
     expect museum.extra() == "1320.00"
 
     expect museum.void(ids[0]).status() == 200 and museum.extra() == "600.00"
@@ -175,9 +173,7 @@ test "only a registrar voids a reading, with a reason, and its double still coun
   with_server(() => {
     museum = on_day_six()
     sam = museum.add_keeper("sam", [museum.store]).client
-    for _ in 0..2 {
-      expect send_reading(sam, object, five_days_at(80)).status() == 201
-    }
+    for _ in 0..2 { expect report(sam, five_days_at(80)).status() == 201 }
 
     expect sam.post("/readings/1/void", `{"reason":"Mine"}`).status() == 403
     for body in [`{}`, `{"reason":null}`, `{"reason":""}`, `{"reason":" "}`, ""] {
@@ -201,13 +197,13 @@ test "shortening withdraws only the changes of showings that lose days, and a vo
       museum.request(object, exhibition, Terms { from: 40, to: 41 }),
     ].map(reply => reply.int_at("id"))
 
-    refused = museum.record(five_days_at(125))
+    refused = report(museum.registrar, five_days_at(125))
     expect_refusal(refused, "light_is_booked")
     expect refused.contains("be 1000.00 lux-hours over") and refused.contains("from 2027-03-28 on")
     expect museum.readings().int_at("items.size") == 0
     expect waiting.all(id => museum.status_of(id) == "waiting")
 
-    recorded = museum.record(five_days_at(125), shorten)
+    recorded = report(museum.registrar, five_days_at(125), shorten)
     expect_shortened(recorded, [(showing_b, 27)])
     expect museum.light(object) == "5400.00 past, 4400.00 booked, 200.00 left"
     expect waiting.map(id => museum.status_of(id)) == ["waiting", "withdrawn", "waiting"]
@@ -233,10 +229,10 @@ test "shortening drops the latest days, until the rest fits or none is left" {
   with_server(() => {
     museum = on_day_six()
     if first_lost is some(on) {
-      expect museum.record(five_days_at(lux)).text_at("error").contains(march(on))
+      expect report(museum.registrar, five_days_at(lux)).text_at("error").contains(march(on))
     }
 
-    expect_shortened(museum.record(five_days_at(lux), shorten), cuts)
+    expect_shortened(report(museum.registrar, five_days_at(lux), shorten), cuts)
     expect museum.light(object).ends_with(", {left}.00 left")
     for (id, last_day) in cuts {
       stage = museum.curator.get("/showings/{id}").text_at("stage")
@@ -248,8 +244,8 @@ test "shortening drops the latest days, until the rest fits or none is left" {
 test "with nothing booked, a reading may put an object over budget, and it gets no day back" {
   with_server(() => {
     museum = on_day_six()
-    expect museum.record(five_days_at(300), shorten).status() == 201
-    expect_shortened(museum.record(five_days_at(310)), [])
+    expect report(museum.registrar, five_days_at(300), shorten).status() == 201
+    expect_shortened(report(museum.registrar, five_days_at(310)), [])
     expect museum.light(object) == "12800.00 past, 0.00 booked, -2800.00 left"
 
     expect not is_accepted("insert into period values (1, 1, '2027-03-08', '2027-03-08', 50, 8)")
@@ -260,10 +256,12 @@ test "with nothing booked, a reading may put an object over budget, and it gets 
 test "a showing that was changed is listed once, with the last day that it has left" {
   with_server(() => {
     museum = on_day_six()
-    dimmed = museum.request_change(showing_a, `{"lux":25}`).int_at("id")
-    expect museum.approve(dimmed).status() == 200
-    expect_shortened(museum.record(five_days_at(230), shorten), [(showing_a, 8), (showing_b, none)])
-    expect_shortened(museum.record(five_days_at(240), shorten), [(showing_a, 6)])
+    _ = museum.change(showing_a, `{"lux":25}`)
+    expect_shortened(report(museum.registrar, five_days_at(230), shorten), [
+      (showing_a, 8),
+      (showing_b, none),
+    ])
+    expect_shortened(report(museum.registrar, five_days_at(240), shorten), [(showing_a, 6)])
     expect museum.light(object) == "10000.00 past, 0.00 booked, 0.00 left"
   })
 }
@@ -275,7 +273,7 @@ test "a reading and an approval that are made at once don't overlook each other"
     museum = on_day_six()
     id = museum.request(object, exhibition, Terms { from: 40, to: 42 }).int_at("id")
     (reading, approval) = simulate(only: [], () => {
-      tasks.all(() => museum.record(five_days_at(80), more), () => museum.approve(id))
+      tasks.all(() => report(museum.registrar, five_days_at(80), more), () => museum.approve(id))
     })
 
     if approval.status() != 200 {
@@ -295,10 +293,10 @@ test "a reading and an approval that are made at once don't overlook each other"
 test "a reading and two voids that are made at once each count once" {
   with_server(() => {
     museum = on_day_six()
-    id = museum.record(five_days_at(80)).int_at("id")
+    id = report(museum.registrar, five_days_at(80)).int_at("id")
     replies = simulate(only: [], () => {
       tasks.map_index(3, i => if i == 0 {
-        museum.record(five_days_at(70))
+        report(museum.registrar, five_days_at(70))
       } else {
         museum.void(id)
       })
@@ -316,8 +314,8 @@ test "whatever fails, a reading that's retried is saved once, with all of its sh
     change = museum.request_change(showing_b, `{"lux":40}`).int_at("id")
     registrar = museum.registrar.with_header("idempotency-key", "once")
 
-    _ = simulate(() => send_reading(registrar, object, five_days_at(125), shorten))
-    expect_shortened(send_reading(registrar, object, five_days_at(125), shorten), [(showing_b, 27)])
+    _ = simulate(() => report(registrar, five_days_at(125), shorten))
+    expect_shortened(report(registrar, five_days_at(125), shorten), [(showing_b, 27)])
     expect museum.readings().int_at("items.size") == 1 and museum.status_of(change) == "withdrawn"
     expect museum.light(object).ends_with(", 200.00 left")
   })
@@ -345,7 +343,7 @@ test "long readings add up as they do day by day" (readings: LongReadings) {
     for reading in readings {
       (to, lux) = (1100 - reading.days_back, reading.lux)
       from = to - reading.extra_days
-      expect museum.record(Terms { from, to, lux }).status() == 201
+      expect report(museum.registrar, Terms { from, to, lux }).status() == 201
       for on in from..=to { brightest[on] = max(brightest.get(on) else 0, lux) }
       expect museum.extra() == "{brightest.values().sum() * 8 - 400_000}.00"
     }

@@ -5,32 +5,16 @@ import time { Date }
 import server/scenarios { Reply, day, move_clock }
 import server/test_db
 import ./database
-import ./day_six { exhibition, object, on_day_six, showing_a, showing_b, while_b_waits }
+import ./day_six {
+  exhibition, five_days_at, object, on_day_six, report, showing_a, showing_b, while_b_waits,
+}
 import ./main
 import ./scenes {
-  Museum, Terms, admin, admin_setting, expect_refusal, hire, march, open_museum, send_reading,
+  Museum, Terms, admin, admin_setting, expect_refusal, hire, march, open_museum, shorten,
   with_server, with_server_in,
 }
 
 with scenarios
-
-fn Museum.reinstate(self, showing: Int) -> Reply {
-  @registrar.post("/showings/{showing}/reinstate", "")
-}
-
-fn Museum.cancel(self, showing: Int) {
-  expect @curator.post("/showings/{showing}/cancel", "").status() == 200
-}
-
-fn Museum.close(self, showing: Int, last_day: Int) {
-  body = json.object().put("last_day", march(last_day)).finish()
-  expect @curator.post("/showings/{showing}/close", body).status() == 200
-}
-
-// Asks for a change and approves it, and returns its id.
-fn Museum.change(self, showing: Int, body: Str) -> Int {
-  @approve(@request_change(showing, body).int_at("id")).int_at("id")
-}
 
 fn Museum.has_left(self, lux_hours: Int) -> Bool {
   @light(object).ends_with(", {lux_hours}.00 left")
@@ -84,8 +68,7 @@ test "one reinstatement undoes several endings, and a later ending can be undone
 test "the days that a mistaken reading took come back once it's void" {
   with_server(() => {
     museum = on_day_six()
-    mistyped = Terms { from: 1, to: 5, lux: 800 }
-    reading = send_reading(museum.registrar, object, mistyped, `, "shorten": true`)
+    reading = report(museum.registrar, five_days_at(800), shorten)
     cuts = `[{"showing_id":1,"last_day":"2027-03-06"},{"showing_id":2}]`
     expect reading.json_at("shortened") == cuts
     for id in [showing_b, showing_a] { expect_refusal(museum.reinstate(id), "over_budget") }
@@ -151,7 +134,7 @@ test "days before a reinstatement count only if a reading covers them, and then 
       (Terms { from: 8, to: 8, hours: "4" }, "800.00", 6000),
       (Terms { from: 8, to: 8, hours: "12" }, "1000.00", 5800),
     ] {
-      expect send_reading(museum.registrar, object, terms).status() == 201
+      expect report(museum.registrar, terms).status() == 201
       expect museum.curator.get("/objects/{object}/light").json_at("extra_lux_hours") == extra
       expect museum.has_left(left)
     }
@@ -174,7 +157,7 @@ test "reinstating withdraws just that showing's waiting change, in the registrar
     change = museum.request_change(showing_a, `{"lux":40}`).int_at("id")
     other = museum.request_change(showing_b, `{"lux":40}`).int_at("id")
 
-    expect days_of(rob.client.post("/showings/{showing_a}/reinstate", "")) == "1 to 10 at 50"
+    expect days_of(museum.via(rob.client).reinstate(showing_a)) == "1 to 10 at 50"
     settled = museum.curator.get("/requests/{change}")
     expect settled.text_at("status") == "withdrawn" and settled.int_at("settled_by") == rob.id
     expect museum.status_of(other) == "waiting"
@@ -232,7 +215,7 @@ test "only a registrar reinstates, and only a showing" {
     museum = on_day_six()
     museum.cancel(showing_b)
     for client in [museum.curator, museum.add_keeper("sam", [museum.store]).client, admin()] {
-      expect client.post("/showings/{showing_b}/reinstate", "").status() == 403
+      expect museum.via(client).reinstate(showing_b).status() == 403
     }
 
     waiting = museum.request(object, exhibition, Terms { from: 40, to: 40 }).int_at("id")
@@ -286,7 +269,7 @@ test "when two registrars reinstate a showing at once, it comes back once" {
     registrars = [museum.registrar, hire("rob", :registrar).client]
     museum.cancel(showing_b)
     replies = simulate(only: [], () => {
-      tasks.map_index(2, i => registrars[i].post("/showings/{showing_b}/reinstate", ""))
+      tasks.map_index(2, i => museum.via(registrars[i]).reinstate(showing_b))
     }).sorted_by(reply => reply.status())
 
     expect replies[0].status() == 200 and museum.has_left(2000)
@@ -322,7 +305,7 @@ test "a reinstatement and a reading that are made at once don't overlook each ot
     (reinstated, reading) = simulate(only: [], () => {
       tasks.all(
         () => museum.reinstate(showing_b),
-        () => send_reading(museum.registrar, object, Terms { from: 1, to: 5, lux: 125 }),
+        () => report(museum.registrar, five_days_at(125)),
       )
     })
 
@@ -362,10 +345,9 @@ test "whatever fails, a reinstatement is whole or not made, and can be retried" 
     museum = on_day_six()
     museum.close(showing_a, 8)
     change = museum.request_change(showing_a, `{"lux":40}`).int_at("id")
-    registrar = museum.registrar.with_header("idempotency-key", "once")
-    path = "/showings/{showing_a}/reinstate"
+    keyed = museum.via(museum.registrar.with_header("idempotency-key", "once"))
 
-    reply = simulate(() => registrar.post(path, ""))
+    reply = simulate(() => keyed.reinstate(showing_a))
     if museum.has_left(2000) {
       expect museum.status_of(change) == "withdrawn"
     } else {
@@ -373,6 +355,6 @@ test "whatever fails, a reinstatement is whole or not made, and can be retried" 
       expect museum.has_left(2800) and museum.status_of(change) == "waiting"
     }
 
-    expect days_of(registrar.post(path, "")) == "1 to 10 at 50" and museum.has_left(2000)
+    expect days_of(keyed.reinstate(showing_a)) == "1 to 10 at 50" and museum.has_left(2000)
   })
 }

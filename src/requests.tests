@@ -74,12 +74,12 @@ test "an approved request says how its showing now stands, and keeps its own sta
     expect approved.body == museum.curator.get("/requests/{showing_b}").body
     expect museum.showing_of(showing_b) == ["upcoming", "2027-03-30"]
 
-    expect museum.curator.post("/showings/{showing_b}/cancel", "").status() == 200
+    museum.cancel(showing_b)
     expect museum.curator.get("/requests?status=approved").json_at("items.1")
       == approved.body.replace(`"upcoming","showing_last_day":"2027-03-30"`, `"cancelled"`)
     expect museum.showing_of(showing_b) == ["cancelled"]
 
-    expect museum.registrar.post("/showings/{showing_b}/reinstate", "").status() == 200
+    expect museum.reinstate(showing_b).status() == 200
     expect museum.showing_of(showing_b) == ["upcoming", "2027-03-30"]
   })
 }
@@ -96,8 +96,7 @@ test "an approved change says how its showing now stands, and no other change do
 
     change = museum.request_change(showing_a, `{"lux":40}`).int_at("id")
     expect museum.approve(change).text_at("showing_last_day") == "2027-03-10"
-    closed = museum.curator.post("/showings/{showing_a}/close", `{"last_day":"2027-03-08"}`)
-    expect closed.status() == 200
+    museum.close(showing_a, 8)
     for stage in ["on_show", "over"] {
       for id in [showing_a, change] { expect museum.showing_of(id) == [stage, "2027-03-08"] }
       move_clock(day * 3)

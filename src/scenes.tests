@@ -82,6 +82,11 @@ pub fn open_museum() -> Museum {
   Museum { store: add_place(registrar, "Store"), curator: hire("cora", :curator).client, registrar }
 }
 
+// The same museum, with all of its calls made by this client.
+pub fn Museum.via(self, client: TestClient) -> Museum {
+  Museum { store: @store, registrar: client, curator: client }
+}
+
 pub fn Museum.register(self, number: Str, budget: Int = 4000, prior: Int = 0) -> Reply {
   body = json.object()
     .put("accession_number", number)
@@ -135,6 +140,8 @@ pub fn Museum.light(self, object: Int) -> Text {
   "{past} past, {booked} booked, {reply.json_at("remaining_lux_hours")} left"
 }
 
+pub const shorten: Str = `, "shorten": true`
+
 // `more` is any other fields, each after a comma.
 pub fn send_reading(client: TestClient, object: Int, terms: Terms, more: Str = "") -> Reply {
   client.post(
@@ -162,6 +169,32 @@ pub fn Museum.status_of(self, request: Int) -> Text {
 
 pub fn Museum.request_change(self, showing: Int, body: Str) -> Reply {
   @curator.post("/showings/{showing}/changes", body)
+}
+
+// Asks for a change and approves it, and returns its id.
+pub fn Museum.change(self, showing: Int, body: Str) -> Int {
+  approved = @approve(@request_change(showing, body).int_at("id"))
+  expect approved.status() == 200
+  approved.int_at("id")
+}
+
+pub fn Museum.try_cancel(self, showing: Int) -> Reply {
+  @curator.post("/showings/{showing}/cancel", "")
+}
+
+pub fn Museum.cancel(self, showing: Int) { expect @try_cancel(showing).status() == 200 }
+
+pub fn Museum.try_close(self, showing: Int, last_day: Int) -> Reply {
+  body = json.object().put("last_day", march(last_day)).finish()
+  @curator.post("/showings/{showing}/close", body)
+}
+
+pub fn Museum.close(self, showing: Int, last_day: Int) {
+  expect @try_close(showing, last_day).status() == 200
+}
+
+pub fn Museum.reinstate(self, showing: Int) -> Reply {
+  @registrar.post("/showings/{showing}/reinstate", "")
 }
 
 // Hires a custodian who looks after these locations.

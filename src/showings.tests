@@ -13,10 +13,10 @@ test "cancelling a showing before it opens frees all of its light" {
     other = museum.request(object, exhibition, Terms { from: 3, to: 4 }).int_at("id")
     expect museum.curator.get("/showings/{id}").text_at("stage") == "upcoming"
     expect museum.curator.get("/showings/{other}").status() == 404
-    expect hire("carl", :curator).client.post("/showings/{id}/cancel", "").status() == 403
+    expect museum.via(hire("carl", :curator).client).try_cancel(id).status() == 403
 
-    expect museum.curator.post("/showings/{id}/cancel", "").text_at("stage") == "cancelled"
-    expect_refusal(museum.curator.post("/showings/{id}/cancel", ""), "showing_is_over")
+    expect museum.try_cancel(id).text_at("stage") == "cancelled"
+    expect_refusal(museum.try_cancel(id), "showing_is_over")
     expect museum.approve(other).status() == 200
   })
 }
@@ -27,13 +27,12 @@ test "a showing that has opened keeps the days that were lit, however it ends" {
     (object, exhibition) = (museum.add_object("A", 4000), museum.add_exhibition("Silk"))
     id = museum.book(object, exhibition, Terms { from: 1, to: 10 })
     move_clock(day * 2)
-    close = "/showings/{id}/close"
-    expect_refusal(museum.curator.post(close, `{"last_day":"2027-03-02"}`), "day_has_passed")
-    expect museum.curator.post(close, `{"last_day":"2027-03-11"}`).status() == 400
-    expect museum.curator.post(close, `{"last_day":"2027-03-05"}`).json_at("lux_hours") == "2000.00"
+    expect_refusal(museum.try_close(id, 2), "day_has_passed")
+    expect museum.try_close(id, 11).status() == 400
+    expect museum.try_close(id, 5).json_at("lux_hours") == "2000.00"
     expect museum.light(object) == "1200.00 past, 800.00 booked, 2000.00 left"
 
-    expect museum.registrar.post("/showings/{id}/cancel", "").text_at("stage") == "on_show"
+    expect museum.via(museum.registrar).try_cancel(id).text_at("stage") == "on_show"
     move_clock(day)
     expect museum.curator.get("/showings/{id}").text_at("stage") == "over"
     expect museum.light(object) == "1200.00 past, 0.00 booked, 2800.00 left"
@@ -47,9 +46,9 @@ test "an object that's over budget can be taken off show, and gets no new light"
     id = museum.book(object, exhibition, Terms { from: 1, to: 10 })
     force_budget(object, 100)
 
-    expect museum.curator.post("/showings/{id}/close", `{"last_day":"2027-03-05"}`).status() == 200
+    museum.close(id, 5)
     expect museum.light(object) == "400.00 past, 1600.00 booked, -1900.00 left"
-    expect museum.curator.post("/showings/{id}/cancel", "").status() == 200
+    museum.cancel(id)
     expect museum.light(object) == "400.00 past, 0.00 booked, -300.00 left"
 
     new = museum.request(object, exhibition, Terms { from: 20, to: 20 })
@@ -102,7 +101,7 @@ test "a change doesn't bring back a showing that has been closed or is over" {
     (object, exhibition) = (museum.add_object("A", 50_000), museum.add_exhibition("Silk"))
     id = museum.book(object, exhibition, Terms { from: 1, to: 10 })
     brighter = museum.request_change(id, `{"lux":60}`).int_at("id")
-    expect museum.curator.post("/showings/{id}/close", `{"last_day":"2027-03-02"}`).status() == 200
+    museum.close(id, 2)
     expect_refusal(museum.approve(brighter), "already_settled")
 
     longer = museum.request_change(id, `{"ends_on":"2027-03-20"}`).int_at("id")
@@ -140,10 +139,7 @@ test "when a showing is cancelled as its extension is approved, it stays cancell
     longer = museum.request_change(id, `{"ends_on":"2027-03-09"}`).int_at("id")
 
     (approval, cancellation) = simulate(only: [], () => {
-      tasks.all(
-        () => museum.approve(longer),
-        () => museum.curator.post("/showings/{id}/cancel", ""),
-      )
+      tasks.all(() => museum.approve(longer), () => museum.try_cancel(id))
     })
 
     expect cancellation.status() == 200
@@ -157,25 +153,26 @@ test "whatever fails, cancelling a showing that has opened keeps the days that w
   with_server(() => {
     museum = open_museum()
     (object, exhibition) = (museum.add_object("A", 1200), museum.add_exhibition("Silk"))
-    cancel = "/showings/{museum.book(object, exhibition, Terms { from: 1, to: 3 })}/cancel"
+    id = museum.book(object, exhibition, Terms { from: 1, to: 3 })
     move_clock(2h)  // It's now tomorrow in places, so the database has to be told the date.
 
-    reply = simulate(() => museum.curator.post(cancel, ""))
+    reply = simulate(() => museum.try_cancel(id))
     cancelled = "400.00 past, 0.00 booked, 800.00 left"
     if museum.light(object) != cancelled {
       expect reply.end is not :status(200)
       expect museum.light(object) == "400.00 past, 800.00 booked, 0.00 left"
     }
 
-    expect museum.curator.post(cancel, "").status() == 200 and museum.light(object) == cancelled
+    museum.cancel(id)
+    expect museum.light(object) == cancelled
   })
 }
 
 test "an extension keeps a dimming, even if the showing was cancelled before that began" {
   with_server(() => {
     (museum, id) = (day_six.while_b_waits(), day_six.showing_a)
-    expect museum.approve(museum.request_change(id, `{"lux":10}`).int_at("id")).status() == 200
-    expect museum.curator.post("/showings/{id}/cancel", "").status() == 200
+    _ = museum.change(id, `{"lux":10}`)
+    museum.cancel(id)
 
     longer = museum.request_change(id, `{"ends_on":"2027-03-12"}`)
     expect ["lux", "hours_per_day", "starts_on", "ends_on"].map(name => longer.json_at(name))
@@ -193,7 +190,7 @@ test "an extension keeps the hours of the latest approved change, and not those 
       expect museum.registrar.post("/requests/{change}/{verb}", "").status() == 200
     }
 
-    expect museum.curator.post("/showings/{id}/cancel", "").status() == 200
+    museum.cancel(id)
     expect museum.request_change(id, `{"ends_on":"2027-03-12"}`).json_at("hours_per_day") == "4.00"
   })
 }
@@ -202,15 +199,14 @@ test "another curator's change stands in the way until the showing's own curator
   with_server(() => {
     (museum, id) = (day_six.while_b_waits(), day_six.showing_a)
     carl = hire("carl", :curator).client
-    brighter = carl.post("/showings/{id}/changes", `{"lux":60}`)
+    brighter = museum.via(carl).request_change(id, `{"lux":60}`)
     expect brighter.status() == 201
     change = "/requests/{brighter.int_at("id")}"
     expect_refusal(museum.request_change(id, `{"lux":10}`), "change_waiting")
     expect museum.curator.post("{change}/withdraw", "").status() == 403
 
-    (close, last_day) = ("/showings/{id}/close", `{"last_day":"2027-03-08"}`)
-    expect carl.post(close, last_day).status() == 403
-    expect museum.curator.post(close, last_day).status() == 200
+    expect museum.via(carl).try_close(id, 8).status() == 403
+    museum.close(id, 8)
     settled = carl.get(change)
     expect settled.text_at("status") == "withdrawn"
     expect settled.int_at("settled_by") == carl.get("/requests/{id}").int_at("curator_id")
