@@ -7,6 +7,7 @@ import subprocess
 import time
 import urllib.error
 import urllib.request
+from collections import namedtuple
 from concurrent.futures import ThreadPoolExecutor
 from decimal import Decimal
 
@@ -14,6 +15,7 @@ ADMIN = "a-token-for-the-administrator"
 PORTS = [int(os.environ["PORT"]) + copy for copy in (0, 1)]
 PSQL = ["psql", "--no-psqlrc", "--quiet", "--tuples-only", os.environ["DATABASE_URL"]]
 CLIENT = urllib.request.build_opener(urllib.request.ProxyHandler({}))
+Person = namedtuple("Person", "id token")
 servers = []
 
 
@@ -59,8 +61,8 @@ def wait_until_up(port):
 
 
 def hire(role):
-    account = must(ADMIN, "POST", "/accounts", {"name": role, "role": role})
-    return must(ADMIN, "POST", f"/accounts/{account['id']}/token")["token"]
+    account = must(ADMIN, "POST", "/accounts", {"name": role, "role": role})["id"]
+    return Person(account, must(ADMIN, "POST", f"/accounts/{account}/token")["token"])
 
 
 def in_days(count):
@@ -69,8 +71,8 @@ def in_days(count):
 
 class Museum:
     def __init__(self):
-        self.curator = hire("curator")
-        self.registrars = [hire("registrar") for _ in range(4)]
+        self.curator = hire("curator").token
+        self.registrars = [hire("registrar").token for _ in range(4)]
         self.registrar = self.registrars[0]
         self.store = must(self.registrar, "POST", "/locations", {"name": "Store"})["id"]
 
@@ -83,6 +85,12 @@ class Museum:
         status, body = self.register(number, budget)
         assert status == 201, (number, status, body)
         return body["id"]
+
+    def add_keeper(self, *places):
+        keeper = hire("custodian")
+        for place in places:
+            must(self.registrar, "PUT", f"/locations/{place}/custodians/{keeper.id}")
+        return keeper
 
     def add_exhibition(self):
         return must(self.curator, "POST", "/exhibitions", {"title": "Silk"})["id"]

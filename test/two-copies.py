@@ -5,8 +5,28 @@ import threading
 from collections import Counter
 from concurrent.futures import ThreadPoolExecutor
 
-from desk import (ADMIN, PORTS, PSQL, at_once, call, in_days, must, open_museum, reading, run_sql,
-                  start_copy, wait_until_up)
+from desk import (ADMIN, PORTS, PSQL, at_once, call, hire, in_days, must, open_museum, reading,
+                  run_sql, start_copy, wait_until_up)
+
+
+def race(turn, *actions):
+    """Runs the actions at one moment, and returns their outcomes. Each is given a copy to call."""
+    start = threading.Barrier(len(actions))
+
+    def run(n):
+        start.wait()
+        return actions[n](n + turn)
+
+    return at_once(len(actions), run, len(actions))
+
+
+def post(token, path):
+    """Returns an action for `race`, whose outcome is "ok" or the refusal's code."""
+    def send(copy):
+        status, body = call(token, "POST", path, copy=copy)
+        return "ok" if status == 200 else body.get("code", status)
+
+    return send
 
 
 def start_a_third_copy():
@@ -40,34 +60,29 @@ def race_for_one_budget(museum):
 
 def race_for_one_number(museum):
     """Of two spellings that are registered at once through two copies, one gets through."""
-    start = threading.Barrier(2)
     for turn in range(30):
-        def register(n):
-            start.wait()
-            return museum.register(f"{'Xx'[n]}.{turn}", 4000, copy=n)
-
-        outcomes = Counter((status, body.get("code")) for status, body in at_once(2, register, 2))
+        replies = race(0, lambda copy: museum.register(f"X.{turn}", 4000, copy),
+                       lambda copy: museum.register(f"x.{turn}", 4000, copy))
+        outcomes = Counter((status, body.get("code")) for status, body in replies)
         assert outcomes == {(201, None): 1, (409, "number_taken"): 1}, outcomes
 
 
 def race_a_reading_and_an_approval(museum):
     """Each takes 1,200 of the 2,000 that remains, so one has to give way."""
-    exhibition, start = museum.add_exhibition(), threading.Barrier(2)
+    exhibition, (rita, rob, *_) = museum.add_exhibition(), museum.registrars
     for turn in range(40):
         object_id, shorten = museum.add_object(f"metered {turn}", 2000), turn >= 20
         request = museum.request(object_id, exhibition, in_days(40), in_days(42))[1]["id"]
-        calls = [(f"/objects/{object_id}/readings", reading(3, 5, 30, shorten=shorten)),
-                 (f"/requests/{request}/approve", None)]
 
-        def post(n):
-            start.wait()
-            status, body = call(museum.registrars[n], "POST", *calls[n], copy=n + turn)
+        def record(copy):
+            metered = reading(3, 5, 30, shorten=shorten)
+            status, body = call(rita, "POST", f"/objects/{object_id}/readings", metered, copy)
             return body.get("code", body.get("shortened", status))
 
-        outcome = at_once(2, post, 2)
+        outcome = race(turn, record, post(rob, f"/requests/{request}/approve"))
         outcome.append(must(museum.curator, "GET", f"/objects/{object_id}/light")["remaining_lux_hours"])
         cut = {"showing_id": request, "last_day": in_days(41)}
-        if_approved_first = [[cut], 200, 0] if shorten else ["light_is_booked", 200, 800]
+        if_approved_first = [[cut], "ok", 0] if shorten else ["light_is_booked", "ok", 800]
         assert outcome in ([[], "over_budget", 800], if_approved_first), outcome
 
 
@@ -85,17 +100,9 @@ def race_readings_and_voids(museum):
     assert must(museum.curator, "GET", f"/objects/{object_id}/light")["extra_lux_hours"] == 12 * 8 * 5
 
 
-def add_keeper(museum, *places):
-    account = must(ADMIN, "POST", "/accounts", {"name": "keeper", "role": "custodian"})["id"]
-    for place in places:
-        must(museum.registrar, "PUT", f"/locations/{place}/custodians/{account}")
-    return {"id": account, "token": must(ADMIN, "POST", f"/accounts/{account}/token")["token"]}
-
-
 def race_a_held_reading_and_an_approval(museum):
     """The reading never fits. Once it has been answered, the object gets no more light."""
-    exhibition, start = museum.add_exhibition(), threading.Barrier(2)
-    keeper = add_keeper(museum, museum.store)["token"]
+    exhibition, keeper = museum.add_exhibition(), museum.add_keeper(museum.store).token
     for turn in range(40):
         object_id = museum.add_object(f"held {turn}", 10_000)
         booked, waiting = (museum.request(object_id, exhibition, in_days(n), in_days(n + 9))[1]["id"]
@@ -105,28 +112,12 @@ def race_a_held_reading_and_an_approval(museum):
         def remaining():
             return must(museum.curator, "GET", f"/objects/{object_id}/light")["remaining_lux_hours"]
 
-        def post(n):
-            start.wait()
-            if n == 0:
-                saved = must(keeper, "POST", f"/objects/{object_id}/readings", reading(3, 5, 170), copy=turn)
-                return saved["held"], remaining()
-            status, body = call(museum.registrar, "POST", f"/requests/{waiting}/approve", copy=turn + 1)
-            return body.get("code", status)
+        def record(copy):
+            saved = must(keeper, "POST", f"/objects/{object_id}/readings", reading(3, 5, 170), copy=copy)
+            return saved["held"], remaining()
 
-        outcome = [*at_once(2, post, 2), remaining()]
-        assert outcome in ([(True, 2000), 200, 2000], [(True, 6000), "reading_held", 6000]), outcome
-
-
-def race(turn, *calls):
-    """Posts each (token, path) at one moment, to the two copies in turn, and returns the outcomes."""
-    start = threading.Barrier(len(calls))
-
-    def post(n):
-        start.wait()
-        status, body = call(calls[n][0], "POST", calls[n][1], copy=n + turn)
-        return "ok" if status == 200 else body.get("code", status)
-
-    return at_once(len(calls), post, len(calls))
+        outcome = [*race(turn, record, post(museum.registrar, f"/requests/{waiting}/approve")), remaining()]
+        assert outcome in ([(True, 2000), "ok", 2000], [(True, 6000), "reading_held", 6000]), outcome
 
 
 def race_reinstatements(museum):
@@ -141,7 +132,7 @@ def race_reinstatements(museum):
 
         for other, code in (reinstate, "nothing_to_reinstate"), (f"/requests/{rival}/approve", "over_budget"):
             must(museum.curator, "POST", f"/showings/{showing}/cancel")
-            outcomes = race(turn, (rita, reinstate), (rob, other))
+            outcomes = race(turn, post(rita, reinstate), post(rob, other))
             assert outcomes in (["ok", code], [code, "ok"]), outcomes
             assert must(rita, "GET", f"/objects/{object_id}/light")["remaining_lux_hours"] == 2000
 
@@ -149,7 +140,7 @@ def race_reinstatements(museum):
 def race_signatures(museum):
     """Whichever call wins, the handover and the object's location agree with the replies."""
     gallery = must(museum.registrar, "POST", "/locations", {"name": "Gallery"})["id"]
-    sam, gus, ida = (add_keeper(museum, museum.store, gallery) for _ in range(3))
+    sam, gus, ida = (museum.add_keeper(museum.store, gallery) for _ in range(3))
 
     def open_handover(number):
         body = {"object_id": museum.add_object(number, 1), "to_location_id": gallery}
@@ -158,28 +149,28 @@ def race_signatures(museum):
     def expect(path, status, releaser, receiver):
         handover = must(museum.curator, "GET", path)
         found = [handover.get(name) for name in ("status", "released_by", "received_by")]
-        assert found == [status, releaser and releaser["id"], receiver and receiver["id"]], handover
+        assert found == [status, releaser and releaser.id, receiver and receiver.id], handover
         place = must(museum.curator, "GET", f"/objects/{handover['object_id']}")["location_id"]
         assert place == (gallery if status == "completed" else museum.store), (place, handover)
 
     for turn in range(30):
         path = open_handover(f"two people {turn}")
-        outcomes = race(turn, (sam["token"], f"{path}/release"), (gus["token"], f"{path}/receive"))
+        outcomes = race(turn, post(sam.token, f"{path}/release"), post(gus.token, f"{path}/receive"))
         assert outcomes == ["ok", "ok"], outcomes
         expect(path, "completed", sam, gus)
 
         path = open_handover(f"one person {turn}")
-        outcomes = race(turn, (sam["token"], f"{path}/release"), (sam["token"], f"{path}/receive"))
+        outcomes = race(turn, post(sam.token, f"{path}/release"), post(sam.token, f"{path}/receive"))
         assert outcomes in (["ok", "same_person"], ["same_person", "ok"]), outcomes
         expect(path, "open", *(sam if outcome == "ok" else None for outcome in outcomes))
 
         path = open_handover(f"one side {turn}")
-        outcomes = race(turn, (sam["token"], f"{path}/release"), (ida["token"], f"{path}/release"))
+        outcomes = race(turn, post(sam.token, f"{path}/release"), post(ida.token, f"{path}/release"))
         assert outcomes in (["ok", "already_signed"], ["already_signed", "ok"]), outcomes
         releaser = sam if outcomes[0] == "ok" else ida
         expect(path, "open", releaser, None)
 
-        outcomes = race(turn, (gus["token"], f"{path}/receive"), (museum.registrar, f"{path}/cancel"))
+        outcomes = race(turn, post(gus.token, f"{path}/receive"), post(museum.registrar, f"{path}/cancel"))
         assert outcomes in (["ok", "not_open"], ["not_open", "ok"]), outcomes
         if outcomes[0] == "ok":
             expect(path, "completed", releaser, gus)
@@ -210,8 +201,7 @@ def overtake_a_plain_budget_cut(museum):
 
 def revoke_a_busy_token(museum):
     """A revocation waits for the write that's under way, and a later one can't go ahead of it."""
-    account = must(ADMIN, "POST", "/accounts", {"name": "busy", "role": "registrar"})["id"]
-    token = must(ADMIN, "POST", f"/accounts/{account}/token")["token"]
+    account, token = hire("registrar")
     held, free = museum.add_object("held", 1), museum.add_object("free", 1)
     calls = [
         (token, "PATCH", f"/objects/{held}/light", {"budget_lux_hours": 2}),
