@@ -1,5 +1,6 @@
 #!/usr/bin/env python3
 """Races two copies of the built server on one database."""
+import re
 import subprocess
 import threading
 from collections import Counter
@@ -195,7 +196,7 @@ def overtake_a_plain_budget_cut(museum):
     with begin_plain_write(f"update object set budget_lux_hours = 1 where id = {object_id}") as psql:
         must(museum.registrar, "POST", f"/requests/{request}/approve")
         _, errors = psql.communicate("commit;\n", timeout=60)
-    assert "budget_covers_booked_light" in errors, errors
+    assert "budget_covers_booked_light_with_extra" in re.findall(r"\w+", errors), errors
     assert must(museum.curator, "GET", f"/objects/{object_id}/light")["remaining_lux_hours"] == 0
 
 
