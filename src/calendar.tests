@@ -4,7 +4,7 @@ import server/test_db
 import ./database
 import ./main
 import ./scenes {
-  Museum, Terms, admin_setting, is_accepted, open_museum, with_older_database, with_server_in,
+  Museum, Terms, admin_setting, is_accepted, open_museum, with_database_before, with_server_in,
 }
 
 with scenarios
@@ -71,7 +71,7 @@ const tokyo: Str = "Asia/Tokyo"
 const pago_pago: Str = "Pacific/Pago_Pago"
 
 test "the first start with a known zone fixes it, on an older database too" {
-  with_older_database(() => {
+  with_database_before(:accession_keys, () => {
     expect start_copy("").refuses(["TZ", "set it"])
     expect start_copy("Europe/Londn").refuses(["Europe/Londn"])
     first = start_copy(kiritimati)
@@ -157,8 +157,7 @@ test "a known name with no digit in it is accepted" {
 
 // Runs a scene on a database from before held readings, when an offset was still taken as a zone.
 fn with_zone_kept_as(zone: Str, scene: fn()) {
-  steps = database.Migrations.steps[..52]
-  test_db.run(main.main, steps, autostart: false, settings: [admin_setting], () => {
+  with_database_before(:held_readings, () => {
     expect is_accepted("insert into museum (time_zone) values ({zone})")
     scene()
   })

@@ -1,12 +1,10 @@
 // These write straight to the database, as a route with a bug or another program would.
 import sql
 import server/scenarios { day, move_clock }
-import server/test_db
 import ./access { Role }
-import ./main
 import ./scenes {
-  Terms, add_place, admin_setting, force_budget, hire, is_accepted, march, open_museum,
-  send_reading, send_to, with_server, with_server_in,
+  Terms, add_place, force_budget, hire, is_accepted, march, open_museum, send_reading, send_to,
+  upgrade, with_database_before, with_server, with_server_in,
 }
 
 with scenarios
@@ -360,7 +358,6 @@ test "the database's rules agree with the server about the date, in any time zon
 }
 
 test "a showing and a signature from before the date stamp and the later rules still work" {
-  earlier = Migrations.steps[..15]
   inserts: List<Sql> = [
     "insert into account (name, role) values ('cleo', 'curator'), ('sam', 'custodian')",
     "insert into location (name) values ('Attic'), ('Gallery')",
@@ -371,7 +368,8 @@ test "a showing and a signature from before the date stamp and the later rules s
     "insert into period values (1, 1, '2027-02-27', '2027-03-08', 50, 8)",
     "insert into handover values (default, 1, 1, 2, 2, 'open', 2)",
   ]
-  test_db.run(main.main, earlier, settings: [admin_setting, "TZ=UTC"], inserts: inserts, () => {
+  with_database_before(:date_stamps, inserts, () => {
+    upgrade()
     museum = open_museum()
     museum.via(museum.registrar).cancel(1)
     expect museum.light(1) == "1200.00 past, 0.00 booked, 2800.00 left"

@@ -1,9 +1,9 @@
 import tasks
 import unicode
-import server/scenarios { anonymous, becomes_true, start }
+import server/scenarios
 import ./scenes {
-  Museum, Terms, expect_refusal, hire, is_accepted, open_museum, send_to, with_older_database,
-  with_server,
+  Museum, Terms, expect_refusal, hire, is_accepted, open_museum, send_to, upgrade,
+  with_database_before, with_server,
 }
 
 with scenarios
@@ -66,11 +66,10 @@ fn can_renumber(from: Str, to: Str) -> Bool {
 
 // Runs a scene whose database began with these objects, in location 1.
 fn with_older_objects(numbers: [Text], scene: fn(Museum)) {
-  with_older_database(() => {
+  with_database_before(:accession_keys, () => {
     expect is_accepted("insert into location (name) values ('Attic')")
     for number in numbers { expect can_insert(number) }
-    start([])
-    expect becomes_true(20s, () => anonymous().get("/healthz").end is :status(200))
+    upgrade()
     scene(open_museum())
   })
 }

@@ -3,15 +3,12 @@ import sql
 import tasks
 import time { Date }
 import server/scenarios { Reply, day, move_clock }
-import server/test_db
-import ./database
 import ./day_six {
   exhibition, five_days_at, object, on_day_six, report, showing_a, showing_b, while_b_waits,
 }
-import ./main
 import ./scenes {
-  Museum, Terms, admin, admin_setting, expect_refusal, hire, march, open_museum, shorten,
-  with_server, with_server_in,
+  Museum, Terms, admin, expect_refusal, hire, march, open_museum, shorten, upgrade,
+  with_database_before, with_server, with_server_in,
 }
 
 with scenarios
@@ -253,8 +250,8 @@ test "a showing that was cancelled in an older database is reinstated" {
     "insert into request values (default, 1, 1, 2, '2027-03-21', '2027-03-30', 50, 8, 'approved', 1)",
     "insert into period values (1, 1, '2027-03-01', '2027-03-10', 50, 8)",
   ]
-  earlier = database.Migrations.steps[..15]
-  test_db.run(main.main, earlier, settings: [admin_setting, "TZ=UTC"], inserts: inserts, () => {
+  with_database_before(:date_stamps, inserts, () => {
+    upgrade()
     museum = open_museum()
     move_clock(day * 5)
     expect museum.has_left(6000)

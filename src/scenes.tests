@@ -4,7 +4,7 @@ import json
 import sql
 import time { Date }
 import server/db { Schema }
-import server/scenarios { Reply, TestClient, as_user }
+import server/scenarios { Reply, TestClient, anonymous, as_user, becomes_true, start }
 import server/test_db
 import ./access { Role }
 import ./database
@@ -19,11 +19,33 @@ pub fn with_server_in(zone: Str, scene: fn()) {
   test_db.run(main.main, database.Migrations.steps, settings: [admin_setting, "TZ={zone}"], scene)
 }
 
-// Runs a scene on a database whose numbers were compared exactly. The scene adds any rows that it
-// needs, and then starts the server, which migrates them.
-pub fn with_older_database(scene: fn()) {
-  settings: List<Str> = [admin_setting, "TZ=UTC"]
-  test_db.run(main.main, database.Migrations.steps[..34], autostart: false, settings, scene)
+// An older build's database, named for the first migration that it lacks.
+pub table Before | statement_has: Str {
+  date_stamps    | "alter table object add column stamped_on"
+  accession_keys | "create function accession_key"
+  held_readings  | "alter table reading add column held"
+}
+
+// Runs a scene on such a database, with these rows in it. No server is running yet.
+pub fn with_database_before(before: Before, inserts: [Sql] = [], scene: fn()) {
+  steps = database.Migrations.steps
+  count = steps.find_where(
+    step => step.statement().with_placeholders().contains(before.statement_has)
+  ) else panic("a step is never edited or removed")
+  test_db.run(
+    main.main,
+    steps[..count],
+    autostart: false,
+    settings: [admin_setting],
+    inserts: inserts,
+    scene,
+  )
+}
+
+// Starts the server, which migrates an older database.
+pub fn upgrade() {
+  start(["TZ=UTC"])
+  expect becomes_true(20s, () => anonymous().get("/healthz").end is :status(200))
 }
 
 // Writes straight to the database, as a route with a bug or another program would.
