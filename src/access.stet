@@ -313,6 +313,11 @@ pub Readings is row_ids.Table {
 
 pub fn readings() -> sql.Rows<Readings> { Readings.rows().read_only() }
 
+// Those that count as light. The database's rule on extra light has to go by the same ones.
+pub fn counted_readings() -> sql.Rows<Readings> {
+  readings().where("not held and voided_by is null")
+}
+
 // Those that stop their objects from getting new light.
 pub fn held_readings() -> sql.Rows<Readings> { readings().where("held and voided_by is null") }
 

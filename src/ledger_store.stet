@@ -47,14 +47,15 @@ pub fn load_all(edit tx: Tx, object_ids: [Int], today: Date) -> Map<Int, Ledger>
   })
 }
 
-// Changes an object's ledger and saves the difference, or fails with 409 if the ledger refuses.
-// Transactions are serializable, so if two change one ledger at once, one of them is run again and
-// sees what the other saved.
-pub fn update(edit tx: Tx, object_id: Int, change: fn(edit Ledger) fails Refusal) {
+// Changes an object's ledger, saves the difference and returns what the change did. It fails with
+// 409 if the ledger refuses. Transactions are serializable, so if two change one ledger at once,
+// one of them is run again and sees what the other saved.
+pub fn update<R>(edit tx: Tx, object_id: Int, change: fn(edit Ledger) -> R fails Refusal) -> R {
   before = load(edit tx, object_id)
   var after = copy before
-  change(edit after) catch refusal { fail explain(refusal) }
+  outcome = change(edit after) catch refusal { fail explain(refusal) }
   save(edit tx, object_id, before, after)
+  outcome
 }
 
 // main.stet claims that `before` was just loaded, and that `after` may follow it.

@@ -76,11 +76,17 @@ fn NewReading.exposure(self, today: Date) -> Exposure {
 fn record(caller: CustodianOrRegistrar, edit tx: Tx, id: Int, new: NewReading) -> Created<Reading> {
   // A reading is either counted or held, and shortens nothing unless it asks to.
   claim if succeeds { add returned _ and ledger_store.save returned _ }
-  claim before add(held: held) {
-    if held { Ledger.record failed and not caller.is_registrar } else { Ledger.record returned _ }
+  claim before add(_, entry) {
+    match entry.verdict {
+      :counted(_) => Ledger.record returned _
+      :held => Ledger.record failed and not caller.is_registrar
+    }
   }
 
   claim before Ledger.record(_, _, _, may_shorten) { may_shorten == new.shorten }
+
+  // What's saved is what the ledger judged.
+  claim before add(_, entry) { Ledger.record(_, entry.exposure, _, _) called }
 
   location_id =
     error.found(tx.one<Int>("select location_id from {access.objects()} where id = {id}"))
@@ -89,38 +95,59 @@ fn record(caller: CustodianOrRegistrar, edit tx: Tx, id: Int, new: NewReading) -
   exposure = new.exposure(today)
 
   others = overlapping(edit tx, id, exposure)
-  var cuts = List<Cut>(), held = false
-  ledger_store.update(edit tx, id, ledger => {
-    // A custodian can't make room for it, and it mustn't be lost.
-    cuts = ledger.record(exposure, others, new.shorten) catch refusal {
-      if caller.is_registrar { fail refusal }
-      held = true
-      []
-    }
+  verdict = ledger_store.update(edit tx, id, ledger => {
+    count_or_hold(edit ledger, exposure, others, new.shorten, may_hold: not caller.is_registrar)
   })
 
-  for cut in cuts {
+  for cut in verdict.shortened() {
     decisions.withdraw_change(edit tx, cut.showing_id, caller.id)
   }
 
-  Created(add(edit tx, id, new, held, cuts, caller.id, today))
+  entry = Entry { object_id: id, exposure, note: new.note, verdict, by: caller.id, on: today }
+  Created(add(edit tx, entry))
 }
 
-fn add(
-  edit tx: Tx,
-  object_id: Int,
-  new: NewReading,
-  held: Bool,
-  cuts: List<Cut>,
-  by: Int,
-  today: Date,
-) -> Reading {
+type Verdict = counted(shortened: List<Cut>) | held
+
+fn Verdict.shortened(self) -> List<Cut> {
+  match self {
+    :counted(shortened) => shortened
+    :held => []
+  }
+}
+
+// A custodian can't make room for a reading that doesn't fit, and it mustn't be lost, so theirs may
+// be held.
+fn count_or_hold(
+  edit ledger: Ledger,
+  exposure: Exposure,
+  others: [Exposure],
+  may_shorten: Bool,
+  may_hold: Bool,
+) -> Verdict {
+  claim if succeeds and result is :held { ledger == old ledger }
+  claim if succeeds and result is :counted(_) { Ledger.record returned _ }
+  claim ledger.adds_no_light_to(old ledger) and ledger.extra >= (old ledger).extra
+
+  shortened = ledger.record(exposure, others, may_shorten) catch refusal {
+    if may_hold and refusal is :needs_shortening(..) { return :held }
+    fail refusal
+  }
+
+  :counted(shortened)
+}
+
+// A reading that has been checked and judged, and is ready to save.
+data Entry { object_id: Int, exposure: Exposure, note: Name?, verdict: Verdict, by: Int, on: Date }
+
+fn add(edit tx: Tx, entry: Entry) -> Reading {
+  Exposure { starts_on, ends_on, lux, hours_per_day } = entry.exposure
   row.required(tx.execute_one<Reading>("""
     insert into {access.readings_to_save()}
       (object_id, starts_on, ends_on, lux, hours_per_day, note, held, shortened, recorded_by,
         recorded_on)
-    values ({object_id}, {new.starts_on}, {new.ends_on}, {new.lux}, {new.hours_per_day},
-      {new.note}, {held}, {json.AsText(cuts)}, {by}, {today})
+    values ({entry.object_id}, {starts_on}, {ends_on}, {lux}, {hours_per_day}, {entry.note},
+      {entry.verdict is :held}, {json.AsText(entry.verdict.shortened())}, {entry.by}, {entry.on})
     returning *
     """))
 }
@@ -150,11 +177,11 @@ fn mark_void(edit tx: Tx, id: Int, by: Int, reason: Name) -> Reading {
     """))
 }
 
-// The object's readings that share a day with this one, and are neither held nor void.
+// The object's counted readings that share a day with this one.
 fn overlapping(edit tx: Tx, object_id: Int, exposure: Exposure) -> List<Exposure> {
   tx.all<Exposure>("""
-    select starts_on, ends_on, lux, hours_per_day from {access.readings()}
-    where object_id = {object_id} and not held and voided_by is null
+    select starts_on, ends_on, lux, hours_per_day from {access.counted_readings()}
+    where object_id = {object_id}
       and starts_on <= {exposure.ends_on} and {exposure.starts_on} <= ends_on
     """)
 }
