@@ -22,7 +22,7 @@ pub fn add_routes(edit router: Router) {
 data Account is Json, Row { id: Id<Accounts>, name: Text, role: Role }
 
 fn list_accounts(_: SignedIn<Identity>, edit tx: Tx, paging: Paging) -> Page<Account> {
-  fields.page(paging, wanted => tx.page<Account>(access.accounts(), "id", wanted))
+  fields.page<Account>(edit tx, access.accounts(), paging)
 }
 
 data NewAccount is Json { name: Name, role: Role }

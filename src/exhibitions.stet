@@ -19,7 +19,7 @@ pub fn add_routes(edit router: Router) {
 data Exhibition is Json, Row { id: Id<Exhibitions>, title: Text, curator_id: Int }
 
 fn list_exhibitions(_: SignedIn<Identity>, edit tx: Tx, paging: Paging) -> Page<Exhibition> {
-  fields.page(paging, wanted => tx.page<Exhibition>(access.exhibitions(), "id", wanted))
+  fields.page<Exhibition>(edit tx, access.exhibitions(), paging)
 }
 
 fn show_exhibition(_: SignedIn<Identity>, edit tx: Tx, id: Int) -> Exhibition {

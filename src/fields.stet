@@ -1,6 +1,7 @@
 // Inputs that several routes take.
 import error
-import server/db { Page }
+import sql { Row }
+import server/db { Page, Tx }
 import server/owned
 
 // The database can neither store a NUL nor look for one.
@@ -13,12 +14,9 @@ pub type Name = DatabaseText
 // A list's `after` and `limit`, from the query string.
 pub type Paging = owned.Wanted<100>
 
-// Returns the page that `find` does. The library's own refusal of an `after` names no field.
-pub fn page<R: Owned>(
-  paging: Paging,
-  find: fn(db.PageRequest) -> Page<R> fails error.Error,
-) -> Page<R> {
-  find(paging.page()) catch error.Error { status: 400, .. } {
+// Returns a page of the rows, by id. The library's own refusal of an `after` names no field.
+pub fn page<R: Row + Owned>(edit tx: Tx, rows: any sql.Readable, paging: Paging) -> Page<R> {
+  tx.page<R>(rows, "id", paging.page()) catch error.Error { status: 400, .. } {
     fail invalid("after", "must be the `next` of an earlier page")
   }
 }

@@ -41,7 +41,7 @@ fn list_handovers(
   var rows = access.handovers()
   if filter.object_id is some(id) { rows = rows.where("object_id = {id}") }
   if filter.status is some(status) { rows = rows.where("status = {status}") }
-  fields.page(paging, wanted => tx.page<Handover>(rows, "id", wanted))
+  fields.page<Handover>(edit tx, rows, paging)
 }
 
 fn show_handover(_: SignedIn<Identity>, edit tx: Tx, id: Int) -> Handover { find(edit tx, id) }

@@ -2,7 +2,9 @@
 import tasks
 import server/scenarios { Reply, TestClient }
 import ./day_six { exhibition, five_days_at, object, report, showing_a, showing_b, while_b_waits }
-import ./scenes { Museum, Terms, expect_refusal, force_budget, shorten, with_server }
+import ./scenes {
+  Museum, Terms, expect_invalid, expect_refusal, force_budget, shorten, with_server,
+}
 
 with scenarios
 
@@ -112,6 +114,8 @@ test "the filter on held readings takes true or false, along with the others" {
     for value in ["", "=", "=maybe"] {
       expect museum.curator.get("/objects?held_readings{value}").text_at("field") == "held_readings"
     }
+
+    expect_invalid(museum.curator.get("/objects?held_readings=%ff&location_id=x"), "location_id")
   })
 }
 

@@ -25,7 +25,7 @@ fn list_locations(_: SignedIn<Identity>, edit tx: Tx, paging: Paging) -> Page<Lo
     ) as custodian_ids
     from {access.locations()}
     """
-  fields.page(paging, wanted => tx.page<Location>(rows, "id", wanted))
+  fields.page<Location>(edit tx, rows, paging)
 }
 
 data NewLocation is Json { name: Name }

@@ -29,6 +29,8 @@ data Object is Json, Row {
 data Filter is http.Query { location_id: Int? = none, accession_number: DatabaseText? = none }
 
 // An empty value is refused, since a bare `?held_readings` would otherwise list every object.
+// This can't be part of Filter, whose fields do take an empty value, since the option is the whole
+// record's. One record with `??` fields comes close, but changes which of two bad filters is named.
 data HeldFilter { held_readings: Bool? = none }
 HeldFilter is http.Query { null_is_none = false }
 
@@ -56,7 +58,7 @@ fn list_objects(
     )
   }
 
-  fields.page(paging, wanted => tx.page<Object>(rows, "id", wanted))
+  fields.page<Object>(edit tx, rows, paging)
 }
 
 fn show_object(_: SignedIn<Identity>, edit tx: Tx, id: Int) -> Object {

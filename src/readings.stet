@@ -43,10 +43,7 @@ data Reading is Json, Row {
 
 fn list_readings(_: SignedIn<Identity>, edit tx: Tx, id: Int, paging: Paging) -> Page<Reading> {
   if not objects.exists(edit tx, id) { fail error.not_found() }
-  fields.page(
-    paging,
-    wanted => tx.page<Reading>(access.readings().where("object_id = {id}"), "id", wanted),
-  )
+  fields.page<Reading>(edit tx, access.readings().where("object_id = {id}"), paging)
 }
 
 data NewReading is Json {

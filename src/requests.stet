@@ -75,17 +75,29 @@ spec fn Request.asks_for(self, period: Period) -> Bool {
 // A request keeps the dates that it asked for, so an approved one also says how its showing stands.
 pub data ShownRequest is Json {
   request: Flat<Request>,
-  showing_stage: Stage? = none,
-  showing_last_day: Date? = none,
+  showing_stage: Stage?,
+  showing_last_day: Date?,
 }
 
 pub fn view(edit tx: Tx, request: Request) -> ShownRequest { view_all(edit tx, [request])[0] }
 
 fn view_all(edit tx: Tx, all: [Request]) -> List<ShownRequest> {
-  approved = all.filter(request => request.status == :approved)
-  if approved.is_empty() {
-    return all.map(request => ShownRequest { request: Flat(request) })
-  }
+  standings = standings_of(edit tx, all.filter(request => request.status == :approved))
+  all.map(request => {
+    standing = standings.get(request.id.value)
+    ShownRequest {
+      request: Flat(request),
+      showing_stage: standing?.stage,
+      showing_last_day: standing?.last_day,
+    }
+  })
+}
+
+data Standing { stage: Stage, last_day: Date? }
+
+// How each of these requests' showings now stands, by the request's id.
+fn standings_of(edit tx: Tx, approved: [Request]) -> Map<Int, Standing> {
+  if approved.is_empty() { return Map() }
 
   today = calendar.today(edit tx)
   by_showing = tx.all<Period>("""
@@ -95,14 +107,10 @@ fn view_all(edit tx: Tx, all: [Request]) -> List<ShownRequest> {
     """)
     .group_by(period => period.showing_id)
 
-  all.map(request => {
-    if request.status != :approved { return ShownRequest { request: Flat(request) } }
+  Map.of(approved, request => {
     periods = by_showing.get(request.showing_id()) else []
-    ShownRequest {
-      request: Flat(request),
-      showing_stage: Stage.of(periods, today),
-      showing_last_day: schedule.last_period(periods, request.showing_id())?.ends_on,
-    }
+    last_day = schedule.last_period(periods, request.showing_id())?.ends_on
+    (request.id.value, Standing { stage: Stage.of(periods, today), last_day })
   })
 }
 
@@ -122,7 +130,7 @@ fn list_requests(
   if filter.object_id is some(id) { rows = rows.where("object_id = {id}") }
   if filter.exhibition_id is some(id) { rows = rows.where("exhibition_id = {id}") }
   if filter.status is some(status) { rows = rows.where("status = {status}") }
-  page = fields.page(paging, wanted => tx.page<Request>(rows, "id", wanted))
+  page = fields.page<Request>(edit tx, rows, paging)
   Page { items: view_all(edit tx, page.items), next: page.next }
 }
 

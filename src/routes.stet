@@ -48,29 +48,47 @@ pub fn change<W: Caller<Identity>, A: record of Input + Named, O: Searchable + O
   })
 }
 
-data NoFields is Json {}
-
 // Fails with 400 unless A has a place for all that was sent. The library alone only sees to that
 // for a body that it reads.
 fn all_inputs<B: Copy, A: record of Input + Named>(call: http.Call<B>) -> A {
-  var query_names = List<Str>(), takes_body = false
-  for part<F> in A {
-    query_names.extend(F.query_names)
-    if F.source is :body { takes_body = true }
-  }
-
-  (_, query_string) = call.request.target().cut('?')
-  for sent in url.parse_query(query_string else "") {
-    if not query_names.has(sent.name) { fail fields.not_in_query(sent.name) }
-  }
-
-  has_body = not call.sent().body().is_empty()
-  if has_body and not takes_body { _ = call.sent().json_strict<NoFields>() }
-
-  // The library's refusal of a missing body names no field, but its refusal of `{}` does.
-  if takes_body and not has_body { _ = call.reading(call.request.with_body(`{}`)).inputs<A>() }
-
+  refuse_unknown_query_names<A>(call.request)
+  if takes_body<A>() { refuse_missing_fields<B, A>(call) } else { refuse_unwanted_body(call) }
   call.inputs<A>()
+}
+
+fn refuse_unknown_query_names<A: record of Input + Named>(request: http.Request) {
+  (_, query_string) = request.target().cut('?')
+  for sent in url.parse_query(query_string else "") {
+    if not takes_query_name<A>(sent.name) { fail fields.not_in_query(sent.name) }
+  }
+}
+
+// The library's refusal of a missing body names no field, but its refusal of `{}` does.
+fn refuse_missing_fields<B: Copy, A: record of Input + Named>(call: http.Call<B>) {
+  if call.sent().body().is_empty() { _ = call.reading(call.request.with_body(`{}`)).inputs<A>() }
+}
+
+data NoFields is Json {}
+
+// `{}` is as good as no body.
+fn refuse_unwanted_body<B: Copy>(call: http.Call<B>) {
+  if not call.sent().body().is_empty() { _ = call.sent().json_strict<NoFields>() }
+}
+
+fn takes_query_name<A: record of Input + Named>(name: Str) -> Bool {
+  for part<F> in A {
+    if F.query_names.has(name) { return true }
+  }
+
+  false
+}
+
+fn takes_body<A: record of Input + Named>() -> Bool {
+  for part<F> in A {
+    if F.source is :body { return true }
+  }
+
+  false
 }
 
 // The names that a handler's parameter reads from the query string.
