@@ -8,7 +8,7 @@ import sql { Row }
 import server/auth
 import server/db { Tx }
 import server/http { SignedIn }
-import server/row_ids { Id }
+import server/row_ids
 import server/tables
 import server/verbs { NoDatabase }
 
@@ -106,14 +106,14 @@ pub Registrar is verbs.Caller<Identity> {
 }
 
 // A transaction that only reads can't lock the token's row, so its route takes this.
-pub check ReadingRegistrar {}
+pub check ReadOnlyRegistrar {}
 
-pub ReadingRegistrar is verbs.Caller<Identity> {
+pub ReadOnlyRegistrar is verbs.Caller<Identity> {
   checks = ["registrar"]
   may_write = false
-  fn admit(take by: SignedIn<Identity>, _given: (), edit _tx: NoDatabase) -> ReadingRegistrar {
+  fn admit(take by: SignedIn<Identity>, _given: (), edit _tx: NoDatabase) -> ReadOnlyRegistrar {
     check_role(:registrar, by)
-    ReadingRegistrar {}
+    ReadOnlyRegistrar {}
   }
 }
 

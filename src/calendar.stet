@@ -22,7 +22,8 @@ fn find_zone(written: Str) -> Zone? {
   tzdata.load(name) else zone.parse_posix(name)
 }
 
-pub fn known_zone(written: Str) -> ZoneName {
+// Fails for an unknown zone, and also for a known one with a digit, such as Etc/GMT+9.
+pub fn parse_zone_name(written: Str) -> ZoneName {
   ZoneName.of(written) else {
     // TZ is checked before the database is opened, so this can't tell what the museum has.
     remedy: LogLine = "If the museum has that zone, stop every copy and run: main correct-zone NAME"
@@ -58,7 +59,7 @@ pub fn agree_on_zone(edit tx: Tx, wanted: ZoneName?) {
     return
   }
 
-  kept = known_zone(clock.time_zone)
+  kept = parse_zone_name(clock.time_zone)
   if wanted is some(other) and other != kept {
     fail refusal("TZ is {other}, but the museum's time zone is {kept}")
   }

@@ -1,5 +1,4 @@
 // These write straight to the database, as a route with a bug or another program would.
-import sql
 import server/scenarios { day, move_clock }
 import ./access { Role }
 import ./scenes {

@@ -2,7 +2,7 @@
 import error
 import server/db { Tx }
 import server/row
-import ./access { CuratorOrRegistrar, Identity, Registrar }
+import ./access { CuratorOrRegistrar, Registrar }
 import ./ledger { Ledger }
 import ./ledger_store
 import ./requests { Request, ShownRequest, Status }
@@ -32,7 +32,8 @@ fn withdraw(caller: CuratorOrRegistrar, edit tx: Tx, id: Int) -> Request {
   settle(edit tx, id, :withdrawn, caller.id)
 }
 
-// A change was asked of the showing as it was, so it mustn't undo a later closing or reinstatement.
+// A change was asked of the showing as it was, so it mustn't undo a later closing, cancellation or
+// reinstatement, or a reading's shortening.
 pub fn withdraw_change(edit tx: Tx, showing_id: Int, by: Int) {
   if requests.waiting_change(edit tx, showing_id) is some(id) {
     _ = settle(edit tx, id, :withdrawn, by)

@@ -5,7 +5,7 @@ import sql { Row }
 import time { Date }
 import server/db { Tx }
 import server/http
-import ./access { Identity, ReadingRegistrar }
+import ./access { ReadOnlyRegistrar }
 import ./calendar
 import ./exhibitions
 import ./ledger { Ledger, Proposal }
@@ -39,7 +39,7 @@ data Overrun is Json {
 data Overruns is Json { items: List<Overrun> }
 data Label is Row { id: Int, accession_number: Text, title: Text }
 
-fn list_over_budget(_: ReadingRegistrar, edit tx: Tx, id: Int, options: Options) -> Overruns {
+fn list_over_budget(_: ReadOnlyRegistrar, edit tx: Tx, id: Int, options: Options) -> Overruns {
   if not exhibitions.exists(edit tx, id) { fail error.not_found() }
   objects = tx.all<Label>("""
     select id, accession_number, title from {access.objects()}

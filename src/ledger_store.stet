@@ -173,7 +173,7 @@ pub fn explain(refusal: Refusal) -> error.Error {
       code: "light_is_booked",
     )
     :needs_shortening(excess, first_lost) => {
-      remedy: Sentence = "shortening would drop its booked days from {in_words(first_lost)} on"
+      remedy: Sentence = "shortening would drop its booked days from {as_iso_date(first_lost)} on"
       error.conflict(
         "the object would be {excess} lux-hours over its budget, and {remedy}",
         code: "light_is_booked",
@@ -187,6 +187,6 @@ pub fn explain(refusal: Refusal) -> error.Error {
 }
 
 // A sentence can hold numbers, but not a date or any other text.
-fn in_words(date: Date) -> Sentence {
+fn as_iso_date(date: Date) -> Sentence {
   "{date.year}-{date.month / 10}{date.month % 10}-{date.day / 10}{date.day % 10}"
 }

@@ -207,7 +207,7 @@ const http_config = http.Config { max_body: 65_536, staff_role: access.admin_ran
 fn read_job() -> Job {
   match Env.args().map(word => "{word}") {
     [] => :serve(read_settings())
-    ["correct-zone", name] => :correct_zone(calendar.known_zone(name))
+    ["correct-zone", name] => :correct_zone(calendar.parse_zone_name(name))
     else => fail config.exit_error(2, "give no arguments to serve, or else correct-zone ZONE")
   }
 }
@@ -221,7 +221,7 @@ fn read_settings() -> Serving {
   }
 
   written_zone = settings.text("TZ") else ""
-  wanted_zone = if written_zone == "" { none } else { calendar.known_zone(written_zone) }
+  wanted_zone = if written_zone == "" { none } else { calendar.parse_zone_name(written_zone) }
   http_config.validate(host)
   Serving { host, port, admin_token, wanted_zone }
 }

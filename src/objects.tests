@@ -154,12 +154,12 @@ test "an object gets a number exactly when no other has it, whoever writes" (
   tries: Tries,
 ) {
   set_time_limit(5m)
-  var held = [Mark.small_a, Mark.capital_a].map(mark => Number { before: none, after: mark })
-  for number in older { held.push_unique(number) }
+  var in_use = [Mark.small_a, Mark.capital_a].map(mark => Number { before: none, after: mark })
+  for number in older { in_use.push_unique(number) }
 
-  with_older_objects(held.map(number => number.typed()), museum => {
+  with_older_objects(in_use.map(number => number.typed()), museum => {
     for (way, number) in tries {
-      var others = copy held
+      var others = copy in_use
       is_given = match way {
         :register => {
           reply = museum.register(number.typed())
@@ -168,16 +168,16 @@ test "an object gets a number exactly when no other has it, whoever writes" (
         }
         :insert => can_insert(number.typed())
         :renumber(pick) => {
-          had = others.remove(pick % held.size)
+          had = others.remove(pick % in_use.size)
           if had == number { continue }
           can_renumber(had.typed(), number.typed())
         }
       }
 
       expect is_given == others.all(other => other.counts_as() != number.counts_as())
-      if is_given { held = others + [number] }
+      if is_given { in_use = others + [number] }
 
-      same = held.filter(other => other.counts_as() == number.counts_as())
+      same = in_use.filter(other => other.counts_as() == number.counts_as())
       expect found_by(museum, number.typed()).sorted() == same.map(other => other.typed()).sorted()
     }
   })

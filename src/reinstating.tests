@@ -7,8 +7,8 @@ import ./day_six {
   exhibition, five_days_at, object, on_day_six, report, showing_a, showing_b, while_b_waits,
 }
 import ./scenes {
-  Museum, Terms, admin, expect_refusal, hire, march, open_museum, shorten, upgrade,
-  with_database_before, with_server, with_server_in,
+  Museum, Terms, admin, expect_refusal, hire, open_museum, shorten, upgrade, with_database_before,
+  with_server, with_server_in,
 }
 
 with scenarios

@@ -1,5 +1,5 @@
 import json
-import server/scenarios { Reply, day, move_clock }
+import server/scenarios { day, move_clock }
 import ./day_six { showing_a, showing_b, while_b_waits }
 import ./scenes {
   Museum, Terms, expect_refusal, is_accepted, open_museum, with_server, with_server_in,

@@ -203,9 +203,9 @@ def overtake_a_plain_budget_cut(museum):
 def revoke_a_busy_token(museum):
     """A revocation waits for the write that's under way, and a later one can't go ahead of it."""
     account, token = hire("registrar")
-    held, free = museum.add_object("held", 1), museum.add_object("free", 1)
+    locked, free = museum.add_object("locked", 1), museum.add_object("free", 1)
     calls = [
-        (token, "PATCH", f"/objects/{held}/light", {"budget_lux_hours": 2}),
+        (token, "PATCH", f"/objects/{locked}/light", {"budget_lux_hours": 2}),
         (ADMIN, "DELETE", f"/accounts/{account}/token"),
         (token, "PATCH", f"/objects/{free}/light", {"budget_lux_hours": 2}),
     ]
@@ -214,7 +214,7 @@ def revoke_a_busy_token(museum):
 
     replies = []
     with ThreadPoolExecutor(len(calls)) as pool:
-        with begin_plain_write(f"update object set title = 'Held' where id = {held}") as psql:
+        with begin_plain_write(f"update object set title = 'Locked' where id = {locked}") as psql:
             for n, args in enumerate(calls):
                 replies.append(pool.submit(call, *args, copy=n))
                 while int(run_sql(count_waiting)) <= n:
