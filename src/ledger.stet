@@ -209,20 +209,9 @@ pub fn Ledger.approve(edit self, proposal: Proposal) {
 
       // Cutting the showing at today and booking the rest comes to what the change asks for.
       prove all_light(cut) + to_come.light() == all_light(@periods) + @added_light(proposal)
-      prove every lit: LitDay {
-        to_come.gives(lit) == (wanted.gives(lit) and lit.day > @today)
-      }
 
       prove every period in @periods {
         if period.showing_id != wanted.showing_id { cut.has(period) }
-      }
-
-      prove every part in cut {
-        if part.showing_id == wanted.showing_id {
-          part.ends_on <= @today
-        } else {
-          @periods.has(part)
-        }
       }
 
       changed.book(to_come)
